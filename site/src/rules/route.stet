@@ -1,63 +1,95 @@
-// Finds the easiest way across the grid, given what it costs to step onto each cell.
+// Finds the easiest way across the grid, by putting up a signpost in each cell.
 import ./grid { Cell, cell_count, neighbors }
-
-pub type Cost = Int where 1 <= it <= 1000
-
-// A cell that has no cost can't be stepped on.
-pub type Costs = List<Cost?> where it.size == cell_count
-
-// The effort of taking these steps from a cell. It's none if they jump, or enter a blocked cell.
-pub spec fn effort_of(costs: Costs, from: Cell, steps: [Cell]) -> Int? {
-  next = steps.first() else return 0
-  if not neighbors(from).has(next) { return none }
-  (try costs[next]) + (try effort_of(costs, next, steps[1..]))
-}
-
-pub spec fn end_of(from: Cell, steps: [Cell]) -> Cell { steps.last() else from }
+import ./walk { Costs, effort_of, is_easiest, leads_to }
 
 // The steps to take, which leave out `from` and end with `to`. It's none if there's no way.
 pub fn easiest(costs: Costs, from: Cell, to: Cell) -> List<Cell>? {
-  claim if result is some(steps) { is_easiest(costs, from, steps) and end_of(from, steps) == to }
+  claim if result is some(steps) { is_easiest(costs, from, steps, to) }
   claim if result is none {
-    every other: List<Cell> {
-      end_of(from, other) != to or effort_of(costs, from, other) is none
-    }
+    every steps: List<Cell> { not leads_to(costs, from, steps, [to]) }
   }
 
-  signs = signs_toward(costs, [to])
-  if signs[from] is none { return none }
-  follow(signs, from)
-}
-
-// These steps can be walked, and no other walk to the same place takes less effort.
-pub spec fn is_easiest(costs: Costs, from: Cell, steps: [Cell]) -> Bool {
-  effort = effort_of(costs, from, steps) else return false
-  every other: List<Cell> {
-    end_of(from, other) != end_of(from, steps)
-      or effort <= (effort_of(costs, from, other) else effort)
+  search = Search.toward(costs, [to])
+  prove every steps: List<Cell> { search.is_unbeaten_by(from, steps) } by {
+    no_walk_beats_the_signs(search, from, steps)
   }
+
+  if search.signs[from] is none { return none }
+  search.follow(from)
 }
 
 // A cell's signpost says how hard it is to reach a goal, and where to step. A goal's has no step.
 data Sign { effort: Size, next: Cell? }
-type Signs = List<Sign?> where it.size == cell_count
+
+type Search { costs: Costs, goals: List<Cell>, signs: List<Sign?> } where signs.size == cell_count
+  claim every goal in @goals { @signs[goal]?.effort == 0 }
+  // No sign promises an easier walk than the one that it points to.
+  claim every cell: Cell {
+    if @signs[cell] is some(sign) {
+      if sign.next is some(next) {
+        neighbors(cell).has(next)
+          and effort_by(@costs[next], @signs[next]) is some(effort)
+          and effort <= sign.effort
+      } else {
+        @goals.has(cell)
+      }
+    }
+  }
+
+// The effort of stepping onto a cell, and then following its sign.
+fn effort_by(cost: walk.Cost?, sign: Sign?) -> Int? { (try cost) + (try sign).effort }
 
 // This is Bellman and Ford's search. Sweeping in both directions settles it in a few rounds.
-fn signs_toward(costs: Costs, goals: [Cell]) -> Signs {
-  var signs: Signs = List.filled(cell_count, none)
-  for goal in goals { signs[goal] = Sign { effort: 0, next: none } }
+fn Search.toward(costs: Costs, goals: [Cell]) -> Search {
+  claim result.costs == costs and result.goals == goals
+  claim every cell: Cell { result.is_settled(cell) }
+
+  arrived = some(Sign { effort: 0, next: none })
+  signs = List.filled_by(cell_count, cell => if goals.has(cell) { arrived } else { none })
+  var search = Search { costs, goals, signs }
   var is_backward = false
-  while sweep(edit signs, costs, is_backward) { is_backward = not is_backward }
-  signs
+  loop {
+    invariant search.costs == costs and search.goals == goals
+
+    if not search.sweep(is_backward) { return search }
+    is_backward = not is_backward
+  }
 }
 
 // Returns whether any sign changed.
-fn sweep(edit signs: Signs, costs: Costs, is_backward: Bool) -> Bool {
+fn Search.sweep(edit self, is_backward: Bool) -> Bool {
+  claim @costs == old @costs and @goals == old @goals
+  claim result or every cell: Cell { @is_settled(cell) }
+
   var has_changed = false
-  for index in 0..cell_count {
-    cell = if is_backward { cell_count - 1 - index } else { index }
-    if better_sign(signs, costs, cell) is some(sign) {
-      signs[cell] = sign
+  for turn in 0..cell_count {
+    invariant @costs == old @costs and @goals == old @goals
+    invariant has_changed
+      or every cell: Cell { in_order(cell, is_backward) >= turn or @is_settled(cell) }
+
+    if @take_shortcuts(in_order(turn, is_backward)) { has_changed = true }
+  }
+
+  has_changed
+}
+
+fn in_order(turn: Cell, is_backward: Bool) -> Cell {
+  if is_backward { cell_count - 1 - turn } else { turn }
+}
+
+// Returns whether the cell's sign changed.
+fn Search.take_shortcuts(edit self, cell: Cell) -> Bool {
+  claim @costs == old @costs and @goals == old @goals
+  claim result or (identical(self, old self) and @is_settled(cell))
+
+  var has_changed = false
+  for index, next in neighbors(cell) {
+    invariant has_changed or identical(self, old self)
+    invariant has_changed
+      or every tried in neighbors(cell)[..index] { @shortcut(cell, tried) is none }
+
+    if @shortcut(cell, next) is some(sign) {
+      @signs[cell] = sign
       has_changed = true
     }
   }
@@ -65,21 +97,40 @@ fn sweep(edit signs: Signs, costs: Costs, is_backward: Bool) -> Bool {
   has_changed
 }
 
-fn better_sign(signs: Signs, costs: Costs, cell: Cell) -> Sign? {
-  var least = signs[cell]?.effort
-  var best: Sign? = none
-  for next in neighbors(cell) {
-    effort = (costs[next] else continue) + (signs[next]?.effort else continue)
-    if effort < (least else effort + 1) {
-      least = effort
-      best = Sign { effort, next }
-    }
-  }
-
-  best
+// A sign that points from the cell to `next`, if that beats the sign that's there.
+fn Search.shortcut(self, cell: Cell, next: Cell) -> Sign? {
+  effort = try effort_by(@costs[next], @signs[next])
+  if @signs[cell] is some(sign) and sign.effort <= effort { return none }
+  Sign { effort, next }
 }
 
-fn follow(signs: Signs, from: Cell) -> List<Cell> {
-  next = signs[from]?.next else return []
-  [next] + follow(signs, next)
+fn Search.follow(self, from: Cell) -> List<Cell> {
+  proved require @signs[from] is not none
+  claim leads_to(@costs, from, result, @goals)
+  claim (effort_of(@costs, from, result) else 0) <= (@signs[from]?.effort else 0)
+
+  next = @signs[from]?.next else return []
+  [next] + @follow(next)
+}
+
+// No neighbor offers an easier way than the cell's own sign does.
+spec fn Search.is_settled(self, cell: Cell) -> Bool {
+  every next in neighbors(cell) {
+    if @costs[next] is some(cost) and @signs[next] is some(onward) {
+      @signs[cell] is some(sign) and sign.effort <= cost + onward.effort
+    }
+  }
+}
+
+spec fn Search.is_unbeaten_by(self, from: Cell, steps: [Cell]) -> Bool {
+  if leads_to(@costs, from, steps, @goals) {
+    @signs[from] is some(sign) and sign.effort <= (effort_of(@costs, from, steps) else 0)
+  }
+}
+
+proof fn no_walk_beats_the_signs(search: Search, from: Cell, steps: [Cell]) {
+  require every cell: Cell { search.is_settled(cell) }
+  claim search.is_unbeaten_by(from, steps)
+
+  if steps.size > 0 { no_walk_beats_the_signs(search, steps[0], steps[1..]) }
 }

@@ -1,4 +1,5 @@
 import ./grid { at, distance }
+import ./walk { Cost }
 
 fn even_costs() -> Costs { List.filled(cell_count, some(Cost(30))) }
 

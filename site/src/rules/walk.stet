@@ -1,0 +1,30 @@
+// What it means to walk over the grid. The claims about routes and rings are stated in these terms.
+import ./grid { Cell, cell_count, neighbors }
+
+pub type Cost = Int where 1 <= it <= 1000
+
+// What it costs to step onto each cell. A cell that has no cost can't be stepped on.
+pub type Costs = List<Cost?> where it.size == cell_count
+
+// The effort of taking these steps from a cell. It's none if they jump, or enter a blocked cell.
+pub spec fn effort_of(costs: Costs, from: Cell, steps: [Cell]) -> Int? {
+  next = steps.first() else return 0
+  if not neighbors(from).has(next) { return none }
+  (try costs[next]) + (try effort_of(costs, next, steps[1..]))
+}
+
+pub spec fn end_of(from: Cell, steps: [Cell]) -> Cell { steps.last() else from }
+
+// These steps can be walked, and end at one of the goals.
+pub spec fn leads_to(costs: Costs, from: Cell, steps: [Cell], goals: [Cell]) -> Bool {
+  effort_of(costs, from, steps) is not none and goals.has(end_of(from, steps))
+}
+
+// These steps lead to the goal, and no others that do take less effort.
+pub spec fn is_easiest(costs: Costs, from: Cell, steps: [Cell], goal: Cell) -> Bool {
+  leads_to(costs, from, steps, [goal]) and every other: List<Cell> {
+    if leads_to(costs, from, other, [goal]) {
+      (effort_of(costs, from, steps) else 0) <= (effort_of(costs, from, other) else 0)
+    }
+  }
+}
