@@ -1,0 +1,53 @@
+// Where the hills and the pieces are, and where there's room for another piece.
+import ./grid { Cell, cell_count, distance }
+import ./pieces { Kind, Piece }
+
+pub data Hill { center: Cell, radius: Int }
+
+pub data Layout { hills: List<Hill> = [], pieces: List<Piece> = [] }
+
+pub table Refusal | message: Str {
+  at_edge         | "That's too near the edge."
+  on_hill         | "That's too near the rocks."
+  crowded         | "That's too near another piece."
+}
+
+// Says for each cell whether rocks or thorns keep animals out of it.
+pub fn Layout.blocked(self) -> List<Bool> {
+  var blocked = List.filled(cell_count, false)
+  for hill in @hills {
+    for cell in grid.within(hill.center, hill.radius) { blocked[cell] = true }
+  }
+
+  for piece in @pieces {
+    if piece.kind != :thicket { continue }
+    for cell in grid.within(piece.cell, 1) { blocked[cell] = true }
+  }
+
+  blocked
+}
+
+// Why a piece doesn't fit at this cell, or none if it does.
+pub fn Layout.refusal(self, kind: Kind, cell: Cell) -> Refusal? {
+  if grid.border.has(cell) { return :at_edge }
+  if @hills.any(hill => distance(hill.center, cell) < hill.radius + spacing(kind, :thicket) - 1) {
+    return :on_hill
+  }
+
+  if @pieces.any(other => distance(other.cell, cell) < spacing(kind, other.kind)) {
+    return :crowded
+  }
+
+  none
+}
+
+// Thickets may overlap each other and the rocks a little, so that a hedge has no gaps.
+fn spacing(one: Kind, other: Kind) -> Int {
+  if one == :thicket and other == :thicket { 2 } else { 3 }
+}
+
+// The piece that covers this cell. Where two thickets do, it's the nearer one.
+pub fn Layout.piece_over(self, cell: Cell) -> Piece? {
+  nearest = try @pieces.min_by(piece => distance(piece.cell, cell))
+  if distance(nearest.cell, cell) <= 1 { nearest } else { none }
+}
