@@ -51,3 +51,8 @@ pub fn Layout.piece_over(self, cell: Cell) -> Piece? {
   nearest = try @pieces.min_by(piece => distance(piece.cell, cell))
   if distance(nearest.cell, cell) <= 1 { nearest } else { none }
 }
+
+// The position in `pieces` of the one of this kind that's centered on this cell.
+pub fn Layout.find(self, kind: Kind, cell: Cell) -> Int? {
+  @pieces.find_where(piece => piece.kind == kind and piece.cell == cell)
+}

@@ -1,0 +1,76 @@
+// One animal: where it stands, what it's doing, and how it chooses where to go next.
+import random { Rng }
+import ./grid { Cell }
+import ./pieces { Kind, Piece }
+import ./route
+import ./terrain { Species }
+import ./walk { Costs, is_easiest }
+
+// A rhino drinks, wallows, scrapes the mud off, naps, and begins again.
+pub const daily_round: List<Kind> = [:waterhole, :wallow, :stump, :shade]
+
+// A position in the daily round.
+pub type Errand = Int where 0 <= it < 4
+
+// An animal grazes when there's nowhere for it to go.
+pub type Activity = grazing | heading(goal: Cell) | visiting
+
+pub data Animal {
+  species: Species,
+  cell: Cell,
+  errand: Errand = 0,
+  activity: Activity = :grazing,
+  steps: List<Cell> = [],
+  ticks_to_wait: Size = 0,
+}
+
+pub fn Animal.wants(self) -> Kind { daily_round[@errand] }
+
+// Lets one tick pass, and returns whether the animal took a step.
+pub fn Animal.stride(edit self) -> Bool {
+  if @ticks_to_wait > 0 { @ticks_to_wait -= 1 }
+  if @ticks_to_wait > 0 or @steps.is_empty() { return false }
+  @cell = @steps.remove(0)
+  if not @steps.is_empty() { @ticks_to_wait = @species.ticks_per_pace }
+  true
+}
+
+// Returns false if there's no way to the goal.
+pub fn Animal.head_for(edit self, goal: Cell, costs: Costs) -> Bool {
+  claim @cell == old @cell
+  claim if result { is_easiest(costs, @cell, @steps, goal) } else { identical(self, old self) }
+
+  @steps = route.easiest(costs, @cell, goal) else return false
+  @activity = :heading(goal)
+  @ticks_to_wait = @species.ticks_per_pace
+  true
+}
+
+// Sets off on the animal's errand. If that can't be done, it tries the rest of the round in order.
+pub fn Animal.set_off(edit self, places: [Piece], costs: Costs, edit luck: Rng) {
+  for _ in daily_round {
+    (kind, here) = (@wants(), @cell)
+    choices = places.filter(piece => piece.kind == kind and piece.cell != here)
+    for piece in in_order_of_fancy(choices, edit luck) {
+      if @head_for(piece.cell, costs) { return }
+    }
+
+    @skip_errands(1)
+  }
+
+  @activity = :grazing
+  @ticks_to_wait = 20 + luck.below(40)
+}
+
+pub fn Animal.skip_errands(edit self, count: Size) { @errand = (@errand + count) % 4 }
+
+// A random order, in which the smoother stumps tend to come first. That's how one becomes a
+// favorite.
+fn in_order_of_fancy(take choices: List<Piece>, edit luck: Rng) -> List<Piece> {
+  var ordered = List<Piece>()
+  while luck.weighted(choices.map(piece => F64(4 + piece.polish))) is some(index) {
+    ordered.push(choices.remove(index))
+  }
+
+  ordered
+}

@@ -1,0 +1,71 @@
+import ./grid { at }
+import ./layout { Hill }
+import ./pieces { Kind, Piece }
+
+fn piece(kind: Kind, column: Int, row: Int) -> Piece { Piece { kind, cell: at(column, row) } }
+
+fn lone_rhino(take pieces: List<Piece>) -> Savanna { Savanna(Layout { pieces }, [at(3, 15)]) }
+
+fn pass_days(edit savanna: Savanna, days: Int) {
+  for _ in 0..days * ticks_per_day { savanna.tick() }
+}
+
+// Runs until the first animal has made this many visits, and says where they were.
+fn visits(edit savanna: Savanna, count: Int) -> List<Cell> {
+  var cells = List<Cell>()
+  while cells.size < count {
+    savanna.tick()
+    rhino = savanna.animals[0]
+    if rhino.activity == :visiting and cells.last() != rhino.cell { cells.push(rhino.cell) }
+  }
+
+  cells
+}
+
+test "with nowhere to go, a rhino grazes and wears nothing" {
+  var savanna = lone_rhino([])
+  pass_days(edit savanna, 2)
+  expect savanna.day() == 3 and savanna.ground.wear.sum() == 0
+}
+
+test "a rhino goes to water, mud, a stump and shade, in that order" {
+  var savanna = lone_rhino([
+    piece(:shade, 5, 5), piece(:stump, 10, 5), piece(:waterhole, 15, 5), piece(:wallow, 20, 5),
+  ])
+  expect visits(edit savanna, 5) == [at(15, 5), at(20, 5), at(10, 5), at(5, 5), at(15, 5)]
+}
+
+test "a rhino skips what's missing or fenced off" {
+  fence = [
+    piece(:thicket, 5, 1), piece(:thicket, 4, 3), piece(:thicket, 3, 5), piece(:thicket, 1, 5),
+  ]
+  var savanna =
+    lone_rhino(fence + [piece(:wallow, 1, 1), piece(:stump, 10, 15), piece(:shade, 15, 15)])
+  expect visits(edit savanna, 3) == [at(10, 15), at(15, 15), at(10, 15)]
+}
+
+test "each rub polishes a stump, and one of several becomes the favorite" {
+  var savanna = lone_rhino([piece(:wallow, 10, 15), piece(:stump, 7, 15), piece(:stump, 13, 15)])
+  _ = visits(edit savanna, 80)
+  polish = savanna.layout.pieces.map(it => it.polish).sorted()
+  expect polish.sum() == 40 * 2
+  expect polish[0] == 0 and polish[2] > 2 * polish[1]
+}
+
+test "a rhino turns aside for thorns that are planted in its way" {
+  var savanna = lone_rhino([piece(:waterhole, 30, 15)])
+  for _ in 0..30 { savanna.tick() }
+  thorns = Piece { kind: :thicket, cell: savanna.animals[0].steps[6] }
+  savanna.rearrange(Layout { pieces: [piece(:waterhole, 30, 15), thorns] })
+  while savanna.animals[0].activity != :visiting {
+    savanna.tick()
+    expect grid.distance(savanna.animals[0].cell, thorns.cell) > 1
+  }
+}
+
+test "a rhino follows a waterhole that's moved while it's on the way" {
+  var savanna = lone_rhino([piece(:waterhole, 30, 15), piece(:wallow, 5, 5)])
+  for _ in 0..30 { savanna.tick() }
+  savanna.rearrange(Layout { pieces: [piece(:waterhole, 10, 25), piece(:wallow, 5, 5)] })
+  expect visits(edit savanna, 1) == [at(10, 25)]
+}
