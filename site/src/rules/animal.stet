@@ -4,30 +4,39 @@ import ./grid { Cell }
 import ./pieces { Kind, Piece }
 import ./route
 import ./terrain { Species }
-import ./walk { Costs, is_easiest }
+import ./walk { Costs, is_easiest, is_unbroken }
 
 // A rhino drinks, wallows, scrapes the mud off, naps, and begins again.
 pub const daily_round: List<Kind> = [:waterhole, :wallow, :stump, :shade]
+const errand_count = 4
 
 // A position in the daily round.
-pub type Errand = Int where 0 <= it < 4
+pub type Errand = Int where 0 <= it < errand_count
 
 // An animal grazes when there's nowhere for it to go.
 pub type Activity = grazing | heading(goal: Cell) | visiting
 
-pub data Animal {
-  species: Species,
-  cell: Cell,
-  errand: Errand = 0,
-  activity: Activity = :grazing,
-  steps: List<Cell> = [],
-  ticks_to_wait: Size = 0,
+pub type Animal {
+  pub readonly species: Species,
+  pub readonly cell: Cell,
+  errand: Errand,
+  pub readonly activity: Activity = :grazing,
+  pub readonly steps: List<Cell> = [],
+  pub readonly ticks_to_wait: Size = 0,
+}
+  claim is_unbroken(@cell, @steps)
+
+pub fn Animal.new(species: Species, cell: Cell, errand: Size) -> Animal {
+  Animal { species, cell, errand: errand % errand_count }
 }
 
 pub fn Animal.wants(self) -> Kind { daily_round[@errand] }
 
 // Lets one tick pass, and returns whether the animal took a step.
 pub fn Animal.stride(edit self) -> Bool {
+  claim if result { [@cell] + @steps == old @steps } else { @cell == old @cell }
+  claim if result { grid.neighbors(old @cell).has(@cell) }
+
   if @ticks_to_wait > 0 { @ticks_to_wait -= 1 }
   if @ticks_to_wait > 0 or @steps.is_empty() { return false }
   @cell = @steps.remove(0)
@@ -48,6 +57,9 @@ pub fn Animal.head_for(edit self, goal: Cell, costs: Costs) -> Bool {
 
 // Sets off on the animal's errand. If that can't be done, it tries the rest of the round in order.
 pub fn Animal.set_off(edit self, places: [Piece], costs: Costs, edit luck: Rng) {
+  claim @cell == old @cell
+  claim if @activity is :heading(goal) { is_easiest(costs, @cell, @steps, goal) }
+
   for _ in daily_round {
     (kind, here) = (@wants(), @cell)
     choices = places.filter(piece => piece.kind == kind and piece.cell != here)
@@ -62,7 +74,17 @@ pub fn Animal.set_off(edit self, places: [Piece], costs: Costs, edit luck: Rng) 
   @ticks_to_wait = 20 + luck.below(40)
 }
 
-pub fn Animal.skip_errands(edit self, count: Size) { @errand = (@errand + count) % 4 }
+pub fn Animal.skip_errands(edit self, count: Size) { @errand = (@errand + count) % errand_count }
+
+pub fn Animal.linger(edit self, edit luck: Rng) {
+  @activity = :visiting
+  @ticks_to_wait = 35 + luck.below(50)
+}
+
+pub fn Animal.forget_route(edit self) {
+  if @activity is :heading(_) { @ticks_to_wait = 0 }
+  @steps.clear()
+}
 
 // A random order, in which the smoother stumps tend to come first. That's how one becomes a
 // favorite.

@@ -2,7 +2,7 @@
 import random { Rng }
 import ./animal { Animal }
 import ./grid { Cell }
-import ./ground { Ground }
+import ./ground { Ground, daily_fade }
 import ./layout { Layout }
 import ./pieces { mirror_polish }
 import ./terrain
@@ -18,10 +18,25 @@ pub type Savanna {
   pub readonly ticks: Size,
   luck: Rng,
 }
+  // Whatever is done to a savanna, no cell gains wear unless an animal steps onto it.
+  claim every method {
+    every cell: Cell {
+      @ground.wear[cell] <= (old @ground).wear[cell] or was_stepped_on(cell, old @animals, @animals)
+    }
+  }
+
+// Some animal stands on this cell now, and stood beside it before.
+spec fn was_stepped_on(cell: Cell, before: [Animal], after: [Animal]) -> Bool {
+  any i in 0..min(before.size, after.size) {
+    after[i].cell == cell and grid.neighbors(before[i].cell).has(cell)
+  }
+}
 
 // The rhinos begin at different points in their round, so that they don't all walk in single file.
 pub fn Savanna.new(take layout: Layout, herd: [Cell]) -> Savanna {
-  animals = List.filled_by(herd.size, i => Animal { species: :rhino, cell: herd[i], errand: i % 4 })
+  claim every wear in result.ground.wear { wear == 0 }
+
+  animals = List.filled_by(herd.size, i => Animal(:rhino, herd[i], i))
   Savanna { layout, ground: Ground(), animals, ticks: 0, luck: random.new(1) }
 }
 
@@ -29,24 +44,53 @@ pub fn Savanna.day(self) -> Int { @ticks / ticks_per_day + 1 }
 pub fn Savanna.is_dawn(self) -> Bool { @ticks % ticks_per_day == 0 }
 
 pub fn Savanna.tick(edit self) {
+  claim @ticks == old @ticks + 1
+
+  // Footsteps aside, every cell loses the same amount at dawn, and nothing at any other time.
+  claim every cell: Cell {
+    faded =
+      max((old @ground).wear[cell] - (if @ticks % ticks_per_day == 0 { daily_fade } else { 0 }), 0)
+    @ground.wear[cell] == faded
+      or (@ground.wear[cell] > faded and was_stepped_on(cell, old @animals, @animals))
+  }
+
   @ticks += 1
   if @is_dawn() { @ground.fade() }
   take_steps(edit @animals, edit @ground)
+  spec walked = self
   for index in 0..@animals.size {
+    invariant @stands_as(walked)
+
     if @animals[index].ticks_to_wait == 0 { @decide(index) }
   }
 }
 
 fn take_steps(edit animals: [Animal], edit ground: Ground) {
+  claim is_worn_by_steps(old ground, ground, old animals, animals)
+
   for index in 0..animals.size {
+    invariant is_worn_by_steps(old ground, ground, (old animals)[..index], animals[..index])
+    invariant every later in index..animals.size {
+      animals[later].cell == (old animals)[later].cell
+    }
+
     if animals[index].stride() {
       ground.tread(animals[index].cell, animals[index].species.weight)
     }
   }
 }
 
+spec fn is_worn_by_steps(was: Ground, now: Ground, before: [Animal], after: [Animal]) -> Bool {
+  every cell: Cell {
+    now.wear[cell] == was.wear[cell]
+      or (now.wear[cell] > was.wear[cell] and was_stepped_on(cell, before, after))
+  }
+}
+
 // Chooses what comes next, for an animal that has no steps left and has finished waiting.
 fn Savanna.decide(edit self, index: Int) {
+  claim @stands_as(old self)
+
   edit animal = @animals[index]
   costs = terrain.costs_for(animal.species, @layout, @ground)
   if animal.activity is :heading(goal) and @layout.find(animal.wants(), goal) is some(place) {
@@ -61,9 +105,16 @@ fn Savanna.decide(edit self, index: Int) {
   animal.set_off(@layout.pieces, costs, edit @luck)
 }
 
+// No time has passed, no animal has moved and no ground has changed.
+spec fn Savanna.stands_as(self, before: Savanna) -> Bool {
+  @ticks == before.ticks
+    and @ground == before.ground
+    and @animals.size == before.animals.size
+    and every i in 0..@animals.size { @animals[i].cell == before.animals[i].cell }
+}
+
 fn arrive(edit animal: Animal, edit piece: pieces.Piece, edit luck: Rng) {
-  animal.activity = :visiting
-  animal.ticks_to_wait = 35 + luck.below(50)
+  animal.linger(edit luck)
   if animal.species == :rhino and piece.kind == :stump {
     piece.polish = min(piece.polish + polish_per_rub, mirror_polish)
   }
@@ -72,8 +123,5 @@ fn arrive(edit animal: Animal, edit piece: pieces.Piece, edit luck: Rng) {
 // The old routes may no longer be the easiest, or even open, so every walker thinks again.
 pub fn Savanna.rearrange(edit self, take layout: Layout) {
   @layout = layout
-  for edit animal in @animals {
-    if animal.activity is :heading(_) { animal.ticks_to_wait = 0 }
-    animal.steps.clear()
-  }
+  for edit animal in @animals { animal.forget_route() }
 }

@@ -6,8 +6,17 @@ pub type Cost = Int where 1 <= it <= 1000
 // What it costs to step onto each cell. A cell that has no cost can't be stepped on.
 pub type Costs = List<Cost?> where it.size == cell_count
 
+// Each step is to a neighbor of the cell before it.
+pub fn is_unbroken(from: Cell, steps: [Cell]) -> Bool {
+  every i in 0..steps.size {
+    neighbors(if i == 0 { from } else { steps[i - 1] }).has(steps[i])
+  }
+}
+
 // The effort of taking these steps from a cell. It's none if they jump, or enter a blocked cell.
 pub spec fn effort_of(costs: Costs, from: Cell, steps: [Cell]) -> Int? {
+  claim result is none or is_unbroken(from, steps)
+
   next = steps.first() else return 0
   if not neighbors(from).has(next) { return none }
   (try costs[next]) + (try effort_of(costs, next, steps[1..]))
