@@ -1,5 +1,6 @@
 // The savanna is a grid of hexagons, with each odd row pushed half a cell to the right. Hexagons
 // never touch at just a corner, so there's no doubt about whether two bits of trail are joined.
+import graph
 
 pub const columns = 42
 pub const rows = 30
@@ -49,4 +50,18 @@ pub fn within(center: Cell, radius: Int) -> List<Cell> {
   }
 
   found
+}
+
+// Sorts the cells into groups that touch.
+pub fn clumps(chosen: [Cell]) -> List<List<Cell>> {
+  var left = Set.of(chosen)
+  var groups = List<List<Cell>>()
+  for start in chosen {
+    if not left.has(start) { continue }
+    group = graph.reachable([start], cell => neighbors(cell).filter(next => left.has(next)))
+    for cell in group { left.swap_remove(cell) }
+    groups.push(group.keys())
+  }
+
+  groups
 }

@@ -6,11 +6,11 @@ import ./walk { Costs, effort_of, is_easiest, leads_to }
 pub fn easiest(costs: Costs, from: Cell, to: Cell) -> List<Cell>? {
   claim if result is some(steps) { is_easiest(costs, from, steps, to) }
   claim if result is none {
-    every steps: List<Cell> { not leads_to(costs, from, steps, [to]) }
+    every steps: [Cell] { not leads_to(costs, from, steps, [to]) }
   }
 
   search = Search.toward(costs, [to])
-  prove every steps: List<Cell> { search.is_unbeaten_by(from, steps) } by {
+  prove every steps: [Cell] { search.is_unbeaten_by(from, steps) } by {
     no_walk_beats_the_signs(search, from, steps)
   }
 
@@ -18,8 +18,28 @@ pub fn easiest(costs: Costs, from: Cell, to: Cell) -> List<Cell>? {
   search.follow(from)
 }
 
+// Says for each cell whether there's any way from there to one of the goals.
+pub fn can_reach(costs: Costs, goals: [Cell]) -> List<Bool> {
+  claim result.size == cell_count
+  claim every from: Cell {
+    result[from] == (any steps: [Cell] { leads_to(costs, from, steps, goals) })
+  }
+
+  search = Search.toward(costs, goals)
+  prove every from: Cell {
+    (search.signs[from] is not none) == (any steps: [Cell] { leads_to(costs, from, steps, goals) })
+  } by {
+    signs_stand_wherever_there_is_a_way(search, from)
+  }
+
+  search.signs.map(sign => sign is not none)
+}
+
+// No walk that's worth taking enters a cell twice.
+type Effort = Int where 0 <= it <= cell_count * walk.max_cost
+
 // A cell's signpost says how hard it is to reach a goal, and where to step. A goal's has no step.
-data Sign { effort: Size, next: Cell? }
+data Sign { effort: Effort, next: Cell? }
 
 type Search { costs: Costs, goals: List<Cell>, signs: List<Sign?> } where signs.size == cell_count
   claim every goal in @goals { @signs[goal]?.effort == 0 }
@@ -133,4 +153,30 @@ proof fn no_walk_beats_the_signs(search: Search, from: Cell, steps: [Cell]) {
   claim search.is_unbeaten_by(from, steps)
 
   if steps.size > 0 { no_walk_beats_the_signs(search, steps[0], steps[1..]) }
+}
+
+// This is `follow` for proofs, in which a list can be of any length.
+spec fn Search.walk_from(self, from: Cell) -> [Cell] {
+  claim @signs[from] is none or leads_to(@costs, from, result, @goals)
+  claim result.size <= (@signs[from]?.effort else 0)
+  decreases @signs[from]?.effort else 0
+
+  sign = @signs[from] else return []
+  next = sign.next else return []
+  if (@signs[next]?.effort else 0) >= sign.effort { return [] }
+  [next] + @walk_from(next)
+}
+
+proof fn signs_stand_wherever_there_is_a_way(search: Search, from: Cell) {
+  require every cell: Cell { search.is_settled(cell) }
+  claim (search.signs[from] is not none)
+    == (any steps: [Cell] { leads_to(search.costs, from, steps, search.goals) })
+
+  if search.signs[from] is none {
+    prove every steps: [Cell] { search.is_unbeaten_by(from, steps) } by {
+      no_walk_beats_the_signs(search, from, steps)
+    }
+  } else {
+    prove leads_to(search.costs, from, search.walk_from(from), search.goals)
+  }
 }

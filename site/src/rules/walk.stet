@@ -1,13 +1,15 @@
 // What it means to walk over the grid. The claims about routes and rings are stated in these terms.
 import ./grid { Cell, cell_count, neighbors }
 
-pub type Cost = Int where 1 <= it <= 1000
+pub const max_cost = 1000
+
+pub type Cost = Int where 1 <= it <= max_cost
 
 // What it costs to step onto each cell. A cell that has no cost can't be stepped on.
 pub type Costs = List<Cost?> where it.size == cell_count
 
 // Each step is to a neighbor of the cell before it.
-pub fn is_unbroken(from: Cell, steps: [Cell]) -> Bool {
+pub spec fn is_unbroken(from: Cell, steps: [Cell]) -> Bool {
   every i in 0..steps.size {
     neighbors(if i == 0 { from } else { steps[i - 1] }).has(steps[i])
   }
@@ -31,7 +33,7 @@ pub spec fn leads_to(costs: Costs, from: Cell, steps: [Cell], goals: [Cell]) -> 
 
 // These steps lead to the goal, and no others that do take less effort.
 pub spec fn is_easiest(costs: Costs, from: Cell, steps: [Cell], goal: Cell) -> Bool {
-  leads_to(costs, from, steps, [goal]) and every other: List<Cell> {
+  leads_to(costs, from, steps, [goal]) and every other: [Cell] {
     if leads_to(costs, from, other, [goal]) {
       (effort_of(costs, from, steps) else 0) <= (effort_of(costs, from, other) else 0)
     }

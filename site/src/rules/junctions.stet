@@ -1,0 +1,46 @@
+// Finds the places where trails meet. A wide road has many cells with three neighbors, so a
+// junction is judged as an eye would judge it, by the separate trails that lead well away from it.
+import graph
+import ./grid { Cell, distance }
+import ./pieces { Piece }
+import ./trails { Trails }
+
+// Trails may run together this near a junction's center, and must be apart from there on.
+const hub_radius = 2
+
+// A trail that's shorter than this is a stub, and not one of the junction's ways.
+const arm_length = 4
+
+pub data Junction { cell: Cell, ways: Int }
+
+// Trails that simply end at the same piece don't count. A junction is out in the open.
+pub fn find(trails: Trails, pieces: [Piece]) -> List<Junction> {
+  forks = grid.cells
+    .filter(
+      cell => trails.has(cell) and trails.beside(cell).size >= 3 and is_in_the_open(cell, pieces)
+    )
+    .map(cell => Junction { cell, ways: ways_from(cell, trails) })
+    .filter(fork => fork.ways >= 3)
+
+  // Forks that are close together are one junction, which is marked at the one with the most ways.
+  var junctions = List<Junction>()
+  for fork in forks.sorted_by(it => -it.ways) {
+    if junctions.all(other => distance(other.cell, fork.cell) > arm_length) { junctions.push(fork) }
+  }
+
+  junctions
+}
+
+fn is_in_the_open(cell: Cell, pieces: [Piece]) -> Bool {
+  not pieces.any(piece => piece.kind.is_visited() and distance(piece.cell, cell) < arm_length)
+}
+
+fn ways_from(center: Cell, trails: Trails) -> Int {
+  joined = graph.reachable([center], cell => {
+    trails.beside(cell).filter(next => distance(center, next) <= arm_length)
+  })
+
+  outer = grid.within(center, arm_length)
+    .filter(cell => joined.has(cell) and distance(center, cell) > hub_radius)
+  grid.clumps(outer).count(arm => arm.any(cell => distance(center, cell) == arm_length))
+}
