@@ -1,0 +1,95 @@
+// The few kinds of mark that all the pictures are made of.
+import browser
+import math { tau }
+import ./map { Point }
+
+// A canvas has this many pixels for each unit of the map, which keeps it sharp on a fine screen.
+pub const sharpness = 2.0
+
+pub type Brush { pub readonly pen: CanvasRenderingContext2D }
+
+// Wipes the canvas, and gives a brush for it.
+pub fn Brush.fresh(canvas: HTMLCanvasElement) -> Brush? {
+  pen = try canvas.get_context("2d")
+  pen.reset_transform()
+  pen.clear_rect(0, 0, canvas.width, canvas.height)
+  pen.scale(sharpness, sharpness)
+  pen.line_cap = :round
+  pen.line_join = :round
+  Brush { pen }
+}
+
+// Draws something that has its origin at the point.
+pub fn Brush.at(self, point: Point, draw: fn(), size: F64 = 1.0) {
+  @pen.save()
+  @pen.translate(point.x, point.y)
+  @pen.scale(size, size)
+  draw()
+  @pen.restore()
+}
+
+pub fn Brush.faded(self, opacity: F64, draw: fn()) {
+  @pen.save()
+  @pen.global_alpha = opacity
+  draw()
+  @pen.restore()
+}
+
+pub fn Brush.fill(self, color: Str, outline: fn()) {
+  @pen.fill_style = color
+  @pen.begin_path()
+  outline()
+  @pen.fill()
+}
+
+pub fn Brush.stroke(self, color: Str, width: F64, outline: fn()) {
+  @pen.stroke_style = color
+  @pen.line_width = width
+  @pen.begin_path()
+  outline()
+  @pen.stroke()
+}
+
+pub fn Brush.oval(self, color: Str, x: F64, y: F64, radius_x: F64, radius_y: F64) {
+  @fill(color, () => @pen.ellipse(x, y, radius_x, radius_y, 0, 0, tau))
+}
+
+pub fn Brush.line(self, color: Str, width: F64, from_x: F64, from_y: F64, to_x: F64, to_y: F64) {
+  @stroke(color, width, () => {
+    @pen.move_to(from_x, from_y)
+    @pen.line_to(to_x, to_y)
+  })
+}
+
+// `shape` fills an outline that's written as an SVG path, and `curve` strokes one.
+pub fn Brush.shape(self, color: Str, outline: Str) {
+  @pen.fill_style = color
+  @pen.fill(Path2D(outline))
+}
+
+pub fn Brush.curve(self, color: Str, width: F64, outline: Str) {
+  @pen.stroke_style = color
+  @pen.line_width = width
+  @pen.stroke(Path2D(outline))
+}
+
+// A lumpy oval. The same seed always gives the same lumps.
+pub fn Brush.blob(self, color: Str, x: F64, y: F64, radius_x: F64, radius_y: F64, seed: Int) {
+  @fill(color, () => {
+    for step in 0..36 {
+      angle = F64(step) * tau / 36.0
+      swell =
+        1.0 + 0.07 * (3.0 * angle + F64(seed)).sin() + 0.04 * (5.0 * angle + F64(seed) * 1.7).sin()
+      @pen.line_to(x + angle.cos() * radius_x * swell, y + angle.sin() * radius_y * swell)
+    }
+  })
+}
+
+// A round patch that fades away toward its rim. Its color is written as in "200 180 90".
+pub fn Brush.glow(self, rgb: Str, opacity: F64, center: Point, radius: F64) {
+  fading = @pen.create_radial_gradient(center.x, center.y, 0, center.x, center.y, radius)
+  fading.add_color_stop(0, "rgb({rgb} / {opacity})")
+  fading.add_color_stop(1, "rgb({rgb} / 0)")
+  @pen.fill_style = fading
+  @pen.fill_rect(center.x - radius, center.y - radius, 2.0 * radius, 2.0 * radius)
+}

@@ -1,0 +1,45 @@
+// Where each cell lies in the picture.
+import math { tau }
+import extra/perlin
+import ../rules/grid { Cell }
+
+pub data Point { x: F64 = 0.0, y: F64 = 0.0 }
+pub Point is vector
+
+pub fn Point.length(self) -> F64 { (@x * @x + @y * @y).sqrt() }
+pub fn Point.toward(self, other: Point, share: F64) -> Point { self + (other - self) * share }
+
+// The point that's this share of a full turn around the origin.
+pub fn around(turns: F64, radius: F64) -> Point {
+  Point { x: (turns * tau).cos(), y: (turns * tau).sin() } * radius
+}
+
+pub const pace = 24.0
+pub const row_height = 21.0
+pub const width = 1020.0
+pub const height = 640.0
+
+pub const centers: List<Point> = grid.cells.map(cell => center_of(cell))
+
+// The grid is gently warped, so that a straight run of cells doesn't look ruled.
+fn center_of(cell: Cell) -> Point {
+  row = grid.row_of(cell)
+  x = (F64(grid.column_of(cell)) + (if row % 2 == 0 { 0.5 } else { 1.0 })) * pace
+  y = (F64(row) + 0.75) * row_height
+  Point { x: x + warp(x, y, 1), y: y + warp(x, y, 2) }
+}
+
+fn warp(x: F64, y: F64, seed: u64) -> F64 {
+  7.0 * perlin.Noise { grid_spacing: 150.0, seed }.sample(x, y)
+}
+
+// It's none for a point that's off the map.
+pub fn cell_at(point: Point) -> Cell? {
+  if not (0.0 <= point.x <= width and 0.0 <= point.y <= height) { return none }
+  var nearest = Cell(0)
+  for cell in grid.cells {
+    if (centers[cell] - point).length() < (centers[nearest] - point).length() { nearest = cell }
+  }
+
+  nearest
+}

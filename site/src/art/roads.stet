@@ -1,0 +1,106 @@
+// Paints the trails. A cell is bare red earth exactly when the judge counts it as trail, and
+// lighter wear shows only as pale, flattened grass.
+import browser
+import ../rules/grid { Cell }
+import ../rules/ground { max_wear }
+import ../rules/trails { Trails, trail_wear }
+import ./brush { Brush }
+import ./map { Point }
+
+const earth = "#b96f43"
+const dust = "#dba673"
+const straw = "#f0e3a8"
+
+// Two cells of trail that touch. A cell that touches no other is linked to itself.
+data Link { from: Cell, to: Cell }
+
+pub fn paint(brush: Brush, trails: Trails) {
+  links = links_of(trails)
+  spots = grid.cells.map(cell => spot_of(trails, cell))
+  paint_flattened_grass(brush, trails, spots)
+  for link in links {
+    paint_link(brush, spots, link, "#cfa863", width_of(trails, link) + 5.0)
+  }
+
+  for link in links {
+    paint_link(brush, spots, link, earth, width_of(trails, link))
+  }
+
+  brush.fill(earth, () => outline_triangles(brush, trails, spots, links))
+  for link in links {
+    if trails.is_highway(link.from) and trails.is_highway(link.to) {
+      paint_link(brush, spots, link, dust, 9.0)
+    }
+  }
+
+  for cell in grid.cells {
+    if trails.has(cell) { paint_grit(brush, spots[cell], cell) }
+  }
+}
+
+fn links_of(trails: Trails) -> List<Link> {
+  var links = List<Link>()
+  for from in grid.cells {
+    if not trails.has(from) { continue }
+    beside = trails.beside(from)
+    if beside.is_empty() { links.push(Link { from, to: from }) }
+    for to in beside {
+      if to > from { links.push(Link { from, to }) }
+    }
+  }
+
+  links
+}
+
+// A cell of trail is drawn a little toward its neighbors, which rounds off the grid's corners.
+pub fn spot_of(trails: Trails, cell: Cell) -> Point {
+  center = map.centers[cell]
+  if not trails.has(cell) { return center }
+  beside = trails.beside(cell)
+  if beside.size < 2 { return center }
+  var sum = Point {}
+  for next in beside { sum += map.centers[next] }
+  center.toward(sum / F64(beside.size), 0.42)
+}
+
+fn width_of(trails: Trails, link: Link) -> F64 {
+  wear = min(trails.wear[link.from], trails.wear[link.to])
+  6.0 + 12.0 * F64(wear - trail_wear) / F64(max_wear - trail_wear)
+}
+
+fn paint_link(brush: Brush, spots: [Point], link: Link, color: Str, width: F64) {
+  (from, to) = (spots[link.from], spots[link.to])
+
+  // Some browsers draw nothing for a line that has no length at all.
+  brush.line(color, width, from.x, from.y, to.x + 0.01, to.y)
+}
+
+// Where three cells of trail all touch, the gap between their links would look like a tiny loop.
+fn outline_triangles(brush: Brush, trails: Trails, spots: [Point], links: [Link]) {
+  for link in links {
+    for third in trails.beside(link.to) {
+      if third < link.to or grid.distance(third, link.from) != 1 { continue }
+      brush.pen.move_to(spots[third].x, spots[third].y)
+      for cell in [link.from, link.to] { brush.pen.line_to(spots[cell].x, spots[cell].y) }
+    }
+  }
+}
+
+fn paint_flattened_grass(brush: Brush, trails: Trails, spots: [Point]) {
+  for from in grid.cells {
+    if trails.wear[from] == 0 { continue }
+    for to in grid.neighbors(from) {
+      wear = min(trails.wear[from], trails.wear[to])
+      if to < from or wear == 0 or wear >= trail_wear { continue }
+      opacity = 0.6 * F64(wear) / F64(trail_wear)
+      brush.faded(opacity, () => paint_link(brush, spots, Link { from, to }, straw, 8.0))
+    }
+  }
+}
+
+fn paint_grit(brush: Brush, spot: Point, cell: Cell) {
+  for speck in 1..=2 {
+    at = spot + map.around(F64(cell * speck) * 0.382, 2.5 * F64(speck))
+    brush.oval("#7d44264d", at.x, at.y, 1.3, 0.9)
+  }
+}
