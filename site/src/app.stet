@@ -1,7 +1,7 @@
 import browser
 import ./art/brush { Brush }
 import ./art/land
-import ./art/roads
+import ./art/scene
 import ./rules/grid { at }
 import ./rules/layout { Hill, Layout }
 import ./rules/pieces { Piece }
@@ -16,6 +16,8 @@ fn paint(canvas: HTMLCanvasElement) {
       Piece { kind: :wallow, cell: at(35, 23) },
       Piece { kind: :wallow, cell: at(22, 4) },
       Piece { kind: :stump, cell: at(37, 7) },
+      Piece { kind: :thicket, cell: at(17, 14) },
+      Piece { kind: :stump, cell: at(24, 26), polish: 100 },
       Piece { kind: :shade, cell: at(14, 24) },
     ],
   }
@@ -24,7 +26,7 @@ fn paint(canvas: HTMLCanvasElement) {
   for _ in 0..20 * ticks_per_day { world.tick() }
   wet = Brush.fresh(canvas) else return
   land.paint(wet, plan.hills)
-  roads.paint(wet, Trails(world.ground, plan))
+  scene.paint(wet, world, Trails(world.ground, plan), 0.0)
 }
 
 view Page() {
