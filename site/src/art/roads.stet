@@ -7,8 +7,9 @@ import ../rules/trails { Trails, trail_wear }
 import ./brush { Brush }
 import ./map { Point }
 
-const earth = "#b96f43"
-const dust = "#dba673"
+const earth = "#bd7a4b"
+const verge = "#d2ae6470"
+const dust = "#d09864"
 const straw = "#f0e3a8"
 
 // Two cells of trail that touch. A cell that touches no other is linked to itself.
@@ -18,24 +19,27 @@ pub fn paint(brush: Brush, trails: Trails) {
   links = links_of(trails)
   spots = grid.cells.map(cell => spot_of(trails, cell))
   paint_flattened_grass(brush, trails, spots)
-  for link in links {
-    paint_link(brush, spots, link, "#cfa863", width_of(trails, link) + 5.0)
-  }
-
-  for link in links {
-    paint_link(brush, spots, link, earth, width_of(trails, link))
-  }
-
-  brush.fill(earth, () => outline_triangles(brush, trails, spots, links))
-  for link in links {
-    if trails.is_highway(link.from) and trails.is_highway(link.to) {
-      paint_link(brush, spots, link, dust, 9.0)
-    }
+  paint_earth(brush, trails, spots, links)
+  for link in links.filter(it => trails.is_highway(it.from) and trails.is_highway(it.to)) {
+    paint_link(brush, spots, link, dust, width_of(trails, link) * 0.6)
   }
 
   for cell in grid.cells {
     if trails.has(cell) { paint_grit(brush, spots[cell], cell) }
   }
+}
+
+fn paint_earth(brush: Brush, trails: Trails, spots: [Point], links: [Link]) {
+  for link in links {
+    paint_link(brush, spots, link, verge, width_of(trails, link) + 9.0)
+  }
+
+  for link in links {
+    paint_link(brush, spots, link, earth, width_of(trails, link))
+    paint_scuff(brush, spots, link, width_of(trails, link))
+  }
+
+  brush.fill(earth, () => outline_triangles(brush, trails, spots, links))
 }
 
 fn links_of(trails: Trails) -> List<Link> {
@@ -65,7 +69,19 @@ pub fn spot_of(trails: Trails, cell: Cell) -> Point {
 
 fn width_of(trails: Trails, link: Link) -> F64 {
   wear = min(trails.wear[link.from], trails.wear[link.to])
-  6.0 + 12.0 * F64(wear - trail_wear) / F64(max_wear - trail_wear)
+  6.0 + unevenness(link.from) + 13.0 * F64(wear - trail_wear) / F64(max_wear - trail_wear)
+}
+
+// A number from 0 to 1 that jumps about from one cell to the next.
+fn unevenness(cell: Cell) -> F64 { F64(cell * cell % 13) / 12.0 }
+
+// Roughens a link's edges, which would otherwise look paved.
+fn paint_scuff(brush: Brush, spots: [Point], link: Link, width: F64) {
+  for share in [0.2, 0.7] {
+    turn = unevenness(link.to) + share
+    at = spots[link.from].toward(spots[link.to], share) + map.around(turn, width * 0.27)
+    brush.oval(earth, at.x, at.y, width * 0.42, width * 0.36)
+  }
 }
 
 fn paint_link(brush: Brush, spots: [Point], link: Link, color: Str, width: F64) {
