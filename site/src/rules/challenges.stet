@@ -1,0 +1,88 @@
+// What each challenge asks for, and how that's judged.
+import ./grid { at }
+import ./layout { Layout }
+import ./pieces { mirror_polish }
+import ./survey { Survey }
+
+pub table Challenge | title: Str {
+  open              | "Open savanna"
+  first_trail       | "First footsteps"
+  three_ways        | "Where three ways meet"
+  ring              | "Ring around the hill"
+  nest              | "Let it grass over"
+  mirror            | "A new favorite"
+  crossroads        | "Crossroads"
+  two_rings         | "Spectacles"
+  network           | "The road map"
+}
+
+pub fn Challenge.next(self) -> Challenge? { Challenge.all.get(Int(self) + 1) }
+
+pub table brief(challenge: Challenge) -> Str {
+  :open        => "You can't draw a path. Put down what rhinos love, and they'll wear the roads between."
+  :first_trail => "The herd has water, and wants mud. Put down a wallow, and get 20 paces of trail worn."
+  :three_ways  => "Get three trails to meet in a junction, out in the open."
+  :ring        => "Get the rhinos to wear an unbroken ring around the hill."
+  :nest        => "An ostrich has nested by the road. Let her circle grass over, but keep a trail from the water to the mud."
+  :mirror      => "Everyone loves the old stump among the rocks. Get a stump of your own polished to a mirror."
+  :crossroads  => "Get four trails to meet in one junction, out in the open."
+  :two_rings   => "Give each of the two hills a loop of its own."
+  :network     => "Grow a network that has four junctions at once."
+}
+
+pub table hint(challenge: Challenge) -> Str {
+  :open        => "Drag a piece somewhere new, and watch its old road grass over."
+  :first_trail => "Put the wallow on the far side of the map. It takes a few rhinos to make a trail, so try a faster speed."
+  :three_ways  => "Let one long road wear in first. Then put the third piece a little way off its middle."
+  :ring        => "Spread the three pieces evenly around the hill, so that going on is always easier than going back."
+  :nest        => "Old habits are strong. Plant a hedge across the road, long enough to send them wide of the circle."
+  :mirror      => "Fence the old stump off with thorns. A short round means more rubs in a day."
+  :crossroads  => "Set the four pieces at the corners of a square, so that the walk from water to mud crosses the walk from stump to shade."
+  :two_rings   => "A figure of eight will do it. Make the round cross itself between the hills."
+  :network     => "String the pieces out on both sides of one long road, so that each needs its own turning."
+}
+
+pub const nest_cell = at(21, 14)
+pub const nest_radius = 4
+
+pub data Progress { is_met: Bool, summary: Text }
+
+pub fn progress(challenge: Challenge, survey: Survey, layout: Layout) -> Progress {
+  rings = survey.loops_around(layout.hills.map(hill => hill.center))
+  match challenge {
+    :open => Progress { is_met: false, summary: "" }
+    :first_trail => tally(survey.trails.length(), 20, "paces of trail")
+    :three_ways => tally(survey.most_ways(), 3, "ways meet")
+    :ring => tally(rings, 1, "ring closed")
+    :nest => nest_progress(survey, layout)
+    :mirror => tally(best_own_polish(layout), mirror_polish, "polish")
+    :crossroads => tally(survey.most_ways(), 4, "ways meet")
+    :two_rings => tally(rings, 2, "rings closed")
+    :network => tally(survey.junctions.size, 4, "junctions")
+  }
+}
+
+fn tally(count: Int, target: Int, what: Str) -> Progress {
+  Progress { is_met: count >= target, summary: "{min(count, target)} of {target} {what}" }
+}
+
+fn best_own_polish(layout: Layout) -> Int {
+  layout.pieces.filter(piece => not piece.is_fixed).map(piece => piece.polish).max() else 0
+}
+
+fn nest_progress(survey: Survey, layout: Layout) -> Progress {
+  inside = grid.within(nest_cell, nest_radius).count(cell => survey.trails.has(cell))
+  if inside > 0 {
+    return Progress {
+      is_met: false,
+      summary: "{inside.with_noun("pace", "paces")} of trail in the circle",
+    }
+  }
+
+  places = layout.pieces.filter(piece => piece.kind.is_visited())
+  is_met = survey.trails.joins(places.map(piece => piece.cell))
+  Progress {
+    is_met,
+    summary: if is_met { "The nest is left in peace" } else { "No trail joins water and mud" },
+  }
+}
