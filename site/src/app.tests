@@ -1,6 +1,10 @@
-import test_tabs { css, open_tab }
+import test_tabs { css, open_tab, wait }
 
-test "the page paints the savanna" with test_tabs {
+test "a day lasts fifteen seconds" with test_tabs {
   tab = open_tab("/")
-  expect tab.color_at(css("canvas"), 10.0, 10.0).a == 255
+  tab.set_frame_rate(4)
+  wait(14s)
+  expect tab.texts(css("#day")) == ["Day 1"]
+  wait(2s)
+  expect tab.texts(css("#day")) == ["Day 2"]
 }

@@ -33,9 +33,9 @@ pub table brief(challenge: Challenge) -> Str {
 pub table hint(challenge: Challenge) -> Str {
   :open        => "Drag a piece somewhere new, and watch its old road grass over."
   :first_trail => "Put the wallow on the far side of the map. It takes a few rhinos to make a trail, so try a faster speed."
-  :three_ways  => "Let one long road wear in first. Then put the third piece a little way off its middle."
+  :three_ways  => "Let one long road wear in first. Then put the third piece well off to one side of its middle."
   :ring        => "Spread the three pieces evenly around the hill, so that going on is always easier than going back."
-  :nest        => "Old habits are strong. Plant a hedge across the road, long enough to send them wide of the circle."
+  :nest        => "Old habits are strong. Curve a hedge halfway around the circle, and leave no gaps."
   :mirror      => "Fence the old stump off with thorns. A short round means more rubs in a day."
   :crossroads  => "Set the four pieces at the corners of a square, so that the walk from water to mud crosses the walk from stump to shade."
   :two_rings   => "A figure of eight will do it. Make the round cross itself between the hills."

@@ -10,6 +10,11 @@ pub table Refusal | message: Str {
   at_edge         | "That's too near the edge."
   on_hill         | "That's too near the rocks."
   crowded         | "That's too near another piece."
+  near_nest       | "That's too near the nest."
+  occupied        | "An animal is standing there."
+  none_left       | "You have no more of those. Drag one to move it."
+  fixed           | "That one belongs to the challenge, and stays put."
+  nothing_there   | "There's no piece there."
 }
 
 // Says for each cell whether rocks or thorns keep animals out of it.

@@ -67,7 +67,7 @@ pub table allowance(challenge: Challenge, kind: Kind) -> Int {
   :open                  | _                    => 5
   :first_trail           | :wallow              => 1
   :first_trail           | _                    => 0
-  :nest                  | :thicket             => 8
+  :nest                  | :thicket             => 14
   :nest                  | _                    => 0
   _                      | :thicket             => 6
   :ring                  | :waterhole or :shade => 0

@@ -71,9 +71,11 @@ fn Search.toward(costs: Costs, goals: [Cell]) -> Search {
   loop {
     invariant search.costs == costs and search.goals == goals
 
-    if not search.sweep(is_backward) { return search }
+    if not search.sweep(is_backward) { break }
     is_backward = not is_backward
   }
+
+  search
 }
 
 // Returns whether any sign changed.

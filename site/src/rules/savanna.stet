@@ -6,6 +6,7 @@ import ./ground { Ground, daily_fade }
 import ./layout { Layout }
 import ./pieces { mirror_polish }
 import ./terrain
+import ./trails { Trails }
 
 pub const ticks_per_day = 300
 
@@ -42,6 +43,7 @@ pub fn Savanna.new(take layout: Layout, herd: [Cell]) -> Savanna {
 
 pub fn Savanna.day(self) -> Int { @ticks / ticks_per_day + 1 }
 pub fn Savanna.is_dawn(self) -> Bool { @ticks % ticks_per_day == 0 }
+pub fn Savanna.trails(self) -> Trails { Trails(@ground, @layout) }
 
 pub fn Savanna.tick(edit self) {
   claim @ticks == old @ticks + 1

@@ -1,0 +1,97 @@
+// One go at a challenge: the moves that a player may make, and when they've won.
+import ./challenges { Challenge, nest_cell, nest_radius }
+import ./grid { Cell, distance }
+import ./layout { Layout, Refusal }
+import ./maps
+import ./pieces { Kind, Piece }
+import ./savanna { Savanna, ticks_per_day }
+import ./survey { Survey }
+
+// A shape has to be there at this many dawns in a row, so that a lucky scuffle doesn't win.
+pub const dawns_to_win = 3
+
+// This is all that a player can do. `move` and `remove` name a piece by the cell at its center.
+pub type Move = place(kind: Kind, cell: Cell) | move(from: Cell, to: Cell) | remove(cell: Cell)
+
+pub type Game {
+  pub readonly challenge: Challenge,
+  pub readonly savanna: Savanna,
+  pub readonly dawns_held: Size = 0,
+  pub readonly won_on_day: Int? = none,
+}
+
+pub fn Game.new(challenge: Challenge) -> Game {
+  var savanna = Savanna(maps.layout_of(challenge), maps.herd)
+  for _ in 0..maps.head_start(challenge) * ticks_per_day { savanna.tick() }
+  Game { challenge, savanna }
+}
+
+pub fn Game.day(self) -> Int { @savanna.day() - maps.head_start(@challenge) }
+pub fn Game.survey(self) -> Survey { Survey(@savanna.trails(), @savanna.layout.pieces) }
+
+pub fn Game.tick(edit self) {
+  @savanna.tick()
+  if @savanna.is_dawn() and @won_on_day is none { @judge() }
+}
+
+fn Game.judge(edit self) {
+  is_met = challenges.progress(@challenge, @survey(), @savanna.layout).is_met
+  @dawns_held = if is_met { @dawns_held + 1 } else { 0 }
+  if @dawns_held >= dawns_to_win { @won_on_day = @day() }
+}
+
+pub fn Game.left_to_place(self, kind: Kind) -> Int {
+  placed = @savanna.layout.pieces.count(piece => piece.kind == kind and not piece.is_fixed)
+  maps.allowance(@challenge, kind) - placed
+}
+
+// Fails with a Refusal if the move isn't allowed.
+pub fn Game.play(edit self, move: Move) {
+  // The player can neither draw a path nor rub one out.
+  claim identical(@savanna.ground, old @savanna.ground)
+  claim if fails { identical(self, old self) }
+
+  @savanna.rearrange(@layout_after(move))
+}
+
+pub fn Game.allows(self, move: Move) -> Bool {
+  _ = @layout_after(move) catch _ { return false }
+  true
+}
+
+fn Game.layout_after(self, move: Move) -> Layout {
+  var layout = @savanna.layout
+  match move {
+    :place(kind, cell) => {
+      if @left_to_place(kind) <= 0 { fail Refusal.none_left }
+      @put_down(edit layout, Piece { kind, cell })
+    }
+    :move(from, to) => {
+      piece = pick_up(edit layout, from)
+      @put_down(edit layout, Piece { ..piece, cell: to })
+    }
+    :remove(cell) => _ = pick_up(edit layout, cell)
+  }
+
+  layout
+}
+
+fn pick_up(edit layout: Layout, cell: Cell) -> Piece {
+  index = layout.pieces.find_where(piece => piece.cell == cell) else fail Refusal.nothing_there
+  if layout.pieces[index].is_fixed { fail Refusal.fixed }
+  layout.pieces.remove(index)
+}
+
+fn Game.put_down(self, edit layout: Layout, piece: Piece) {
+  if layout.refusal(piece.kind, piece.cell) is some(refusal) { fail refusal }
+  if @challenge == :nest and distance(piece.cell, nest_cell) <= nest_radius + 1 {
+    fail Refusal.near_nest
+  }
+
+  if piece.kind == :thicket
+      and @savanna.animals.any(animal => distance(animal.cell, piece.cell) <= 1) {
+    fail Refusal.occupied
+  }
+
+  layout.pieces.push(piece)
+}

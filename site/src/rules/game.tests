@@ -1,0 +1,130 @@
+import ./grid { at }
+
+fn place(edit game: Game, kind: Kind, spots: [(Int, Int)]) {
+  for (column, row) in spots { game.play(:place(kind, at(column, row))) }
+}
+
+fn pass_days(edit game: Game, days: Int) {
+  for _ in 0..days * ticks_per_day { game.tick() }
+}
+
+// Waits for any animal that's in the way, as a player would.
+fn plant(edit game: Game, spots: [(Int, Int)]) {
+  for (column, row) in spots {
+    while not game.allows(:place(:thicket, at(column, row))) and game.day() < 5 { game.tick() }
+    game.play(:place(:thicket, at(column, row)))
+  }
+}
+
+// Puts down a waterhole, a wallow, a stump and a shade tree, for as long as there are spots.
+fn place_round(edit game: Game, spots: [(Int, Int)]) {
+  for index, spot in spots { place(edit game, Kind.all[index % 4], [spot]) }
+}
+
+fn follow_hint(edit game: Game) {
+  match game.challenge {
+    :open => {}
+    :first_trail => place(edit game, :wallow, [(35, 15)])
+    :three_ways => {
+      place_round(edit game, [(7, 12), (34, 12)])
+      pass_days(edit game, 5)
+      place(edit game, :stump, [(21, 23)])
+    }
+    :ring => {
+      place(edit game, :wallow, [(26, 6)])
+      place(edit game, :stump, [(26, 24)])
+    }
+    :nest => plant(edit game, [
+      (23, 8), (21, 8), (18, 8), (17, 10), (16, 12), (15, 14), (16, 16), (17, 18), (18, 20),
+      (21, 20), (23, 20),
+    ])
+    :mirror => {
+      plant(edit game, [(31, 6), (36, 10), (37, 12)])
+      place_round(edit game, [(15, 15), (21, 15), (18, 20)])
+    }
+    :crossroads => place_round(edit game, [(13, 7), (28, 23), (28, 7), (13, 23)])
+    :two_rings => place_round(edit game, [(8, 8), (33, 22), (33, 8), (8, 22)])
+    :network => {
+      place_round(edit game, [(2, 14), (39, 14)])
+      pass_days(edit game, 6)
+      place(edit game, :stump, [(6, 8), (21, 8)])
+      place(edit game, :shade, [(20, 21), (34, 21)])
+    }
+  }
+}
+
+test "every challenge can be won by doing what its hint says" {
+  var game = Game(Challenge.all[each(1..Challenge.all.size)])
+  follow_hint(edit game)
+  while game.won_on_day is none and game.day() < 30 { game.tick() }
+  expect game.won_on_day is not none
+}
+
+test "no challenge is won by doing nothing" {
+  var game = Game(Challenge.all[each(0..Challenge.all.size)])
+  pass_days(edit game, 12)
+  expect game.won_on_day is none
+}
+
+test "a shape that's lost has to be held for three dawns all over again" {
+  var game = Game(:ring)
+  follow_hint(edit game)
+  while game.dawns_held < 2 { game.tick() }
+
+  // The ring is cut just before dawn, since the herd can wear a way around a thicket in a day.
+  for _ in 1..ticks_per_day { game.tick() }
+  trails = game.savanna.trails()
+  cut = grid.cells.first_where(cell => trails.has(cell) and game.allows(:place(:thicket, cell)))
+  game.play(:place(:thicket, cut else panic("there's no room on the ring")))
+  game.tick()
+  expect game.dawns_held == 0 and game.won_on_day is none
+}
+
+test "pieces run out, and come back when they're removed" {
+  var game = Game(:first_trail)
+  place(edit game, :wallow, [(30, 15)])
+  expect game.play(:place(:wallow, at(35, 15))) fails Refusal.none_left
+  game.play(:remove(at(30, 15)))
+  expect game.left_to_place(:wallow) == 1
+  expect game.play(:remove(at(30, 15))) fails Refusal.nothing_there
+}
+
+test "fixed pieces stay, and thorns keep off the animals and the nest" {
+  var game = Game(:nest)
+  expect game.play(:move(at(6, 15), at(6, 5))) fails Refusal.fixed
+  expect game.play(:place(:thicket, at(26, 14))) fails Refusal.near_nest
+  game = Game(:ring)
+  expect game.play(:place(:thicket, maps.herd[0] + 1)) fails Refusal.occupied
+}
+
+test "a stump keeps its polish when it's moved, even by one pace" {
+  var game = Game(:open)
+  polish = game.savanna.layout.piece_over(at(20, 5))?.polish else 0
+  game.play(:move(at(20, 5), at(21, 5)))
+  expect polish > 0 and game.savanna.layout.piece_over(at(22, 5))?.polish == polish
+}
+
+data Turn { kind: Kind, cell: Cell, piece: u8, ticks: u8 }
+
+test "whatever is played, no animal is ever in rocks or thorns" (turns: [Turn; 6]) {
+  var game = Game(:two_rings)
+  follow_hint(edit game)
+  for turn in turns {
+    pieces = copy game.savanna.layout.pieces
+    ahead = game.savanna.animals[turn.piece % 7].steps.get(2) else turn.cell
+    moves = [
+      Move.place(turn.kind, turn.cell),
+      :place(:thicket, ahead),
+      :move(pieces[turn.piece % pieces.size].cell, ahead),
+    ]
+    for move in moves {
+      if game.allows(move) { game.play(move) }
+    }
+
+    blocked = game.savanna.layout.blocked()
+    for _ in 0..=turn.ticks % 64 {
+      game.tick()
+      expect not game.savanna.animals.any(animal => blocked[animal.cell])
+    }
+  }
+}
