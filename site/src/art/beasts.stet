@@ -12,7 +12,11 @@ const ivory = "#f6ecd4"
 pub fn paint(brush: Brush, figure: Figure, body: Body, seconds: F64) {
   // A figure narrows a little as it turns around, but never to a sliver.
   brush.pen.scale((0.7 + 0.3 * body.facing.abs()).copysign(body.facing), 1.0)
-  paint_rhino(brush, figure, body, seconds)
+  match figure.species {
+    :rhino => paint_rhino(brush, figure, body, seconds)
+    :warthog => paint_warthog(brush, body)
+    :guineafowl => paint_guineafowl(brush, body, seconds)
+  }
 }
 
 fn paint_rhino(brush: Brush, figure: Figure, body: Body, seconds: F64) {
@@ -74,4 +78,32 @@ fn paint_rhino_head(brush: Brush, is_dozing: Bool) {
   } else {
     brush.oval("#2c2a30", 6.5, 2.5, 1.1, 1.1)
   }
+}
+
+// A warthog trots with its tail straight up.
+fn paint_warthog(brush: Brush, body: Body) {
+  swing = 2.5 * (body.walked * 0.4).sin() * body.stride
+  brush.oval("#32281440", 1.0, 0.0, 12.0, 3.0)
+  paint_legs(brush, "#3f2f28", 1.8, [-4.0, 5.0], 7.0, -swing)
+  paint_legs(brush, "#59443a", 2.0, [-6.0, 3.0], 7.0, swing)
+  brush.line("#3f2f28", 1.1, -8.5, -10.0, -11.0, -5.0 - 14.0 * body.stride)
+  brush.oval("#6b5446", -1.0, -9.0, 8.5, 4.6)
+  brush.shape("#775f4f", "M4 -13L6 -16L8 -13L15 -7L14 -4L5 -6Z")
+  brush.curve("#33241e", 2.0, "M-4 -13.4Q1 -15 5 -13.5")
+  brush.curve(ivory, 1.2, "M11.5 -5.5Q15.5 -7 14.5 -11")
+  brush.oval("#1d1512", 8.5, -10.5, 0.8, 0.8)
+}
+
+// A guineafowl bobs as it runs, and pecks when it stops.
+fn paint_guineafowl(brush: Brush, body: Body, seconds: F64) {
+  swing = (body.walked * 0.6).sin() * body.stride
+  peck = max((seconds * 4.0 + body.spot.x).sin(), 0.0) * (1.0 - body.stride)
+  head = Point { x: 6.0 + swing + 2.0 * peck, y: -14.0 + 10.0 * peck }
+  brush.oval("#32281440", 0.0, 0.0, 7.0, 2.0)
+  paint_legs(brush, "#3a3030", 0.9, [-1.0, 1.0], 5.0, 2.0 * swing)
+  brush.line("#4aa3d8", 1.8, 3.5, -8.0, head.x, head.y)
+  brush.oval("#30364d", -1.0, -7.5, 6.2, 4.4)
+  brush.curve("#fff", 0.9, "M-5 -7h.1M-3 -9.5h.1M-2 -6h.1M0 -9h.1M1 -5.5h.1M3 -8h.1")
+  brush.oval("#d6ecf7", head.x, head.y, 1.9, 1.6)
+  brush.oval("#d8402c", head.x, head.y - 1.8, 0.9, 1.2)
 }

@@ -39,9 +39,18 @@ fn new_figure(species: Species, index: Int, spot: Point) -> Figure {
     :guineafowl => 4
   }
 
-  young =
-    List.filled_by(young_count, place => Body { spot: spot - Point { x: 40.0 * F64(place + 1) } })
+  young = List.filled_by(young_count, place => Body {
+    spot: spot - Point { x: spacing_of(species) * F64(place + 1) },
+  })
+
   Figure { species, body: Body { spot }, young }
+}
+
+// How far the young keep behind their mother and each other.
+table spacing_of(species: Species) -> F64 {
+  :rhino      => 36.0
+  :warthog    => 17.0
+  :guineafowl => 8.0
 }
 
 fn target_of(animal: Animal, index: Int, trails: Trails) -> Point {
@@ -82,7 +91,7 @@ fn Body.turn(edit self, facing: F64, seconds: F64) {
 }
 
 fn Figure.lead_young(edit self, seconds: F64) {
-  spacing = if @species == :rhino { 36.0 } else { 14.0 }
+  spacing = spacing_of(@species)
   var leader = @body.spot
   for edit body in @young {
     gap = (leader - body.spot).length()

@@ -74,7 +74,12 @@ pub fn Animal.set_off(edit self, places: [Piece], costs: Costs, edit luck: Rng) 
   @ticks_to_wait = 20 + luck.below(40)
 }
 
-pub fn Animal.skip_errands(edit self, count: Size) { @errand = (@errand + count) % errand_count }
+// Only a rhino keeps to the round. The small animals go wherever they please.
+pub fn Animal.choose_next_errand(edit self, edit luck: Rng) {
+  @skip_errands(if @species == :rhino { 1 } else { 1 + luck.below(errand_count - 1) })
+}
+
+fn Animal.skip_errands(edit self, count: Size) { @errand = (@errand + count) % errand_count }
 
 pub fn Animal.linger(edit self, edit luck: Rng) {
   @activity = :visiting

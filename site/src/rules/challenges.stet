@@ -27,7 +27,7 @@ pub table brief(challenge: Challenge) -> Str {
   :mirror      => "Everyone loves the old stump among the rocks. Get a stump of your own polished to a mirror."
   :crossroads  => "Get four trails to meet in one junction, out in the open."
   :two_rings   => "Give each of the two hills a loop of its own."
-  :network     => "Grow a network that has four junctions at once."
+  :network     => "Grow a network that has three junctions at once."
 }
 
 pub table hint(challenge: Challenge) -> Str {
@@ -39,7 +39,7 @@ pub table hint(challenge: Challenge) -> Str {
   :mirror      => "Fence the old stump off with thorns. A short round means more rubs in a day."
   :crossroads  => "Set the four pieces at the corners of a square, so that the walk from water to mud crosses the walk from stump to shade."
   :two_rings   => "A figure of eight will do it. Make the round cross itself between the hills."
-  :network     => "String the pieces out on both sides of one long road, so that each needs its own turning."
+  :network     => "String the pieces out on both sides of one long road, so that each needs its own turning. Don't count on a second stump, since they soon pick a favorite."
 }
 
 pub const nest_cell = at(21, 14)
@@ -58,7 +58,7 @@ pub fn progress(challenge: Challenge, survey: Survey, layout: Layout) -> Progres
     :mirror => tally(best_own_polish(layout), mirror_polish, "polish")
     :crossroads => tally(survey.most_ways(), 4, "ways meet")
     :two_rings => tally(rings, 2, "rings closed")
-    :network => tally(survey.junctions.size, 4, "junctions")
+    :network => tally(survey.junctions.size, 3, "junctions")
   }
 }
 

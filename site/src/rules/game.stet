@@ -21,9 +21,9 @@ pub type Game {
 }
 
 pub fn Game.new(challenge: Challenge) -> Game {
-  var savanna = Savanna(maps.layout_of(challenge), maps.herd)
-  for _ in 0..maps.head_start(challenge) * ticks_per_day { savanna.tick() }
-  Game { challenge, savanna }
+  var game = Game { challenge, savanna: Savanna(maps.layout_of(challenge), maps.herd) }
+  for _ in 0..maps.head_start(challenge) * ticks_per_day { game.tick() }
+  game
 }
 
 pub fn Game.day(self) -> Int { @savanna.day() - maps.head_start(@challenge) }
@@ -31,7 +31,9 @@ pub fn Game.survey(self) -> Survey { Survey(@savanna.trails(), @savanna.layout.p
 
 pub fn Game.tick(edit self) {
   @savanna.tick()
-  if @savanna.is_dawn() and @won_on_day is none { @judge() }
+  if not @savanna.is_dawn() { return }
+  @savanna.admit_newcomers()
+  if @won_on_day is none { @judge() }
 }
 
 fn Game.judge(edit self) {

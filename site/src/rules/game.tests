@@ -47,7 +47,8 @@ fn follow_hint(edit game: Game) {
     :network => {
       place_round(edit game, [(2, 14), (39, 14)])
       pass_days(edit game, 6)
-      place(edit game, :stump, [(6, 8), (21, 8)])
+      place(edit game, :stump, [(21, 8)])
+      place(edit game, :wallow, [(6, 8)])
       place(edit game, :shade, [(20, 21), (34, 21)])
     }
   }
@@ -78,6 +79,20 @@ test "a shape that's lost has to be held for three dawns all over again" {
   game.play(:place(:thicket, cut else panic("there's no room on the ring")))
   game.tick()
   expect game.dawns_held == 0 and game.won_on_day is none
+}
+
+test "small animals come only once there are trails, and then keep to them" {
+  var game = Game(:ring)
+  pass_days(edit game, 3)
+  expect game.savanna.animals.all(animal => animal.species == :rhino)
+  follow_hint(edit game)
+  pass_days(edit game, 12)
+  expect game.savanna.animals[7..9].map(animal => animal.species) == [:warthog, :guineafowl]
+  for _ in 0..5 * ticks_per_day {
+    game.tick()
+    trails = game.savanna.trails()
+    expect game.savanna.animals[7..9].all(animal => trails.has(animal.cell))
+  }
 }
 
 test "pieces run out, and come back when they're removed" {

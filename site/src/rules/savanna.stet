@@ -5,12 +5,17 @@ import ./grid { Cell }
 import ./ground { Ground, daily_fade }
 import ./layout { Layout }
 import ./pieces { mirror_polish }
-import ./terrain
+import ./terrain { Species }
 import ./trails { Trails }
 
 pub const ticks_per_day = 300
 
 const polish_per_rub = 2
+
+// The families of small animals, and how many paces of trail it takes to tempt each one in.
+const newcomers: List<(Species, Int)> = [
+  (:warthog, 25), (:guineafowl, 40), (:warthog, 70), (:guineafowl, 100),
+]
 
 pub type Savanna {
   pub readonly layout: Layout,
@@ -103,7 +108,7 @@ fn Savanna.decide(edit self, index: Int) {
     if animal.head_for(goal, costs) { return }
   }
 
-  if animal.activity == :visiting { animal.skip_errands(1) }
+  if animal.activity == :visiting { animal.choose_next_errand(edit @luck) }
   animal.set_off(@layout.pieces, costs, edit @luck)
 }
 
@@ -120,6 +125,17 @@ fn arrive(edit animal: Animal, edit piece: pieces.Piece, edit luck: Rng) {
   if animal.species == :rhino and piece.kind == :stump {
     piece.polish = min(piece.polish + polish_per_rub, mirror_polish)
   }
+}
+
+// Lets the next family in, if there's enough trail. It comes from the edge that's nearest a piece.
+pub fn Savanna.admit_newcomers(edit self) {
+  (species, length) = newcomers.get(@animals.count(animal => animal.species != :rhino)) else return
+  if @trails().length() < length { return }
+  lure = @layout.pieces.first_where(piece => piece.kind.is_visited())?.cell else return
+  blocked = @layout.blocked()
+  gate = grid.border.filter(cell => not blocked[cell]).min_by(cell => grid.distance(cell, lure))
+    else return
+  @animals.push(Animal(species, gate, 0))
 }
 
 // The old routes may no longer be the easiest, or even open, so every walker thinks again.
