@@ -1,6 +1,6 @@
 // The game that's being played, and the clock that drives it.
 import ./art/figures { Figure }
-import ./rules/game { Game }
+import ./rules/game { Game, Move }
 
 const ticks_per_second = 20.0
 
@@ -11,6 +11,8 @@ pub var cast: List<Figure> = []
 pub var seconds = 0.0
 
 pub live shapes = @current.survey()
+
+pub fn play(move: Move) { @current.play(move) }
 
 task keep_time {
   var last_frame = await Window.next_frame()

@@ -2,8 +2,12 @@
 import browser
 import ./art/brush { Brush, sharpness }
 import ./art/land
-import ./art/map
+import ./art/map { Point }
+import ./art/marks
 import ./art/scene { Scene }
+import ./caption { Caption }
+import ./hand
+import ./rules/grid
 import ./session
 
 fn paint_land(canvas: HTMLCanvasElement) {
@@ -20,9 +24,60 @@ fn paint_frames(canvas: HTMLCanvasElement) {
       seconds: session.seconds,
     }
 
-    frame.paint(Brush.fresh(canvas) else return)
+    paints = Brush.fresh(canvas) else return
+    frame.paint(paints)
+    if hand.preview is some(preview) { marks.paint_preview(paints, preview) }
   }
 }
+
+fn follow(event: PointerEvent) {
+  hand.point_at(map.cell_at(Point { x: event.x, y: event.y } * (map.width / event.width)))
+}
+
+fn nudge(across: Int, down: Int) {
+  from = hand.aim else grid.at(grid.columns / 2, grid.rows / 2)
+  column = (grid.column_of(from) + across).clamp(0, grid.columns - 1)
+  row = (grid.row_of(from) + down).clamp(0, grid.rows - 1)
+  hand.point_at(grid.at(column, row))
+}
+
+fn handle_key(event: KeyEvent) {
+  match event.key {
+    "ArrowLeft" => nudge(-1, 0)
+    "ArrowRight" => nudge(1, 0)
+    "ArrowUp" => nudge(0, -1)
+    "ArrowDown" => nudge(0, 1)
+    "Enter" | " " => if not event.repeat { hand.use_key() }
+    "Escape" => hand.cancel()
+    else => return
+  }
+
+  event.prevent_default()
+}
+
+// The pointer that's pressed. Any other, such as a second finger, is ignored until it's lifted.
+var pressed: Int? = none
+
+fn press(event: PointerEvent) {
+  if event.button != 0 or not is_heeded(event) { return }
+  @pressed = event.id
+  follow(event)
+  hand.press()
+}
+
+fn release(event: PointerEvent) {
+  if @pressed != event.id { return }
+  @pressed = none
+  hand.release()
+}
+
+fn abandon() {
+  @pressed = none
+  hand.cancel()
+  hand.point_at(none)
+}
+
+fn is_heeded(event: PointerEvent) -> Bool { @pressed is none or @pressed == event.id }
 
 pub view Stage() {
   <div class="stage">
@@ -36,9 +91,20 @@ pub view Stage() {
       id="map"
       width={map.width * sharpness}
       height={map.height * sharpness}
-      role="img"
-      aria-label="The savanna"
+      role="application"
+      tabindex="0"
+      aria-label="The savanna. The arrow keys aim, and Enter places, lifts or drops a piece."
+      class.over-piece={hand.piece_under is some(piece) and not piece.is_fixed}
+      class.carrying={hand.is_carrying}
+      on.pointerdown={press(event)}
+      on.pointermove={if is_heeded(event) { follow(event) }}
+      on.pointerup={release(event)}
+      on.pointerleave={if @pressed is none { abandon() }}
+      on.pointercancel={abandon()}
+      on.blur={abandon()}
+      on.keydown={handle_key(event)}
       on.mount={await paint_frames(element)}
     ></canvas>
+    if hand.aim is some(cell) { <p class="caption"><Caption cell={cell}/></p> }
   </div>
 }

@@ -30,7 +30,7 @@ pub fn Brush.at(self, point: Point, draw: fn(), size: F64 = 1.0) {
 
 pub fn Brush.faded(self, opacity: F64, draw: fn()) {
   @pen.save()
-  @pen.global_alpha = opacity
+  @pen.global_alpha = @pen.global_alpha * opacity
   draw()
   @pen.restore()
 }

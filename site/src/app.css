@@ -1,0 +1,17 @@
+/* The map is as wide as it can be while it and its tools still fit the window's height. */
+main {
+  display: grid;
+  grid-template-columns: minmax(0, max(560px, (100dvh - 170px) * 1020 / 640)) 300px;
+  justify-content: center;
+  align-items: start;
+  gap: 12px 16px;
+  padding: 14px 16px;
+}
+
+header { grid-column: 1 / -1; display: flex; flex-wrap: wrap; align-items: center; gap: 8px 14px; }
+h1 { margin-inline-end: auto; font-size: 1.8rem; color: #4a2a14; }
+.board { display: grid; gap: 12px; }
+
+@media (max-width: 860px) {
+  main { grid-template-columns: minmax(0, 1fr); padding: 8px; }
+}

@@ -1,0 +1,26 @@
+// Says what the pointer is over.
+import ./hand
+import ./rules/grid { Cell }
+import ./rules/terrain { tall_grass, tallest_grass }
+import ./rules/trails { Trails }
+import ./session
+
+fn name_of_ground(trails: Trails, cell: Cell) -> Str {
+  if trails.is_highway(cell) { return "Highway" }
+  if trails.has(cell) { return "Trail" }
+  if trails.wear[cell] > 0 { return "Flattened grass" }
+  if tall_grass[cell] > tallest_grass / 2 { "Tall grass" } else { "Short grass" }
+}
+
+pub view Caption(cell: Cell) {
+  if hand.piece_under is some(piece) {
+    <b aria-live="polite">{piece.kind.label}</b>
+    if piece.kind == :stump { " · polish {piece.polish}" }
+    if piece.is_fixed { " · fixed" } else if hand.tool != :remove { " · drag to move" }
+  } else if session.current.savanna.layout.blocked()[cell] {
+    <b aria-live="polite">"Rocks"</b>
+  } else {
+    <b aria-live="polite">{name_of_ground(session.shapes.trails, cell)}</b>
+    " · wear {session.shapes.trails.wear[cell]}"
+  }
+}

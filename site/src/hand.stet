@@ -1,0 +1,100 @@
+// The player's hand: the tool that's chosen, where it's pointing, and what it's holding.
+import widgets/toasts
+import ./art/marks { Preview }
+import ./rules/game { Move }
+import ./rules/grid { Cell }
+import ./rules/layout { Refusal }
+import ./rules/pieces { Kind, Piece }
+import ./session
+
+pub type Tool = place(Kind) | remove
+
+// What a press has begun. Thorns are planted as the pointer goes, and the rest waits for its
+// release.
+type Grip = empty | pressing | touching(Piece) | carrying(Piece) | hedging
+
+pub var tool = Tool.place(:waterhole)
+pub var aim: Cell? = none
+var grip = Grip.empty
+
+pub live is_carrying = @grip is :carrying(_)
+pub live piece_under = piece_at_aim()
+pub live preview = preview_at_aim()
+
+fn piece_at_aim() -> Piece? { session.current.savanna.layout.piece_over(try @aim) }
+
+// The move that letting go here would make.
+fn intended_move() -> Move? {
+  cell = try @aim
+  if @grip is :carrying(piece) { return :move(piece.cell, cell) }
+  match @tool {
+    :place(kind) => :place(kind, cell)
+    :remove => :remove(@piece_under?.cell else cell)
+  }
+}
+
+fn preview_at_aim() -> Preview? {
+  cell = try @aim
+  is_allowed = session.current.allows(try intended_move())
+  if @grip is :carrying(piece) { return :ghost(Piece { ..piece, cell }, is_allowed) }
+  if @piece_under is some(piece) { return :outline(piece.cell, not piece.is_fixed) }
+  match @tool {
+    :place(kind) if session.current.left_to_place(kind) > 0 =>
+      :ghost(Piece { kind, cell }, is_allowed)
+    else => :spot(cell)
+  }
+}
+
+pub fn choose(chosen: Tool) {
+  @tool = chosen
+  @grip = :empty
+}
+
+pub fn point_at(cell: Cell?) {
+  // A piece isn't lifted until it's dragged, so a plain click doesn't nudge it.
+  if @grip is :touching(piece) and cell != @aim { lift(copy piece) }
+  @aim = cell
+  if @grip == :hedging { _ = plant_if_allowed() }
+}
+
+pub fn press() {
+  if @is_carrying { return }
+  if @tool != :remove and @piece_under is some(piece) {
+    @grip = :touching(piece)
+  } else if @tool == :place(:thicket) and plant_if_allowed() {
+    @grip = :hedging
+  } else {
+    @grip = :pressing
+  }
+}
+
+pub fn release() {
+  if (@grip == :pressing or @is_carrying) and intended_move() is some(move) { play(move) }
+  @grip = :empty
+}
+
+// A key can't drag, so one press of it lifts a piece, and the next puts it down.
+pub fn use_key() {
+  press()
+  if @grip is :touching(piece) { lift(copy piece) } else { release() }
+}
+
+fn lift(piece: Piece) {
+  @grip = if piece.is_fixed { :empty } else { :carrying(piece) }
+  if piece.is_fixed { explain(:fixed) }
+}
+
+pub fn cancel() { @grip = :empty }
+
+fn plant_if_allowed() -> Bool {
+  move = intended_move() else return false
+  if not session.current.allows(move) { return false }
+  play(move)
+  true
+}
+
+fn play(move: Move) {
+  session.play(move) catch refusal { explain(refusal) }
+}
+
+fn explain(refusal: Refusal) { toasts.show(refusal.message, duration: 3s) }

@@ -1,0 +1,84 @@
+import test_tabs { BrowserTab, css }
+import ./player { click_map, open_page, put, text_of }
+
+with test_tabs
+
+// What the page says is at a cell.
+fn look(tab: BrowserTab, column: Int, row: Int) -> Text {
+  player.aim(tab, column, row)
+  text_of(tab, ".caption b")
+}
+
+test "a click places the chosen piece, once, and Remove takes it back" {
+  tab = open_page()
+  put(tab, "Wallow", 4, 19)
+  click_map(tab, 4, 19)
+  expect text_of(tab, "#left-wallow") == "3 left" and look(tab, 4, 19) == "Wallow"
+  put(tab, "Remove", 5, 19)
+  expect text_of(tab, "#left-wallow") == "4 left" and look(tab, 4, 19) != "Wallow"
+}
+
+test "a piece that doesn't fit isn't spent, and the page says why" {
+  tab = open_page()
+  put(tab, "Stump", 27, 15)
+  expect tab.is_visible("That's too near the rocks.") and text_of(tab, "#left-stump") == "4 left"
+}
+
+test "a piece can be dragged, and a plain click doesn't nudge it" {
+  tab = open_page()
+  click_map(tab, 8, 11)
+  expect look(tab, 6, 11) == "Waterhole"
+  tab.pointer_down()
+  player.aim(tab, 4, 19)
+  tab.pointer_up()
+  expect look(tab, 4, 19) == "Waterhole" and look(tab, 7, 11) != "Waterhole"
+  expect text_of(tab, "#left-waterhole") == "4 left"
+}
+
+test "a drag that's called off, or ends somewhere bad, leaves the piece where it was" {
+  tab = open_page()
+  for ending in ["escape", "rocks", "outside"] {
+    player.aim(tab, 7, 11)
+    tab.pointer_down()
+    player.aim(tab, 4, 19)
+    match ending {
+      "escape" => tab.press("escape")
+      "rocks" => player.aim(tab, 27, 15)
+      else => tab.point_at(css("h1"), 5.0, 5.0)
+    }
+
+    tab.pointer_up()
+    expect look(tab, 7, 11) == "Waterhole" and text_of(tab, "#left-waterhole") == "4 left"
+  }
+}
+
+test "dragging thorns plants a hedge, until the button is let go" {
+  tab = open_page()
+  tab.click("Thorns")
+  player.aim(tab, 26, 2)
+  tab.pointer_down()
+  for column in 27..=32 { player.aim(tab, column, 2) }
+  tab.pointer_up()
+  player.aim(tab, 35, 2)
+  expect text_of(tab, "#left-thicket") == "24 left"
+}
+
+test "a touch that the browser takes over places nothing" {
+  tab = open_page()
+  tab.finger_down(css("#map"), 100.0, 400.0)
+  tab.cancel_touch()
+  expect text_of(tab, "#left-waterhole") == "4 left"
+  tab.finger_down(css("#map"), 100.0, 400.0)
+  tab.finger_up()
+  expect text_of(tab, "#left-waterhole") == "3 left"
+}
+
+test "the keyboard can place a piece, and carry it" {
+  tab = open_page()
+  tab.focus(css("#map"))
+  for _ in 0..6 { tab.press("down") }
+  tab.press("enter")
+  expect text_of(tab, "#left-waterhole") == "3 left"
+  for key in ["enter", "down", "down", "enter"] { tab.press(key) }
+  expect look(tab, 21, 23) == "Waterhole" and look(tab, 21, 21) != "Waterhole"
+}

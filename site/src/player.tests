@@ -1,0 +1,34 @@
+// What the page tests do with the mouse.
+import test_tabs { BrowserTab, css, open_blank_tab }
+import ./art/map
+import ./rules/grid { Cell, at }
+
+// A low frame rate keeps long waits cheap.
+pub fn open_page() -> BrowserTab {
+  tab = open_blank_tab()
+  tab.set_frame_rate(4)
+  tab.visit("/")
+  tab
+}
+
+pub fn pixel_of(tab: BrowserTab, point: map.Point) -> map.Point {
+  point * (tab.bounding_box(css("#map")).width / map.width)
+}
+
+pub fn aim(tab: BrowserTab, column: Int, row: Int) {
+  pixel = pixel_of(tab, map.centers[at(column, row)])
+  tab.point_at(css("#map"), pixel.x, pixel.y)
+}
+
+pub fn click_map(tab: BrowserTab, column: Int, row: Int) {
+  aim(tab, column, row)
+  tab.pointer_down()
+  tab.pointer_up()
+}
+
+pub fn put(tab: BrowserTab, tool: Str, column: Int, row: Int) {
+  tab.click(tool)
+  click_map(tab, column, row)
+}
+
+pub fn text_of(tab: BrowserTab, selector: Str) -> Text { tab.texts(css(selector)).join(" | ") }

@@ -1,0 +1,31 @@
+.tools { display: flex; justify-content: center; gap: 8px; }
+
+button {
+  display: flex;
+  flex: 1 1 0;
+  flex-wrap: wrap;
+  align-items: center;
+  justify-content: center;
+  gap: 0 4px;
+  min-width: 0;
+  max-width: 170px;
+  padding: 7px 4px;
+  border-radius: 12px;
+  background: var(--paper);
+  box-shadow: inset 0 0 0 1px var(--edge);
+}
+
+button:hover { background: white; }
+button[aria-pressed="true"] { background: #ffefc4; box-shadow: inset 0 0 0 2.5px var(--primary); }
+
+.picture { display: grid; place-items: center; width: 60px; max-width: 100%; aspect-ratio: 15 / 11; font-size: 1.5rem; }
+.spent .picture { opacity: 0.4; }
+.name { font-weight: 600; line-height: 1.2; text-align: start; }
+small { display: block; font-weight: 400; }
+
+@media (max-width: 1180px) {
+  .tools { gap: 4px; }
+  button { align-content: start; }
+  .name { width: 100%; font-size: 0.66rem; text-align: center; white-space: nowrap; }
+  small { font-size: inherit; }
+}

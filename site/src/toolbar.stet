@@ -1,0 +1,78 @@
+// The buttons that choose what a click on the map does.
+import browser
+import icons { Icon }
+import ./art/brush { Brush }
+import ./art/map { Point }
+import ./art/scenery
+import ./hand
+import ./rules/maps
+import ./rules/pieces { Kind, Piece }
+import ./session
+
+table tip(kind: Kind) -> Str {
+  :waterhole => "A rhino's round begins with a drink."
+  :wallow    => "After a drink comes a roll in the mud."
+  :stump     => "After the mud comes a scratch. Each one adds to the stump's polish."
+  :shade     => "After a scratch comes a nap."
+  :thicket   => "Nothing walks through thorns. Drag to plant a hedge."
+}
+
+// Where a piece stands on its button, and how large it's drawn.
+table portrait(kind: Kind) -> (F64, F64) {
+  :waterhole or :wallow or :thicket => (23.0, 0.6)
+  :stump                            => (33.0, 0.95)
+  :shade                            => (37.0, 0.52)
+}
+
+fn paint_portrait(canvas: HTMLCanvasElement, kind: Kind) {
+  small = Brush.fresh(canvas) else return
+  (y, size) = portrait(kind)
+  piece = Piece { kind, cell: 0, polish: 40 }
+  small.at(Point { x: 30.0, y }, size: size, () => {
+    if kind is :stump | :shade {
+      scenery.paint_upright(small, piece, 0.0)
+    } else {
+      scenery.paint_whole(small, piece)
+    }
+  })
+}
+
+pub view Toolbar() {
+  <div class="tools" role="group" aria-label="Tools">
+    for kind in Kind.all {
+      if maps.allowance(session.current.challenge, kind) > 0 { <PieceButton kind={kind}/> }
+    }
+    <button
+      class="plain"
+      aria-pressed={hand.tool == :remove}
+      data-tip="Take a piece away. Its trails stay until they grass over."
+      on.click={hand.choose(:remove)}
+    >
+      <span class="picture"><Icon name={icons.shovel}/></span>
+      <span class="name">"Remove"</span>
+    </button>
+  </div>
+}
+
+view PieceButton(kind: Kind) {
+  live left = session.current.left_to_place(kind)
+
+  <button
+    class="plain"
+    class.spent={@left == 0}
+    aria-label={kind.label}
+    aria-describedby="left-{kind.name}"
+    aria-pressed={hand.tool == :place(kind)}
+    data-tip={tip(kind)}
+    on.click={hand.choose(:place(kind))}
+  >
+    <canvas
+      class="picture"
+      width="120"
+      height="88"
+      aria-hidden="true"
+      on.mount={paint_portrait(element, kind)}
+    ></canvas>
+    <span class="name">{kind.label} <small id="left-{kind.name}">"{@left} left"</small></span>
+  </button>
+}
