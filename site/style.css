@@ -9,4 +9,12 @@
   --radius: 10px;
 }
 
-body { background: #f2e7c9; }
+html, body, main { background: #f2e7c9; }
+h2, h3 { font-family: var(--font-heading); }
+
+.sheet {
+  padding: 10px 14px;
+  border-radius: 14px;
+  background: var(--paper);
+  box-shadow: inset 0 0 0 1px var(--edge);
+}

@@ -1,6 +1,8 @@
+import widgets/dialog
 import widgets/toasts
 import widgets/tooltips
-import ./session
+import ./clock { ClockBar }
+import ./goal { Goal }
 import ./stage { Stage }
 import ./toolbar { Toolbar }
 
@@ -8,9 +10,11 @@ view Page() {
   <main class="light">
     <header>
       <h1>"Paths the Rhinos Made"</h1>
-      <p id="day">"Day {session.current.day()}"</p>
+      <ClockBar/>
     </header>
     <div class="board"><Stage/><Toolbar/></div>
+    <aside><Goal/></aside>
+    <dialog.ConfirmDialog/>
     <toasts.ToastList/>
     <tooltips.Tooltips/>
   </main>

@@ -13,7 +13,7 @@ pub type Tool = place(Kind) | remove
 // release.
 type Grip = empty | pressing | touching(Piece) | carrying(Piece) | hedging
 
-pub var tool = Tool.place(:waterhole)
+pub var tool = first_tool()
 pub var aim: Cell? = none
 var grip = Grip.empty
 
@@ -48,6 +48,15 @@ fn preview_at_aim() -> Preview? {
 pub fn choose(chosen: Tool) {
   @tool = chosen
   @grip = :empty
+}
+
+// Empties the hand for a new map.
+pub fn reset() { choose(first_tool()) }
+
+fn first_tool() -> Tool { :place(first_in_stock() else :thicket) }
+
+fn first_in_stock() -> Kind? {
+  Kind.all.first_where(kind => session.current.left_to_place(kind) > 0)
 }
 
 pub fn point_at(cell: Cell?) {
@@ -94,7 +103,14 @@ fn plant_if_allowed() -> Bool {
 }
 
 fn play(move: Move) {
-  session.play(move) catch refusal { explain(refusal) }
+  session.play(move) catch refusal { return explain(refusal) }
+
+  // Placing the last of one piece takes up the next, though thorns have to be asked for.
+  if move is :place(kind, _) and session.current.left_to_place(kind) == 0 {
+    if first_in_stock() is some(next) and next.is_visited() and kind.is_visited() {
+      @tool = :place(next)
+    }
+  }
 }
 
 fn explain(refusal: Refusal) { toasts.show(refusal.message, duration: 3s) }

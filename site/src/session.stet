@@ -1,18 +1,36 @@
 // The game that's being played, and the clock that drives it.
 import ./art/figures { Figure }
+import ./rules/challenges { Challenge }
 import ./rules/game { Game, Move }
 
 const ticks_per_second = 20.0
 
+pub const speeds = [1, 4, 12]
+
 pub var current = Game(:open)
 pub var cast: List<Figure> = []
+pub var speed = 1
+pub var is_paused = false
 
 // The real time for which the savanna has been running.
 pub var seconds = 0.0
 
+pub live challenge = @current.challenge
 pub live shapes = @current.survey()
 
 pub fn play(move: Move) { @current.play(move) }
+
+pub fn begin(chosen: Challenge) {
+  @current = Game(chosen)
+  @cast = []
+}
+
+pub fn toggle_pause() { @is_paused = not @is_paused }
+
+pub fn set_speed(chosen: Int) {
+  @speed = chosen
+  @is_paused = false
+}
 
 task keep_time {
   var last_frame = await Window.next_frame()
@@ -21,15 +39,15 @@ task keep_time {
     now = await Window.next_frame()
 
     // A hidden tab gets no frames, so a long gap counts as a short one.
-    elapsed = min(now - last_frame, 250.0) / 1000.0
+    elapsed = if @is_paused { 0.0 } else { min(now - last_frame, 250.0) / 1000.0 }
     last_frame = now
     @seconds += elapsed
-    ticks_due += elapsed * ticks_per_second
+    ticks_due += elapsed * F64(@speed) * ticks_per_second
     while ticks_due >= 1.0 {
       ticks_due -= 1.0
       @current.tick()
     }
 
-    figures.follow(edit @cast, @current.savanna.animals, @shapes.trails, elapsed)
+    figures.follow(edit @cast, @current.savanna.animals, @shapes.trails, elapsed * F64(@speed))
   }
 }

@@ -84,6 +84,7 @@ pub view Stage() {
     <canvas
       width={map.width * sharpness}
       height={map.height * sharpness}
+      key={session.challenge}
       aria-hidden="true"
       on.mount={paint_land(element)}
     ></canvas>

@@ -1,0 +1,14 @@
+section :global([role="tablist"]) { gap: 0; }
+section :global([role="tab"]) { flex: 1; justify-content: center; min-width: 0; padding-inline: 0; }
+
+.brief { display: grid; gap: 8px; padding-top: 10px; }
+.brief > * { margin: 0; }
+h2 { font-size: 1.3rem; }
+.hint { padding-inline-start: 10px; border-inline-start: 3px solid #e8961e; font-style: italic; }
+
+.standing { padding: 8px 12px; border-radius: 10px; background: #f4ead0; }
+.won { background: #dcecc0; color: #2c5318; font-size: 1.1rem; text-align: center; }
+
+.dawns { display: flex; align-items: center; gap: 4px; color: #bfae84; }
+.dawns small { margin-inline-start: 4px; }
+.lit { color: #d2690a; }

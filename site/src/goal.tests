@@ -1,0 +1,52 @@
+import test_tabs { becomes_true, wait }
+import ./player { click_map, open_page, put, text_of }
+
+with test_tabs
+
+test "the first challenge is played to its end, and leads to the second" {
+  set_time_limit(120s)
+  tab = open_page()
+  tab.click("Try the challenges")
+  expect text_of(tab, "#progress") == "0 of 20 paces of trail"
+  click_map(tab, 35, 15)
+  expect text_of(tab, "#left-wallow") == "0 left"
+  tab.click("12×")
+  expect becomes_true(10s, () => text_of(tab, "#held") == "Held for 2 of 3 dawns")
+  expect text_of(tab, "#progress") == "20 of 20 paces of trail"
+    and not tab.is_visible("Next challenge")
+  expect becomes_true(2s, () => tab.is_visible("Next challenge"))
+  expect text_of(tab, "#progress") == "Done on {text_of(tab, "#day").lower_ascii()}!"
+  tab.click("Next challenge")
+  expect text_of(tab, "#progress") == "0 of 3 ways meet" and text_of(tab, "#day") == "Day 1"
+}
+
+test "a challenge's own waterhole can't be removed or dragged" {
+  tab = open_page()
+  tab.click("Ring around the hill")
+  player.aim(tab, 9, 15)
+  tab.pointer_down()
+  player.aim(tab, 9, 22)
+  tab.pointer_up()
+  expect tab.is_visible("That one belongs to the challenge, and stays put.")
+  put(tab, "Remove", 9, 15)
+  expect text_of(tab, ".caption") == "Waterhole · fixed"
+}
+
+test "starting over asks first, and then gives the pieces back" {
+  tab = open_page()
+  tab.click("Crossroads")
+  put(tab, "Stump", 20, 15)
+  tab.click("Start over")
+  tab.click("Cancel")
+  expect text_of(tab, "#left-stump") == "0 left"
+  tab.click("Start over")
+  tab.click("Start again")
+  expect text_of(tab, "#left-stump") == "1 left"
+}
+
+test "placing the last of one piece takes up the next" {
+  tab = open_page()
+  tab.click("Where three ways meet")
+  for column in [10, 20, 30, 35] { click_map(tab, column, 15) }
+  expect text_of(tab, ".tools small") == "0 left | 0 left | 0 left | 6 left"
+}
