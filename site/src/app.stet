@@ -3,6 +3,7 @@ import widgets/toasts
 import widgets/tooltips
 import ./clock { ClockBar }
 import ./goal { Goal }
+import ./notes { FieldNotes }
 import ./stage { Stage }
 import ./toolbar { Toolbar }
 
@@ -13,7 +14,7 @@ view Page() {
       <ClockBar/>
     </header>
     <div class="board"><Stage/><Toolbar/></div>
-    <aside><Goal/></aside>
+    <aside><Goal/><FieldNotes/></aside>
     <dialog.ConfirmDialog/>
     <toasts.ToastList/>
     <tooltips.Tooltips/>

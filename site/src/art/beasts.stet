@@ -107,3 +107,19 @@ fn paint_guineafowl(brush: Brush, body: Body, seconds: F64) {
   brush.oval("#d6ecf7", head.x, head.y, 1.9, 1.6)
   brush.oval("#d8402c", head.x, head.y - 1.8, 0.9, 1.2)
 }
+
+pub fn paint_nesting_ostrich(brush: Brush, seconds: F64) {
+  brush.blob("#8f7440", 0.0, 0.0, 27.0, 11.0, 1)
+  brush.blob("#c2a565", 0.0, -1.0, 22.0, 8.0, 2)
+  for x in [12.0, 18.0, -16.0] { brush.oval(ivory, x, -1.0, 3.6, 4.4) }
+  brush.shape("#e9e0d2", "M-12 -13Q-22 -22 -25 -13Q-22 -6 -12 -6Z")
+  brush.oval("#6d5c52", -2.0, -8.0, 14.0, 9.0)
+  brush.curve("#a3928a", 1.2, "M-11 -8Q-4 -1 4 -8M-9 -11Q-4 -6 2 -11")
+  brush.at(Point { x: 9.0, y: -10.0 }, () => {
+    brush.pen.rotate(0.1 * seconds.sin())
+    brush.curve("#d9b5a5", 3.4, "M0 0Q7 -5 4 -15Q2 -22 4 -27")
+    brush.shape("#e08f5a", "M7 -30L14 -27L7 -26Z")
+    brush.oval("#d9b5a5", 5.0, -28.0, 3.8, 3.0)
+    brush.oval("#1d1512", 6.0, -29.0, 1.0, 1.0)
+  })
+}

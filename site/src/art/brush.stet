@@ -93,3 +93,11 @@ pub fn Brush.glow(self, rgb: Str, opacity: F64, center: Point, radius: F64) {
   @pen.fill_style = fading
   @pen.fill_rect(center.x - radius, center.y - radius, 2.0 * radius, 2.0 * radius)
 }
+
+// Writes text that's centered on the origin.
+pub fn Brush.write(self, color: Str, height: Int, text: Str) {
+  @pen.fill_style = color
+  @pen.font = "bold {height}px system-ui, sans-serif"
+  @pen.text_align = :center
+  @pen.fill_text(text, 0, F64(height) * 0.36)
+}

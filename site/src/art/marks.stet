@@ -1,10 +1,13 @@
 // Paints the marks that are for the player, and aren't part of the savanna.
 import browser
 import math { tau }
+import ../rules/challenges { nest_cell, nest_radius }
 import ../rules/grid { Cell }
 import ../rules/pieces { Piece }
+import ../rules/survey { Survey }
 import ./brush { Brush }
 import ./map
+import ./roads
 import ./scenery
 
 // What shows under the pointer: a piece that would go there, one that's there already, or a dot.
@@ -37,5 +40,40 @@ fn paint_circle(brush: Brush, cell: Cell, radius: F64, color: Str) {
   brush.at(map.centers[cell], () => {
     brush.pen.set_line_dash([5, 6])
     brush.stroke(color, 2.0, () => brush.pen.arc(0, 0, radius, 0, tau))
+  })
+}
+
+// Wildflowers come up inside each loop, so that the player can see that it has closed.
+pub fn paint_loops(brush: Brush, survey: Survey, blocked: [Bool]) {
+  for inside in survey.loops {
+    for cell in inside.filter(it => not blocked[it]) {
+      color = ["#d4509a", "#8f5fd0", "#f59ac0"][cell * cell % 7 % 3]
+      brush.at(map.centers[cell] + map.around(F64(cell) * 0.382, 5.0), () => {
+        brush.curve(color, 2.6, "M0 -2.2V2.2M-2.2 0H2.2")
+        brush.oval("#ffe680", 0.0, 0.0, 1.1, 1.1)
+      })
+    }
+  }
+}
+
+// Circles each junction, and says how many ways it has.
+pub fn paint_junctions(brush: Brush, survey: Survey) {
+  for junction in survey.junctions {
+    brush.at(roads.spot_of(survey.trails, junction.cell), () => {
+      brush.stroke("{chalk}c0", 1.5, () => brush.pen.arc(0, 0, 13, 0, tau))
+      brush.oval(chalk, 0.0, 0.0, 8.5, 8.5)
+      brush.write("#7a3c16", 12, "{junction.ways}")
+    })
+  }
+}
+
+// The ostrich's patch is painted cell by cell, so that its edge is just where the judge has it.
+pub fn paint_nest_patch(brush: Brush) {
+  brush.fill("#fff3c455", () => {
+    for cell in grid.within(nest_cell, nest_radius) {
+      center = map.centers[cell]
+      brush.pen.move_to(center.x, center.y)
+      brush.pen.arc(center.x, center.y, 15.5, 0, tau)
+    }
   })
 }

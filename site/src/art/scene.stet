@@ -1,10 +1,12 @@
 // Paints one frame of everything that moves or changes.
+import ../rules/challenges { nest_cell }
 import ../rules/game { Game }
 import ../rules/survey { Survey }
 import ./beasts
 import ./brush { Brush }
 import ./figures { Body, Figure }
 import ./map { Point }
+import ./marks
 import ./roads
 import ./scenery
 
@@ -13,9 +15,17 @@ pub data Scene { game: read Game, survey: read Survey, figures: [Figure], second
 
 // Something that stands up, and so can be in front of something else.
 data Upright { spot: Point, size: F64 = 1.0, subject: Subject }
-type Subject = piece(index: Int) | animal(index: Int, body: Body)
+type Subject = piece(index: Int) | animal(index: Int, body: Body) | ostrich
 
 pub fn Scene.paint(self, brush: Brush) {
+  if @game.challenge == :nest { marks.paint_nest_patch(brush) }
+  marks.paint_loops(brush, @survey, @game.savanna.layout.blocked())
+  @paint_ground(brush)
+  marks.paint_junctions(brush, @survey)
+  @paint_uprights(brush)
+}
+
+fn Scene.paint_ground(self, brush: Brush) {
   pieces = @game.savanna.layout.pieces
   for piece in pieces {
     brush.at(map.centers[piece.cell], () => scenery.paint_bed(brush, piece))
@@ -25,11 +35,15 @@ pub fn Scene.paint(self, brush: Brush) {
   for piece in pieces {
     brush.at(map.centers[piece.cell], () => scenery.paint_wash(brush, piece, @seconds))
   }
+}
 
+fn Scene.paint_uprights(self, brush: Brush) {
+  pieces = @game.savanna.layout.pieces
   for upright in @uprights().sorted_by(it => it.spot.y.to_int_clamped()) {
     brush.at(upright.spot, size: upright.size, () => match upright.subject {
       :piece(index) => scenery.paint_upright(brush, pieces[index], @seconds)
       :animal(index, body) => beasts.paint(brush, @figures[index], body, @seconds)
+      :ostrich => beasts.paint_nesting_ostrich(brush, @seconds)
     })
   }
 }
@@ -45,6 +59,10 @@ fn Scene.uprights(self) -> List<Upright> {
     for body in figure.young {
       uprights.push(Upright { spot: body.spot, size: 0.58, subject: :animal(index, body) })
     }
+  }
+
+  if @game.challenge == :nest {
+    uprights.push(Upright { spot: map.centers[nest_cell], subject: :ostrich })
   }
 
   uprights

@@ -23,7 +23,7 @@ pub table brief(challenge: Challenge) -> Str {
   :first_trail => "The herd has water, and wants mud. Put down a wallow, and get 20 paces of trail worn."
   :three_ways  => "Get three trails to meet in a junction, out in the open."
   :ring        => "Get the rhinos to wear an unbroken ring around the hill."
-  :nest        => "An ostrich has nested by the road. Let her circle grass over, but keep a trail from the water to the mud."
+  :nest        => "An ostrich has nested by the road. Let her pale patch grass over, but keep a trail from the water to the mud."
   :mirror      => "Everyone loves the old stump among the rocks. Get a stump of your own polished to a mirror."
   :crossroads  => "Get four trails to meet in one junction, out in the open."
   :two_rings   => "Give each of the two hills a loop of its own."
@@ -35,7 +35,7 @@ pub table hint(challenge: Challenge) -> Str {
   :first_trail => "Put the wallow on the far side of the map. It takes a few rhinos to make a trail, so try a faster speed."
   :three_ways  => "Let one long road wear in first. Then put the third piece well off to one side of its middle."
   :ring        => "Spread the three pieces evenly around the hill, so that going on is always easier than going back."
-  :nest        => "Old habits are strong. Curve a hedge halfway around the circle, and leave no gaps."
+  :nest        => "Old habits are strong. Curve a hedge halfway around her patch, and leave no gaps."
   :mirror      => "Fence the old stump off with thorns. A short round means more rubs in a day."
   :crossroads  => "Set the four pieces at the corners of a square, so that the walk from water to mud crosses the walk from stump to shade."
   :two_rings   => "A figure of eight will do it. Make the round cross itself between the hills."
@@ -75,7 +75,7 @@ fn nest_progress(survey: Survey, layout: Layout) -> Progress {
   if inside > 0 {
     return Progress {
       is_met: false,
-      summary: "{inside.with_noun("pace", "paces")} of trail in the circle",
+      summary: "{inside.with_noun("pace", "paces")} of trail in her patch",
     }
   }
 

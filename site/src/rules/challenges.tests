@@ -37,9 +37,9 @@ test "one loop around both hills isn't a loop for each" {
   expect judged(:two_rings, ring(at(20, 15), 13) + down(20, 2, 28)).0
 }
 
-test "the nest needs both a clear circle and a way around it" {
+test "the nest needs both a clear patch and a way around it" {
   around = down(6, 15, 20) + across(20, 6, 35) + down(35, 15, 20)
-  expect judged(:nest, around + across(14, 6, 35)) == (false, "9 paces of trail in the circle")
+  expect judged(:nest, around + across(14, 6, 35)) == (false, "9 paces of trail in her patch")
   expect judged(:nest, across(20, 6, 35)) == (false, "No trail joins water and mud")
   expect judged(:nest, around).0
 }

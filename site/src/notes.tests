@@ -1,0 +1,27 @@
+import test_tabs
+import ./player { open_page, put, text_of }
+import ./rules/game { Game }
+
+with test_tabs
+
+test "the notes count the first screen's trails, shapes, stump and animals" {
+  start = Game(:open)
+  wear = start.savanna.ground.wear
+  tab = open_page()
+  tab.click("Pause")
+  expect text_of(tab, "#trail") == "{wear.count(it => it >= 24)}"
+  expect text_of(tab, "#highway") == "{wear.count(it => it >= 120)}"
+
+  // These were counted by eye, in a picture of the page.
+  expect text_of(tab, "#junctions") == "3" and text_of(tab, "#loops") == "2"
+  expect text_of(tab, ".stump") == "Favorite stump: Gleaming"
+  expect text_of(tab, "#company") == "Moved in: 2 warthog families and 1 flock of guineafowl."
+}
+
+test "a fresh map has nothing to count" {
+  tab = open_page()
+  tab.click("Crossroads")
+  put(tab, "Stump", 20, 15)
+  expect text_of(tab, "dd") == "0 | 0 | 0 | 0" and text_of(tab, ".stump") == "Stump: Rough bark"
+  expect text_of(tab, "#company") == "Smaller animals will come once there are trails."
+}
