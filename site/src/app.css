@@ -14,4 +14,7 @@ h1 { margin-inline-end: auto; font-size: 1.8rem; color: #4a2a14; }
 
 @media (max-width: 860px) {
   main { grid-template-columns: minmax(0, 1fr); padding: 8px; }
+  h1 { font-size: 1.5rem; }
+  aside { display: contents; }
+  aside > :global(:first-child) { grid-row: 2; }
 }

@@ -1,5 +1,4 @@
 // The game that's being played, and the clock that drives it.
-import ./art/figures { Figure }
 import ./rules/challenges { Challenge }
 import ./rules/game { Game, Move }
 
@@ -8,11 +7,13 @@ const ticks_per_second = 20.0
 pub const speeds = [1, 4, 12]
 
 pub var current = Game(:open)
-pub var cast: List<Figure> = []
 pub var speed = 1
 pub var is_paused = false
 
-// The real time for which the savanna has been running.
+// This goes up whenever another game takes the stage.
+pub var showing = 0
+
+// The time that has passed on the savanna, which runs faster at a higher speed.
 pub var seconds = 0.0
 
 pub live challenge = @current.challenge
@@ -22,7 +23,7 @@ pub fn play(move: Move) { @current.play(move) }
 
 pub fn begin(chosen: Challenge) {
   @current = Game(chosen)
-  @cast = []
+  @showing += 1
 }
 
 pub fn toggle_pause() { @is_paused = not @is_paused }
@@ -39,15 +40,13 @@ task keep_time {
     now = await Window.next_frame()
 
     // A hidden tab gets no frames, so a long gap counts as a short one.
-    elapsed = if @is_paused { 0.0 } else { min(now - last_frame, 250.0) / 1000.0 }
+    elapsed = if @is_paused { 0.0 } else { min(now - last_frame, 250.0) / 1000.0 * F64(@speed) }
     last_frame = now
     @seconds += elapsed
-    ticks_due += elapsed * F64(@speed) * ticks_per_second
+    ticks_due += elapsed * ticks_per_second
     while ticks_due >= 1.0 {
       ticks_due -= 1.0
       @current.tick()
     }
-
-    figures.follow(edit @cast, @current.savanna.animals, @shapes.trails, elapsed * F64(@speed))
   }
 }

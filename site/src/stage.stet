@@ -1,6 +1,7 @@
 // The map. The land has a canvas of its own underneath, since it seldom has to be painted.
 import browser
-import ./art/brush { Brush, sharpness }
+import ./art/brush { Brush }
+import ./art/figures { Cast }
 import ./art/land
 import ./art/map { Point }
 import ./art/marks
@@ -11,27 +12,35 @@ import ./rules/grid
 import ./session
 
 fn paint_land(canvas: HTMLCanvasElement) {
-  land.paint(Brush.fresh(canvas) else return, session.current.savanna.layout.hills)
+  land.paint(Brush.fresh(canvas, map.width) else return, session.current.savanna.layout.hills)
+}
+
+// An observer is told the canvas's first size too.
+fn keep_land_painted(canvas: HTMLCanvasElement) {
+  ResizeObserver(_ => paint_land(canvas)).observe(canvas)
 }
 
 fn paint_frames(canvas: HTMLCanvasElement) {
+  var cast = Cast {}
+  var last_seconds = session.seconds
+
+  // Ripples and the like stop for a pause, but don't hurry at a higher speed.
+  var seconds = 0.0
   loop {
     _ = await Window.next_frame()
-    frame = Scene {
-      game: session.current,
-      survey: session.shapes,
-      figures: session.cast,
-      seconds: session.seconds,
-    }
-
-    paints = Brush.fresh(canvas) else return
-    frame.paint(paints)
+    paints = Brush.fresh(canvas, map.width) else return
+    elapsed = session.seconds - replace(edit last_seconds, session.seconds)
+    seconds += elapsed / F64(session.speed)
+    if cast.is_turned != paints.is_turned { cast = Cast { is_turned: paints.is_turned } }
+    cast.follow(session.current.savanna.animals, session.shapes.trails, elapsed)
+    Scene { game: session.current, survey: session.shapes, cast, seconds }.paint(paints)
     if hand.preview is some(preview) { marks.paint_preview(paints, preview) }
   }
 }
 
 fn follow(event: PointerEvent) {
-  hand.point_at(map.cell_at(Point { x: event.x, y: event.y } * (map.width / event.width)))
+  pixel = Point { x: event.x, y: event.y }.turned_if(event.height > event.width)
+  hand.point_at(map.cell_at(pixel * (map.width / max(event.width, event.height))))
 }
 
 fn nudge(across: Int, down: Int) {
@@ -80,18 +89,10 @@ fn abandon() {
 fn is_heeded(event: PointerEvent) -> Bool { @pressed is none or @pressed == event.id }
 
 pub view Stage() {
-  <div class="stage">
-    <canvas
-      width={map.width * sharpness}
-      height={map.height * sharpness}
-      key={session.challenge}
-      aria-hidden="true"
-      on.mount={paint_land(element)}
-    ></canvas>
+  <div class="stage" key={session.showing}>
+    <canvas aria-hidden="true" on.mount={keep_land_painted(element)}></canvas>
     <canvas
       id="map"
-      width={map.width * sharpness}
-      height={map.height * sharpness}
       role="application"
       tabindex="0"
       aria-label="The savanna. The arrow keys aim, and Enter places, lifts or drops a piece."

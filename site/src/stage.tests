@@ -1,4 +1,4 @@
-import test_tabs { BrowserTab, css }
+import test_tabs { BrowserTab, css, wait }
 import ./player { open_page, pixel_of }
 import ./art/roads
 import ./rules/game { Game }
@@ -33,4 +33,18 @@ test "the canvas shows bare earth on just the cells that the judge counts as tra
   tab = open_page()
   expect cells.filter(cell => shows_earth(tab, roads.spot_of(trails, cell)))
     == cells.filter(cell => trails.has(cell))
+}
+
+test "on a phone the map is turned, and a finger still lands on what it touches" {
+  tab = open_page()
+  tab.resize(390, 1100)
+  wait(500ms)
+  box = tab.bounding_box(css("#map"))
+  expect box.height > box.width and not tab.overflows_horizontally(css("html"))
+  wallow = map.centers[grid.at(35, 23)] * (box.height / map.width)
+  expect tab.color_at(css("#map"), wallow.y, wallow.x).a == 255
+  tab.click("Remove")
+  tab.finger_down(css("#map"), wallow.y, wallow.x)
+  tab.finger_up()
+  expect player.text_of(tab, "#left-wallow") == "5 left"
 }

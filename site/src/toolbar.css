@@ -24,7 +24,7 @@ button[aria-pressed="true"] { background: #ffefc4; box-shadow: inset 0 0 0 2.5px
 small { display: block; font-weight: 400; }
 
 @media (max-width: 1180px) {
-  .tools { gap: 4px; }
+  .tools { position: sticky; bottom: 6px; gap: 4px; }
   button { align-content: start; }
   .name { width: 100%; font-size: 0.66rem; text-align: center; white-space: nowrap; }
   small { font-size: inherit; }

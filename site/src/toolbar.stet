@@ -25,7 +25,7 @@ table portrait(kind: Kind) -> (F64, F64) {
 }
 
 fn paint_portrait(canvas: HTMLCanvasElement, kind: Kind) {
-  small = Brush.fresh(canvas) else return
+  small = Brush.fresh(canvas, 60.0) else return
   (y, size) = portrait(kind)
   piece = Piece { kind, cell: 0, polish: 40 }
   small.at(Point { x: 30.0, y }, size: size, () => {
@@ -66,13 +66,7 @@ view PieceButton(kind: Kind) {
     data-tip={tip(kind)}
     on.click={hand.choose(:place(kind))}
   >
-    <canvas
-      class="picture"
-      width="120"
-      height="88"
-      aria-hidden="true"
-      on.mount={paint_portrait(element, kind)}
-    ></canvas>
+    <canvas class="picture" aria-hidden="true" on.mount={paint_portrait(element, kind)}></canvas>
     <span class="name">{kind.label} <small id="left-{kind.name}">"{@left} left"</small></span>
   </button>
 }

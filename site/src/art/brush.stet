@@ -3,20 +3,43 @@ import browser
 import math { tau }
 import ./map { Point }
 
-// A canvas has this many pixels for each unit of the map, which keeps it sharp on a fine screen.
-pub const sharpness = 2.0
+// On a canvas that's taller than it's wide, as on a phone, the map is turned to run downward.
+pub type Brush { pub readonly pen: CanvasRenderingContext2D, pub readonly is_turned: Bool }
 
-pub type Brush { pub readonly pen: CanvasRenderingContext2D }
-
-// Wipes the canvas, and gives a brush for it.
-pub fn Brush.fresh(canvas: HTMLCanvasElement) -> Brush? {
+// Wipes the canvas, and gives a brush for which its longer side is `length` units long.
+pub fn Brush.fresh(canvas: HTMLCanvasElement, length: F64) -> Brush? {
+  match_screen(canvas)
   pen = try canvas.get_context("2d")
   pen.reset_transform()
   pen.clear_rect(0, 0, canvas.width, canvas.height)
-  pen.scale(sharpness, sharpness)
+  scale = F64(max(canvas.width, canvas.height)) / length
+  pen.scale(scale, scale)
   pen.line_cap = :round
   pen.line_join = :round
-  Brush { pen }
+  brush = Brush { pen, is_turned: canvas.height > canvas.width }
+  brush.swap_axes_if_turned()
+  brush
+}
+
+// Gives the canvas as many pixels as it covers on the screen, so that it's sharp.
+fn match_screen(canvas: HTMLCanvasElement) {
+  ratio = min(window.device_pixel_ratio, 2.0)
+  width = (F64(canvas.client_width) * ratio).to_int_clamped()
+  height = (F64(canvas.client_height) * ratio).to_int_clamped()
+  if canvas.width != width { canvas.width = width }
+  if canvas.height != height { canvas.height = height }
+}
+
+fn Brush.swap_axes_if_turned(self) {
+  if @is_turned { @pen.transform(0, 1, 1, 0, 0, 0) }
+}
+
+// Draws something the right way up at a point on the map, whichever way the map is turned.
+pub fn Brush.stand(self, point: Point, draw: fn(), size: F64 = 1.0) {
+  @at(point, size: size, () => {
+    @swap_axes_if_turned()
+    draw()
+  })
 }
 
 // Draws something that has its origin at the point.

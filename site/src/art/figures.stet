@@ -20,15 +20,28 @@ pub data Figure {
   mud: F64 = 0.0,
 }
 
+// There's a figure for each animal. Their spots go by the screen's axes, so that they face left and
+// right even when the map is turned.
+pub data Cast { is_turned: Bool = false, figures: List<Figure> = [] }
+
+pub fn Cast.on_map(self, body: Body) -> Point { body.spot.turned_if(@is_turned) }
+
 // Moves each figure toward its animal, by this many seconds of the savanna's time.
-pub fn follow(edit figures: List<Figure>, animals: [Animal], trails: Trails, seconds: F64) {
+pub fn Cast.follow(edit self, animals: [Animal], trails: Trails, seconds: F64) {
   for index, animal in animals {
-    target = target_of(animal, index, trails)
-    if index == figures.size { figures.push(new_figure(animal.species, index, target)) }
-    edit figure = figures[index]
-    figure.body.glide(target, seconds)
+    anchor = anchor_of(animal, trails).turned_if(@is_turned)
+
+    // Each animal has its own side of a trail, and its own place around a piece.
+    side = map.around(F64(index) * 0.382 + 0.05, 1.0)
+    offset = if animal.activity == :visiting { place_at(animal.wants(), side) } else { side * 4.0 }
+    if index == @figures.size {
+      @figures.push(new_figure(animal.species, index, anchor + offset))
+    }
+
+    edit figure = @figures[index]
+    figure.body.glide(anchor + offset, seconds)
     figure.lead_young(seconds)
-    figure.act_out(animal, seconds)
+    figure.act_out(animal, -offset.x.sign(), seconds)
   }
 }
 
@@ -53,23 +66,17 @@ table spacing_of(species: Species) -> F64 {
   :guineafowl => 8.0
 }
 
-fn target_of(animal: Animal, index: Int, trails: Trails) -> Point {
-  // Each animal has its own side of a trail, and its own place around a piece.
-  side = map.around(F64(index) * 0.382 + 0.05, 1.0)
-  if animal.activity == :visiting {
-    return map.centers[animal.cell] + place_at(animal.wants(), side)
-  }
-
-  here = roads.spot_of(trails, animal.cell) + side * 3.0
-  next = animal.steps.first() else return here
+// Where an animal is on the map, which is between two cells while it's walking.
+fn anchor_of(animal: Animal, trails: Trails) -> Point {
+  next = animal.steps.first() else return map.centers[animal.cell]
   share = 1.0 - F64(animal.ticks_to_wait) / F64(animal.species.ticks_per_pace)
-  here.toward(roads.spot_of(trails, next) + side * 3.0, share)
+  roads.spot_of(trails, animal.cell).toward(roads.spot_of(trails, next), share)
 }
 
 fn place_at(kind: Kind, side: Point) -> Point {
   match kind {
     :waterhole => Point { x: side.x.sign() * 26.0 + side.x * 22.0, y: side.y * 22.0 }
-    :stump => Point { x: side.x.sign() * 26.0, y: side.y * 7.0 }
+    :stump => Point { x: side.x.sign() * 29.0, y: side.y * 7.0 }
     :wallow => Point { x: side.x * 14.0, y: side.y * 11.0 + 5.0 }
     :shade | :thicket => Point { x: side.x * 30.0, y: side.y * 10.0 + 9.0 }
   }
@@ -103,7 +110,7 @@ fn Figure.lead_young(edit self, seconds: F64) {
   }
 }
 
-fn Figure.act_out(edit self, animal: Animal, seconds: F64) {
+fn Figure.act_out(edit self, animal: Animal, toward_piece: F64, seconds: F64) {
   if animal.activity is :heading(_) {
     @settled = ease(@settled, 0.0, seconds * 6.0)
     @mud = ease(@mud, 0.0, seconds * 0.03)
@@ -112,7 +119,6 @@ fn Figure.act_out(edit self, animal: Animal, seconds: F64) {
 
   @settled = ease(@settled, 1.0, seconds * 3.0)
   @pastime = if animal.activity == :visiting { animal.wants() } else { none }
-  toward_piece = (map.centers[animal.cell].x - @body.spot.x).sign()
   match @pastime else return {
     :waterhole => @body.turn(toward_piece, seconds)
     :wallow => @mud = ease(@mud, 1.0, seconds * 1.5)

@@ -19,11 +19,11 @@ pub fn paint(brush: Brush, hills: [Hill]) {
   }
 
   for hill in hills {
-    brush.at(map.centers[hill.center], () => paint_mound(brush, hill))
+    brush.stand(map.centers[hill.center], () => paint_mound(brush, hill))
   }
 
   for hill in hills {
-    brush.at(map.centers[hill.center], () => paint_rocks(brush, hill))
+    brush.stand(map.centers[hill.center], () => paint_rocks(brush, hill))
   }
 }
 
@@ -44,7 +44,7 @@ fn paint_tufts(brush: Brush, center: Point, lush: F64, edit luck: Rng) {
     has_flower = luck.chance(0.05)
     spot = center + map.around(luck.float(), 14.0 * luck.float().sqrt())
     size = 0.5 + 0.6 * lush + 0.3 * luck.float()
-    brush.at(spot, size: size, () => {
+    brush.stand(spot, size: size, () => {
       brush.curve(color, 1.0, "M-1 0Q-2 -4 -4 -6M0 0Q0 -5 1 -8M1 0Q2 -3 5 -5")
       if has_flower { brush.oval("#fffbe8", 1.0, -8.0, 1.7, 1.7) }
     })

@@ -9,6 +9,11 @@ pub Point is vector
 pub fn Point.length(self) -> F64 { (@x * @x + @y * @y).sqrt() }
 pub fn Point.toward(self, other: Point, share: F64) -> Point { self + (other - self) * share }
 
+// Converts between the map and the screen, in either direction.
+pub fn Point.turned_if(self, is_turned: Bool) -> Point {
+  if is_turned { Point { x: @y, y: @x } } else { self }
+}
+
 // The point that's this share of a full turn around the origin.
 pub fn around(turns: F64, radius: F64) -> Point {
   Point { x: (turns * tau).cos(), y: (turns * tau).sin() } * radius

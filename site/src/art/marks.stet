@@ -21,7 +21,7 @@ const chalk = "#fffbea"
 pub fn paint_preview(brush: Brush, preview: Preview) {
   match preview {
     :ghost(piece, is_allowed) => {
-      brush.at(map.centers[piece.cell], () => {
+      brush.stand(map.centers[piece.cell], () => {
         brush.faded(if is_allowed { 0.75 } else { 0.3 }, () => scenery.paint_whole(brush, piece))
       })
 
@@ -37,7 +37,7 @@ fn color_for(is_allowed: Bool) -> Str {
 }
 
 fn paint_circle(brush: Brush, cell: Cell, radius: F64, color: Str) {
-  brush.at(map.centers[cell], () => {
+  brush.stand(map.centers[cell], () => {
     brush.pen.set_line_dash([5, 6])
     brush.stroke(color, 2.0, () => brush.pen.arc(0, 0, radius, 0, tau))
   })
@@ -48,7 +48,7 @@ pub fn paint_loops(brush: Brush, survey: Survey, blocked: [Bool]) {
   for inside in survey.loops {
     for cell in inside.filter(it => not blocked[it]) {
       color = ["#d4509a", "#8f5fd0", "#f59ac0"][cell * cell % 7 % 3]
-      brush.at(map.centers[cell] + map.around(F64(cell) * 0.382, 5.0), () => {
+      brush.stand(map.centers[cell] + map.around(F64(cell) * 0.382, 5.0), () => {
         brush.curve(color, 2.6, "M0 -2.2V2.2M-2.2 0H2.2")
         brush.oval("#ffe680", 0.0, 0.0, 1.1, 1.1)
       })
@@ -59,7 +59,7 @@ pub fn paint_loops(brush: Brush, survey: Survey, blocked: [Bool]) {
 // Circles each junction, and says how many ways it has.
 pub fn paint_junctions(brush: Brush, survey: Survey) {
   for junction in survey.junctions {
-    brush.at(roads.spot_of(survey.trails, junction.cell), () => {
+    brush.stand(roads.spot_of(survey.trails, junction.cell), () => {
       brush.stroke("{chalk}c0", 1.5, () => brush.pen.arc(0, 0, 13, 0, tau))
       brush.oval(chalk, 0.0, 0.0, 8.5, 8.5)
       brush.write("#7a3c16", 12, "{junction.ways}")

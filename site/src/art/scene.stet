@@ -4,14 +4,14 @@ import ../rules/game { Game }
 import ../rules/survey { Survey }
 import ./beasts
 import ./brush { Brush }
-import ./figures { Body, Figure }
+import ./figures { Body, Cast }
 import ./map { Point }
 import ./marks
 import ./roads
 import ./scenery
 
 // `seconds` drives the ripples and the other small movements.
-pub data Scene { game: read Game, survey: read Survey, figures: [Figure], seconds: F64 }
+pub data Scene { game: read Game, survey: read Survey, cast: read Cast, seconds: F64 }
 
 // Something that stands up, and so can be in front of something else.
 data Upright { spot: Point, size: F64 = 1.0, subject: Subject }
@@ -28,21 +28,22 @@ pub fn Scene.paint(self, brush: Brush) {
 fn Scene.paint_ground(self, brush: Brush) {
   pieces = @game.savanna.layout.pieces
   for piece in pieces {
-    brush.at(map.centers[piece.cell], () => scenery.paint_bed(brush, piece))
+    brush.stand(map.centers[piece.cell], () => scenery.paint_bed(brush, piece))
   }
 
   roads.paint(brush, @survey.trails)
   for piece in pieces {
-    brush.at(map.centers[piece.cell], () => scenery.paint_wash(brush, piece, @seconds))
+    brush.stand(map.centers[piece.cell], () => scenery.paint_wash(brush, piece, @seconds))
   }
 }
 
 fn Scene.paint_uprights(self, brush: Brush) {
   pieces = @game.savanna.layout.pieces
-  for upright in @uprights().sorted_by(it => it.spot.y.to_int_clamped()) {
-    brush.at(upright.spot, size: upright.size, () => match upright.subject {
+  for upright in @uprights()
+      .sorted_by(it => it.spot.turned_if(brush.is_turned).y.to_int_clamped()) {
+    brush.stand(upright.spot, size: upright.size, () => match upright.subject {
       :piece(index) => scenery.paint_upright(brush, pieces[index], @seconds)
-      :animal(index, body) => beasts.paint(brush, @figures[index], body, @seconds)
+      :animal(index, body) => beasts.paint(brush, @cast.figures[index], body, @seconds)
       :ostrich => beasts.paint_nesting_ostrich(brush, @seconds)
     })
   }
@@ -54,10 +55,10 @@ fn Scene.uprights(self) -> List<Upright> {
     uprights.push(Upright { spot: map.centers[piece.cell], subject: :piece(index) })
   }
 
-  for index, figure in @figures {
-    uprights.push(Upright { spot: figure.body.spot, subject: :animal(index, figure.body) })
+  for index, figure in @cast.figures {
+    uprights.push(Upright { spot: @cast.on_map(figure.body), subject: :animal(index, figure.body) })
     for body in figure.young {
-      uprights.push(Upright { spot: body.spot, size: 0.58, subject: :animal(index, body) })
+      uprights.push(Upright { spot: @cast.on_map(body), size: 0.58, subject: :animal(index, body) })
     }
   }
 
