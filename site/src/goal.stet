@@ -5,11 +5,12 @@ import widgets/tabs
 import ./hand
 import ./rules/challenges { Challenge }
 import ./rules/game { dawns_to_win }
+import ./saves
 import ./session
 
 fn go_to(challenge: Challenge) {
   if challenge == session.challenge { return }
-  session.begin(challenge)
+  session.switch_to(challenge)
   hand.reset()
 }
 
@@ -23,7 +24,7 @@ action start_over() {
     accept: "Start again",
     is_destructive: true,
   ) {
-    session.begin(session.challenge)
+    session.start_over()
     hand.reset()
   }
 }
@@ -38,10 +39,13 @@ pub view Goal() {
       on.select={go_to(value)}
     >
       view label(challenge) {
-        <span aria-hidden="true">
+        is_done = saves.best_day(challenge) is not none
+        <span class="stop" class.done={is_done} aria-hidden="true">
           if challenge == :open { <Icon name={icons.sun}/> } else { "{Int(challenge)}" }
         </span>
-        <span class="sr-only">{challenge.title}</span>
+        <span class="sr-only">
+          {challenge.title} if is_done { ", done" }
+        </span>
       }
     </tabs.Tabs>
     <tabs.Panel id="challenges">
@@ -73,6 +77,7 @@ view Brief(challenge: Challenge) {
       >
         <Icon name={icons.lightbulb}/>"Hint"
       </button>
+      if saves.best_day(challenge) is some(day) { <small id="best">"Best: day {day}"</small> }
       <button class="ghost small end" on.click={start_over()}>
         <Icon name={icons.rotate_ccw}/>"Start over"
       </button>

@@ -1,12 +1,13 @@
 // The game that's being played, and the clock that drives it.
 import ./rules/challenges { Challenge }
 import ./rules/game { Game, Move }
+import ./saves
 
 const ticks_per_second = 20.0
 
 pub const speeds = [1, 4, 12]
 
-pub var current = Game(:open)
+pub var current = saves.stored_game(saves.last_challenge())
 pub var speed = 1
 pub var is_paused = false
 
@@ -19,11 +20,23 @@ pub var seconds = 0.0
 pub live challenge = @current.challenge
 pub live shapes = @current.survey()
 
-pub fn play(move: Move) { @current.play(move) }
+pub fn play(move: Move) {
+  @current.play(move)
+  saves.save(@current)
+}
 
-pub fn begin(chosen: Challenge) {
-  @current = Game(chosen)
+pub fn switch_to(chosen: Challenge) {
+  saves.save(@current)
+  show(saves.stored_game(chosen))
+  saves.remember_place(chosen)
+}
+
+pub fn start_over() { show(Game(@challenge)) }
+
+fn show(take next: Game) {
+  @current = next
   @showing += 1
+  saves.save(@current)
 }
 
 pub fn toggle_pause() { @is_paused = not @is_paused }
@@ -47,6 +60,15 @@ task keep_time {
     while ticks_due >= 1.0 {
       ticks_due -= 1.0
       @current.tick()
+      if @current.savanna.is_dawn() { saves.save(@current) }
     }
+  }
+}
+
+// Without this, a tab that was left open would save its old savanna over the newer one.
+task follow_other_tabs {
+  loop {
+    if saves.was_saved_elsewhere(@challenge) { @current = saves.stored_game(@challenge) }
+    await Window.wait_for(["storage"])
   }
 }

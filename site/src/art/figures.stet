@@ -28,6 +28,7 @@ pub fn Cast.on_map(self, body: Body) -> Point { body.spot.turned_if(@is_turned) 
 
 // Moves each figure toward its animal, by this many seconds of the savanna's time.
 pub fn Cast.follow(edit self, animals: [Animal], trails: Trails, seconds: F64) {
+  @figures.truncate(animals.size)
   for index, animal in animals {
     anchor = anchor_of(animal, trails).turned_if(@is_turned)
 

@@ -1,4 +1,5 @@
 // One animal: where it stands, what it's doing, and how it chooses where to go next.
+import json { Json }
 import random { Rng }
 import ./grid { Cell }
 import ./pieces { Kind, Piece }
@@ -25,6 +26,8 @@ pub type Animal {
   pub readonly ticks_to_wait: Size = 0,
 }
   claim is_unbroken(@cell, @steps)
+
+pub Animal is Json
 
 pub fn Animal.new(species: Species, cell: Cell, errand: Size) -> Animal {
   Animal { species, cell, errand: errand % errand_count }

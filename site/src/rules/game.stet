@@ -1,4 +1,5 @@
 // One go at a challenge: the moves that a player may make, and when they've won.
+import json { Json }
 import ./challenges { Challenge, nest_cell, nest_radius }
 import ./grid { Cell, distance }
 import ./layout { Layout, Refusal }
@@ -19,6 +20,8 @@ pub type Game {
   pub readonly dawns_held: Size = 0,
   pub readonly won_on_day: Int? = none,
 }
+
+pub Game is Json { is_saved = true }
 
 pub fn Game.new(challenge: Challenge) -> Game {
   var game = Game { challenge, savanna: Savanna(maps.layout_of(challenge), maps.herd) }

@@ -1,4 +1,5 @@
 // How worn each cell is. Only a footstep and the daily fading can change that.
+import json { Json }
 import ./grid { Cell, cell_count }
 
 pub const max_wear = 160
@@ -7,6 +8,8 @@ pub const daily_fade = 8
 pub type Wear = Int where 0 <= it <= max_wear
 
 pub type Ground { pub readonly wear: List<Wear> } where wear.size == cell_count
+
+pub Ground is Json
 
 pub fn Ground.new() -> Ground {
   claim every wear in result.wear { wear == 0 }

@@ -1,4 +1,5 @@
 // The living map. Time passes in whole ticks, so the same moves always wear the same trails.
+import json { Json }
 import random { Rng }
 import ./animal { Animal }
 import ./grid { Cell }
@@ -30,6 +31,8 @@ pub type Savanna {
       @ground.wear[cell] <= (old @ground).wear[cell] or was_stepped_on(cell, old @animals, @animals)
     }
   }
+
+pub Savanna is Json
 
 // Some animal stands on this cell now, and stood beside it before.
 spec fn was_stepped_on(cell: Cell, before: [Animal], after: [Animal]) -> Bool {

@@ -1,0 +1,47 @@
+// What the browser keeps: a game for each challenge, the best results, and where the player was.
+import json { Json }
+import storage
+import widgets/toasts
+import ./rules/challenges { Challenge }
+import ./rules/game { Game }
+
+data Record is Json { last: Challenge = :open, best_days: Map<Challenge, Int> = Map() }
+
+live record = storage.slot("rhinos.record", Record {}, shows_notice: false)
+
+// The game's text as this tab last read or wrote it, by which it can tell another tab's saves.
+var known_text: Text? = none
+var has_warned = false
+
+pub fn last_challenge() -> Challenge { @record.value.last }
+pub fn best_day(challenge: Challenge) -> Int? { @record.value.best_days.get(challenge) }
+
+fn key_of(challenge: Challenge) -> Text { "rhinos.game.{challenge.name}" }
+
+// A game that's missing or damaged starts afresh.
+pub fn stored_game(challenge: Challenge) -> Game {
+  text = Storage.get(:local, key_of(challenge)) else ""
+  if json.try_decode<Game>(text) is some(found) and found.challenge == challenge { return found }
+  Game(challenge)
+}
+
+pub fn was_saved_elsewhere(challenge: Challenge) -> Bool {
+  text = Storage.get(:local, key_of(challenge))
+  replace(edit @known_text, text) != text
+}
+
+pub fn save(current: Game) {
+  text = json.encode(current)
+  if Storage.set(:local, key_of(current.challenge), text) {
+    @known_text = text
+  } else if not replace(edit @has_warned, true) {
+    toasts.show("This browser won't save your savanna.", kind: :warning)
+  }
+
+  challenge = current.challenge
+  if current.won_on_day is some(day) and day < (best_day(challenge) else day + 1) {
+    @record.change(it => it.best_days[challenge] = day)
+  }
+}
+
+pub fn remember_place(challenge: Challenge) { @record.change(it => it.last = challenge) }

@@ -1,0 +1,71 @@
+import test_tabs { wait }
+import ./player { open_page, put, text_of }
+import ./rules/grid { at }
+
+with test_tabs
+
+test "a saved game reads back, and goes on just as it would have" {
+  var original = Game(:open)
+  var restored = json.decode<Game>(json.encode(original))
+  for _ in 0..600 {
+    original.tick()
+    restored.tick()
+  }
+
+  expect json.encode(restored) == json.encode(original)
+}
+
+test "each map is kept through a change of challenge, and through a reload" {
+  set_time_limit(120s)
+  tab = open_page()
+  put(tab, "Wallow", 4, 19)
+  tab.click("Crossroads")
+  put(tab, "Stump", 20, 15)
+  tab.reload()
+  expect text_of(tab, "h2") == "Crossroads" and text_of(tab, "#left-stump") == "0 left"
+  tab.click("Open savanna")
+  expect text_of(tab, "#left-wallow") == "3 left"
+}
+
+// The first challenge, a few ticks before it's won by a player who began by doing nothing.
+fn nearly_won(idle_days: Int) -> Text {
+  var played = Game(:first_trail)
+  for _ in 0..idle_days * 300 { played.tick() }
+  played.play(:place(:wallow, at(35, 15)))
+  while played.dawns_held < 2 { played.tick() }
+  for _ in 0..295 { played.tick() }
+  json.encode(played)
+}
+
+test "a slower win doesn't replace the best one" {
+  set_time_limit(120s)
+  tab = open_page()
+  tab.click("First footsteps")
+  for idle_days in [0, 5] {
+    tab.store(:local, "rhinos.game.first_trail", nearly_won(idle_days))
+    wait(1s)
+  }
+
+  expect text_of(tab, "#progress") == "Done on day 9!"
+  expect text_of(tab, "#best") == "Best: day 4" and tab.is_visible("First footsteps, done")
+}
+
+test "two tabs share one savanna, and don't undo each other's moves" {
+  set_time_limit(120s)
+  (first, second) = (open_page(), open_page())
+  put(first, "Wallow", 4, 19)
+  put(second, "Stump", 30, 3)
+  first.reload()
+  expect text_of(first, "#left-wallow") == "3 left" and text_of(first, "#left-stump") == "3 left"
+}
+
+test "the page plays on with a damaged save, or with no room to save" {
+  set_time_limit(120s)
+  tab = open_page()
+  tab.store(:local, "rhinos.game.open", json.encode(Game(:open)).replace(`"wear":[0,`, `"wear":[`))
+  tab.reload()
+  tab.set_storage_full(true)
+  put(tab, "Wallow", 4, 19)
+  expect text_of(tab, "#left-wallow") == "3 left"
+  expect tab.is_visible("This browser won't save your savanna.")
+}
