@@ -1,20 +1,27 @@
+import icons { Icon }
 import widgets/dialog
 import widgets/toasts
 import widgets/tooltips
 import ./clock { ClockBar }
+import ./commands
 import ./goal { Goal }
+import ./guide { FieldGuide }
 import ./notes { FieldNotes }
 import ./stage { Stage }
 import ./toolbar { Toolbar }
 
 view Page() {
-  <main class="light">
+  <main class="light" on.keydown={commands.handle_key(event)}>
     <header>
       <h1>"Paths the Rhinos Made"</h1>
       <ClockBar/>
+      <button class="ghost" aria-label="Field guide" on.click={commands.set_help(true)}>
+        <Icon name={icons.book_open}/><span class="wide-only">"Field guide"</span>
+      </button>
     </header>
     <div class="board"><Stage/><Toolbar/></div>
     <aside><Goal/><FieldNotes/></aside>
+    if commands.shows_help { <FieldGuide on.close={commands.set_help(false)}/> }
     <dialog.ConfirmDialog/>
     <toasts.ToastList/>
     <tooltips.Tooltips/>

@@ -9,7 +9,7 @@ import ./trails { Trails }
 const hub_radius = 2
 
 // A trail that's shorter than this is a stub, and not one of the junction's ways.
-const arm_length = 4
+pub const arm_length = 4
 
 pub data Junction { cell: Cell, ways: Int }
 

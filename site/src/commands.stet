@@ -1,0 +1,39 @@
+// The keyboard's shortcuts.
+import widgets/shortcuts { Command }
+import ./hand { Tool }
+import ./rules/maps
+import ./rules/pieces { Kind }
+import ./session
+
+pub type Order = choose(Tool) | pause | change_speed | help
+
+pub var shows_help = false
+
+pub live available = tool_commands() + [
+  Command { id: Order.choose(:remove), label: "Remove", keys: "x" },
+  Command { id: Order.pause, label: "Pause, or go on", keys: "p" },
+  Command { id: Order.change_speed, label: "Change the speed", keys: "s" },
+  Command { id: Order.help, label: "Field guide", keys: "?" },
+]
+
+var listener = shortcuts.Listener()
+
+fn tool_commands() -> List<Command<Order>> {
+  offered = Kind.all.filter(kind => maps.allowance(session.challenge, kind) > 0)
+  offered.map(kind => Command {
+    id: Order.choose(:place(kind)),
+    label: kind.label,
+    keys: "{Int(kind) + 1}",
+  })
+}
+
+pub fn set_help(is_shown: Bool) { @shows_help = is_shown }
+
+pub fn handle_key(event: KeyEvent) {
+  match @listener.press(event, @available) else return {
+    :choose(tool) => hand.choose(tool)
+    :pause => session.toggle_pause()
+    :change_speed => session.set_speed(session.speeds.first_where(it => it > session.speed) else 1)
+    :help => set_help(true)
+  }
+}

@@ -1,0 +1,24 @@
+import test_tabs { css }
+import ./player { open_page, text_of }
+
+with test_tabs
+
+test "keys choose the tools that a challenge has, and work the clock" {
+  set_time_limit(120s)
+  tab = open_page()
+  tab.click("Ring around the hill")
+  for key in ["3", "1", "s"] { tab.press(key) }
+  expect tab.name_of(css(".tools [aria-pressed=true]")) == "Stump"
+  expect text_of(tab, ".segmented [aria-pressed=true]") == "4×"
+  tab.press("p")
+  expect tab.attribute("Pause", "aria-pressed") == "true"
+}
+
+test "the field guide gives the rules' numbers" {
+  set_time_limit(120s)
+  tab = open_page()
+  tab.click("Field guide")
+  expect tab.has_text(css("dialog"), "adds 12 wear, and each dawn takes 8 away. At 24 the red")
+  tab.click("Back to the savanna")
+  expect tab.count(css("dialog")) == 0
+}

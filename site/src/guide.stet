@@ -1,0 +1,54 @@
+// The field guide, which explains the rules. Its numbers come from the rules themselves.
+import widgets/dialog
+import widgets/shortcuts
+import ./commands
+import ./rules/game { dawns_to_win }
+import ./rules/ground { daily_fade }
+import ./rules/junctions { arm_length }
+import ./rules/terrain { Species }
+import ./rules/trails { highway_wear, trail_wear }
+
+pub view FieldGuide(on.close) {
+  <dialog.Dialog class="guide" aria-label="Field guide" on.close={on.close()}>
+    <div class="row">
+      <h2>"Field guide"</h2>
+      <button class="primary end" on.click={on.close()}>"Back to the savanna"</button>
+    </div>
+    <div class="pages">
+      <div>
+        <h3>"The round"</h3>
+        <p>
+          "A rhino goes to water, then mud, then a stump, then shade, and skips what it can't "
+          "reach. It sets off by the easiest route. Tall grass is hard going, and worn ground is "
+          "easy."
+        </p>
+        <h3>"Wear"</h3>
+        <p>
+          "Each step that a rhino takes adds {Species.rhino.weight} wear, and each dawn takes "
+          "{daily_fade} away. At {trail_wear} the red earth shows, and that's a trail. At "
+          "{highway_wear} it's a highway. Small animals tread lightly, and go far out of their "
+          "way for a trail."
+        </p>
+        <h3>"Shapes"</h3>
+        <p>
+          "A junction is where three or more trails meet, at least {arm_length} paces from "
+          "anywhere that animals visit, and each runs on for {arm_length} paces. It's marked "
+          "with its number of ways. Pink and purple flowers come up inside a closed loop. A "
+          "challenge is won when its shape is there at {dawns_to_win} dawns in a row."
+        </p>
+        <h3>"Stumps"</h3>
+        <p>
+          "Every scratch adds polish, and rhinos prefer a smooth stump, so one tends to become "
+          "the favorite."
+        </p>
+      </div>
+      <div>
+        <h3>"Keys"</h3>
+        <shortcuts.Sheet commands={commands.available}/>
+        <p class="muted">
+          "On the map, the arrow keys aim, and Enter places, lifts or drops a piece."
+        </p>
+      </div>
+    </div>
+  </dialog.Dialog>
+}
