@@ -1,9 +1,28 @@
 // Says what the pointer is over.
 import ./hand
+import ./rules/animal { Animal }
 import ./rules/grid { Cell }
+import ./rules/pieces { Kind }
 import ./rules/terrain { tall_grass, tallest_grass }
 import ./rules/trails { Trails }
 import ./session
+
+const names: List<Text> = ["Baraka", "Thandi", "Kifaru", "Nomsa", "Jabu", "Zuri", "Old Moses"]
+
+table pleasure_of(kind: Kind) -> Str {
+  :waterhole => "a drink"
+  :wallow    => "a wallow"
+  :stump     => "a scratch"
+  else       => "a nap"
+}
+
+fn doings_of(rhino: Animal) -> Text {
+  match rhino.activity {
+    :grazing => "grazing, with nowhere to go"
+    :heading(_) => "off for {pleasure_of(rhino.wants())}"
+    :visiting => "having {pleasure_of(rhino.wants())}"
+  }
+}
 
 fn name_of_ground(trails: Trails, cell: Cell) -> Str {
   if trails.is_highway(cell) { return "Highway" }
@@ -17,6 +36,9 @@ pub view Caption(cell: Cell) {
     <b aria-live="polite">{piece.kind.label}</b>
     if piece.kind == :stump { " · polish {piece.polish}" }
     if piece.is_fixed { " · fixed" } else if hand.tool != :remove { " · drag to move" }
+  } else if hand.rhino_under is some(index) {
+    <b>{names[index % names.size]}</b>
+    " is {doings_of(session.current.savanna.animals[index])}"
   } else if session.current.savanna.layout.blocked()[cell] {
     <b aria-live="polite">"Rocks"</b>
   } else {

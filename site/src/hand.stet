@@ -19,9 +19,18 @@ var grip = Grip.empty
 
 pub live is_carrying = @grip is :carrying(_)
 pub live piece_under = piece_at_aim()
+pub live rhino_under = rhino_at_aim()
 pub live preview = preview_at_aim()
 
 fn piece_at_aim() -> Piece? { session.current.savanna.layout.piece_over(try @aim) }
+
+// Its position among the animals.
+fn rhino_at_aim() -> Int? {
+  cell = try @aim
+  session.current.savanna.animals.find_where(
+    it => it.species == :rhino and grid.distance(it.cell, cell) <= 1
+  )
+}
 
 // The move that letting go here would make.
 fn intended_move() -> Move? {

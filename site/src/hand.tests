@@ -1,4 +1,4 @@
-import test_tabs { BrowserTab, css }
+import test_tabs { BrowserTab, becomes_true, css }
 import ./player { click_map, open_page, put, text_of }
 
 with test_tabs
@@ -81,4 +81,14 @@ test "the keyboard can place a piece, and carry it" {
   expect text_of(tab, "#left-waterhole") == "3 left"
   for key in ["enter", "down", "down", "enter"] { tab.press(key) }
   expect look(tab, 21, 23) == "Waterhole" and look(tab, 21, 21) != "Waterhole"
+}
+
+test "pointing at a rhino says what it's doing" {
+  tab = open_page()
+  tab.click("Crossroads")
+  player.aim(tab, 4, 8)
+  expect text_of(tab, ".caption") == "Baraka is grazing, with nowhere to go"
+  put(tab, "Stump", 30, 8)
+  player.aim(tab, 4, 8)
+  expect becomes_true(4s, () => text_of(tab, ".caption") == "Baraka is off for a scratch")
 }

@@ -34,6 +34,10 @@ fn paint_frames(canvas: HTMLCanvasElement) {
     if cast.is_turned != paints.is_turned { cast = Cast { is_turned: paints.is_turned } }
     cast.follow(session.current.savanna.animals, session.shapes.trails, elapsed)
     Scene { game: session.current, survey: session.shapes, cast, seconds }.paint(paints)
+    if hand.rhino_under is some(index) {
+      marks.paint_route(paints, session.current.savanna.animals[index].steps, session.shapes.trails)
+    }
+
     if hand.preview is some(preview) { marks.paint_preview(paints, preview) }
   }
 }

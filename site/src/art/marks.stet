@@ -5,6 +5,7 @@ import ../rules/challenges { nest_cell, nest_radius }
 import ../rules/grid { Cell }
 import ../rules/pieces { Piece }
 import ../rules/survey { Survey }
+import ../rules/trails { Trails }
 import ./brush { Brush }
 import ./map
 import ./roads
@@ -41,6 +42,15 @@ fn paint_circle(brush: Brush, cell: Cell, radius: F64, color: Str) {
     brush.pen.set_line_dash([5, 6])
     brush.stroke(color, 2.0, () => brush.pen.arc(0, 0, radius, 0, tau))
   })
+}
+
+// Dots the way that an animal means to go.
+pub fn paint_route(brush: Brush, steps: [Cell], trails: Trails) {
+  for cell in steps {
+    spot = roads.spot_of(trails, cell)
+    brush.oval("#4a2a14", spot.x, spot.y, 3.6, 3.6)
+    brush.oval(chalk, spot.x, spot.y, 2.6, 2.6)
+  }
 }
 
 // Wildflowers come up inside each loop, so that the player can see that it has closed.
