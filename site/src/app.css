@@ -9,7 +9,7 @@ main {
 }
 
 header { grid-column: 1 / -1; display: flex; flex-wrap: wrap; align-items: center; gap: 8px 14px; }
-h1 { margin-inline-end: auto; font-size: 1.8rem; color: #4a2a14; }
+h1 { margin: 0 auto 0 0; font-size: 1.8rem; color: #4a2a14; }
 .board, aside { display: grid; gap: 12px; }
 
 @media (max-width: 860px) {

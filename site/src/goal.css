@@ -13,5 +13,5 @@ h2 { font-size: 1.3rem; }
 .won { background: #dcecc0; color: #2c5318; font-size: 1.1rem; text-align: center; }
 
 .dawns { display: flex; align-items: center; gap: 4px; color: #bfae84; }
-.dawns small { margin-inline-start: 4px; }
+.dawns small { color: var(--muted-foreground); margin-inline-start: 4px; }
 .lit { color: #d2690a; }

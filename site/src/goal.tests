@@ -16,6 +16,7 @@ test "the first challenge is played to its end, and leads to the second" {
     and not tab.is_visible("Next challenge")
   expect becomes_true(2s, () => tab.is_visible("Next challenge"))
   expect text_of(tab, "#progress") == "Done on {text_of(tab, "#day").lower_ascii()}!"
+  expect tab.is_visible("The rhinos made it!")
   tab.click("Next challenge")
   expect text_of(tab, "#progress") == "0 of 3 ways meet" and text_of(tab, "#day") == "Day 1"
 }

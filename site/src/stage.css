@@ -15,12 +15,32 @@ canvas { position: absolute; inset: 0; width: 100%; height: 100%; }
 .caption {
   position: absolute;
   inset: auto auto 10px 10px;
+  margin: 0;
   padding: 3px 11px;
   border-radius: 99px;
   color: var(--paper);
   background: #33230fd0;
   pointer-events: none;
 }
+
+.banner {
+  position: absolute;
+  inset: 12px 0 auto;
+  width: fit-content;
+  margin: 0 auto;
+  padding: 6px 22px;
+  border-radius: 99px;
+  color: var(--paper);
+  background: #3d6a22e6;
+  font: 700 1.35rem var(--font-heading);
+  pointer-events: none;
+}
+
+@media (prefers-reduced-motion: no-preference) {
+  .banner { animation: drop-in 0.6s cubic-bezier(0.3, 1.6, 0.5, 1); }
+}
+
+@keyframes drop-in { from { translate: 0 -70px; } }
 
 /* A finger on the map can't scroll, so the map never fills the whole screen. */
 @media (max-width: 600px) and (orientation: portrait) {

@@ -3,6 +3,7 @@ import browser
 import ./art/brush { Brush }
 import ./art/figures { Cast }
 import ./art/land
+import ./art/light
 import ./art/map { Point }
 import ./art/marks
 import ./art/scene { Scene }
@@ -34,6 +35,9 @@ fn paint_frames(canvas: HTMLCanvasElement) {
     if cast.is_turned != paints.is_turned { cast = Cast { is_turned: paints.is_turned } }
     cast.follow(session.current.savanna.animals, session.shapes.trails, elapsed)
     Scene { game: session.current, survey: session.shapes, cast, seconds }.paint(paints)
+
+    // At a higher speed, the evenings would flash.
+    if session.speed == 1 { light.paint(paints, session.current.savanna.ticks) }
     if hand.rhino_under is some(index) {
       marks.paint_route(paints, session.current.savanna.animals[index].steps, session.shapes.trails)
     }
@@ -111,6 +115,7 @@ pub view Stage() {
       on.keydown={handle_key(event)}
       on.mount={await paint_frames(element)}
     ></canvas>
+    if session.current.won_on_day is not none { <p class="banner">"The rhinos made it!"</p> }
     if hand.aim is some(cell) { <p class="caption"><Caption cell={cell}/></p> }
   </div>
 }
