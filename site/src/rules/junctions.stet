@@ -25,10 +25,16 @@ pub fn find(trails: Trails, pieces: [Piece]) -> List<Junction> {
   // Forks that are close together are one junction, which is marked at the one with the most ways.
   var junctions = List<Junction>()
   for fork in forks.sorted_by(it => -it.ways) {
-    if junctions.all(other => distance(other.cell, fork.cell) > arm_length) { junctions.push(fork) }
+    if not junctions.any(other => other.takes_in(fork)) { junctions.push(fork) }
   }
 
   junctions
+}
+
+// Whether a fork's ways are already counted among this junction's. A larger junction reaches
+// further, since it's usually two forks that are a few paces apart.
+fn Junction.takes_in(self, fork: Junction) -> Bool {
+  distance(@cell, fork.cell) <= (if @ways > fork.ways { arm_length } else { hub_radius })
 }
 
 fn is_in_the_open(cell: Cell, pieces: [Piece]) -> Bool {

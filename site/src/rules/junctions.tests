@@ -32,3 +32,15 @@ test "trails that meet at a waterhole aren't a junction, but thorns nearby don't
   expect find(trails, [Piece { kind: :waterhole, cell: at(20, 14) }]).is_empty()
   expect find(trails, [Piece { kind: :thicket, cell: at(20, 12) }]).size == 1
 }
+
+// Two forks that were four paces apart were once counted as a single three-way junction.
+test "two side roads make a crossroads or two junctions, however far apart they are" {
+  found = ways(road() + down(20, 4, 14) + down(20 + each(-8..=8), 14, 24))
+  expect found == [4] or found == [3, 3]
+}
+
+test "a bridge between two rings has a junction at each end, or one crossroads if it's short" {
+  gap = each(1..=8)
+  found = ways(ring(at(8, 14), 6) + across(14, 14, 14 + gap) + ring(at(20 + gap, 14), 6))
+  expect found == [4] or found == [3, 3]
+}
