@@ -14,7 +14,10 @@ fn company_of(animals: [Animal]) -> Text {
   warthogs = animals.count(animal => animal.species == :warthog)
   flocks = animals.count(animal => animal.species == :guineafowl)
   families = warthogs.with_noun("warthog family", "warthog families")
-  if warthogs == 0 { return "Smaller animals will come once there are trails." }
+  if warthogs == 0 {
+    return "Smaller animals move in at dawn, if there's enough trail."
+  }
+
   if flocks == 0 { return "Moved in: {families}." }
   "Moved in: {families} and {flocks.with_noun("flock", "flocks")} of guineafowl."
 }

@@ -23,5 +23,5 @@ test "a fresh map has nothing to count" {
   tab.click("Crossroads")
   put(tab, "Stump", 20, 15)
   expect text_of(tab, "dd") == "0 | 0 | 0 | 0" and text_of(tab, ".stump") == "Stump: Rough bark"
-  expect text_of(tab, "#company") == "Smaller animals will come once there are trails."
+  expect text_of(tab, "#company") == "Smaller animals move in at dawn, if there's enough trail."
 }

@@ -10,7 +10,7 @@ import ./map { Point }
 const earth = "#bd7a4b"
 const verge = "#d2ae6470"
 const dust = "#d09864"
-const straw = "#f0e3a8"
+const straw = "#f3e4ac48"
 
 // Two cells of trail that touch. A cell that touches no other is linked to itself.
 data Link { from: Cell, to: Cell }
@@ -102,14 +102,18 @@ fn outline_triangles(brush: Brush, trails: Trails, spots: [Point], links: [Link]
   }
 }
 
+// Each thin coat is a single stroke, so that it doesn't darken where its links overlap.
 fn paint_flattened_grass(brush: Brush, trails: Trails, spots: [Point]) {
-  for from in grid.cells {
-    if trails.wear[from] == 0 { continue }
-    for to in grid.neighbors(from) {
-      wear = min(trails.wear[from], trails.wear[to])
-      if to < from or wear == 0 or wear >= trail_wear { continue }
-      opacity = 0.6 * F64(wear) / F64(trail_wear)
-      brush.faded(opacity, () => paint_link(brush, spots, Link { from, to }, straw, 8.0))
+  for (least_wear, width) in [(3, 17.0), (8, 11.0), (16, 6.0)] {
+    brush.stroke(straw, width, () => outline_flattened_grass(brush, trails, spots, least_wear))
+  }
+}
+
+fn outline_flattened_grass(brush: Brush, trails: Trails, spots: [Point], least_wear: Int) {
+  for from in grid.cells.filter(cell => least_wear <= trails.wear[cell] < trail_wear) {
+    for to in grid.neighbors(from).filter(cell => least_wear <= trails.wear[cell]) {
+      brush.pen.move_to(spots[from].x, spots[from].y)
+      brush.pen.line_to(spots[to].x, spots[to].y)
     }
   }
 }
