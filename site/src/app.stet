@@ -7,6 +7,7 @@ import ./commands
 import ./goal { Goal }
 import ./guide { FieldGuide }
 import ./notes { FieldNotes }
+import ./session
 import ./stage { Stage }
 import ./toolbar { Toolbar }
 
@@ -15,13 +16,13 @@ view Page() {
     <header>
       <h1>"Paths the Rhinos Made"</h1>
       <ClockBar/>
-      <button class="ghost" aria-label="Field guide" on.click={commands.set_help(true)}>
+      <button class="ghost" aria-label="Field guide" on.click={session.set_guide(true)}>
         <Icon name={icons.book_open}/><span class="wide-only">"Field guide"</span>
       </button>
     </header>
     <div class="board"><Stage/><Toolbar/></div>
     <aside><Goal/><FieldNotes/></aside>
-    if commands.shows_help { <FieldGuide on.close={commands.set_help(false)}/> }
+    if session.shows_guide { <FieldGuide on.close={session.set_guide(false)}/> }
     <dialog.ConfirmDialog/>
     <toasts.ToastList/>
     <tooltips.Tooltips/>

@@ -7,8 +7,6 @@ import ./session
 
 pub type Order = choose(Tool) | pause | change_speed | help
 
-pub var shows_help = false
-
 pub live available = tool_commands() + [
   Command { id: Order.choose(:remove), label: "Remove", keys: "x" },
   Command { id: Order.pause, label: "Pause, or go on", keys: "p" },
@@ -27,13 +25,11 @@ fn tool_commands() -> List<Command<Order>> {
   })
 }
 
-pub fn set_help(is_shown: Bool) { @shows_help = is_shown }
-
 pub fn handle_key(event: KeyEvent) {
   match @listener.press(event, @available) else return {
     :choose(tool) => hand.choose(tool)
     :pause => session.toggle_pause()
     :change_speed => session.set_speed(session.speeds.first_where(it => it > session.speed) else 1)
-    :help => set_help(true)
+    :help => session.set_guide(true)
   }
 }

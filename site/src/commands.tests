@@ -1,4 +1,4 @@
-import test_tabs { css }
+import test_tabs { css, wait }
 import ./player { open_page, text_of }
 
 with test_tabs
@@ -14,11 +14,13 @@ test "keys choose the tools that a challenge has, and work the clock" {
   expect tab.attribute("Pause", "aria-pressed") == "true"
 }
 
-test "the field guide gives the rules' numbers" {
+test "the field guide gives the rules' numbers, and no days are lost while it's read" {
   set_time_limit(120s)
   tab = open_page()
+  tab.click("12×")
   tab.click("Field guide")
+  wait(2s)
   expect tab.has_text(css("dialog"), "adds 12 wear, and each dawn takes 8 away. At 24 the red")
   tab.click("Back to the savanna")
-  expect tab.count(css("dialog")) == 0
+  expect tab.count(css("dialog")) == 0 and text_of(tab, "#day") == "Day 1"
 }

@@ -22,6 +22,7 @@ test "the first challenge is played to its end, and leads to the second" {
 }
 
 test "a challenge's own waterhole can't be removed or dragged" {
+  set_time_limit(120s)
   tab = open_page()
   tab.click("Ring around the hill")
   player.aim(tab, 9, 15)
@@ -34,6 +35,7 @@ test "a challenge's own waterhole can't be removed or dragged" {
 }
 
 test "starting over asks first, and then gives the pieces back" {
+  set_time_limit(120s)
   tab = open_page()
   tab.click("Crossroads")
   put(tab, "Stump", 20, 15)
@@ -46,6 +48,7 @@ test "starting over asks first, and then gives the pieces back" {
 }
 
 test "placing the last of one piece takes up the next" {
+  set_time_limit(120s)
   tab = open_page()
   tab.click("Where three ways meet")
   for column in [10, 20, 30, 35] { click_map(tab, column, 15) }

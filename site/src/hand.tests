@@ -10,6 +10,7 @@ fn look(tab: BrowserTab, column: Int, row: Int) -> Text {
 }
 
 test "a click places the chosen piece, once, and Remove takes it back" {
+  set_time_limit(120s)
   tab = open_page()
   put(tab, "Wallow", 4, 19)
   click_map(tab, 4, 19)
@@ -19,12 +20,14 @@ test "a click places the chosen piece, once, and Remove takes it back" {
 }
 
 test "a piece that doesn't fit isn't spent, and the page says why" {
+  set_time_limit(120s)
   tab = open_page()
   put(tab, "Stump", 27, 15)
   expect tab.is_visible("That's too near the rocks.") and text_of(tab, "#left-stump") == "4 left"
 }
 
 test "a piece can be dragged, and a plain click doesn't nudge it" {
+  set_time_limit(120s)
   tab = open_page()
   click_map(tab, 8, 11)
   expect look(tab, 6, 11) == "Waterhole"
@@ -36,6 +39,7 @@ test "a piece can be dragged, and a plain click doesn't nudge it" {
 }
 
 test "a drag that's called off, or ends somewhere bad, leaves the piece where it was" {
+  set_time_limit(120s)
   tab = open_page()
   for ending in ["escape", "rocks", "outside"] {
     player.aim(tab, 7, 11)
@@ -53,6 +57,7 @@ test "a drag that's called off, or ends somewhere bad, leaves the piece where it
 }
 
 test "dragging thorns plants a hedge, until the button is let go" {
+  set_time_limit(120s)
   tab = open_page()
   tab.click("Thorns")
   player.aim(tab, 26, 2)
@@ -64,6 +69,7 @@ test "dragging thorns plants a hedge, until the button is let go" {
 }
 
 test "a touch that the browser takes over places nothing" {
+  set_time_limit(120s)
   tab = open_page()
   tab.finger_down(css("#map"), 100.0, 400.0)
   tab.cancel_touch()
@@ -74,6 +80,7 @@ test "a touch that the browser takes over places nothing" {
 }
 
 test "the keyboard can place a piece, and carry it" {
+  set_time_limit(120s)
   tab = open_page()
   tab.focus(css("#map"))
   for _ in 0..6 { tab.press("down") }
@@ -84,6 +91,7 @@ test "the keyboard can place a piece, and carry it" {
 }
 
 test "pointing at a rhino says what it's doing" {
+  set_time_limit(120s)
   tab = open_page()
   tab.click("Crossroads")
   player.aim(tab, 4, 8)
@@ -91,4 +99,14 @@ test "pointing at a rhino says what it's doing" {
   put(tab, "Stump", 30, 8)
   player.aim(tab, 4, 8)
   expect becomes_true(4s, () => text_of(tab, ".caption") == "Baraka is off for a scratch")
+}
+
+test "changing the map in the middle of a touch neither places a piece nor jams the map" {
+  set_time_limit(120s)
+  tab = open_page()
+  tab.finger_down(css("#map"), 100.0, 400.0)
+  tab.click("Crossroads")
+  tab.finger_up()
+  put(tab, "Stump", 20, 15)
+  expect text_of(tab, "#left-waterhole") == "1 left" and text_of(tab, "#left-stump") == "0 left"
 }

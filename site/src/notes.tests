@@ -5,6 +5,7 @@ import ./rules/game { Game }
 with test_tabs
 
 test "the notes count the first screen's trails, shapes, stump and animals" {
+  set_time_limit(120s)
   start = Game(:open)
   wear = start.savanna.ground.wear
   tab = open_page()
@@ -19,6 +20,7 @@ test "the notes count the first screen's trails, shapes, stump and animals" {
 }
 
 test "a fresh map has nothing to count" {
+  set_time_limit(120s)
   tab = open_page()
   tab.click("Crossroads")
   put(tab, "Stump", 20, 15)

@@ -11,6 +11,9 @@ pub var current = saves.stored_game(saves.last_challenge())
 pub var speed = 1
 pub var is_paused = false
 
+// No days pass while the field guide is open.
+pub var shows_guide = false
+
 // This goes up whenever another game takes the stage.
 pub var showing = 0
 
@@ -39,6 +42,7 @@ fn show(take next: Game) {
   saves.save(@current)
 }
 
+pub fn set_guide(is_shown: Bool) { @shows_guide = is_shown }
 pub fn toggle_pause() { @is_paused = not @is_paused }
 
 pub fn set_speed(chosen: Int) {
@@ -53,7 +57,12 @@ task keep_time {
     now = await Window.next_frame()
 
     // A hidden tab gets no frames, so a long gap counts as a short one.
-    elapsed = if @is_paused { 0.0 } else { min(now - last_frame, 250.0) / 1000.0 * F64(@speed) }
+    elapsed = if @is_paused or @shows_guide {
+      0.0
+    } else {
+      min(now - last_frame, 250.0) / 1000.0 * F64(@speed)
+    }
+
     last_frame = now
     @seconds += elapsed
     ticks_due += elapsed * ticks_per_second

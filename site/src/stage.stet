@@ -97,7 +97,9 @@ fn abandon() {
 fn is_heeded(event: PointerEvent) -> Bool { @pressed is none or @pressed == event.id }
 
 pub view Stage() {
-  <div class="stage" key={session.showing}>
+  // A finger that was down on the last map is never heard to lift, so each map begins by letting
+  // go.
+  <div class="stage" key={session.showing} on.mount={abandon()}>
     <canvas aria-hidden="true" on.mount={keep_land_painted(element)}></canvas>
     <canvas
       id="map"

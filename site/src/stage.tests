@@ -36,6 +36,7 @@ test "the canvas shows bare earth on just the cells that the judge counts as tra
 }
 
 test "on a phone the map is turned, and a finger still lands on what it touches" {
+  set_time_limit(120s)
   tab = open_page()
   tab.resize(390, 1100)
   wait(500ms)

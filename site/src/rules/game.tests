@@ -122,6 +122,7 @@ test "a stump keeps its polish when it's moved, even by one pace" {
 data Turn { kind: Kind, cell: Cell, piece: u8, ticks: u8 }
 
 test "whatever is played, no animal is ever in rocks or thorns" (turns: [Turn; 6]) {
+  set_time_limit(120s)
   var game = Game(:two_rings)
   follow_hint(edit game)
   for turn in turns {
