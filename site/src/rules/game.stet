@@ -40,6 +40,10 @@ pub fn Game.tick(edit self) {
 }
 
 fn Game.judge(edit self) {
+  // Nobody wins, or keeps their count of dawns, without the shape being there to see.
+  claim challenges.progress(@challenge, old @survey(), @savanna.layout).is_met
+    or (@dawns_held == 0 and @won_on_day == old @won_on_day)
+
   is_met = challenges.progress(@challenge, @survey(), @savanna.layout).is_met
   @dawns_held = if is_met { @dawns_held + 1 } else { 0 }
   if @dawns_held >= dawns_to_win { @won_on_day = @day() }

@@ -8,6 +8,7 @@ import ./layout { Layout }
 import ./pieces { mirror_polish }
 import ./terrain { Species }
 import ./trails { Trails }
+import ./walk { is_easiest }
 
 pub const ticks_per_day = 300
 
@@ -100,6 +101,12 @@ spec fn is_worn_by_steps(was: Ground, now: Ground, before: [Animal], after: [Ani
 // Chooses what comes next, for an animal that has no steps left and has finished waiting.
 fn Savanna.decide(edit self, index: Int) {
   claim @stands_as(old self)
+
+  // If it sets off, no route is easier for its species over the ground as it is now.
+  claim if @animals[index].activity is :heading(goal) {
+    going = terrain.costs_for((old @animals)[index].species, old @layout, old @ground)
+    is_easiest(going, @animals[index].cell, @animals[index].steps, goal)
+  }
 
   edit animal = @animals[index]
   costs = terrain.costs_for(animal.species, @layout, @ground)
