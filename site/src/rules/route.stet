@@ -69,8 +69,6 @@ fn Search.toward(costs: Costs, goals: [Cell]) -> Search {
   var search = Search { costs, goals, signs }
   var is_backward = false
   loop {
-    invariant search.costs == costs and search.goals == goals
-
     if not search.sweep(is_backward) { break }
     is_backward = not is_backward
   }
@@ -85,7 +83,6 @@ fn Search.sweep(edit self, is_backward: Bool) -> Bool {
 
   var has_changed = false
   for turn in 0..cell_count {
-    invariant @costs == old @costs and @goals == old @goals
     invariant has_changed
       or every cell: Cell { in_order(cell, is_backward) >= turn or @is_settled(cell) }
 
@@ -106,7 +103,6 @@ fn Search.take_shortcuts(edit self, cell: Cell) -> Bool {
 
   var has_changed = false
   for index, next in neighbors(cell) {
-    invariant has_changed or identical(self, old self)
     invariant has_changed
       or every tried in neighbors(cell)[..index] { @shortcut(cell, tried) is none }
 

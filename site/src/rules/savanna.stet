@@ -68,10 +68,7 @@ pub fn Savanna.tick(edit self) {
   @ticks += 1
   if @is_dawn() { @ground.fade() }
   take_steps(edit @animals, edit @ground)
-  spec walked = self
   for index in 0..@animals.size {
-    invariant @stands_as(walked)
-
     if @animals[index].ticks_to_wait == 0 { @decide(index) }
   }
 }
@@ -81,9 +78,6 @@ fn take_steps(edit animals: [Animal], edit ground: Ground) {
 
   for index in 0..animals.size {
     invariant is_worn_by_steps(old ground, ground, (old animals)[..index], animals[..index])
-    invariant every later in index..animals.size {
-      animals[later].cell == (old animals)[later].cell
-    }
 
     if animals[index].stride() {
       ground.tread(animals[index].cell, animals[index].species.weight)
