@@ -110,3 +110,13 @@ test "changing the map in the middle of a touch neither places a piece nor jams 
   put(tab, "Stump", 20, 15)
   expect text_of(tab, "#left-waterhole") == "1 left" and text_of(tab, "#left-stump") == "0 left"
 }
+
+test "a shade tree can be dragged by its crown" {
+  set_time_limit(120s)
+  tab = open_page()
+  expect look(tab, 14, 21) == "Shade tree"
+  tab.pointer_down()
+  player.aim(tab, 4, 19)
+  tab.pointer_up()
+  expect look(tab, 4, 19) == "Shade tree" and look(tab, 14, 23) != "Shade tree"
+}

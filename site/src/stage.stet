@@ -7,6 +7,7 @@ import ./art/light
 import ./art/map { Point }
 import ./art/marks
 import ./art/scene { Scene }
+import ./art/scenery
 import ./caption { Caption }
 import ./hand
 import ./rules/grid
@@ -47,8 +48,21 @@ fn paint_frames(canvas: HTMLCanvasElement) {
 }
 
 fn follow(event: PointerEvent) {
-  pixel = Point { x: event.x, y: event.y }.turned_if(event.height > event.width)
-  hand.point_at(map.cell_at(pixel * (map.width / max(event.width, event.height))))
+  is_turned = event.height > event.width
+  scale = map.width / max(event.width, event.height)
+  point = Point { x: event.x, y: event.y }.turned_if(is_turned) * scale
+  tree = if hand.is_carrying { none } else { tree_at(point, is_turned) }
+  hand.point_at(if tree is none { map.cell_at(point) } else { tree })
+}
+
+// People take hold of a tree by its crown, which stands well above the cells that it covers.
+fn tree_at(point: Point, is_turned: Bool) -> grid.Cell? {
+  for piece in session.current.savanna.layout.pieces {
+    from_foot = (point - map.centers[piece.cell]).turned_if(is_turned)
+    if piece.kind == :shade and scenery.is_in_crown(from_foot) { return piece.cell }
+  }
+
+  none
 }
 
 fn nudge(across: Int, down: Int) {

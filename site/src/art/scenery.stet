@@ -113,6 +113,9 @@ fn paint_reeds(brush: Brush) {
   brush.curve("#6b4424", 2.6, "M-1 -14L-1.2 -18M5 -12L6 -15")
 }
 
+// Whether a point, measured from the foot of a shade tree, is among its leaves.
+pub fn is_in_crown(point: Point) -> Bool { point.x.abs() <= 42.0 and -64.0 <= point.y <= -30.0 }
+
 // The crown is a little see-through, so that it can't hide a trail that passes behind it.
 fn paint_acacia(brush: Brush, seconds: F64) {
   brush.curve("#5b4330", 5.0, "M0 0Q2 -12 0 -22")

@@ -19,7 +19,7 @@ pub table Challenge | title: Str {
 pub fn Challenge.next(self) -> Challenge? { Challenge.all.get(Int(self) + 1) }
 
 pub table brief(challenge: Challenge) -> Str {
-  :open        => "You can't draw a path. Put down what rhinos love, and they'll wear the roads between."
+  :open        => "You can't draw a path. Click the map to put down what rhinos love, and they'll wear the roads between."
   :first_trail => "The herd has water, and wants mud. Put down a wallow, and get 20 paces of trail worn."
   :three_ways  => "Get three trails to meet in a junction, out in the open."
   :ring        => "Get the rhinos to wear an unbroken ring around the hill."
