@@ -27,3 +27,12 @@ test "a fresh map has nothing to count" {
   expect text_of(tab, "dd") == "0 | 0 | 0 | 0" and text_of(tab, ".stump") == "Stump: Rough bark"
   expect text_of(tab, "#company") == "Smaller animals move in at dawn, if there's enough trail."
 }
+
+test "the smoothest stump is the favorite" {
+  set_time_limit(120s)
+  tab = open_page()
+  tab.click("A new favorite")
+  put(tab, "Stump", 20, 15)
+  expect text_of(tab, ".stump") == "Favorite stump: Mirror | Stump: Rough bark"
+  expect text_of(tab, "#progress") == "0 of 100 polish"
+}

@@ -144,3 +144,26 @@ test "whatever is played, no animal is ever in rocks or thorns" (turns: [Turn; 6
     }
   }
 }
+
+test "wear and polish match a ledger that's kept by watching the animals" {
+  var game = Game(:open)
+  var wear = game.savanna.ground.wear.map(it => Int(it))
+  var polish: Int = game.savanna.layout.pieces.sum(piece => Int(piece.polish))
+  for tick in 1..=4 * 300 {
+    before = copy game.savanna.animals
+    game.tick()
+    if tick % 300 == 0 { wear = wear.map(it => max(it - 8, 0)) }
+    for index, was in before {
+      now = game.savanna.animals[index]
+      if now.cell != was.cell {
+        wear[now.cell] = min(wear[now.cell] + [12, 2, 1][Int(now.species)], 160)
+      }
+
+      has_arrived = now.activity == :visiting and was.activity != :visiting
+      if has_arrived and now.species == :rhino and now.cell == at(20, 5) { polish += 2 }
+    }
+  }
+
+  expect game.savanna.ground.wear.map(it => Int(it)) == wear
+  expect game.savanna.layout.pieces.sum(piece => Int(piece.polish)) == polish
+}
