@@ -149,7 +149,7 @@ test "wear and polish match a ledger that's kept by watching the animals" {
   var game = Game(:open)
   var wear = game.savanna.ground.wear.map(it => Int(it))
   var polish: Int = game.savanna.layout.pieces.sum(piece => Int(piece.polish))
-  for tick in 1..=4 * 300 {
+  for tick in 1..=7 * 300 {
     before = copy game.savanna.animals
     game.tick()
     if tick % 300 == 0 { wear = wear.map(it => max(it - 8, 0)) }
