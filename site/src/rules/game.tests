@@ -95,6 +95,43 @@ test "small animals come only once there are trails, and then keep to them" {
   }
 }
 
+test "warthogs come in outside the fence around the old stump, and find the trail" {
+  var game = Game(:mirror)
+  plant(edit game, [(31, 6), (36, 10), (37, 12)])
+  place_round(edit game, [(10, 13), (24, 15), (17, 24)])
+  pass_days(edit game, 1)
+  expect game.savanna.trails().length() == 27 and game.savanna.animals.size == 8
+  blocked = game.savanna.layout.blocked()
+  lands = grid.clumps(grid.cells.filter(cell => not blocked[cell]))
+  expect lands.any(land => land.has(game.savanna.animals[7].cell) and land.has(at(10, 13)))
+  while game.day() < 4 and not game.savanna.trails().has(game.savanna.animals[7].cell) {
+    game.tick()
+  }
+
+  expect game.day() < 4
+}
+
+// The day, column and row at which each family moves in, up to day 8.
+fn arrivals(challenge: Challenge) -> List<(Int, Int, Int)> {
+  var game = Game(challenge), found = List<(Int, Int, Int)>()
+  follow_hint(edit game)
+  while game.day() < 8 {
+    count = game.savanna.animals.size
+    game.tick()
+    for family in game.savanna.animals[count..] {
+      found.push((game.day(), grid.column_of(family.cell), grid.row_of(family.cell)))
+    }
+  }
+
+  found
+}
+
+test "with no fence, families come from the edge that's nearest the first piece" {
+  expect arrivals(:ring) == [(3, 0, 15), (4, 0, 15)]
+  expect arrivals(:crossroads) == [(3, 10, 0), (4, 10, 0)]
+  expect arrivals(:two_rings) == [(3, 4, 0), (4, 4, 0), (5, 4, 0)]
+}
+
 test "pieces run out, and come back when they're removed" {
   var game = Game(:first_trail)
   place(edit game, :wallow, [(30, 15)])

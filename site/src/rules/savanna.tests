@@ -1,6 +1,7 @@
 import ./grid { at }
 import ./layout { Hill }
 import ./pieces { Kind, Piece }
+import ./sketches { across, ring, worn }
 
 fn piece(kind: Kind, column: Int, row: Int) -> Piece { Piece { kind, cell: at(column, row) } }
 
@@ -68,4 +69,62 @@ test "a rhino follows a waterhole that's moved while it's on the way" {
   for _ in 0..30 { savanna.tick() }
   savanna.rearrange(Layout { pieces: [piece(:waterhole, 10, 25), piece(:wallow, 5, 5)] })
   expect visits(edit savanna, 1) == [at(10, 25)]
+}
+
+fn with_trail(take pieces: List<Piece>, trail: [Cell]) -> Savanna {
+  Savanna { ..Savanna(Layout { pieces }, [at(16, 15)]), ground: worn(trail) }
+}
+
+// Admits whoever would come at one dawn, and says where they came in.
+fn admit(edit savanna: Savanna) -> List<Cell> {
+  count = savanna.animals.size
+  savanna.admit_newcomers()
+  savanna.animals[count..].map(family => family.cell)
+}
+
+// It runs from the top edge to the bottom.
+fn hedge(column: Int) -> List<Piece> {
+  List.filled_by(10, step => piece(:thicket, column, 1 + 3 * step))
+}
+
+test "trail on the two sides of a hedge doesn't add up" {
+  (left, right) = each((15, 15), (10, 24), (24, 24))
+  places = [piece(:waterhole, 5, 15), piece(:wallow, 35, 15)]
+  trail = grid.within(at(8, 15), 3)[..left] + grid.within(at(32, 15), 3)[..right]
+  var savanna = with_trail(hedge(20) + places, trail)
+  expect savanna.trails().length() == left + right and admit(edit savanna).is_empty()
+}
+
+test "a family comes in on the side that has enough trail, whichever had its piece first" {
+  var places = [piece(:waterhole, 5, 15), piece(:wallow, 35, 15)]
+  if each(false, true) { places.reverse() }
+  trail = across(5, 1, 10) + across(5, 25, 39) + across(25, 25, 34)
+  var savanna = with_trail(hedge(20) + places, trail)
+  expect admit(edit savanna) is [gate] and grid.border.has(gate) and grid.column_of(gate) > 20
+}
+
+test "nobody comes to trail that's hedged all around, until there's a gap" {
+  places = [piece(:waterhole, 17, 12), piece(:wallow, 23, 12)]
+  thorns = ring(at(20, 15), 9).map(cell => Piece { kind: :thicket, cell })
+  var savanna = with_trail(places + thorns, grid.within(at(20, 15), 3)[..30])
+  expect admit(edit savanna).is_empty()
+  savanna.rearrange(Layout {
+    pieces: places + thorns.filter(it => grid.distance(it.cell, at(20, 24)) > 1),
+  })
+
+  expect admit(edit savanna).size == 1
+}
+
+test "the four families need 25, 40, 70 and 100 paces, and come one at a dawn" {
+  (paces, families) =
+    each((24, 0), (25, 1), (39, 1), (40, 2), (69, 2), (70, 3), (99, 3), (100, 4), (500, 4))
+  var savanna = with_trail([piece(:stump, 5, 15)], grid.cells[..paces])
+  for dawn in 0..5 {
+    expect admit(edit savanna).size == (if dawn < families { 1 } else { 0 })
+  }
+}
+
+test "nobody comes while there's no piece to visit" {
+  var savanna = with_trail([piece(:thicket, 5, 15)], across(5, 1, 40))
+  expect admit(edit savanna).is_empty()
 }
