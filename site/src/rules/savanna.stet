@@ -2,6 +2,7 @@
 import json { Json }
 import random { Rng }
 import ./animal { Animal }
+import ./gates
 import ./grid { Cell }
 import ./ground { Ground, daily_fade }
 import ./layout { Layout }
@@ -31,6 +32,10 @@ pub type Savanna {
     every cell: Cell {
       @ground.wear[cell] <= (old @ground).wear[cell] or was_stepped_on(cell, old @animals, @animals)
     }
+  }
+  // Nor does an animal ever move in where it can't walk to the trail that it needs.
+  claim every method {
+    every i in (old @animals).size..@animals.size { (old self).has_way_in_at(@animals[i].cell) }
   }
 
 pub Savanna is Json
@@ -131,9 +136,26 @@ fn arrive(edit animal: Animal, edit piece: pieces.Piece, edit luck: Rng) {
   }
 }
 
+fn Savanna.next_family(self) -> (Species, Int)? {
+  newcomers.get(@animals.count(animal => animal.species != :rhino))
+}
+
+// There's a family still to come, and from this gate it could walk to as much trail as it needs.
+spec fn Savanna.has_way_in_at(self, gate: Cell) -> Bool {
+  @next_family() is some((species, paces))
+    and gates.is_way_in(terrain.costs_for(species, @layout, @ground), @trails(), paces, gate)
+}
+
 // Lets the next family in, if there's enough trail. It comes from the edge that's nearest a piece.
 pub fn Savanna.admit_newcomers(edit self) {
-  (species, length) = newcomers.get(@animals.count(animal => animal.species != :rhino)) else return
+  // One family comes whenever it has a way in and there's a piece to visit, however the rest of the
+  // map is fenced.
+  spec is_tempted = (old @layout).pieces.any(piece => piece.kind.is_visited())
+    and any gate: Cell { (old self).has_way_in_at(gate) }
+  claim @animals.size == (old @animals).size + (if is_tempted { 1 } else { 0 })
+  claim every i, animal in old @animals { identical(@animals[i], animal) }
+
+  (species, length) = @next_family() else return
   if @trails().length() < length { return }
   lure = @layout.pieces.first_where(piece => piece.kind.is_visited())?.cell else return
   blocked = @layout.blocked()

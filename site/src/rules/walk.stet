@@ -39,3 +39,7 @@ pub spec fn is_easiest(costs: Costs, from: Cell, steps: [Cell], goal: Cell) -> B
     }
   }
 }
+
+pub spec fn can_walk(costs: Costs, from: Cell, to: Cell) -> Bool {
+  any steps: [Cell] { leads_to(costs, from, steps, [to]) }
+}
