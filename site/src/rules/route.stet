@@ -25,6 +25,8 @@ pub fn can_reach(costs: Costs, goals: [Cell]) -> List<Bool> {
     result[from] == (any steps: [Cell] { leads_to(costs, from, steps, goals) })
   }
 
+  claim walk.has_no_way_out(costs, result)
+
   search = Search.toward(costs, goals)
   prove every from: Cell {
     (search.signs[from] is not none) == (any steps: [Cell] { leads_to(costs, from, steps, goals) })

@@ -146,7 +146,7 @@ spec fn Savanna.has_way_in_at(self, gate: Cell) -> Bool {
     and gates.is_way_in(terrain.costs_for(species, @layout, @ground), @trails(), paces, gate)
 }
 
-// Lets the next family in, if there's enough trail. It comes from the edge that's nearest a piece.
+// Lets the next family in, by the way in that's nearest the first piece that animals visit.
 pub fn Savanna.admit_newcomers(edit self) {
   // One family comes whenever it has a way in and there's a piece to visit, however the rest of the
   // map is fenced.
@@ -155,12 +155,10 @@ pub fn Savanna.admit_newcomers(edit self) {
   claim @animals.size == (old @animals).size + (if is_tempted { 1 } else { 0 })
   claim every i, animal in old @animals { identical(@animals[i], animal) }
 
-  (species, length) = @next_family() else return
-  if @trails().length() < length { return }
+  (species, paces) = @next_family() else return
   lure = @layout.pieces.first_where(piece => piece.kind.is_visited())?.cell else return
-  blocked = @layout.blocked()
-  gate = grid.border.filter(cell => not blocked[cell]).min_by(cell => grid.distance(cell, lure))
-    else return
+  costs = terrain.costs_for(species, @layout, @ground)
+  gate = gates.nearest(costs, @trails(), paces, lure) else return
   @animals.push(Animal(species, gate, 0))
 }
 

@@ -43,3 +43,53 @@ pub spec fn is_easiest(costs: Costs, from: Cell, steps: [Cell], goal: Cell) -> B
 pub spec fn can_walk(costs: Costs, from: Cell, to: Cell) -> Bool {
   any steps: [Cell] { leads_to(costs, from, steps, [to]) }
 }
+
+// No step leads from an open cell of the region to a cell outside it.
+pub spec fn has_no_way_out(costs: Costs, region: [Bool]) -> Bool {
+  region.size == cell_count and every cell: Cell {
+    every next in neighbors(cell) { region[next] or not region[cell] or costs[cell] is none }
+  }
+}
+
+pub proof fn walks_stay_inside(costs: Costs, region: [Bool], from: Cell) {
+  require has_no_way_out(costs, region) and region[from] and costs[from] is not none
+  claim every to: Cell { region[to] or not can_walk(costs, from, to) }
+
+  prove every steps: [Cell] {
+    if effort_of(costs, from, steps) is not none { region[end_of(from, steps)] }
+  } by {
+    a_walk_stays_inside(costs, region, from, steps)
+  }
+}
+
+proof fn a_walk_stays_inside(costs: Costs, region: [Bool], from: Cell, steps: [Cell]) {
+  require has_no_way_out(costs, region) and region[from] and costs[from] is not none
+  require effort_of(costs, from, steps) is not none
+  claim region[end_of(from, steps)]
+
+  if steps.size > 0 { a_walk_stays_inside(costs, region, steps[0], steps[1..]) }
+}
+
+pub proof fn there_is_a_way_back(costs: Costs, home: Cell, end: Cell) {
+  require costs[home] is not none and can_walk(costs, home, end)
+  claim can_walk(costs, end, home)
+
+  prove every steps: [Cell] {
+    if leads_to(costs, home, steps, [end]) { can_walk(costs, end, home) }
+  } by {
+    retrace(costs, home, [], home, steps, end)
+  }
+}
+
+// Walks on from `here` to the end, and keeps the steps that lead back home.
+proof fn retrace(costs: Costs, home: Cell, back: [Cell], here: Cell, ahead: [Cell], end: Cell) {
+  require costs[here] is not none and back.size + ahead.size <= Size.max_items()
+  require leads_to(costs, here, back, [home]) and leads_to(costs, here, ahead, [end])
+  claim can_walk(costs, end, home)
+  decreases ahead.size
+
+  if ahead.size > 0 {
+    prove ([here] + back)[1..] == back
+    retrace(costs, home, [here] + back, ahead[0], ahead[1..], end)
+  }
+}
