@@ -1,4 +1,4 @@
-import test_tabs { BrowserTab, css, wait }
+import test_tabs { BrowserTab, TestColor, css, wait }
 import ./player { open_page, pixel_of }
 import ./art/roads
 import ./rules/game { Game }
@@ -48,4 +48,52 @@ test "on a phone the map is turned, and a finger still lands on what it touches"
   tab.finger_down(css("#map"), wallow.y, wallow.x)
   tab.finger_up()
   expect player.text_of(tab, "#left-wallow") == "5 left"
+}
+
+type Screen = wide | phone
+
+fn open_on(screen: Screen) -> BrowserTab {
+  tab = open_page()
+  if screen == :phone {
+    tab.resize(390, 800, pixel_ratio: 2.0)
+    tab.reload()
+  }
+
+  tab
+}
+
+// The canvas's colors at these offsets from a point on the map. The offsets go by the screen's
+// axes.
+fn colors_around(tab: BrowserTab, point: Point, offsets: [Point]) -> List<TestColor> {
+  box = tab.bounding_box(css("#map"))
+  scale = max(box.width, box.height) / map.width
+  offsets.map(offset => {
+    pixel = (point.turned_if(box.height > box.width) + offset) * scale
+    tab.color_at(css("#map"), pixel.x, pixel.y)
+  })
+}
+
+// Counts the separate patches of gray around a cell that are the size of one grown rhino. It looks
+// at points that are laid out like a small copy of the grid.
+fn rhinos_seen_around(tab: BrowserTab, cell: Cell) -> Int {
+  middle = map.centers[grid.at(21, 16)]
+  offsets = map.centers.map(it => Point { x: (it.x - middle.x) * 0.31, y: (it.y - middle.y) * 0.4 })
+  colors = colors_around(tab, map.centers[cell], offsets)
+  hide = grid.cells.filter(it => colors[it].a == 255 and 0 <= colors[it].b - colors[it].r <= 12)
+  grid.clumps(hide).count(patch => 10 <= patch.size <= 30)
+}
+
+test "an idle herd can be counted around its waterhole, and after a reload too" {
+  set_time_limit(240s)
+  tab = open_on(each(Screen.wide, :phone))
+  tab.click("First footsteps")
+  tab.click("12×")
+  wait(4s)
+  for _ in 0..2 {
+    expect player.text_of(tab, "#day") == "Day 4" and player.text_of(tab, "#trail") == "1"
+    expect rhinos_seen_around(tab, grid.at(7, 15)) == 7
+    shallows = List.filled_by(8, step => map.around(F64(step) / 8.0, 14.0))
+    expect colors_around(tab, map.centers[grid.at(7, 15)], shallows).all(it => it.b > it.r + 20)
+    tab.reload()
+  }
 }
