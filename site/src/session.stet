@@ -1,9 +1,8 @@
 // The game that's being played, and the clock that drives it.
 import ./rules/challenges { Challenge }
 import ./rules/game { Game, Move }
+import ./rules/savanna { ticks_per_second }
 import ./saves
-
-const ticks_per_second = 20.0
 
 pub const speeds = [1, 4, 12]
 

@@ -34,7 +34,7 @@ fn paint_frames(canvas: HTMLCanvasElement) {
     elapsed = session.seconds - replace(edit last_seconds, session.seconds)
     seconds += elapsed / F64(session.speed)
     if cast.is_turned != paints.is_turned { cast = Cast { is_turned: paints.is_turned } }
-    cast.follow(session.current.savanna.animals, session.shapes.trails, elapsed)
+    cast.follow(session.current.savanna, session.shapes.trails, elapsed)
     Scene { game: session.current, survey: session.shapes, cast, seconds }.paint(paints)
 
     // At a higher speed, the evenings would flash.

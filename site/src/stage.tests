@@ -1,3 +1,4 @@
+import json
 import test_tabs { BrowserTab, TestColor, css, wait }
 import ./player { open_page, pixel_of }
 import ./art/roads
@@ -96,4 +97,23 @@ test "an idle herd can be counted around its waterhole, and after a reload too" 
     expect colors_around(tab, map.centers[grid.at(7, 15)], shallows).all(it => it.b > it.r + 20)
     tab.reload()
   }
+}
+
+test "a game that's drawn comes out just like one that isn't" {
+  set_time_limit(120s)
+  tab = open_on(each(Screen.wide, :phone))
+  tab.click("First footsteps")
+  tab.click("12×")
+  wait(4s)
+  var unseen = Game(:first_trail)
+  while unseen.day() < 4 { unseen.tick() }
+  expect tab.stored(:local, "rhinos.game.first_trail") == json.encode(unseen)
+
+  // The herd sets off from where it has spread.
+  unseen.play(:place(:wallow, grid.at(35, 15)))
+  tab.store(:local, "rhinos.game.first_trail", json.encode(unseen))
+  wait(5500ms)
+  while unseen.day() < 8 { unseen.tick() }
+  expect unseen.won_on_day is not none
+  expect tab.stored(:local, "rhinos.game.first_trail") == json.encode(unseen)
 }

@@ -1,16 +1,20 @@
 // An animal moves a whole cell at a time. Its figure glides after it, and acts out its visits.
 // Figures are only for show, and nothing in the rules reads them.
 import ../rules/animal { Animal }
+import ../rules/layout { Layout }
 import ../rules/pieces { Kind }
+import ../rules/savanna { Savanna, ticks_per_second }
 import ../rules/terrain { Species }
 import ../rules/trails { Trails }
 import ./map { Point }
+import ./resting { Idler, Patch, Place }
 import ./roads
 
 // `facing` runs from -1 for left to 1 for right, and `stride` from 0 at rest to 1 at a full walk.
 pub data Body { spot: Point, facing: F64 = 1.0, stride: F64 = 0.0, walked: F64 = 0.0 }
 
-// `settled` rises from 0 to 1 as the figure takes up the pose for its `pastime`.
+// `settled` rises from 0 to 1 as the figure takes up the pose for its `pastime`. It's astray from
+// when it's given a resting place until it has caught up with its animal again.
 pub data Figure {
   species: Species,
   body: Body,
@@ -18,46 +22,90 @@ pub data Figure {
   pastime: Kind? = none,
   settled: F64 = 0.0,
   mud: F64 = 0.0,
+  is_astray: Bool = false,
 }
 
 // There's a figure for each animal. Their spots go by the screen's axes, so that they face left and
 // right even when the map is turned.
-pub data Cast { is_turned: Bool = false, figures: List<Figure> = [] }
+pub data Cast { is_turned: Bool = false, figures: List<Figure> = [], plan: Plan = Plan {} }
+
+// The resting places, which are kept for as long as the idle animals and the layout stay the same.
+pub data Plan { idlers: List<Idler?> = [], layout: Layout = Layout {}, places: List<Place?> = [] }
 
 pub fn Cast.on_map(self, body: Body) -> Point { body.spot.turned_if(@is_turned) }
 
-// Moves each figure toward its animal, by this many seconds of the savanna's time.
-pub fn Cast.follow(edit self, animals: [Animal], trails: Trails, seconds: F64) {
-  @figures.truncate(animals.size)
-  for index, animal in animals {
+// Moves each figure toward its animal or its resting place, by this many seconds of the savanna's
+// time.
+pub fn Cast.follow(edit self, savanna: Savanna, trails: Trails, seconds: F64) {
+  @figures.truncate(savanna.animals.size)
+  @plan_rests(savanna.animals, savanna.layout)
+  for index, animal in savanna.animals {
     anchor = anchor_of(animal, trails).turned_if(@is_turned)
-
-    // Each animal has its own side of a trail, and its own place around a piece.
-    side = map.around(F64(index) * 0.382 + 0.05, 1.0)
+    side = side_of(index)
     offset = if animal.activity == :visiting { place_at(animal.wants(), side) } else { side * 4.0 }
+    rest = @plan.places[index]
     if index == @figures.size {
-      @figures.push(new_figure(animal.species, index, anchor + offset))
+      @figures.push(new_figure(animal.species, index, rest else Place { spot: anchor + offset }))
     }
 
     edit figure = @figures[index]
-    figure.body.glide(anchor + offset, seconds)
-    figure.lead_young(seconds)
+    if rest is some(place) {
+      figure.rest_at(place, seconds)
+    } else {
+      figure.keep_up(anchor + offset, seconds)
+    }
+
     figure.act_out(animal, -offset.x.sign(), seconds)
   }
 }
 
-fn new_figure(species: Species, index: Int, spot: Point) -> Figure {
-  young_count = match species {
+fn Cast.plan_rests(edit self, animals: [Animal], layout: Layout) {
+  idlers = List.filled_by(animals.size, index => idler_of(animals[index], index))
+  if idlers == @plan.idlers and layout == @plan.layout { return }
+  @plan = Plan { places: resting.places_for(idlers, layout, @is_turned), idlers, layout }
+}
+
+fn idler_of(animal: Animal, index: Int) -> Idler? {
+  if animal.activity != :grazing { return none }
+  grown = patch_of(animal.species)
+  train = spacing_of(animal.species) * F64(young_count(animal.species, index))
+  Idler {
+    cell: animal.cell,
+    side: side_of(index),
+    patch: Patch { ..grown, left: grown.left - train },
+  }
+}
+
+// Each animal has its own side of a trail, and its own place around a piece.
+fn side_of(index: Int) -> Point { map.around(F64(index) * 0.382 + 0.05, 1.0) }
+
+fn new_figure(species: Species, index: Int, place: Place) -> Figure {
+  young = List.filled_by(young_count(species, index), rank => Body {
+    spot: spot_in_line(species, place, rank),
+    facing: place.facing,
+  })
+
+  Figure { species, body: Body { spot: place.spot, facing: place.facing }, young }
+}
+
+fn young_count(species: Species, index: Int) -> Size {
+  match species {
     :rhino => if index % 4 == 1 { 1 } else { 0 }
     :warthog => 2
     :guineafowl => 4
   }
+}
 
-  young = List.filled_by(young_count, place => Body {
-    spot: spot - Point { x: spacing_of(species) * F64(place + 1) },
-  })
+// Where one of the young stands, when they're lined up behind their mother.
+fn spot_in_line(species: Species, mother: Place, rank: Int) -> Point {
+  mother.spot - Point { x: mother.facing * spacing_of(species) * F64(rank + 1) }
+}
 
-  Figure { species, body: Body { spot }, young }
+// What a grown animal's picture covers, with a little to spare.
+table patch_of(species: Species) -> Patch {
+  :rhino      => Patch { left: -27.0, top: -35.0, right: 37.0, bottom: 6.0 }
+  :warthog    => Patch { left: -14.0, top: -19.0, right: 18.0, bottom: 4.0 }
+  :guineafowl => Patch { left: -9.0, top: -18.0, right: 11.0, bottom: 3.0 }
 }
 
 // How far the young keep behind their mother and each other.
@@ -85,8 +133,11 @@ fn place_at(kind: Kind, side: Point) -> Point {
 
 fn ease(value: F64, target: F64, share: F64) -> F64 { value + (target - value) * min(share, 1.0) }
 
+// The seconds that a gliding body keeps behind its target.
+const lag = 0.25
+
 fn Body.glide(edit self, target: Point, seconds: F64) {
-  step = (target - @spot) * min(seconds * 4.0, 1.0)
+  step = (target - @spot) * min(seconds / lag, 1.0)
   gap = target - @spot
   @spot += step
   @walked += step.length()
@@ -94,8 +145,42 @@ fn Body.glide(edit self, target: Point, seconds: F64) {
   if gap.x.abs() > 2.0 { @turn(gap.x.sign(), seconds) }
 }
 
+// Glides no faster than `speed`, and returns whether the target is near enough not to need that.
+fn Body.amble(edit self, target: Point, speed: F64, seconds: F64) -> Bool {
+  (gap, reach) = ((target - @spot).length(), speed * max(seconds, lag))
+  @glide(if gap > reach { @spot.toward(target, reach / gap) } else { target }, seconds)
+  gap <= reach
+}
+
+fn Body.settle(edit self, spot: Point, facing: F64, speed: F64, seconds: F64) {
+  _ = @amble(spot, speed, seconds)
+  if (spot - @spot).length() <= 2.0 { @turn(facing, seconds) }
+}
+
 fn Body.turn(edit self, facing: F64, seconds: F64) {
   @facing = ease(@facing, facing, seconds * 7.0)
+}
+
+// How far the species walks in a second.
+fn speed_of(species: Species) -> F64 { map.pace * ticks_per_second / F64(species.ticks_per_pace) }
+
+fn Figure.rest_at(edit self, place: Place, seconds: F64) {
+  @is_astray = true
+  speed = 0.75 * speed_of(@species)
+  @body.settle(place.spot, place.facing, speed, seconds)
+  for rank, edit body in @young {
+    body.settle(spot_in_line(@species, place, rank), place.facing, speed, seconds)
+  }
+}
+
+fn Figure.keep_up(edit self, target: Point, seconds: F64) {
+  if @is_astray {
+    @is_astray = not @body.amble(target, 1.5 * speed_of(@species), seconds)
+  } else {
+    @body.glide(target, seconds)
+  }
+
+  @lead_young(seconds)
 }
 
 fn Figure.lead_young(edit self, seconds: F64) {

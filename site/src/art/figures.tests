@@ -6,7 +6,7 @@ data Show { game: Game, cast: Cast }
 
 fn Show.tick(edit self) {
   @game.tick()
-  @cast.follow(@game.savanna.animals, @game.savanna.trails(), 0.05)
+  @cast.follow(@game.savanna, @game.savanna.trails(), 0.05)
 }
 
 // Runs until every animal has been idle for ten seconds.
@@ -92,4 +92,63 @@ test "wherever animals are idle, they hide neither each other nor their piece" (
   show.settle()
   show.expect_all_in_view([])
   show.expect_all_on_their_own_land()
+}
+
+test "a herd that's hedged in spreads as far as it can, and stays inside" {
+  (radius, least_gap) = each((3, 10.0), (5, 30.0))
+  var (show, cell) = with_one_piece(:wallow, at(14, 14), each(false, true))
+  show.settle()
+  for post in grid.cells.filter(it => grid.distance(it, cell) == radius) {
+    if show.game.allows(:place(:thicket, post)) { show.game.play(:place(:thicket, post)) }
+  }
+
+  show.settle()
+  show.expect_all_on_their_own_land()
+  spots = show.cast.figures[..7].map(figure => figure.body.spot)
+  for index, spot in spots {
+    expect spots[..index].all(other => (other - spot).length() >= least_gap)
+  }
+}
+
+// Runs one tick, and returns the most that any rhino's figure moved.
+fn Show.longest_stride(edit self) -> F64 {
+  before = @cast.figures.map(figure => figure.body.spot)
+  @tick()
+  var longest = 0.0
+  for index in 0..7 {
+    longest = max(longest, (@cast.figures[index].body.spot - before[index]).length())
+  }
+
+  longest
+}
+
+fn Show.is_every_rhino_within(self, reach: F64) -> Bool {
+  for index, animal in @game.savanna.animals[..7] {
+    spot = @cast.on_map(@cast.figures[index].body)
+    if (spot - map.centers[animal.cell]).length() > reach { return false }
+  }
+
+  true
+}
+
+test "an idle herd ambles apart, stands still, and rejoins the trail without a jump" {
+  // A rhino walks a pace in nine ticks.
+  walk = map.pace / 9.0
+  var show = Show { game: Game(:first_trail), cast: Cast { is_turned: each(false, true) } }
+  while show.game.day() < 2 or show.game.savanna.animals.any(it => it.activity != :grazing) {
+    show.tick()
+  }
+
+  expect show.longest_stride() > 0.0
+  for _ in 0..200 { expect show.longest_stride() <= walk }
+  for _ in 0..300 { expect show.longest_stride() < 0.001 }
+  show.game.play(:place(:wallow, at(35, 15)))
+  for _ in 0..200 { expect show.longest_stride() <= 1.6 * walk }
+  expect show.is_every_rhino_within(map.pace)
+}
+
+test "an animal that's idle by itself stays on its cell" {
+  var show = Show { game: Game(:crossroads), cast: Cast {} }
+  show.settle()
+  expect show.is_every_rhino_within(5.0)
 }

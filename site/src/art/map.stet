@@ -38,9 +38,11 @@ fn warp(x: F64, y: F64, seed: u64) -> F64 {
   7.0 * perlin.Noise { grid_spacing: 150.0, seed }.sample(x, y)
 }
 
+pub fn holds(point: Point) -> Bool { 0.0 <= point.x <= width and 0.0 <= point.y <= height }
+
 // It's none for a point that's off the map.
 pub fn cell_at(point: Point) -> Cell? {
-  if not (0.0 <= point.x <= width and 0.0 <= point.y <= height) { return none }
+  if not holds(point) { return none }
   var nearest = Cell(0)
   for cell in grid.cells {
     if (centers[cell] - point).length() < (centers[nearest] - point).length() { nearest = cell }

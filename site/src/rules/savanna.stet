@@ -12,6 +12,7 @@ import ./trails { Trails }
 import ./walk { is_easiest }
 
 pub const ticks_per_day = 300
+pub const ticks_per_second = 20.0
 
 const polish_per_rub = 2
 
