@@ -1,5 +1,6 @@
 // The player's hand: the tool that's chosen, where it's pointing, and what it's holding.
 import widgets/toasts
+import ./art/map
 import ./art/marks { Preview }
 import ./rules/game { Move }
 import ./rules/grid { Cell }
@@ -25,12 +26,7 @@ pub live preview = preview_at_aim()
 fn piece_at_aim() -> Piece? { session.current.savanna.layout.piece_over(try @aim) }
 
 // Its position among the animals.
-fn rhino_at_aim() -> Int? {
-  cell = try @aim
-  session.current.savanna.animals.find_where(
-    it => it.species == :rhino and grid.distance(it.cell, cell) <= 1
-  )
-}
+fn rhino_at_aim() -> Int? { session.cast.rhino_at(map.centers[try @aim]) }
 
 // The move that letting go here would make.
 fn intended_move() -> Move? {

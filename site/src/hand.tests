@@ -1,4 +1,4 @@
-import test_tabs { BrowserTab, becomes_true, css }
+import test_tabs { BrowserTab, becomes_true, css, wait }
 import ./player { click_map, open_page, put, text_of }
 
 with test_tabs
@@ -99,6 +99,20 @@ test "pointing at a rhino says what it's doing" {
   put(tab, "Stump", 30, 8)
   player.aim(tab, 4, 8)
   expect becomes_true(4s, () => text_of(tab, ".caption") == "Baraka is off for a scratch")
+}
+
+test "each rhino of an idle herd is named where it's drawn" {
+  set_time_limit(120s)
+  tab = open_page()
+  tab.click("First footsteps")
+  tab.click("12×")
+  wait(4s)
+
+  // These cells were read off a picture of the page.
+  cells = [(10, 16), (3, 16), (8, 12), (8, 18), (4, 13), (11, 14), (5, 18)]
+  expect cells.map(((column, row)) => look(tab, column, row))
+    == ["Baraka", "Thandi", "Kifaru", "Nomsa", "Jabu", "Zuri", "Old Moses"]
+  expect look(tab, 7, 15) == "Waterhole" and look(tab, 7, 22).ends_with("grass")
 }
 
 test "changing the map in the middle of a touch neither places a piece nor jams the map" {

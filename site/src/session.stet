@@ -1,4 +1,5 @@
 // The game that's being played, and the clock that drives it.
+import ./art/figures { Cast }
 import ./rules/challenges { Challenge }
 import ./rules/game { Game, Move }
 import ./rules/savanna { ticks_per_second }
@@ -19,6 +20,9 @@ pub var showing = 0
 // The time that has passed on the savanna, which runs faster at a higher speed.
 pub var seconds = 0.0
 
+// Where the animals are drawn.
+pub var cast = Cast {}
+
 pub live challenge = @current.challenge
 pub live shapes = @current.survey()
 
@@ -37,8 +41,14 @@ pub fn start_over() { show(Game(@challenge)) }
 
 fn show(take next: Game) {
   @current = next
+  @cast = Cast {}
   @showing += 1
   saves.save(@current)
+}
+
+pub fn move_figures(is_turned: Bool, elapsed: F64) {
+  if @cast.is_turned != is_turned { @cast = Cast { is_turned } }
+  @cast.follow(@current.savanna, @shapes.trails, elapsed)
 }
 
 pub fn set_guide(is_shown: Bool) { @shows_guide = is_shown }

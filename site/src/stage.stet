@@ -1,7 +1,6 @@
 // The map. The land has a canvas of its own underneath, since it seldom has to be painted.
 import browser
 import ./art/brush { Brush }
-import ./art/figures { Cast }
 import ./art/land
 import ./art/light
 import ./art/map { Point }
@@ -23,7 +22,6 @@ fn keep_land_painted(canvas: HTMLCanvasElement) {
 }
 
 fn paint_frames(canvas: HTMLCanvasElement) {
-  var cast = Cast {}
   var last_seconds = session.seconds
 
   // Ripples and the like stop for a pause, but don't hurry at a higher speed.
@@ -33,9 +31,10 @@ fn paint_frames(canvas: HTMLCanvasElement) {
     paints = Brush.fresh(canvas, map.width) else return
     elapsed = session.seconds - replace(edit last_seconds, session.seconds)
     seconds += elapsed / F64(session.speed)
-    if cast.is_turned != paints.is_turned { cast = Cast { is_turned: paints.is_turned } }
-    cast.follow(session.current.savanna, session.shapes.trails, elapsed)
-    Scene { game: session.current, survey: session.shapes, cast, seconds }.paint(paints)
+    session.move_figures(paints.is_turned, elapsed)
+    Scene { game: session.current, survey: session.shapes, cast: session.cast, seconds }.paint(
+      paints
+    )
 
     // At a higher speed, the evenings would flash.
     if session.speed == 1 { light.paint(paints, session.current.savanna.ticks) }

@@ -34,6 +34,21 @@ pub data Plan { idlers: List<Idler?> = [], layout: Layout = Layout {}, places: L
 
 pub fn Cast.on_map(self, body: Body) -> Point { body.spot.turned_if(@is_turned) }
 
+// The position among the animals of the rhino that's drawn at or beside a point on the map.
+pub fn Cast.rhino_at(self, point: Point) -> Int? {
+  aim = point.turned_if(@is_turned)
+  var near = List<(Int, F64)>()
+  for index, figure in @figures {
+    from_feet = aim - figure.body.spot
+    if figure.species == :rhino and from_feet.length() <= 1.5 * map.pace {
+      // Between two rhinos, it goes by their flanks.
+      near.push((index, (from_feet + Point { y: 15.0 }).length()))
+    }
+  }
+
+  near.min_by(it => it.1).map(it => it.0)
+}
+
 // Moves each figure toward its animal or its resting place, by this many seconds of the savanna's
 // time.
 pub fn Cast.follow(edit self, savanna: Savanna, trails: Trails, seconds: F64) {
