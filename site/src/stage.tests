@@ -117,3 +117,30 @@ test "a game that's drawn comes out just like one that isn't" {
   expect unseen.won_on_day is not none
   expect tab.stored(:local, "rhinos.game.first_trail") == json.encode(unseen)
 }
+
+// The colors of a junction's number, and of the disc just around it.
+fn mark_at(tab: BrowserTab, spot: Point) -> List<TestColor> {
+  offsets = List.filled_by(63, step => Point { x: F64(step % 7 - 3), y: F64(step / 7 - 4) })
+  colors_around(tab, spot, offsets)
+}
+
+// There's brown ink and there's chalk, and nothing but blends of the two.
+fn is_readable(mark: [TestColor]) -> Bool {
+  mark.any(color => color.r < 160) and mark.any(color => color.r > 245) and mark.all(color => {
+    ink = F64(255 - color.r) / 133.0
+    (251.0 - 191.0 * ink - F64(color.g)).abs() < 12.0
+      and (234.0 - 212.0 * ink - F64(color.b)).abs() < 12.0
+  })
+}
+
+test "all three of the first screen's junctions can be read" {
+  set_time_limit(120s)
+  survey = Game(:open).survey()
+  expect survey.junctions.map(it => (it.cell, it.ways))
+    == [(grid.at(19, 14), 4), (grid.at(29, 11), 3), (grid.at(10, 15), 3)]
+  tab = open_on(each(Screen.wide, :phone))
+  expect player.text_of(tab, "dd") == "90 | 73 | 3 | 2"
+  for junction in survey.junctions {
+    expect is_readable(mark_at(tab, roads.spot_of(survey.trails, junction.cell)))
+  }
+}
