@@ -63,15 +63,15 @@ fn open_on(screen: Screen) -> BrowserTab {
   tab
 }
 
-// The canvas's colors at these offsets from a point on the map. The offsets go by the screen's
-// axes.
-fn colors_around(tab: BrowserTab, point: Point, offsets: [Point]) -> List<TestColor> {
+// The pixels at these offsets from a point on the map. The offsets go by the screen's axes.
+fn pixels_around(tab: BrowserTab, point: Point, offsets: [Point]) -> List<Point> {
   box = tab.bounding_box(css("#map"))
   scale = max(box.width, box.height) / map.width
-  offsets.map(offset => {
-    pixel = (point.turned_if(box.height > box.width) + offset) * scale
-    tab.color_at(css("#map"), pixel.x, pixel.y)
-  })
+  offsets.map(offset => (point.turned_if(box.height > box.width) + offset) * scale)
+}
+
+fn colors_around(tab: BrowserTab, point: Point, offsets: [Point]) -> List<TestColor> {
+  pixels_around(tab, point, offsets).map(pixel => tab.color_at(css("#map"), pixel.x, pixel.y))
 }
 
 // Counts the separate patches of gray around a cell that are the size of one grown rhino. It looks
@@ -143,4 +143,42 @@ test "all three of the first screen's junctions can be read" {
   for junction in survey.junctions {
     expect is_readable(mark_at(tab, roads.spot_of(survey.trails, junction.cell)))
   }
+}
+
+test "no traffic, route, dusk or piece in hand ever hides a junction's number" {
+  set_time_limit(240s)
+  tab = open_on(each(Screen.wide, :phone))
+  var played = Game(:open)
+  for _ in 0..5 {
+    for _ in 0..61 { played.tick() }
+    tab.store(:local, "rhinos.game.open", json.encode(played))
+    tab.reload()
+    tab.click("Pause")
+    survey = played.survey()
+    expect not survey.junctions.is_empty()
+    for junction in survey.junctions {
+      // Pointing at the junction shows a piece there, and pointing at a rhino shows its route.
+      walkers = played.savanna.animals[..7].filter(rhino => rhino.steps.has(junction.cell))
+      for cell in walkers.map(rhino => rhino.cell) + [junction.cell] {
+        pixel = pixels_around(tab, map.centers[cell], [Point {}])[0]
+        tab.point_at(css("#map"), pixel.x, pixel.y)
+        wait(250ms)
+        expect is_readable(mark_at(tab, roads.spot_of(survey.trails, junction.cell)))
+      }
+    }
+  }
+}
+
+test "a junction's number is at least seven pixels tall, on a phone too" {
+  set_time_limit(120s)
+  tab = open_on(each(Screen.wide, :phone))
+  spot = roads.spot_of(Game(:open).survey().trails, grid.at(29, 11))
+  middle = pixels_around(tab, spot, [Point {}])[0]
+  steps = List.filled_by(11, step => F64(step - 5))
+  inked_rows = steps.count(
+    down => steps[3..8].any(
+      across => tab.color_at(css("#map"), middle.x + across, middle.y + down).g < 110
+    )
+  )
+  expect inked_rows >= 7
 }
