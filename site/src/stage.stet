@@ -43,6 +43,9 @@ fn paint_frames(canvas: HTMLCanvasElement) {
     }
 
     if hand.preview is some(preview) { marks.paint_preview(paints, preview) }
+
+    // These come last, so that nothing can hide their numbers.
+    marks.paint_junctions(paints, session.shapes)
   }
 }
 

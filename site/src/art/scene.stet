@@ -21,7 +21,6 @@ pub fn Scene.paint(self, brush: Brush) {
   if @game.challenge == :nest { marks.paint_nest_patch(brush) }
   marks.paint_loops(brush, @survey, @game.savanna.layout.blocked())
   @paint_ground(brush)
-  marks.paint_junctions(brush, @survey)
   @paint_uprights(brush)
 }
 
