@@ -119,6 +119,7 @@ fn arrivals(challenge: Challenge) -> List<(Int, Int, Int)> {
     count = game.savanna.animals.size
     game.tick()
     for family in game.savanna.animals[count..] {
+      expect game.savanna.is_dawn()
       found.push((game.day(), grid.column_of(family.cell), grid.row_of(family.cell)))
     }
   }

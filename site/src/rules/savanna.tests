@@ -128,3 +128,12 @@ test "nobody comes while there's no piece to visit" {
   var savanna = with_trail([piece(:thicket, 5, 15)], across(5, 1, 40))
   expect admit(edit savanna).is_empty()
 }
+
+test "a saved family that's fenced off from the trail stays there, and keeps its turn" {
+  var saved = with_trail(hedge(20) + [piece(:stump, 35, 15)], grid.within(at(8, 15), 4))
+  saved.animals.push(Animal(:warthog, at(35, 15), 0))
+  var savanna = json.decode<Savanna>(json.encode(saved))
+  pass_days(edit savanna, 1)
+  expect admit(edit savanna).size == 1 and savanna.animals[2].species == :guineafowl
+  expect savanna.animals[1].cell == at(35, 15)
+}
