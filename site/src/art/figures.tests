@@ -76,13 +76,8 @@ fn Show.expect_all_on_their_own_land(self) {
   }
 }
 
-test "wherever animals are idle, they hide neither each other nor their piece" (
-  errand: u8,
-  near: Cell,
-  is_turned: Bool,
-) {
-  set_time_limit(120s)
-  var (show, cell) = with_one_piece(Kind.all[errand % 4], near, is_turned)
+fn expect_room_for_all(kind: Kind, near: Cell, is_turned: Bool) {
+  var (show, cell) = with_one_piece(kind, near, is_turned)
   show.settle()
   show.expect_all_in_view([(map.centers[cell].turned_if(is_turned), Point { x: 44.0, y: 30.0 })])
   show.expect_all_on_their_own_land()
@@ -92,6 +87,19 @@ test "wherever animals are idle, they hide neither each other nor their piece" (
   show.settle()
   show.expect_all_in_view([])
   show.expect_all_on_their_own_land()
+}
+
+test "wherever animals are idle, they hide neither each other nor their piece" (
+  errand: u8,
+  near: Cell,
+  is_turned: Bool,
+) {
+  set_time_limit(120s)
+  expect_room_for_all(Kind.all[errand % 4], near, is_turned)
+}
+
+test "there's room for all by a piece that's between the rocks and the map's edge" {
+  expect_room_for_all(:waterhole, at(1, 27), each(false, true))
 }
 
 test "a herd that's hedged in spreads as far as it can, and stays inside" {

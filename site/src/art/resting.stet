@@ -46,14 +46,14 @@ pub fn places_for(idlers: [Idler?], layout: Layout, is_turned: Bool) -> List<Pla
   sights = layout.pieces
     .filter(piece => piece.kind.is_visited())
     .map(piece => patch_of(piece.kind).at(room.place_on(piece.cell)))
-  homes = idlers.filter_map(idler => room.home_of(try idler))
+  patches = sights + idlers.filter_map(idler => room.home_of(try idler))
   var crowded = List<(Int, Idler)>()
   for index, entry in idlers {
     idler = entry else continue
     home = room.home_of(idler)
 
     // Every home overlaps itself.
-    if (sights + homes).count(other => other.overlap(home) > 0.0) > 1 {
+    if patches.count(other => other.overlap(home) > 0.0) > 1 {
       crowded.push((index, idler))
     } else {
       room.animals.push(home)
@@ -125,12 +125,15 @@ fn Room.crowding(self, patch: Patch) -> F64 {
   @scenery.sum(other => other.overlap(patch)) + 5.0 * @animals.sum(other => other.overlap(patch))
 }
 
+// A herd that's between rocks and the map's edge has to string out a long way.
+const farthest = 480
+
 // Spots that can be walked to in a straight line from a cell, so that none is across a fence.
 fn Room.spots_in_sight(self, from: Cell) -> List<Point> {
   var spots: List<Point> = [@center_of(from)]
   for bearing in 0..48 {
     var cell = from
-    for length in 8..=280 by 8 {
+    for length in 8..=farthest by 8 {
       spot = @center_of(from) + map.around(F64(bearing) / 48.0, F64(length))
       for next in grid.neighbors(cell) {
         if (@center_of(next) - spot).length() < (@center_of(cell) - spot).length() { cell = next }

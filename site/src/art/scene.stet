@@ -1,4 +1,4 @@
-// Paints one frame of everything that moves or changes.
+// Paints one frame of everything on the savanna that moves or changes.
 import ../rules/challenges { nest_cell }
 import ../rules/game { Game }
 import ../rules/survey { Survey }
