@@ -40,6 +40,9 @@ fn diagonal_of(cell: Cell) -> Int { column_of(cell) - row_of(cell) / 2 }
 
 // The fewest paces between two cells, if nothing is in the way.
 pub fn distance(from: Cell, to: Cell) -> Int {
+  claim result >= (row_of(to) - row_of(from)).abs()
+  claim result >= (column_of(to) - column_of(from)).abs()
+
   across = diagonal_of(to) - diagonal_of(from)
   down = row_of(to) - row_of(from)
   (across.abs() + down.abs() + (across + down).abs()) / 2
@@ -47,10 +50,21 @@ pub fn distance(from: Cell, to: Cell) -> Int {
 
 // The cells that are at most `radius` paces from the center, in reading order.
 pub fn within(center: Cell, radius: Int) -> List<Cell> {
+  claim every cell: Cell { result.has(cell) == (distance(center, cell) <= radius) }
+
   (column, row) = (column_of(center), row_of(center))
   var found = List<Cell>()
   for y in max(0, row - radius)..min(rows, row + radius + 1) {
+    invariant every cell: Cell {
+      found.has(cell) == (row_of(cell) < y and distance(center, cell) <= radius)
+    }
+
     for x in max(0, column - radius)..min(columns, column + radius + 1) {
+      invariant every cell: Cell {
+        is_passed = row_of(cell) < y or (row_of(cell) == y and column_of(cell) < x)
+        found.has(cell) == (is_passed and distance(center, cell) <= radius)
+      }
+
       if distance(center, at(x, y)) <= radius { found.push(at(x, y)) }
     }
   }

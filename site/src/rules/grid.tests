@@ -16,3 +16,10 @@ test "the best step toward a cell gets one pace nearer" (from: Cell, to: Cell) {
   if from == to { return }
   expect neighbors(from).map(next => distance(next, to)).min() == distance(from, to) - 1
 }
+
+// The claims about walks are stated by `neighbors`, and those about rocks and thorns by `distance`.
+test "every cell's neighbors are just the cells that are one pace away" {
+  for cell in cells {
+    expect neighbors(cell) == cells.filter(other => distance(cell, other) == 1)
+  }
+}

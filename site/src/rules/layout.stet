@@ -17,19 +17,33 @@ pub table Refusal | message: Str {
   nothing_there   | "There's no piece there."
 }
 
+// Rocks cover a whole hill, and thorns cover their own cell and the six around it.
+pub spec fn Layout.blocks(self, cell: Cell) -> Bool {
+  (any hill in @hills { distance(hill.center, cell) <= hill.radius })
+    or (any piece in @pieces { piece.kind == :thicket and distance(piece.cell, cell) <= 1 })
+}
+
 // Says for each cell whether rocks or thorns keep animals out of it.
 pub fn Layout.blocked(self) -> List<Bool> {
-  var blocked = List.filled(cell_count, false)
-  for hill in @hills {
-    for cell in grid.within(hill.center, hill.radius) { blocked[cell] = true }
-  }
+  claim result.size == cell_count
+  claim every cell: Cell { result[cell] == @blocks(cell) }
 
+  var blocked = List.filled(cell_count, false)
+  for hill in @hills { block_around(edit blocked, hill.center, hill.radius) }
   for piece in @pieces {
-    if piece.kind != :thicket { continue }
-    for cell in grid.within(piece.cell, 1) { blocked[cell] = true }
+    if piece.kind == :thicket { block_around(edit blocked, piece.cell, 1) }
   }
 
   blocked
+}
+
+fn block_around(edit blocked: [Bool], center: Cell, radius: Int) {
+  require blocked.size == cell_count
+  claim every cell: Cell {
+    blocked[cell] == ((old blocked)[cell] or distance(center, cell) <= radius)
+  }
+
+  for cell in grid.within(center, radius) { blocked[cell] = true }
 }
 
 // Why a piece doesn't fit at this cell, or none if it does.

@@ -46,7 +46,7 @@ pub proof fn one_rhino_makes_fresh_ground_easier(species: Species, grass: Drag) 
 
 pub fn costs_for(species: Species, layout: Layout, ground: Ground) -> Costs {
   claim every cell: Cell {
-    if layout.blocked()[cell] {
+    if layout.blocks(cell) {
       result[cell] is none
     } else {
       result[cell] == cost_of_pace(species, tall_grass[cell], ground.wear[cell])

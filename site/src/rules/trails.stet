@@ -13,7 +13,7 @@ pub type Trails { pub readonly wear: List<Wear> } where wear.size == cell_count
 // Wear that's hidden under a thicket can't be seen, so it doesn't count.
 pub fn Trails.new(ground: Ground, layout: Layout) -> Trails {
   claim every cell: Cell {
-    result.has(cell) == (ground.wear[cell] >= trail_wear and not layout.blocked()[cell])
+    result.has(cell) == (ground.wear[cell] >= trail_wear and not layout.blocks(cell))
   }
 
   blocked = layout.blocked()
