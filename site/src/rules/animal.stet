@@ -38,7 +38,8 @@ pub fn Animal.wants(self) -> Kind { daily_round[@errand] }
 // Lets one tick pass, and returns whether the animal took a step.
 pub fn Animal.stride(edit self) -> Bool {
   claim if result { [@cell] + @steps == old @steps } else { @cell == old @cell }
-  claim if result { grid.neighbors(old @cell).has(@cell) }
+  claim result == grid.neighbors(old @cell).has(@cell)
+  claim @species == old @species
 
   if @ticks_to_wait > 0 { @ticks_to_wait -= 1 }
   if @ticks_to_wait > 0 or @steps.is_empty() { return false }

@@ -12,10 +12,10 @@ pub type Cell = Int where 0 <= it < cell_count
 pub const cells: List<Cell> = List.filled_by(cell_count, index => Cell(index))
 pub const border: List<Cell> = cells.filter(cell => is_on_border(cell))
 
-// Any step can be taken back.
+// A step leaves its cell, and can be taken back.
 type NeighborLists = List<List<Cell>>
   where it.size == cell_count and every cell in 0..cell_count {
-    every next in it[cell] { it[next].has(cell) }
+    every next in it[cell] { next != cell and it[next].has(cell) }
   }
 
 const neighbor_lists: NeighborLists = cells.map(cell => within(cell, 1).filter(it => it != cell))

@@ -4,7 +4,7 @@ import random { Rng }
 import ./animal { Animal }
 import ./gates
 import ./grid { Cell }
-import ./ground { Ground, daily_fade }
+import ./ground { Ground }
 import ./layout { Layout }
 import ./pieces { mirror_polish }
 import ./terrain { Species }
@@ -62,14 +62,8 @@ pub fn Savanna.trails(self) -> Trails { Trails(@ground, @layout) }
 
 pub fn Savanna.tick(edit self) {
   claim @ticks == old @ticks + 1
-
-  // Footsteps aside, every cell loses the same amount at dawn, and nothing at any other time.
-  claim every cell: Cell {
-    faded =
-      max((old @ground).wear[cell] - (if @ticks % ticks_per_day == 0 { daily_fade } else { 0 }), 0)
-    @ground.wear[cell] == faded
-      or (@ground.wear[cell] > faded and was_stepped_on(cell, old @animals, @animals))
-  }
+  claim @is_worn_exactly_since(old self)
+  claim keep_to_their_routes(old @animals, @animals)
 
   @ticks += 1
   if @is_dawn() { @ground.fade() }
@@ -79,11 +73,46 @@ pub fn Savanna.tick(edit self) {
   }
 }
 
+// Over one tick, every cell loses 8 if it's dawn, and then gains what the footsteps on it weigh.
+// The numbers are written out, so that a slip in the code's own can't change the claim too.
+pub spec fn Savanna.is_worn_exactly_since(self, before: Savanna) -> Bool {
+  every cell: Cell {
+    faded = max(before.ground.wear[cell] - (if @ticks % 300 == 0 { 8 } else { 0 }), 0)
+    @ground.wear[cell] == min(faded + weight_on(cell, before.animals, @animals), 160)
+  }
+}
+
+spec fn weight_on(cell: Cell, before: [Animal], after: [Animal]) -> Int {
+  claim result == 0 or (result > 0 and was_stepped_on(cell, before, after))
+
+  range_list(0, before.size).sum(i => footstep(cell, before.get(i), after.get(i)))
+}
+
+// What an animal adds to a cell's wear, which is nothing unless it has just stepped onto it.
+spec fn footstep(cell: Cell, before: Animal?, after: Animal?) -> Int {
+  was = before else return 0
+  if after?.cell != cell or not grid.neighbors(was.cell).has(cell) { return 0 }
+  match was.species {
+    :rhino => 12
+    :warthog => 2
+    :guineafowl => 1
+  }
+}
+
+// Every animal is still there, and has either stayed put or taken the next step of its route.
+pub spec fn keep_to_their_routes(before: [Animal], after: [Animal]) -> Bool {
+  before.size <= after.size and every i, was in before {
+    after[i].species == was.species
+      and (after[i].cell == was.cell or was.steps.first() == after[i].cell)
+  }
+}
+
 fn take_steps(edit animals: [Animal], edit ground: Ground) {
+  claim keep_to_their_routes(old animals, animals)
   claim is_worn_by_steps(old ground, ground, old animals, animals)
 
   for index in 0..animals.size {
-    invariant is_worn_by_steps(old ground, ground, (old animals)[..index], animals[..index])
+    invariant is_worn_by_steps(old ground, ground, (old animals)[..index], animals)
 
     if animals[index].stride() {
       ground.tread(animals[index].cell, animals[index].species.weight)
@@ -93,8 +122,7 @@ fn take_steps(edit animals: [Animal], edit ground: Ground) {
 
 spec fn is_worn_by_steps(was: Ground, now: Ground, before: [Animal], after: [Animal]) -> Bool {
   every cell: Cell {
-    now.wear[cell] == was.wear[cell]
-      or (now.wear[cell] > was.wear[cell] and was_stepped_on(cell, before, after))
+    now.wear[cell] == min(was.wear[cell] + weight_on(cell, before, after), 160)
   }
 }
 
@@ -127,7 +155,10 @@ spec fn Savanna.stands_as(self, before: Savanna) -> Bool {
   @ticks == before.ticks
     and @ground == before.ground
     and @animals.size == before.animals.size
-    and every i in 0..@animals.size { @animals[i].cell == before.animals[i].cell }
+    and every i in 0..@animals.size {
+      @animals[i].cell == before.animals[i].cell
+        and @animals[i].species == before.animals[i].species
+    }
 }
 
 fn arrive(edit animal: Animal, edit piece: pieces.Piece, edit luck: Rng) {
