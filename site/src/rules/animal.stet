@@ -62,7 +62,11 @@ pub fn Animal.head_for(edit self, goal: Cell, costs: Costs) -> Bool {
 // Sets off on the animal's errand. If that can't be done, it tries the rest of the round in order.
 pub fn Animal.set_off(edit self, places: [Piece], costs: Costs, edit luck: Rng) {
   claim @cell == old @cell
-  claim if @activity is :heading(goal) { is_easiest(costs, @cell, @steps, goal) }
+  claim if @activity is :heading(goal) {
+    is_easiest(costs, @cell, @steps, goal)
+  } else {
+    @steps == old @steps
+  }
 
   for _ in daily_round {
     (kind, here) = (@wants(), @cell)

@@ -58,7 +58,13 @@ pub fn Game.left_to_place(self, kind: Kind) -> Int {
 pub fn Game.play(edit self, move: Move) {
   // The player can neither draw a path nor rub one out.
   claim identical(@savanna.ground, old @savanna.ground)
+  claim @savanna.stands_as(old @savanna)
   claim if fails { identical(self, old self) }
+
+  // Nobody goes on by a route that was chosen before the move.
+  claim if succeeds {
+    every animal in @savanna.animals { animal.steps.is_empty() }
+  }
 
   @savanna.rearrange(@layout_after(move))
 }

@@ -9,7 +9,7 @@ import ./layout { Layout }
 import ./pieces { mirror_polish }
 import ./terrain { Species }
 import ./trails { Trails }
-import ./walk { is_easiest }
+import ./walk { Costs, is_easiest }
 
 pub const ticks_per_day = 300
 pub const ticks_per_second = 20.0
@@ -64,11 +64,17 @@ pub fn Savanna.tick(edit self) {
   claim @ticks == old @ticks + 1
   claim @is_worn_exactly_since(old self)
   claim keep_to_their_routes(old @animals, @animals)
+  claim every i, was in old @animals { @has_chosen_well(was, @animals[i]) }
 
   @ticks += 1
   if @is_dawn() { @ground.fade() }
   take_steps(edit @animals, edit @ground)
   for index in 0..@animals.size {
+    invariant every i, was in old @animals {
+      has_no_new_route(was, @animals[i])
+        or (i < index and has_easiest_route(@animals[i], @layout, @ground))
+    }
+
     if @animals[index].ticks_to_wait == 0 { @decide(index) }
   }
 }
@@ -107,8 +113,27 @@ pub spec fn keep_to_their_routes(before: [Animal], after: [Animal]) -> Bool {
   }
 }
 
+// An animal that has a new goal or a new route has the easiest one.
+pub spec fn Savanna.has_chosen_well(self, was: Animal, now: Animal) -> Bool {
+  has_no_new_route(was, now) or has_easiest_route(now, @layout, @ground)
+}
+
+spec fn has_no_new_route(was: Animal, now: Animal) -> Bool {
+  (now.activity == was.activity or now.activity is not :heading(_))
+    and (now.steps == was.steps or [now.cell] + now.steps == was.steps)
+}
+
+// No route to its goal is easier for its species, over this ground.
+spec fn has_easiest_route(animal: Animal, layout: Layout, ground: Ground) -> Bool {
+  animal.activity is :heading(goal) and any costs: Costs {
+    terrain.are_costs_for(costs, animal.species, layout, ground)
+      and is_easiest(costs, animal.cell, animal.steps, goal)
+  }
+}
+
 fn take_steps(edit animals: [Animal], edit ground: Ground) {
   claim keep_to_their_routes(old animals, animals)
+  claim every i, was in old animals { has_no_new_route(was, animals[i]) }
   claim is_worn_by_steps(old ground, ground, old animals, animals)
 
   for index in 0..animals.size {
@@ -129,11 +154,12 @@ spec fn is_worn_by_steps(was: Ground, now: Ground, before: [Animal], after: [Ani
 // Chooses what comes next, for an animal that has no steps left and has finished waiting.
 fn Savanna.decide(edit self, index: Int) {
   claim @stands_as(old self)
-
-  // If it sets off, no route is easier for its species over the ground as it is now.
-  claim if @animals[index].activity is :heading(goal) {
-    going = terrain.costs_for((old @animals)[index].species, old @layout, old @ground)
-    is_easiest(going, @animals[index].cell, @animals[index].steps, goal)
+  claim every i, was in old @animals { i == index or identical(@animals[i], was) }
+  claim every cell: Cell { @layout.blocks(cell) == (old @layout).blocks(cell) }
+  claim if @animals[index].activity is :heading(_) {
+    has_easiest_route(@animals[index], @layout, @ground)
+  } else {
+    @animals[index].steps == (old @animals)[index].steps
   }
 
   edit animal = @animals[index]
@@ -151,7 +177,7 @@ fn Savanna.decide(edit self, index: Int) {
 }
 
 // No time has passed, no animal has moved and no ground has changed.
-spec fn Savanna.stands_as(self, before: Savanna) -> Bool {
+pub spec fn Savanna.stands_as(self, before: Savanna) -> Bool {
   @ticks == before.ticks
     and @ground == before.ground
     and @animals.size == before.animals.size
@@ -196,6 +222,9 @@ pub fn Savanna.admit_newcomers(edit self) {
 
 // The old routes may no longer be the easiest, or even open, so every walker thinks again.
 pub fn Savanna.rearrange(edit self, take layout: Layout) {
+  claim @stands_as(old self) and @layout == layout
+  claim every animal in @animals { animal.steps.is_empty() }
+
   @layout = layout
   for edit animal in @animals { animal.forget_route() }
 }

@@ -44,14 +44,18 @@ pub proof fn one_rhino_makes_fresh_ground_easier(species: Species, grass: Drag) 
   claim cost_of_pace(species, grass, Species.rhino.weight) < cost_of_pace(species, grass, 0)
 }
 
-pub fn costs_for(species: Species, layout: Layout, ground: Ground) -> Costs {
-  claim every cell: Cell {
+pub spec fn are_costs_for(costs: Costs, species: Species, layout: Layout, ground: Ground) -> Bool {
+  every cell: Cell {
     if layout.blocks(cell) {
-      result[cell] is none
+      costs[cell] is none
     } else {
-      result[cell] == cost_of_pace(species, tall_grass[cell], ground.wear[cell])
+      costs[cell] == cost_of_pace(species, tall_grass[cell], ground.wear[cell])
     }
   }
+}
+
+pub fn costs_for(species: Species, layout: Layout, ground: Ground) -> Costs {
+  claim are_costs_for(result, species, layout, ground)
 
   blocked = layout.blocked()
   List.filled_by(cell_count, cell => {
