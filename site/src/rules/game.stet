@@ -20,6 +20,8 @@ pub type Game {
   pub readonly dawns_held: Size = 0,
   pub readonly won_on_day: Int? = none,
 }
+  // Only the passing of time changes any wear or moves an animal, whatever method is added later.
+  claim every method except [tick] { @savanna.stands_as(old @savanna) }
 
 pub Game is Json { is_saved = true }
 
@@ -32,7 +34,18 @@ pub fn Game.new(challenge: Challenge) -> Game {
 pub fn Game.day(self) -> Int { @savanna.day() - maps.head_start(@challenge) }
 pub fn Game.survey(self) -> Survey { Survey(@savanna.trails(), @savanna.layout.pieces) }
 
+// This is what the page calls, so it claims all the rules that time has to keep.
 pub fn Game.tick(edit self) {
+  claim @savanna.ticks == old @savanna.ticks + 1
+  claim @savanna.is_worn_exactly_since(old @savanna)
+  claim savanna.keep_to_their_routes(old @savanna.animals, @savanna.animals)
+  claim every i, was in old @savanna.animals { @savanna.has_chosen_well(was, @savanna.animals[i]) }
+  claim if @savanna.ticks % 300 == 0 {
+    @savanna.has_admitted_rightly(old @savanna.animals)
+  } else {
+    @savanna.animals.size == old @savanna.animals.size
+  }
+
   @savanna.tick()
   if not @savanna.is_dawn() { return }
   @savanna.admit_newcomers()
@@ -58,7 +71,6 @@ pub fn Game.left_to_place(self, kind: Kind) -> Int {
 pub fn Game.play(edit self, move: Move) {
   // The player can neither draw a path nor rub one out.
   claim identical(@savanna.ground, old @savanna.ground)
-  claim @savanna.stands_as(old @savanna)
   claim if fails { identical(self, old self) }
 
   // Nobody goes on by a route that was chosen before the move.

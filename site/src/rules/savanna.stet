@@ -36,7 +36,9 @@ pub type Savanna {
   }
   // Nor does an animal ever move in where it can't walk to the trail that it needs.
   claim every method {
-    every i in (old @animals).size..@animals.size { (old self).has_way_in_at(@animals[i].cell) }
+    every i in (old @animals).size..@animals.size {
+      has_way_in(old @animals, old @layout, old @ground, @animals[i].cell)
+    }
   }
 
 pub Savanna is Json
@@ -195,22 +197,49 @@ fn arrive(edit animal: Animal, edit piece: pieces.Piece, edit luck: Rng) {
 }
 
 fn Savanna.next_family(self) -> (Species, Int)? {
+  claim result == family_after(@animals)
+
   newcomers.get(@animals.count(animal => animal.species != :rhino))
 }
 
-// There's a family still to come, and from this gate it could walk to as much trail as it needs.
-spec fn Savanna.has_way_in_at(self, gate: Cell) -> Bool {
-  @next_family() is some((species, paces))
-    and gates.is_way_in(terrain.costs_for(species, @layout, @ground), @trails(), paces, gate)
+// The family that comes next, and the paces of trail that it needs.
+spec fn family_after(animals: [Animal]) -> (Species, Int)? {
+  match animals.count(animal => animal.species != :rhino) {
+    0 => (Species.warthog, 25)
+    1 => (Species.guineafowl, 40)
+    2 => (Species.warthog, 70)
+    3 => (Species.guineafowl, 100)
+    else => none
+  }
+}
+
+// There's a family still to come after these residents, and from this gate it could walk to as much
+// trail as it needs.
+spec fn has_way_in(residents: [Animal], layout: Layout, ground: Ground, gate: Cell) -> Bool {
+  family_after(residents) is some((species, paces))
+    and gates.is_way_in(
+      terrain.costs_for(species, layout, ground),
+      Trails(ground, layout),
+      paces,
+      gate,
+    )
+}
+
+// The next family has joined these residents by a way in, if it has one and there's a piece to
+// visit, however the rest of the map is fenced. Nobody else has come.
+pub spec fn Savanna.has_admitted_rightly(self, residents: [Animal]) -> Bool {
+  is_tempted = (any piece in @layout.pieces { piece.kind != :thicket })
+    and any gate: Cell { has_way_in(residents, @layout, @ground, gate) }
+  if not is_tempted { return @animals.size == residents.size }
+  @animals.size == residents.size + 1
+    and family_after(residents) is some((species, _))
+    and @animals[residents.size].species == species
+    and has_way_in(residents, @layout, @ground, @animals[residents.size].cell)
 }
 
 // Lets the next family in, by the way in that's nearest the first piece that animals visit.
 pub fn Savanna.admit_newcomers(edit self) {
-  // One family comes whenever it has a way in and there's a piece to visit, however the rest of the
-  // map is fenced.
-  spec is_tempted = (old @layout).pieces.any(piece => piece.kind.is_visited())
-    and any gate: Cell { (old self).has_way_in_at(gate) }
-  claim @animals.size == (old @animals).size + (if is_tempted { 1 } else { 0 })
+  claim @has_admitted_rightly(old @animals)
   claim every i, animal in old @animals { identical(@animals[i], animal) }
 
   (species, paces) = @next_family() else return
