@@ -22,6 +22,9 @@ pub type Game {
 }
   // Only the passing of time changes any wear or moves an animal, whatever method is added later.
   claim every method except [tick] { @savanna.stands_as(old @savanna) }
+  // Nor does anything else bring a win nearer, or take one away.
+  claim every method except [tick, judge] { @is_scored_as(old self) }
+  claim every method { @challenge == old @challenge }
 
 pub Game is Json { is_saved = true }
 
@@ -46,6 +49,12 @@ pub fn Game.tick(edit self) {
     @savanna.animals.size == old @savanna.animals.size
   }
 
+  claim if @savanna.ticks % 300 == 0 and old @won_on_day is none {
+    @is_judged_rightly(old @dawns_held)
+  } else {
+    @is_scored_as(old self)
+  }
+
   @savanna.tick()
   if not @savanna.is_dawn() { return }
   @savanna.admit_newcomers()
@@ -53,13 +62,23 @@ pub fn Game.tick(edit self) {
 }
 
 fn Game.judge(edit self) {
-  // Nobody wins, or keeps their count of dawns, without the shape being there to see.
-  claim challenges.progress(@challenge, old @survey(), @savanna.layout).is_met
-    or (@dawns_held == 0 and @won_on_day == old @won_on_day)
+  proved require @won_on_day is none
+  claim @is_judged_rightly(old @dawns_held)
 
   is_met = challenges.progress(@challenge, @survey(), @savanna.layout).is_met
   @dawns_held = if is_met { @dawns_held + 1 } else { 0 }
   if @dawns_held >= dawns_to_win { @won_on_day = @day() }
+}
+
+// A dawn with the shape adds one to the count, any other clears it, and the third in a row wins.
+spec fn Game.is_judged_rightly(self, held_before: Int) -> Bool {
+  has_shape = challenges.progress(@challenge, @survey(), @savanna.layout).is_met
+  @dawns_held == (if has_shape { held_before + 1 } else { 0 })
+    and if @dawns_held >= 3 { @won_on_day == @day() } else { @won_on_day is none }
+}
+
+spec fn Game.is_scored_as(self, before: Game) -> Bool {
+  @dawns_held == before.dawns_held and @won_on_day == before.won_on_day
 }
 
 pub fn Game.left_to_place(self, kind: Kind) -> Int {
