@@ -72,16 +72,86 @@ pub fn within(center: Cell, radius: Int) -> List<Cell> {
   found
 }
 
+// The cells are all of a piece, since each touches an earlier one. None is there twice.
+pub spec fn is_one_piece(group: [Cell]) -> Bool {
+  (every i in 1..group.size {
+    any j in 0..i { neighbors(group[j]).has(group[i]) }
+  })
+    and (every i in 1..group.size {
+      every j in 0..i { group[i] != group[j] }
+    })
+}
+
+// The group is one piece of the chosen cells, which none of the others touches.
+pub spec fn is_clump(group: [Cell], chosen: [Cell]) -> Bool {
+  is_one_piece(group) and every cell in group {
+    chosen.has(cell) and every next in neighbors(cell) { group.has(next) or not chosen.has(next) }
+  }
+}
+
+pub spec fn share_no_cell(groups: [List<Cell>]) -> Bool {
+  every i in 0..groups.size {
+    every j in 0..i {
+      every cell in groups[i] { not groups[j].has(cell) }
+    }
+  }
+}
+
 // Sorts the cells into groups that touch.
 pub fn clumps(chosen: [Cell]) -> List<List<Cell>> {
+  claim every group in result { is_clump(group, chosen) }
+  claim every cell in chosen {
+    any group in result { group.has(cell) }
+  }
+
+  claim share_no_cell(result)
+
   var left = Set.of(chosen)
   var groups = List<List<Cell>>()
-  for start in chosen {
-    if not left.has(start) { continue }
-    group = graph.reachable([start], cell => neighbors(cell).filter(next => left.has(next)))
-    for cell in group { left.swap_remove(cell) }
-    groups.push(group.keys())
+  for index, start in chosen {
+    invariant every cell: Cell {
+      left.has(cell) == (chosen.has(cell) and not (any group in groups { group.has(cell) }))
+    }
+
+    invariant every cell in chosen[..index] { not left.has(cell) }
+    invariant every group in groups { is_clump(group, chosen) }
+    invariant share_no_cell(groups)
+    invariant every cell: Cell {
+      if left.has(cell) {
+        every next in neighbors(cell) { left.has(next) or not chosen.has(next) }
+      }
+    }
+
+    if left.has(start) { groups.push(take_clump(edit left, start)) }
   }
 
   groups
+}
+
+// Removes and returns the cells that are joined to `start`.
+fn take_clump(edit left: Set<Cell>, start: Cell) -> List<Cell> {
+  proved require left.has(start)
+  claim result.has(start) and is_one_piece(result)
+  claim every cell in result { (old left).has(cell) }
+  claim every cell in result {
+    every next in neighbors(cell) { not left.has(next) }
+  }
+
+  claim every cell: Cell {
+    left.has(cell) == ((old left).has(cell) and not result.has(cell))
+  }
+
+  group = graph.reachable([start], cell => neighbors(cell).filter(next => left.has(next))).keys()
+  prove every cell in group {
+    every next in neighbors(cell) {
+      if left.has(next) { neighbors(cell).filter(it => left.has(it)).has(next) }
+    }
+  }
+
+  prove every cell in group {
+    every next in neighbors(cell) { group.has(next) or not left.has(next) }
+  }
+
+  for cell in group { left.swap_remove(cell) }
+  group
 }
