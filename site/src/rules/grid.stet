@@ -9,7 +9,10 @@ pub const cell_count = columns * rows
 // Cells are numbered in reading order. The step from one to its neighbor is called a pace.
 pub type Cell = Int where 0 <= it < cell_count
 
-pub const cells: List<Cell> = List.filled_by(cell_count, index => Cell(index))
+pub type EveryCell = List<Cell>
+  where it.size == cell_count and every cell in 0..cell_count { it[cell] == cell }
+
+pub const cells: EveryCell = List.filled_by(cell_count, index => Cell(index))
 pub const border: List<Cell> = cells.filter(cell => is_on_border(cell))
 
 // A step leaves its cell, and can be taken back.
