@@ -41,12 +41,16 @@ fn is_in_the_open(cell: Cell, pieces: [Piece]) -> Bool {
   not pieces.any(piece => piece.kind.is_visited() and distance(piece.cell, cell) < arm_length)
 }
 
+// A trail that passes close by isn't part of the hub, so it isn't cut into two ways.
 fn ways_from(center: Cell, trails: Trails) -> Int {
-  joined = graph.reachable([center], cell => {
-    trails.beside(cell).filter(next => distance(center, next) <= arm_length)
-  })
-
-  outer = grid.within(center, arm_length)
-    .filter(cell => joined.has(cell) and distance(center, cell) > hub_radius)
+  hub = trail_around(center, hub_radius, trails)
+  outer = trail_around(center, arm_length, trails).keys().filter(cell => not hub.has(cell))
   grid.clumps(outer).count(arm => arm.any(cell => distance(center, cell) == arm_length))
+}
+
+// The trail that can be followed from the center, without straying further from it than `radius`.
+fn trail_around(center: Cell, radius: Int, trails: Trails) -> Set<Cell> {
+  graph.reachable([center], cell => {
+    trails.beside(cell).filter(next => distance(center, next) <= radius)
+  })
 }

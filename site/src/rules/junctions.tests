@@ -1,5 +1,5 @@
 import ./grid { at }
-import ./sketches { across, down, ring, sketch }
+import ./sketches { across, down, pictured, ring, sketch }
 
 fn ways(cells: [Cell]) -> List<Int> { find(sketch(cells), []).map(junction => junction.ways) }
 
@@ -43,4 +43,21 @@ test "a bridge between two rings has a junction at each end, or one crossroads i
   gap = each(1..=8)
   found = ways(ring(at(8, 14), 6) + across(14, 14, 14 + gap) + ring(at(20 + gap, 14), 6))
   expect found == [4] or found == [3, 3]
+}
+
+// A herd wore this, and it counted as a crossroads.
+test "a road that only passes near a fork isn't one of its ways" {
+  expect ways(pictured("""
+    . . . . . # . . . . . . . . .
+     . . . . . # . . . . . . . . .
+    . . . . . . # . . . . . . . .
+     . . . . . . # . . . . . . . .
+    . . . . . . . # . . . . . # .
+     . . . . . . . # # # # # # . .
+    # # # # . . . . # . . . . . .
+     . . . # # # # . # . . . . . .
+    . . . . . . . # . # . . . . .
+     . . . . . . . # # # . . . . .
+    """))
+    == [3]
 }

@@ -23,3 +23,15 @@ pub fn down(column: Int, from: Int, to: Int) -> List<Cell> {
 pub fn ring(center: Cell, radius: Int) -> List<Cell> {
   grid.cells.filter(cell => grid.distance(center, cell) == radius)
 }
+
+// The cells that a picture marks with #. Its odd rows are pushed to the right, as the grid's are.
+pub fn pictured(picture: Str) -> List<Cell> {
+  var cells = List<Cell>()
+  for row, line in picture.lines() {
+    for place, mark in line.bytes {
+      if mark == '#' { cells.push(at(10 + place / 2, 6 + row)) }
+    }
+  }
+
+  cells
+}
