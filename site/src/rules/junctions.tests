@@ -61,3 +61,59 @@ test "a road that only passes near a fork isn't one of its ways" {
     """))
     == [3]
 }
+
+// Herds wore this and the next, and each counted as two junctions.
+test "three trails that meet in a trampled patch are one junction" {
+  expect ways(pictured("""
+    . . # . . . . . . . . . .
+     . # . . . . . . . . . . .
+    . . # . . . . . . . . . .
+     . . # . . . . . . . . . .
+    . . # . . . . . . . . . .
+     . # # # # # . . . . . . .
+    . . . . # # # # # # # # #
+     . . . # . . . . . . . . .
+    . . . # . . . . . . . . .
+     . . # . . . . . . . . . .
+    . . # . . . . . . . . . .
+     . # . . . . . . . . . . .
+    """))
+    == [3]
+}
+
+test "four trails that meet around a tuft are one crossroads" {
+  expect ways(pictured("""
+    . . . . . . . # . . . . . .
+     . . . . . . # . . . . . . .
+    . . . . . . # . . . . . . .
+     . . . . . # . . . . . . . .
+    . . . . . . # . . . . . . .
+     . . . . . # # . . . . . . .
+    . . . . . # . # . . . . . .
+     # # # # # # # # # # # # # #
+    . . . . . . # . . . . . . .
+     . . . . . # . . . . . . . .
+    . . . . . # . . . . . . . .
+     . . . . # . . . . . . . . .
+    . . . . # . . . . . . . . .
+    """))
+    == [4]
+}
+
+test "a crossroads doesn't take in a fork on a road that it never touches" {
+  expect ways(pictured("""
+    . . . . # . . . . # . . . .
+     . . . . # . . . # . . . . .
+    . . . . . # . . # . . . . .
+     . . . . . # . # . . . . . .
+    . . . . . . # # . . . . . .
+     # # # # # # # # # # # # # #
+    . . . . . . . . . . . . . .
+     # # # # # # # # # # # # # #
+    . . . . . . . # . . . . . .
+     . . . . . . . # . . . . . .
+    . . . . . . . . # . . . . .
+     . . . . . . . . # . . . . .
+    """))
+    == [4, 3]
+}
