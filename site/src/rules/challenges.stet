@@ -1,5 +1,5 @@
 // What each challenge asks for, and how that's judged.
-import ./grid { at }
+import ./grid { Cell, at }
 import ./layout { Layout }
 import ./pieces { mirror_polish }
 import ./survey { Survey }
@@ -47,7 +47,34 @@ pub const nest_radius = 4
 
 pub data Progress { is_met: Bool, summary: Text }
 
+// What each brief asks for.
+spec fn has_shape(challenge: Challenge, survey: Survey, layout: Layout) -> Bool {
+  match challenge {
+    :open => false
+    :first_trail => grid.cells.count(cell => survey.trails.has(cell)) >= 20
+    :three_ways => any junction in survey.junctions { junction.ways >= 3 }
+    :ring => any land in survey.loops { has_hill(land, layout) }
+    :nest => is_nest_at_peace(survey, layout)
+    :mirror => any piece in layout.pieces { not piece.is_fixed and piece.polish == 100 }
+    :crossroads => any junction in survey.junctions { junction.ways >= 4 }
+    :two_rings => survey.loops.count(land => has_hill(land, layout)) >= 2
+    :network => survey.junctions.size >= 3
+  }
+}
+
+spec fn has_hill(land: [Cell], layout: Layout) -> Bool {
+  any hill in layout.hills { land.has(hill.center) }
+}
+
+spec fn is_nest_at_peace(survey: Survey, layout: Layout) -> Bool {
+  (every cell: Cell {
+    grid.distance(nest_cell, cell) > 4 or not survey.trails.has(cell)
+  }) and survey.trails.joins(layout.pieces.filter(it => it.kind != :thicket).map(it => it.cell))
+}
+
 pub fn progress(challenge: Challenge, survey: Survey, layout: Layout) -> Progress {
+  claim result.is_met == has_shape(challenge, survey, layout)
+
   rings = survey.loops_around(layout.hills.map(hill => hill.center))
   match challenge {
     :open => Progress { is_met: false, summary: "" }

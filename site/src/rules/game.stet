@@ -35,7 +35,13 @@ pub fn Game.new(challenge: Challenge) -> Game {
 }
 
 pub fn Game.day(self) -> Int { @savanna.day() - maps.head_start(@challenge) }
-pub fn Game.survey(self) -> Survey { Survey(@savanna.trails(), @savanna.layout.pieces) }
+
+pub fn Game.survey(self) -> Survey {
+  claim result.trails.are_those_of(@savanna.ground, @savanna.layout)
+  claim result.is_faithful(@savanna.layout.pieces)
+
+  Survey(@savanna.trails(), @savanna.layout.pieces)
+}
 
 // This is what the page calls, so it claims all the rules that time has to keep.
 pub fn Game.tick(edit self) {

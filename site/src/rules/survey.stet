@@ -11,7 +11,14 @@ pub type Survey {
   pub readonly loops: List<List<Cell>>,
 }
 
+// The junctions and loops are just those of the survey's own trails, which are the painted ones.
+pub spec fn Survey.is_faithful(self, pieces: [Piece]) -> Bool {
+  junctions.are_junctions_of(@junctions, @trails, pieces) and loops.are_loops_of(@loops, @trails)
+}
+
 pub fn Survey.new(take trails: Trails, pieces: [Piece]) -> Survey {
+  claim result.trails == old trails and result.is_faithful(pieces)
+
   Survey { junctions: junctions.find(trails, pieces), loops: loops.find(trails), trails }
 }
 

@@ -10,11 +10,16 @@ pub const highway_wear = 120
 
 pub type Trails { pub readonly wear: List<Wear> } where wear.size == cell_count
 
+// A cell is trail when it has 24 wear, and neither rocks nor thorns hide it.
+pub spec fn Trails.are_those_of(self, ground: Ground, layout: Layout) -> Bool {
+  every cell: Cell {
+    @has(cell) == (ground.wear[cell] >= 24 and not layout.blocks(cell))
+  }
+}
+
 // Wear that's hidden under a thicket can't be seen, so it doesn't count.
 pub fn Trails.new(ground: Ground, layout: Layout) -> Trails {
-  claim every cell: Cell {
-    result.has(cell) == (ground.wear[cell] >= trail_wear and not layout.blocks(cell))
-  }
+  claim result.are_those_of(ground, layout)
 
   blocked = layout.blocked()
   Trails {
