@@ -1,4 +1,7 @@
+import random
+import ./game { Game, Move }
 import ./grid { at }
+import ./pieces { Kind }
 import ./sketches { across, down, pictured, ring, sketch }
 
 fn ways(cells: [Cell]) -> List<Int> { find(sketch(cells), []).map(junction => junction.ways) }
@@ -116,4 +119,113 @@ test "a crossroads doesn't take in a fork on a road that it never touches" {
      . . . . . . . . # . . . . .
     """))
     == [4, 3]
+}
+
+test "roads that meet are one junction with a way for each, however their meeting is trampled" (
+  has_road: [Bool; 6],
+  is_trampled: [Bool; 19],
+) {
+  center = at(20, 14)
+  var cells = List<Cell>()
+  for index, end in [at(28, 14), at(24, 22), at(16, 22), at(12, 14), at(16, 6), at(24, 6)] {
+    if has_road[index] {
+      cells += grid.cells.filter(cell => distance(center, cell) + distance(cell, end) == 8)
+    }
+  }
+
+  // Only the verges are trampled, since other cells could line up into a real way of their own.
+  verges = cells.flat_map(cell => grid.within(cell, 1))
+  for index, cell in grid.within(center, 2) {
+    if is_trampled[index] and verges.has(cell) { cells.push(cell) }
+  }
+
+  roads = has_road.count(it => it)
+  expect ways(cells) == (if roads >= 3 { [roads] } else { [] })
+}
+
+// The rest of this file is the README's definition, worked out plainly. It shares only `distance`
+// with the code.
+
+// The cells that can be walked to from the starts, over these cells alone.
+fn spread(starts: [Cell], over: [Cell]) -> List<Cell> {
+  var reached: List<Cell> = starts
+  loop {
+    more = over.filter(cell => not reached.has(cell) and paces_to(reached, cell) == 1)
+    if more.is_empty() { return reached }
+    reached += more
+  }
+}
+
+fn paces_to(cells: [Cell], from: Cell) -> Int {
+  cells.map(cell => distance(cell, from)).min() else panic("there's no cell to go to")
+}
+
+fn trail_near(centers: [Cell], paces: Int, trail: [Cell]) -> List<Cell> {
+  spread(centers, trail.filter(cell => paces_to(centers, cell) <= paces))
+}
+
+// Ends that are four paces out are on the same way if they're joined outside the hub.
+fn plain_ways(centers: [Cell], trail: [Cell]) -> Int {
+  hub = trail_near(centers, 2, trail)
+  beyond = trail_near(centers, 4, trail).filter(cell => not hub.has(cell))
+  ends = beyond.filter(cell => paces_to(centers, cell) == 4)
+  ends.count(end => not spread([end], beyond).any(other => other < end and ends.has(other)))
+}
+
+fn plain_forks(trail: [Cell], pieces: [Piece]) -> List<Junction> {
+  trail
+    .filter(cell => trail.count(other => distance(cell, other) == 1) >= 3)
+    .filter(cell => pieces.all(it => it.kind == :thicket or distance(it.cell, cell) >= 4))
+    .map(cell => Junction { cell, ways: plain_ways([cell], trail) })
+    .filter(fork => fork.ways >= 3)
+}
+
+fn is_part_of(fork: Junction, junction: Junction, trail: [Cell]) -> Bool {
+  if fork.ways > junction.ways or not trail_near([junction.cell], 4, trail).has(fork.cell) {
+    return false
+  }
+
+  fork.ways < junction.ways
+    or distance(fork.cell, junction.cell) <= 2
+    or plain_ways([fork.cell, junction.cell], trail) <= junction.ways
+}
+
+// Returns how many of the junctions are within six paces of another.
+fn expect_true_junctions(played: Game) -> Int {
+  survey = played.survey()
+  found = survey.junctions
+  trail = grid.cells.filter(cell => survey.trails.has(cell))
+  forks = plain_forks(trail, played.savanna.layout.pieces)
+  expect found.filter(junction => not forks.has(junction)) == []
+  expect forks.filter(fork => not found.any(junction => is_part_of(fork, junction, trail))) == []
+  for junction in found {
+    expect found.filter(other => is_part_of(other, junction, trail)) == [junction]
+  }
+
+  found.count(one => found.any(other => 0 < distance(one.cell, other.cell) <= 6))
+}
+
+// Plays the open savanna with a random move on every other day, and checks it at each dawn.
+fn count_close_junctions(seed: u64, days: Int) -> Int {
+  var luck = random.new(seed), played = Game(:open), close = 0
+  for day in 0..days {
+    cell = grid.cells[luck.below(grid.cell_count)]
+    moved = played.savanna.layout.pieces[luck.below(7)].cell
+    move = [Move.place(Kind.all[luck.below(5)], cell), :move(moved, cell)][luck.below(2)]
+    if day % 2 == 0 and played.allows(move) { played.play(move) }
+    for _ in 0..300 { played.tick() }
+    close += expect_true_junctions(played)
+  }
+
+  close
+}
+
+test "the junctions in a herd's trails are those of the definition" (seed: u64) {
+  set_time_limit(120s)
+  _ = count_close_junctions(seed, 6)
+}
+
+test "that holds through long games, in which junctions come close together" {
+  set_time_limit(120s)
+  expect [1, 2, 3, 4].sum(seed => count_close_junctions(u64(seed), 40)) >= 40
 }
