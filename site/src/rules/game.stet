@@ -112,6 +112,10 @@ pub fn Game.allows(self, move: Move) -> Bool {
 }
 
 fn Game.layout_after(self, move: Move) -> Layout {
+  claim if succeeds {
+    every animal in @savanna.animals { not result.blocks(animal.cell) }
+  }
+
   var layout = @savanna.layout
   match move {
     :place(kind, cell) => {

@@ -18,9 +18,10 @@ pub table Refusal | message: Str {
 }
 
 // Rocks cover a whole hill, and thorns cover their own cell and the six around it.
-pub spec fn Layout.blocks(self, cell: Cell) -> Bool {
-  (any hill in @hills { distance(hill.center, cell) <= hill.radius })
-    or (any piece in @pieces { piece.kind == :thicket and distance(piece.cell, cell) <= 1 })
+// This is the definition that the claims go by, and that `blocked` is proved to meet.
+pub fn Layout.blocks(self, cell: Cell) -> Bool {
+  @hills.any(hill => distance(hill.center, cell) <= hill.radius)
+    or @pieces.any(piece => piece.kind == :thicket and distance(piece.cell, cell) <= 1)
 }
 
 // Says for each cell whether rocks or thorns keep animals out of it.

@@ -28,6 +28,9 @@ pub type Savanna {
   pub readonly ticks: Size,
   luck: Rng,
 }
+  // No animal stands in rocks or thorns, or has a route through them.
+  // allow(slow-guard): a save is the player's own, and has a dozen animals at most.
+  claim every animal in @animals { keeps_clear(animal, @layout) }
   // Whatever is done to a savanna, no cell gains wear unless an animal steps onto it.
   claim every method {
     every cell: Cell {
@@ -43,6 +46,10 @@ pub type Savanna {
 
 pub Savanna is Json
 
+spec fn keeps_clear(animal: Animal, layout: Layout) -> Bool {
+  not layout.blocks(animal.cell) and every step in animal.steps { not layout.blocks(step) }
+}
+
 // Some animal stands on this cell now, and stood beside it before.
 spec fn was_stepped_on(cell: Cell, before: [Animal], after: [Animal]) -> Bool {
   any i in 0..min(before.size, after.size) {
@@ -52,6 +59,7 @@ spec fn was_stepped_on(cell: Cell, before: [Animal], after: [Animal]) -> Bool {
 
 // The rhinos begin at different points in their round, so that they don't all walk in single file.
 pub fn Savanna.new(take layout: Layout, herd: [Cell]) -> Savanna {
+  require every cell in herd { not layout.blocks(cell) }
   claim every wear in result.ground.wear { wear == 0 }
 
   animals = List.filled_by(herd.size, i => Animal(:rhino, herd[i], i))
@@ -251,6 +259,7 @@ pub fn Savanna.admit_newcomers(edit self) {
 
 // The old routes may no longer be the easiest, or even open, so every walker thinks again.
 pub fn Savanna.rearrange(edit self, take layout: Layout) {
+  proved require every animal in @animals { not layout.blocks(animal.cell) }
   claim @stands_as(old self) and @layout == layout
   claim every animal in @animals { animal.steps.is_empty() }
 

@@ -18,6 +18,7 @@ pub spec fn is_unbroken(from: Cell, steps: [Cell]) -> Bool {
 // The effort of taking these steps from a cell. It's none if they jump, or enter a blocked cell.
 pub spec fn effort_of(costs: Costs, from: Cell, steps: [Cell]) -> Int? {
   claim result is none or is_unbroken(from, steps)
+  claim result is none or every step in steps { costs[step] is not none }
 
   next = steps.first() else return 0
   if not neighbors(from).has(next) { return none }
