@@ -49,6 +49,7 @@ pub fn Game.tick(edit self) {
   claim @savanna.is_worn_exactly_since(old @savanna)
   claim savanna.keep_to_their_routes(old @savanna.animals, @savanna.animals)
   claim every i, was in old @savanna.animals { @savanna.has_chosen_well(was, @savanna.animals[i]) }
+  claim @savanna.is_only_polished_since(old @savanna)
   claim if @savanna.ticks % 300 == 0 {
     @savanna.has_admitted_rightly(old @savanna.animals)
   } else {

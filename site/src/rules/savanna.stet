@@ -6,7 +6,7 @@ import ./gates
 import ./grid { Cell }
 import ./ground { Ground }
 import ./layout { Layout }
-import ./pieces { mirror_polish }
+import ./pieces { Piece, mirror_polish }
 import ./terrain { Species }
 import ./trails { Trails }
 import ./walk { Costs, is_easiest }
@@ -75,11 +75,13 @@ pub fn Savanna.tick(edit self) {
   claim @is_worn_exactly_since(old self)
   claim keep_to_their_routes(old @animals, @animals)
   claim every i, was in old @animals { @has_chosen_well(was, @animals[i]) }
+  claim @is_only_polished_since(old self)
 
   @ticks += 1
   if @is_dawn() { @ground.fade() }
   take_steps(edit @animals, edit @ground)
   for index in 0..@animals.size {
+    invariant @is_only_polished_since(old self)
     invariant every i, was in old @animals {
       has_no_new_route(was, @animals[i])
         or (i < index and has_easiest_route(@animals[i], @layout, @ground))
@@ -141,6 +143,22 @@ spec fn has_easiest_route(animal: Animal, layout: Layout, ground: Ground) -> Boo
   }
 }
 
+// Hills and pieces are as they were, except that a stump may be smoother if a rhino is at it.
+pub spec fn Savanna.is_only_polished_since(self, before: Savanna) -> Bool {
+  @layout.hills == before.layout.hills
+    and @layout.pieces.size == before.layout.pieces.size
+    and every i, was in before.layout.pieces { is_only_polished(was, @layout.pieces[i], @animals) }
+}
+
+spec fn is_only_polished(was: Piece, now: Piece, animals: [Animal]) -> Bool {
+  has_rhino = any i in 0..animals.size {
+    animals[i].species == :rhino and animals[i].cell == was.cell
+  }
+
+  now == Piece { ..was, polish: now.polish }
+    and (now.polish == was.polish or (now.polish > was.polish and was.kind == :stump and has_rhino))
+}
+
 fn take_steps(edit animals: [Animal], edit ground: Ground) {
   claim keep_to_their_routes(old animals, animals)
   claim every i, was in old animals { has_no_new_route(was, animals[i]) }
@@ -165,6 +183,7 @@ spec fn is_worn_by_steps(was: Ground, now: Ground, before: [Animal], after: [Ani
 fn Savanna.decide(edit self, index: Int) {
   claim @stands_as(old self)
   claim every i, was in old @animals { i == index or identical(@animals[i], was) }
+  claim @is_only_polished_since(old self)
   claim every cell: Cell { @layout.blocks(cell) == (old @layout).blocks(cell) }
   claim if @animals[index].activity is :heading(_) {
     has_easiest_route(@animals[index], @layout, @ground)
@@ -197,7 +216,7 @@ pub spec fn Savanna.stands_as(self, before: Savanna) -> Bool {
     }
 }
 
-fn arrive(edit animal: Animal, edit piece: pieces.Piece, edit luck: Rng) {
+fn arrive(edit animal: Animal, edit piece: Piece, edit luck: Rng) {
   animal.linger(edit luck)
   if animal.species == :rhino and piece.kind == :stump {
     piece.polish = min(piece.polish + polish_per_rub, mirror_polish)

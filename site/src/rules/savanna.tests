@@ -1,6 +1,6 @@
 import ./grid { at }
 import ./layout { Hill }
-import ./pieces { Kind, Piece }
+import ./pieces { Kind }
 import ./sketches { across, ring, worn }
 
 fn piece(kind: Kind, column: Int, row: Int) -> Piece { Piece { kind, cell: at(column, row) } }
