@@ -21,8 +21,7 @@ fn key_of(challenge: Challenge) -> Text { "rhinos.game.{challenge.name}" }
 // A game that's missing or damaged starts afresh.
 pub fn stored_game(challenge: Challenge) -> Game {
   text = Storage.get(:local, key_of(challenge)) else ""
-  if json.try_decode<Game>(text) is some(found) and found.challenge == challenge { return found }
-  Game(challenge)
+  Game.restored(challenge, text) else Game(challenge)
 }
 
 pub fn was_saved_elsewhere(challenge: Challenge) -> Bool {

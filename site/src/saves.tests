@@ -69,3 +69,20 @@ test "the page plays on with a damaged save, or with no room to save" {
   expect text_of(tab, "#left-wallow") == "3 left"
   expect tab.is_visible("This browser won't save your savanna.")
 }
+
+test "a save that decodes, but that no play could have led to, starts afresh" {
+  set_time_limit(120s)
+  (from, to) = each((`"radius":2`, `"radius":9223372036854775807`), (`"ticks":1500`, `"ticks":0`))
+  var played = Game(:nest)
+  played.play(:place(:thicket, at(10, 5)))
+  tab = open_page()
+  tab.click("Let it grass over")
+  tab.store(:local, "rhinos.game.nest", json.encode(played))
+  expect text_of(tab, "#left-thicket") == "13 left"
+  tab.store(:local, "rhinos.game.nest", json.encode(played).replace(from, to))
+  for _ in 0..2 {
+    wait(500ms)
+    expect text_of(tab, "#day") == "Day 1" and text_of(tab, "#left-thicket") == "14 left"
+    tab.reload()
+  }
+}

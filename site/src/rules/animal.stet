@@ -26,6 +26,8 @@ pub type Animal {
   pub readonly ticks_to_wait: Size = 0,
 }
   claim is_unbroken(@cell, @steps)
+  // No wait is longer than the longest visit, so not even a damaged save can freeze an animal.
+  claim @ticks_to_wait < 85
 
 pub Animal is Json
 

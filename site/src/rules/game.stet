@@ -1,5 +1,6 @@
 // One go at a challenge: the moves that a player may make, and when they've won.
 import json { Json }
+import ./animal { Animal }
 import ./challenges { Challenge, nest_cell, nest_radius }
 import ./grid { Cell, distance }
 import ./layout { Layout, Refusal }
@@ -7,6 +8,7 @@ import ./maps
 import ./pieces { Kind, Piece }
 import ./savanna { Savanna, ticks_per_day }
 import ./survey { Survey }
+import ./terrain { Species }
 
 // A shape has to be there at this many dawns in a row, so that a lucky scuffle doesn't win.
 pub const dawns_to_win = 3
@@ -20,6 +22,11 @@ pub type Game {
   pub readonly dawns_held: Size = 0,
   pub readonly won_on_day: Int? = none,
 }
+  // These four hold through any play, and a save that breaks one isn't read.
+  claim is_possible_score(@dawns_held, @won_on_day, day_of(@challenge, @savanna))
+  claim maps.is_map_of(@challenge, @savanna.layout)
+  claim maps.is_within_allowance(@challenge, @savanna.layout)
+  claim is_possible_company(@savanna.animals)
   // Only the passing of time changes any wear or moves an animal, whatever method is added later.
   claim every method except [tick] { @savanna.stands_as(old @savanna) }
   // Nor does anything else bring a win nearer, or take one away.
@@ -28,10 +35,63 @@ pub type Game {
 
 pub Game is Json { is_saved = true }
 
+// The player's first day is day 1, however long the herd has been there.
+spec fn day_of(challenge: Challenge, land: Savanna) -> Int {
+  land.ticks / 300 + 1 - maps.head_start(challenge)
+}
+
+// No more dawns are counted than the player has seen, and a game is won just when there are three.
+spec fn is_possible_score(dawns_held: Int, won_on_day: Int?, today: Int) -> Bool {
+  if won_on_day is some(day) {
+    dawns_held == 3 and 4 <= day <= today
+  } else {
+    dawns_held < 3 and dawns_held < today
+  }
+}
+
+// There are seven rhinos, and then up to four families, who are warthogs and guineafowl by turns.
+spec fn is_possible_company(animals: [Animal]) -> Bool {
+  7 <= animals.size <= 11
+    and animals.count(animal => animal.species != :rhino) == animals.size - 7
+    and every i, animal in animals {
+      animal.species
+        == (if i < 7 { Species.rhino } else if i % 2 == 1 { :warthog } else { :guineafowl })
+    }
+}
+
 pub fn Game.new(challenge: Challenge) -> Game {
-  var game = Game { challenge, savanna: Savanna(maps.layout_of(challenge), maps.herd) }
-  for _ in 0..maps.head_start(challenge) * ticks_per_day { game.tick() }
-  game
+  claim result.challenge == challenge and result.day() == 1
+  claim if maps.head_start(challenge) == 0 {
+    every wear in result.savanna.ground.wear { wear == 0 }
+  }
+
+  var land = Savanna(maps.layout_of(challenge), maps.herd)
+  for ticks in 0..maps.head_start(challenge) * ticks_per_day {
+    invariant land.ticks == ticks
+    invariant maps.is_map_of(challenge, land.layout)
+    invariant maps.is_within_allowance(challenge, land.layout)
+    invariant is_possible_company(land.animals)
+    invariant ticks > 0 or every wear in land.ground.wear { wear == 0 }
+
+    pass_time(edit land)
+  }
+
+  Game { challenge, savanna: land }
+}
+
+// Play would take over 100,000 years to get here, and the clock has room for far more than that.
+const most_saved_ticks = 1 << 50
+
+// It's none if the text is damaged, or is another challenge's.
+pub fn Game.restored(challenge: Challenge, text: Str) -> Game? {
+  found = try json.try_decode<Game>(text)
+  if found.challenge != challenge or found.savanna.ticks > most_saved_ticks { return none }
+  found
+}
+
+fn pass_time(edit land: Savanna) {
+  land.tick()
+  if land.is_dawn() { land.admit_newcomers() }
 }
 
 pub fn Game.day(self) -> Int { @savanna.day() - maps.head_start(@challenge) }
@@ -62,19 +122,18 @@ pub fn Game.tick(edit self) {
     @is_scored_as(old self)
   }
 
-  @savanna.tick()
-  if not @savanna.is_dawn() { return }
-  @savanna.admit_newcomers()
-  if @won_on_day is none { @judge() }
+  pass_time(edit @savanna)
+  if @savanna.is_dawn() and @won_on_day is none { @judge() }
 }
 
 fn Game.judge(edit self) {
-  proved require @won_on_day is none
+  proved require @won_on_day is none and @dawns_held + 1 < @day()
   claim @is_judged_rightly(old @dawns_held)
 
   is_met = challenges.progress(@challenge, @survey(), @savanna.layout).is_met
+  today = @day()
   @dawns_held = if is_met { @dawns_held + 1 } else { 0 }
-  if @dawns_held >= dawns_to_win { @won_on_day = @day() }
+  if @dawns_held >= dawns_to_win { @won_on_day = today }
 }
 
 // A dawn with the shape adds one to the count, any other clears it, and the third in a row wins.
@@ -113,6 +172,8 @@ pub fn Game.allows(self, move: Move) -> Bool {
 }
 
 fn Game.layout_after(self, move: Move) -> Layout {
+  claim if succeeds { maps.is_map_of(@challenge, result) }
+  claim if succeeds { maps.is_within_allowance(@challenge, result) }
   claim if succeeds {
     every animal in @savanna.animals { not result.blocks(animal.cell) }
   }

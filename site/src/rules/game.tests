@@ -205,3 +205,64 @@ test "wear and polish match a ledger that's kept by watching the animals" {
   expect game.savanna.ground.wear.map(it => Int(it)) == wear
   expect game.savanna.layout.pieces.sum(piece => Int(piece.polish)) == polish
 }
+
+// "A new favorite", won and then played on to day 13, as it was saved before saves were checked.
+const old_save: Str = embed "old_save.json"
+
+test "a save from an earlier version comes back as it was, but only as its own challenge" {
+  expect Game.restored(:mirror, old_save) is some(game) and json.encode(game) == old_save.trim()
+  expect Game.restored(:ring, old_save) is none
+}
+
+fn edited(text: Str, from: Str, to: Str) -> Text {
+  (before, some(after)) = text.cut_text(from) else panic("the save has no such part")
+  "{before}{to}{after}"
+}
+
+test "a save that no play could have led to isn't read" {
+  rhino = `{"species":"rhino","cell":0,"errand":0},`
+  (from, to): (Text, Text) = each(
+    (`"radius":2`, `"radius":9223372036854775807`),
+    (`"radius":2`, `"radius":-9223372036854775808`),
+    (`"radius":2`, `"radius":1`),
+    (`"cell":205,"is_fixed":true`, `"cell":206,"is_fixed":true`),
+    (`"is_fixed":false`, `"is_fixed":true`),
+    (`"kind":"wallow"`, `"kind":"waterhole"`),
+    (`"species":"rhino"`, `"species":"warthog"`),
+    (`"animals":[`, `"animals":[` + rhino),
+    (`"dawns_held":3`, `"dawns_held":2`),
+    (`"dawns_held":3`, `"dawns_held":4`),
+    (`"won_on_day":`, `"won_on_day":-`),
+    (`"won_on_day":`, `"won_on_day":9`),
+    (`"ticks":3677`, `"ticks":72057594037927936`),
+    (`"ticks_to_wait":`, `"ticks_to_wait":99`),
+  )
+  text = edited(old_save, from, to)
+  expect json.parse(text) succeeds
+  expect Game.restored(:mirror, text) is none
+}
+
+test "a save can't be from before the player's first day" {
+  (ticks, day) = each((0, none), (1499, none), (1500, some(1)), (1800, some(2)))
+  text = edited(json.encode(Game(:nest)), `"ticks":1500`, "\"ticks\":{ticks}")
+  expect Game.restored(:nest, text)?.day() == day
+}
+
+test "a save can't have an animal in the rocks" {
+  (cell, is_read) = each((at(16, 15), false), (at(15, 15), true))
+  text = edited(json.encode(Game(:ring)), "\"cell\":{maps.herd[0]}", "\"cell\":{cell}")
+  expect (Game.restored(:ring, text) is not none) == is_read
+}
+
+test "whichever field of a save gets an extreme number, it's refused or it plays on" {
+  set_time_limit(120s)
+  number = each("0", "-1", "1259", "1125899906842624", "72057594037927936", "9223372036854775807")
+  digits = ascii_set("0123456789")
+  for start in 1..old_save.size {
+    if old_save[start - 1] != ':' or not old_save[start].is_digit() { continue }
+    text = "{old_save[..start]}{number}{old_save[old_save.skip(start, digits)..]}"
+    var game = Game.restored(:mirror, text) else continue
+    pass_days(edit game, 1)
+    expect game.day() > 1 and game.survey().trails.length() > 0
+  }
+}

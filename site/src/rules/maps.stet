@@ -75,3 +75,28 @@ pub table allowance(challenge: Challenge, kind: Kind) -> Int {
   :network               | _                    => 2
   _                      | _                    => 1
 }
+
+// The layout has the hills and the fixed pieces that the challenge began with, and no others.
+pub spec fn is_map_of(challenge: Challenge, layout: Layout) -> Bool {
+  start = layout_of(challenge)
+  layout.hills == start.hills
+    and has_fixed_pieces_of(layout, start)
+    and has_fixed_pieces_of(start, layout)
+}
+
+spec fn has_fixed_pieces_of(layout: Layout, other: Layout) -> Bool {
+  every piece in other.pieces {
+    if piece.is_fixed {
+      any twin in layout.pieces {
+        twin.is_fixed and twin.kind == piece.kind and twin.cell == piece.cell
+      }
+    }
+  }
+}
+
+pub spec fn is_within_allowance(challenge: Challenge, layout: Layout) -> Bool {
+  every kind in Kind.all {
+    layout.pieces.count(piece => piece.kind == kind and not piece.is_fixed)
+      <= allowance(challenge, kind)
+  }
+}
