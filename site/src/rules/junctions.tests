@@ -205,9 +205,12 @@ fn expect_true_junctions(played: Game) -> Int {
   found.count(one => found.any(other => 0 < distance(one.cell, other.cell) <= 6))
 }
 
+// This spares each run the sixteen days of the head start.
+const opening = Game(:open)
+
 // Plays the open savanna with a random move on every other day, and checks it at each dawn.
 fn count_close_junctions(seed: u64, days: Int) -> Int {
-  var luck = random.new(seed), played = Game(:open), close = 0
+  var luck = random.new(seed), played = opening, close = 0
   for day in 0..days {
     cell = grid.cells[luck.below(grid.cell_count)]
     moved = played.savanna.layout.pieces[luck.below(7)].cell
