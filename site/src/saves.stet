@@ -3,7 +3,7 @@ import json { Json }
 import storage
 import widgets/toasts
 import ./rules/challenges { Challenge }
-import ./rules/game { Game }
+import ./rules/game { Game, dawns_to_win }
 
 data Record is Json { last: Challenge = :open, best_days: Map<Challenge, Int> = Map() }
 
@@ -14,7 +14,12 @@ var known_text: Text? = none
 var has_warned = false
 
 pub fn last_challenge() -> Challenge { @record.value.last }
-pub fn best_day(challenge: Challenge) -> Int? { @record.value.best_days.get(challenge) }
+
+// A day that's too early for any win comes from a damaged record, and could never be beaten.
+pub fn best_day(challenge: Challenge) -> Int? {
+  day = try @record.value.best_days.get(challenge)
+  if day > dawns_to_win { day } else { none }
+}
 
 fn key_of(challenge: Challenge) -> Text { "rhinos.game.{challenge.name}" }
 

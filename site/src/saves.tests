@@ -50,6 +50,19 @@ test "a slower win doesn't replace the best one" {
   expect text_of(tab, "#best") == "Best: day 4" and tab.is_visible("First footsteps, done")
 }
 
+test "a best day that's too early to be true doesn't count, or keep out a real one" {
+  set_time_limit(120s)
+  tab = open_page()
+  best_days = Map.of([(Challenge.first_trail, 3), (Challenge.ring, 4)], entry => entry)
+  tab.store(:local, "rhinos.record", json.encode(Record { last: :first_trail, best_days }))
+  tab.reload()
+  expect tab.is_visible("Ring around the hill, done")
+    and not tab.is_visible("First footsteps, done")
+  tab.store(:local, "rhinos.game.first_trail", nearly_won(5))
+  wait(1s)
+  expect text_of(tab, "#best") == "Best: day 9"
+}
+
 test "two tabs share one savanna, and don't undo each other's moves" {
   set_time_limit(120s)
   (first, second) = (open_page(), open_page())
