@@ -9,7 +9,10 @@ with test_tabs
 
 fn shows_earth(tab: BrowserTab, point: Point) -> Bool {
   pixel = pixel_of(tab, point)
-  color = tab.color_at(css("#map"), pixel.x, pixel.y)
+  is_earth(tab.color_at(css("#map"), pixel.x, pixel.y))
+}
+
+fn is_earth(color: TestColor) -> Bool {
   color.a == 255 and color.r > color.g + 40 and color.g > color.b + 25
 }
 
@@ -181,4 +184,91 @@ test "a junction's number is at least seven pixels tall, on a phone too" {
     )
   )
   expect inked_rows >= 7
+}
+
+fn colors_at(tab: BrowserTab, points: [Point]) -> List<TestColor> {
+  box = tab.bounding_box(css("#map"))
+  colors_around(tab, Point {}, points.map(point => point.turned_if(box.height > box.width)))
+}
+
+// Drags a finger across the map, and returns the game that the move has saved.
+fn stroke(tab: BrowserTab, tool: Str, from: Cell, to: Cell) -> Game {
+  tab.click(tool)
+  start = pixels_around(tab, map.centers[from], [Point {}])[0]
+  end = pixels_around(tab, map.centers[to], [Point {}])[0]
+  before = tab.stored(:local, "rhinos.game.open")
+  tab.finger_down(css("#map"), start.x, start.y)
+  tab.finger_move(css("#map"), end.x, end.y)
+  tab.finger_up()
+  wait(500ms)
+  saved = tab.stored(:local, "rhinos.game.open")
+  expect saved != before
+  json.decode<Game>(saved else "")
+}
+
+// Compares a paused page with its game, wherever nothing stands in the way. It returns the cells
+// that it saw as earth, and those that it saw as grass.
+fn expect_painted_as_judged(tab: BrowserTab, shown: Game) -> (List<Cell>, List<Cell>) {
+  survey = shown.survey()
+  trails = survey.trails
+  layout = shown.savanna.layout
+  cells = grid.cells.filter(cell => {
+    shown.savanna.animals.all(animal => distance(animal.cell, cell) > 3)
+      and layout.pieces.all(piece => distance(piece.cell, cell) > 3)
+      and survey.junctions.all(junction => distance(junction.cell, cell) > 1)
+  })
+
+  (earth, grass) = (cells.filter(it => trails.has(it)), cells.filter(it => not trails.has(it)))
+  colors = colors_at(tab, grid.cells.map(cell => roads.spot_of(trails, cell)))
+  expect cells.filter(cell => is_earth(colors[cell])) == earth
+
+  // Away from the verges, a loop's flowers are all that's painted solid.
+  meadow = grass.filter(cell => trails.beside(cell).is_empty() and not layout.blocks(cell))
+  stems = meadow.map(cell => map.centers[cell] + map.around(F64(cell) * 0.382, 5.0))
+  for index, color in colors_at(tab, stems) {
+    expect (color.a > 230) == survey.loops.any(land => land.has(meadow[index]))
+  }
+
+  for junction in survey.junctions {
+    expect is_readable(mark_at(tab, roads.spot_of(trails, junction.cell)))
+  }
+
+  counts = [trails.length(), trails.highway_length(), survey.junctions.size, survey.loops.size]
+  expect player.text_of(tab, "dd") == counts.map(count => "{count}").join(" | ")
+  (earth, grass)
+}
+
+test "the canvas keeps to the judge when thorns cut a loop, and when they're moved off it" {
+  set_time_limit(240s)
+  tab = open_on(each(Screen.wide, :phone))
+  tab.click("Pause")
+  start = Game(:open)
+  (earth, _) = expect_painted_as_judged(tab, start)
+  cut = grid.at(26, 20)
+  expect earth.has(cut) and start.survey().loops.size == 2
+
+  planted = stroke(tab, "Thorns", cut, cut)
+  expect planted.survey().loops.size == 1
+  _ = expect_painted_as_judged(tab, planted)
+
+  moved = stroke(tab, "Thorns", cut, grid.at(3, 18))
+  expect moved.survey().loops.size == 2
+  expect expect_painted_as_judged(tab, moved).0.has(cut)
+}
+
+test "the canvas keeps to the judge when a forgotten road fades, and a new one is worn" {
+  set_time_limit(240s)
+  tab = open_on(each(Screen.wide, :phone))
+  tab.click("Pause")
+  moved = stroke(tab, "Wallow", grid.at(35, 23), grid.at(3, 20))
+  (old_earth, old_grass) = expect_painted_as_judged(tab, moved)
+
+  // Twenty days take the wear off a highway. The move is only there to have the page save.
+  tab.click("12×")
+  wait(25s)
+  tab.click("Pause")
+  later = stroke(tab, "Remove", grid.at(9, 4), grid.at(9, 4))
+  (earth, grass) = expect_painted_as_judged(tab, later)
+  expect grass.count(cell => old_earth.has(cell)) >= 5
+  expect earth.any(cell => old_grass.has(cell))
 }
