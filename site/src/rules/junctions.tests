@@ -205,15 +205,12 @@ fn expect_true_junctions(played: Game) -> Int {
   found.count(one => found.any(other => 0 < distance(one.cell, other.cell) <= 6))
 }
 
-// This spares each run the sixteen days of the head start.
-const opening = Game(:open)
-
-// Plays the open savanna with a random move on every other day, and checks it at each dawn.
-fn count_close_junctions(seed: u64, days: Int) -> Int {
-  var luck = random.new(seed), played = opening, close = 0
+// Plays on with a random move on every other day, and checks it at each dawn.
+fn count_close_junctions(take start: Game, seed: u64, days: Int) -> Int {
+  var luck = random.new(seed), played = start, close = 0
   for day in 0..days {
     cell = grid.cells[luck.below(grid.cell_count)]
-    moved = played.savanna.layout.pieces[luck.below(7)].cell
+    moved = luck.choice(played.savanna.layout.pieces)?.cell else cell
     move = [Move.place(Kind.all[luck.below(5)], cell), :move(moved, cell)][luck.below(2)]
     if day % 2 == 0 and played.allows(move) { played.play(move) }
     for _ in 0..300 { played.tick() }
@@ -225,10 +222,16 @@ fn count_close_junctions(seed: u64, days: Int) -> Int {
 
 test "the junctions in a herd's trails are those of the definition" (seed: u64) {
   set_time_limit(120s)
-  _ = count_close_junctions(seed, 6)
+  var luck = random.new(seed), start = Game(:network)
+  for index in 0..6 {
+    move = Move.place(Kind.all[index % 4], grid.cells[luck.below(grid.cell_count)])
+    if start.allows(move) { start.play(move) }
+  }
+
+  _ = count_close_junctions(start, luck.next(), 8)
 }
 
 test "that holds through long games, in which junctions come close together" {
   set_time_limit(120s)
-  expect [1, 2, 3, 4].sum(seed => count_close_junctions(u64(seed), 40)) >= 40
+  expect [1, 2, 3, 4].sum(seed => count_close_junctions(Game(:open), u64(seed), 40)) >= 40
 }
