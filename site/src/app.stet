@@ -7,9 +7,16 @@ import ./commands
 import ./goal { Goal }
 import ./guide { FieldGuide }
 import ./notes { FieldNotes }
+import ./rules/game { Game }
+import ./saves
 import ./session
 import ./stage { Stage }
 import ./toolbar { Toolbar }
+
+// A fresh game takes away all the wear. The page makes one only for a map that has no save to read,
+// or once the player has agreed to start over.
+claim never uses Game.new except [saves.stored_game, session.start_over]
+claim before session.start_over() { dialog.confirm returned true }
 
 view Page() {
   <main class="light" on.keydown={commands.handle_key(event)}>

@@ -25,6 +25,8 @@ fn key_of(challenge: Challenge) -> Text { "rhinos.game.{challenge.name}" }
 
 // A game that's missing or damaged starts afresh.
 pub fn stored_game(challenge: Challenge) -> Game {
+  claim before Game.new(_) { Game.restored returned none }
+
   text = Storage.get(:local, key_of(challenge)) else ""
   Game.restored(challenge, text) else Game(challenge)
 }
