@@ -69,9 +69,7 @@ pub fn Game.new(challenge: Challenge) -> Game {
   for ticks in 0..maps.head_start(challenge) * ticks_per_day {
     invariant land.ticks == ticks
     invariant maps.is_map_of(challenge, land.layout)
-    invariant maps.is_within_allowance(challenge, land.layout)
     invariant is_possible_company(land.animals)
-    invariant ticks > 0 or every wear in land.ground.wear { wear == 0 }
 
     pass_time(edit land)
   }

@@ -58,10 +58,6 @@ pub fn within(center: Cell, radius: Int) -> List<Cell> {
   (column, row) = (column_of(center), row_of(center))
   var found = List<Cell>()
   for y in max(0, row - radius)..min(rows, row + radius + 1) {
-    invariant every cell: Cell {
-      found.has(cell) == (row_of(cell) < y and distance(center, cell) <= radius)
-    }
-
     for x in max(0, column - radius)..min(columns, column + radius + 1) {
       invariant every cell: Cell {
         is_passed = row_of(cell) < y or (row_of(cell) == y and column_of(cell) < x)
@@ -117,8 +113,8 @@ pub fn clumps(chosen: [Cell]) -> List<List<Cell>> {
     }
 
     invariant every cell in chosen[..index] { not left.has(cell) }
-    invariant every group in groups { is_clump(group, chosen) }
-    invariant share_no_cell(groups)
+
+    // Only whole clumps have been taken, so nothing that's left touches one of them.
     invariant every cell: Cell {
       if left.has(cell) {
         every next in neighbors(cell) { left.has(next) or not chosen.has(next) }

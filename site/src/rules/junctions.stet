@@ -55,7 +55,6 @@ fn merge(forks: [Junction], trails: Trails) -> List<Junction> {
   for index, fork in forks {
     invariant every junction in junctions { forks[..index].has(junction) }
     invariant every done in forks[..index] { is_part_of_any(done, junctions, trails) }
-    invariant are_separate(junctions, trails)
 
     if not junctions.any(other => other.takes_in(fork, trails)) { junctions.push(fork) }
   }

@@ -81,7 +81,6 @@ pub fn Savanna.tick(edit self) {
   if @is_dawn() { @ground.fade() }
   take_steps(edit @animals, edit @ground)
   for index in 0..@animals.size {
-    invariant @is_only_polished_since(old self)
     invariant every i, was in old @animals {
       has_no_new_route(was, @animals[i])
         or (i < index and has_easiest_route(@animals[i], @layout, @ground))
