@@ -72,6 +72,21 @@ test "two tabs share one savanna, and don't undo each other's moves" {
   expect text_of(first, "#left-wallow") == "3 left" and text_of(first, "#left-stump") == "3 left"
 }
 
+test "a tab that slept through another's move doesn't save over it at the next dawn" {
+  set_time_limit(120s)
+  tab = open_page()
+  tab.click("Crossroads")
+  tab.click("12×")
+  tab.hide()
+  var elsewhere = Game(:crossroads)
+  elsewhere.play(:place(:stump, at(20, 15)))
+  tab.store(:local, "rhinos.game.crossroads", json.encode(elsewhere), is_heard: false)
+  tab.show()
+  wait(3s)
+  tab.reload()
+  expect text_of(tab, "#left-stump") == "0 left" and text_of(tab, "#day") != "Day 1"
+}
+
 test "the page plays on with a damaged save, or with no room to save" {
   set_time_limit(120s)
   tab = open_page()
