@@ -1,4 +1,4 @@
-import test_tabs { wait }
+import test_tabs { BrowserTab, wait }
 import ./player { open_page, put, text_of }
 import ./rules/grid { at }
 
@@ -82,6 +82,7 @@ test "a tab that slept through another's move doesn't save over it at the next d
   elsewhere.play(:place(:stump, at(20, 15)))
   tab.store(:local, "rhinos.game.crossroads", json.encode(elsewhere), is_heard: false)
   tab.show()
+  expect text_of(tab, "#left-stump") == "0 left"
   wait(3s)
   tab.reload()
   expect text_of(tab, "#left-stump") == "0 left" and text_of(tab, "#day") != "Day 1"
@@ -112,5 +113,66 @@ test "a save that decodes, but that no play could have led to, starts afresh" {
     wait(500ms)
     expect text_of(tab, "#day") == "Day 1" and text_of(tab, "#left-thicket") == "14 left"
     tab.reload()
+  }
+}
+
+// Each of these maps has six thorns to plant, and a herd that stands still.
+const twin_maps = [Challenge.crossroads, :network]
+
+type Twin = Int where 0 <= it < 2
+type Step = plant | plant_in_other_tab(Twin, is_heard: Bool) | switch | start_over | dawn | reload
+
+fn plant_in_other_tab(tab: BrowserTab, challenge: Challenge, column: Int, is_heard: Bool) {
+  key = "rhinos.game.{challenge.name}"
+  var other = Game.restored(challenge, tab.stored(:local, key) else "") else Game(challenge)
+  other.play(:place(:thicket, at(column, 12)))
+  tab.store(:local, key, json.encode(other), is_heard: is_heard)
+}
+
+fn pass_a_dawn(tab: BrowserTab) {
+  tab.click("12×")
+  wait(1500ms)
+}
+
+test "whatever the tabs do, every piece stays until its map is started over" (steps: [Step; 10]) {
+  set_time_limit(120s)
+  tab = open_page()
+  var planted = [0, 0], shown: Twin = 0
+  tab.click(twin_maps[shown].title)
+  for step in steps {
+    match step {
+      :plant => {
+        if planted[shown] == 6 { continue }
+        put(tab, "Thorns", 8 + 4 * planted[shown], 12)
+        planted[shown] += 1
+      }
+      :plant_in_other_tab(twin, is_heard) => {
+        if planted[twin] == 6 { continue }
+        plant_in_other_tab(tab, twin_maps[twin], 8 + 4 * planted[twin], is_heard)
+        planted[twin] += 1
+
+        // Nothing has told the page yet.
+        if not is_heard { continue }
+      }
+      :switch => {
+        shown = 1 - shown
+        tab.click(twin_maps[shown].title)
+      }
+      :start_over => {
+        tab.click("Start over")
+        tab.click("Start again")
+        planted[shown] = 0
+      }
+      :dawn => pass_a_dawn(tab)
+      :reload => tab.reload()
+    }
+
+    expect text_of(tab, "#left-thicket") == "{6 - planted[shown]} left"
+  }
+
+  tab.reload()
+  for twin, challenge in twin_maps {
+    tab.click(challenge.title)
+    expect text_of(tab, "#left-thicket") == "{6 - planted[twin]} left"
   }
 }
