@@ -9,8 +9,8 @@ data Record is Json { last: Challenge = :open, best_days: Map<Challenge, Int> = 
 
 live record = storage.slot("rhinos.record", Record {}, shows_notice: false)
 
-// The game's text as this tab last read or wrote it, by which it can tell another tab's saves.
-var known_text: Text? = none
+// Each map's save as this tab last read or wrote it, by which it can tell another tab's saves.
+var known = Map<Challenge, Text>()
 var has_warned = false
 
 pub fn last_challenge() -> Challenge { @record.value.last }
@@ -31,20 +31,28 @@ pub fn stored_game(challenge: Challenge) -> Game {
   Game.restored(challenge, text) else Game(challenge)
 }
 
-pub fn was_saved_elsewhere(challenge: Challenge) -> Bool {
-  text = Storage.get(:local, key_of(challenge))
-  replace(edit @known_text, text) != text
+// Reads a map's game in order to play it, after which this tab may save over it.
+pub fn take_up(challenge: Challenge) -> Game {
+  if Storage.get(:local, key_of(challenge)) is some(text) { @known[challenge] = text }
+  stored_game(challenge)
 }
 
+// Whether the map has a save that this tab hasn't taken up.
+pub fn was_saved_elsewhere(challenge: Challenge) -> Bool {
+  Storage.get(:local, key_of(challenge)) is some(text) and @known.get(challenge) != text
+}
+
+// A game never replaces a save that this tab hasn't taken up.
 pub fn save(current: Game) {
+  challenge = current.challenge
+  if was_saved_elsewhere(challenge) { return }
   text = json.encode(current)
-  if Storage.set(:local, key_of(current.challenge), text) {
-    @known_text = text
+  if Storage.set(:local, key_of(challenge), text) {
+    @known[challenge] = text
   } else if not replace(edit @has_warned, true) {
     toasts.show("This browser won't save your savanna.", kind: :warning)
   }
 
-  challenge = current.challenge
   if current.won_on_day is some(day) and day < (best_day(challenge) else day + 1) {
     @record.change(it => it.best_days[challenge] = day)
   }

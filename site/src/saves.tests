@@ -1,3 +1,4 @@
+import random { Rng }
 import test_tabs { BrowserTab, wait }
 import ./player { open_page, put, text_of }
 import ./rules/grid { at }
@@ -88,6 +89,16 @@ test "a tab that slept through another's move doesn't save over it at the next d
   expect text_of(tab, "#left-stump") == "0 left" and text_of(tab, "#day") != "Day 1"
 }
 
+test "a save that the browser drops during play is made again" {
+  set_time_limit(120s)
+  tab = open_page()
+  put(tab, "Wallow", 4, 19)
+  tab.store(:local, "rhinos.game.open", none)
+  put(tab, "Stump", 30, 3)
+  tab.reload()
+  expect text_of(tab, "#left-wallow") == "3 left" and text_of(tab, "#left-stump") == "3 left"
+}
+
 test "the page plays on with a damaged save, or with no room to save" {
   set_time_limit(120s)
   tab = open_page()
@@ -122,6 +133,12 @@ const twin_maps = [Challenge.crossroads, :network]
 type Twin = Int where 0 <= it < 2
 type Step = plant | plant_in_other_tab(Twin, is_heard: Bool) | switch | start_over | dawn | reload
 
+fn draw_step(edit luck: Rng) -> Step {
+  elsewhere = Step.plant_in_other_tab(luck.below(2), luck.chance(0.3))
+  steps = [Step.plant, :plant, elsewhere, elsewhere, :switch, :switch, :start_over, :dawn, :reload]
+  steps[luck.below(steps.size)]
+}
+
 fn plant_in_other_tab(tab: BrowserTab, challenge: Challenge, column: Int, is_heard: Bool) {
   key = "rhinos.game.{challenge.name}"
   var other = Game.restored(challenge, tab.stored(:local, key) else "") else Game(challenge)
@@ -134,13 +151,15 @@ fn pass_a_dawn(tab: BrowserTab) {
   wait(1500ms)
 }
 
-test "whatever the tabs do, every piece stays until its map is started over" (steps: [Step; 10]) {
-  set_time_limit(120s)
+// A run takes several seconds, so there are a few long ones.
+test "whatever the tabs do, every piece stays until its map is started over" {
+  set_time_limit(240s)
+  var luck = random.new(each(1..=4))
   tab = open_page()
   var planted = [0, 0], shown: Twin = 0
   tab.click(twin_maps[shown].title)
-  for step in steps {
-    match step {
+  for _ in 0..40 {
+    match draw_step(edit luck) {
       :plant => {
         if planted[shown] == 6 { continue }
         put(tab, "Thorns", 8 + 4 * planted[shown], 12)

@@ -27,17 +27,26 @@ pub live challenge = @current.challenge
 pub live shapes = @current.survey()
 
 pub fn play(move: Move) {
+  catch_up()
   @current.play(move)
   saves.save(@current)
 }
 
 pub fn switch_to(chosen: Challenge) {
   saves.save(@current)
-  show(saves.stored_game(chosen))
+  show(saves.take_up(chosen))
   saves.remember_place(chosen)
 }
 
-pub fn start_over() { show(Game(@challenge)) }
+pub fn start_over() {
+  catch_up()
+  show(Game(@challenge))
+}
+
+// Takes up the game that another tab has saved, if there is one.
+fn catch_up() {
+  if saves.was_saved_elsewhere(@challenge) { @current = saves.take_up(@challenge) }
+}
 
 fn show(take next: Game) {
   @current = next
@@ -78,15 +87,18 @@ task keep_time {
     while ticks_due >= 1.0 {
       ticks_due -= 1.0
       @current.tick()
-      if @current.savanna.is_dawn() { saves.save(@current) }
+      if @current.savanna.is_dawn() {
+        catch_up()
+        saves.save(@current)
+      }
     }
   }
 }
 
-// Without this, a tab that was left open would save its old savanna over the newer one.
+// A tab that's frozen, or has been left for another site, isn't told of saves.
 task follow_other_tabs {
   loop {
-    if saves.was_saved_elsewhere(@challenge) { @current = saves.stored_game(@challenge) }
-    await Window.wait_for(["storage"])
+    catch_up()
+    await Window.wait_for(["storage", "visibilitychange", "pageshow"])
   }
 }
