@@ -110,6 +110,16 @@ test "the page plays on with a damaged save, or with no room to save" {
   expect tab.is_visible("This browser won't save your savanna.")
 }
 
+test "with no room to save, a map is still there after a look at another" {
+  set_time_limit(120s)
+  tab = open_page()
+  tab.set_storage_full(true)
+  put(tab, "Wallow", 4, 19)
+  tab.click("Crossroads")
+  tab.click("Open savanna")
+  expect text_of(tab, "#left-wallow") == "3 left"
+}
+
 test "a save that decodes, but that no play could have led to, starts afresh" {
   set_time_limit(120s)
   (from, to) = each((`"radius":2`, `"radius":9223372036854775807`), (`"ticks":1500`, `"ticks":0`))
