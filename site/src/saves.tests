@@ -141,11 +141,30 @@ test "a save that decodes, but that no play could have led to, starts afresh" {
 const twin_maps = [Challenge.crossroads, :network]
 
 type Twin = Int where 0 <= it < 2
-type Step = plant | plant_in_other_tab(Twin, is_heard: Bool) | switch | start_over | dawn | reload
+
+type Step =
+  | plant
+  | plant_in_other_tab(Twin, is_heard: Bool)
+  | switch
+  | start_over
+  | dawn
+  | reload
+  | fill_or_free_storage
 
 fn draw_step(edit luck: Rng) -> Step {
   elsewhere = Step.plant_in_other_tab(luck.below(2), luck.chance(0.3))
-  steps = [Step.plant, :plant, elsewhere, elsewhere, :switch, :switch, :start_over, :dawn, :reload]
+  steps = [
+    Step.plant,
+    :plant,
+    elsewhere,
+    elsewhere,
+    :switch,
+    :switch,
+    :start_over,
+    :dawn,
+    :reload,
+    :fill_or_free_storage,
+  ]
   steps[luck.below(steps.size)]
 }
 
@@ -166,7 +185,7 @@ test "whatever the tabs do, every piece stays until its map is started over" {
   set_time_limit(240s)
   var luck = random.new(each(1..=4))
   tab = open_page()
-  var planted = [0, 0], shown: Twin = 0
+  var planted = [0, 0], shown: Twin = 0, is_full = false
   tab.click(twin_maps[shown].title)
   for _ in 0..40 {
     match draw_step(edit luck) {
@@ -175,6 +194,8 @@ test "whatever the tabs do, every piece stays until its map is started over" {
         put(tab, "Thorns", 8 + 4 * planted[shown], 12)
         planted[shown] += 1
       }
+      // The other tab has no room for a game either, but may still store something small.
+      :plant_in_other_tab(_, _) if is_full => tab.store(:local, "other", "{luck.next()}")
       :plant_in_other_tab(twin, is_heard) => {
         if planted[twin] == 6 { continue }
         plant_in_other_tab(tab, twin_maps[twin], 8 + 4 * planted[twin], is_heard)
@@ -193,12 +214,23 @@ test "whatever the tabs do, every piece stays until its map is started over" {
         planted[shown] = 0
       }
       :dawn => pass_a_dawn(tab)
-      :reload => tab.reload()
+      :reload => {
+        if is_full { continue }
+        tab.reload()
+        tab.click(twin_maps[shown].title)
+      }
+      :fill_or_free_storage => {
+        is_full = not is_full
+        tab.set_storage_full(is_full)
+        pass_a_dawn(tab)
+      }
     }
 
     expect text_of(tab, "#left-thicket") == "{6 - planted[shown]} left"
   }
 
+  tab.set_storage_full(false)
+  pass_a_dawn(tab)
   tab.reload()
   for twin, challenge in twin_maps {
     tab.click(challenge.title)
