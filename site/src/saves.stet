@@ -11,7 +11,9 @@ live record = storage.slot("rhinos.record", Record {}, shows_notice: false)
 
 // Each map's save as this tab last read or wrote it, by which it can tell another tab's saves.
 var known = Map<Challenge, Text>()
-var has_warned = false
+
+// The games that there's been no room for, which last for as long as the page is open.
+var unsaved = Map<Challenge, Text>()
 
 pub fn last_challenge() -> Challenge { @record.value.last }
 
@@ -27,12 +29,13 @@ fn key_of(challenge: Challenge) -> Text { "rhinos.game.{challenge.name}" }
 pub fn stored_game(challenge: Challenge) -> Game {
   claim before Game.new(_) { Game.restored returned none }
 
-  text = Storage.get(:local, key_of(challenge)) else ""
+  text = @unsaved.get(challenge) else Storage.get(:local, key_of(challenge)) else ""
   Game.restored(challenge, text) else Game(challenge)
 }
 
 // Reads a map's game in order to play it, after which this tab may save over it.
 pub fn take_up(challenge: Challenge) -> Game {
+  if was_saved_elsewhere(challenge) { @unsaved.swap_remove(challenge) }
   if Storage.get(:local, key_of(challenge)) is some(text) { @known[challenge] = text }
   stored_game(challenge)
 }
@@ -42,19 +45,32 @@ pub fn was_saved_elsewhere(challenge: Challenge) -> Bool {
   Storage.get(:local, key_of(challenge)) is some(text) and @known.get(challenge) != text
 }
 
-// A game never replaces a save that this tab hasn't taken up.
+// Saves the game, and any others that have been waiting for room.
 pub fn save(current: Game) {
   challenge = current.challenge
-  if was_saved_elsewhere(challenge) { return }
-  text = json.encode(current)
-  if Storage.set(:local, key_of(challenge), text) {
-    @known[challenge] = text
-  } else if not replace(edit @has_warned, true) {
+  has_warned = not @unsaved.is_empty()
+  @unsaved[challenge] = json.encode(current)
+  for waiting in @unsaved.keys() { write(waiting) }
+  if not @unsaved.is_empty() and not has_warned {
     toasts.show("This browser won't save your savanna.", kind: :warning)
   }
 
   if current.won_on_day is some(day) and day < (best_day(challenge) else day + 1) {
     @record.change(it => it.best_days[challenge] = day)
+  } else if @record.has_failed {
+    // The slot holds on to a change that didn't fit, and only tries it again with the next one.
+    @record.change(_ => {})
+  }
+}
+
+// A game gives way to a save that this tab hasn't taken up, and never replaces it.
+fn write(challenge: Challenge) {
+  text = @unsaved.swap_remove(challenge) else return
+  if was_saved_elsewhere(challenge) { return }
+  if Storage.set(:local, key_of(challenge), text) {
+    @known[challenge] = text
+  } else {
+    @unsaved[challenge] = text
   }
 }
 

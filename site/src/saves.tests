@@ -120,6 +120,21 @@ test "with no room to save, a map is still there after a look at another" {
   expect text_of(tab, "#left-wallow") == "3 left"
 }
 
+test "a win that there was no room for is kept once there is" {
+  set_time_limit(120s)
+  tab = open_page()
+  tab.click("First footsteps")
+  tab.store(:local, "rhinos.game.first_trail", nearly_won(0))
+  tab.set_storage_full(true)
+  wait(1s)
+  tab.click("Next challenge")
+  expect tab.is_visible("First footsteps, done")
+  tab.set_storage_full(false)
+  pass_a_dawn(tab)
+  tab.reload()
+  expect tab.is_visible("First footsteps, done")
+}
+
 test "a save that decodes, but that no play could have led to, starts afresh" {
   set_time_limit(120s)
   (from, to) = each((`"radius":2`, `"radius":9223372036854775807`), (`"ticks":1500`, `"ticks":0`))
