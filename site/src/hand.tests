@@ -1,5 +1,6 @@
 import test_tabs { BrowserTab, becomes_true, css, wait }
 import ./player { click_map, open_page, put, text_of }
+import ./rules/grid { at }
 
 with test_tabs
 
@@ -66,6 +67,32 @@ test "dragging thorns plants a hedge, until the button is let go" {
   tab.pointer_up()
   player.aim(tab, 35, 2)
   expect text_of(tab, "#left-thicket") == "24 left"
+}
+
+// Drags with the mouse, which is seen only at these cells.
+fn drag_thorns(tab: BrowserTab, cells: [(Int, Int)]) {
+  tab.click("Thorns")
+  for index, (column, row) in cells {
+    player.aim(tab, column, row)
+    if index == 0 { tab.pointer_down() }
+  }
+
+  tab.pointer_up()
+}
+
+test "a hedge has no gaps if it's dragged quickly, from the edge or behind a tree" {
+  set_time_limit(120s)
+  (cells, middle): (List<(Int, Int)>, Int) = each(
+    ([(4, 12), (8, 12), (12, 12)], 6),
+    (List.filled_by(10, column => (column, 12)), 3),
+    (List.filled_by(11, step => (15 + step, 12)), 21),
+  )
+  tab = open_page()
+  tab.click("Crossroads")
+  tab.click("Pause")
+  put(tab, "Shade tree", 20, 15)
+  drag_thorns(tab, cells)
+  expect player.saved_game(tab, :crossroads).savanna.layout.blocks(at(middle, 12))
 }
 
 test "a touch that the browser takes over places nothing" {

@@ -1,6 +1,8 @@
 // What the page tests do with the mouse.
 import test_tabs { BrowserTab, css, open_blank_tab }
 import ./art/map
+import ./rules/challenges { Challenge }
+import ./rules/game { Game }
 import ./rules/grid { Cell, at }
 
 // A low frame rate keeps long waits cheap.
@@ -32,3 +34,8 @@ pub fn put(tab: BrowserTab, tool: Str, column: Int, row: Int) {
 }
 
 pub fn text_of(tab: BrowserTab, selector: Str) -> Text { tab.texts(css(selector)).join(" | ") }
+
+pub fn saved_game(tab: BrowserTab, challenge: Challenge) -> Game {
+  text = tab.stored(:local, "rhinos.game.{challenge.name}") else panic("the map has no save")
+  Game.restored(challenge, text) else panic("the save can't be read")
+}
