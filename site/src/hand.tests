@@ -1,3 +1,5 @@
+import json
+import random
 import test_tabs { BrowserTab, becomes_true, css, wait }
 import ./player { click_map, open_page, put, text_of }
 import ./rules/grid { at }
@@ -93,6 +95,39 @@ test "a hedge has no gaps if it's dragged quickly, from the edge or behind a tre
   put(tab, "Shade tree", 20, 15)
   drag_thorns(tab, cells)
   expect player.saved_game(tab, :crossroads).savanna.layout.blocks(at(middle, 12))
+}
+
+// How far a cell's center is from the straight line between two others.
+fn gap_to_line(cell: Cell, from: Cell, to: Cell) -> F64 {
+  (start, end) = (map.centers[from], map.centers[to])
+  gaps = List.filled_by(501, step => start.toward(end, F64(step) / 500.0) - map.centers[cell])
+  gaps.map(gap => gap.length()).min() else panic("a line has ends")
+}
+
+test "a drag plants thorns along its line until no more fit, and nowhere else" {
+  set_time_limit(240s)
+  var luck = random.new(1)
+  tab = open_page()
+  tab.click("Pause")
+  put(tab, "Shade tree", 20, 15)
+  before = player.saved_game(tab, :open)
+
+  // A press on a piece, or on a tree's crown, would lift it.
+  starts = grid.cells.filter(cell => {
+    before.savanna.layout.pieces.all(piece => grid.distance(piece.cell, cell) > 4)
+  })
+
+  for _ in 0..20 {
+    from = starts[luck.below(starts.size)]
+    to = grid.cells[luck.below(grid.cell_count)]
+    drag_thorns(tab, [from, to].map(cell => (grid.column_of(cell), grid.row_of(cell))))
+    after = player.saved_game(tab, :open)
+    line = grid.cells.filter(cell => gap_to_line(cell, from, to) < 8.0)
+    expect line.filter(cell => after.allows(:place(:thicket, cell))) == []
+    planted = after.savanna.layout.pieces[before.savanna.layout.pieces.size..]
+    expect planted.filter(piece => gap_to_line(piece.cell, from, to) > 18.0) == []
+    tab.store(:local, "rhinos.game.open", json.encode(before))
+  }
 }
 
 test "a touch that the browser takes over places nothing" {
