@@ -10,8 +10,8 @@ import ./session
 
 pub type Tool = place(Kind) | remove
 
-// What a press has begun. Thorns are planted as the pointer goes, and the rest waits for its
-// release.
+// What a press has begun. Thorns are planted as the pointer goes, and it's hedging once some have
+// been. The rest waits for its release.
 type Grip = empty | pressing | touching(Piece) | carrying(Piece) | hedging
 
 pub var tool = first_tool()
@@ -19,6 +19,7 @@ pub var aim: Cell? = none
 var grip = Grip.empty
 
 pub live is_carrying = @grip is :carrying(_)
+pub live is_planting = @tool == :place(:thicket) and @grip is :pressing | :hedging
 pub live piece_under = piece_at_aim()
 pub live rhino_under = rhino_at_aim()
 pub live preview = preview_at_aim()
@@ -68,17 +69,16 @@ pub fn point_at(cell: Cell?) {
   // A piece isn't lifted until it's dragged, so a plain click doesn't nudge it.
   if @grip is :touching(piece) and cell != @aim { lift(copy piece) }
   @aim = cell
-  if @grip == :hedging { _ = plant_if_allowed() }
+  extend_hedge()
 }
 
 pub fn press() {
   if @is_carrying { return }
   if @tool != :remove and @piece_under is some(piece) {
     @grip = :touching(piece)
-  } else if @tool == :place(:thicket) and plant_if_allowed() {
-    @grip = :hedging
   } else {
     @grip = :pressing
+    extend_hedge()
   }
 }
 
@@ -100,11 +100,11 @@ fn lift(piece: Piece) {
 
 pub fn cancel() { @grip = :empty }
 
-fn plant_if_allowed() -> Bool {
-  move = intended_move() else return false
-  if not session.current.allows(move) { return false }
-  play(move)
-  true
+fn extend_hedge() {
+  if @is_planting and intended_move() is some(move) and session.current.allows(move) {
+    play(move)
+    @grip = :hedging
+  }
 }
 
 fn play(move: Move) {

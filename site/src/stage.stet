@@ -49,11 +49,20 @@ fn paint_frames(canvas: HTMLCanvasElement) {
   }
 }
 
+// Where on the map the pointer was last seen.
+var last_point = Point {}
+
 fn follow(event: PointerEvent) {
   is_turned = event.height > event.width
   scale = map.width / max(event.width, event.height)
   point = Point { x: event.x, y: event.y }.turned_if(is_turned) * scale
-  tree = if hand.is_carrying { none } else { tree_at(point, is_turned) }
+  from = replace(edit @last_point, point)
+  if hand.is_planting {
+    // A quick pointer is only seen every few cells.
+    for passed in map.points_between(from, point) { hand.point_at(map.cell_at(passed)) }
+  }
+
+  tree = if hand.is_carrying or hand.is_planting { none } else { tree_at(point, is_turned) }
   hand.point_at(if tree is none { map.cell_at(point) } else { tree })
 }
 

@@ -50,3 +50,9 @@ pub fn cell_at(point: Point) -> Cell? {
 
   nearest
 }
+
+// Points along a straight line, about a quarter of a pace apart.
+pub fn points_between(from: Point, to: Point) -> List<Point> {
+  count = ((to - from).length() / (pace / 4.0)).to_int_clamped()
+  List.filled_by(count, step => from.toward(to, F64(step + 1) / F64(count + 1)))
+}
