@@ -272,3 +272,20 @@ test "the canvas keeps to the judge when a forgotten road fades, and a new one i
   expect grass.count(cell => old_earth.has(cell)) >= 5
   expect earth.any(cell => old_grass.has(cell))
 }
+
+// Aims with these keys and puts down a waterhole, and says where that is on the screen.
+fn place_by_keys(tab: BrowserTab, keys: [Str]) -> Point {
+  tab.focus(css("#map"))
+  for key in keys { tab.press(key) }
+  tab.press("enter")
+  [piece] = player.saved_game(tab, :crossroads).savanna.layout.pieces else panic("none was placed")
+  pixels_around(tab, map.centers[piece.cell], [Point {}])[0]
+}
+
+test "the right arrow aims to the right when the map is turned" {
+  set_time_limit(120s)
+  tab = open_on(:phone)
+  tab.click("Crossroads")
+  spot = place_by_keys(tab, ["right"; 8])
+  expect spot.x > 0.7 * tab.bounding_box(css("#map")).width
+}
