@@ -289,3 +289,16 @@ test "the right arrow aims to the right when the map is turned" {
   spot = place_by_keys(tab, ["right"; 8])
   expect spot.x > 0.7 * tab.bounding_box(css("#map")).width
 }
+
+test "on any screen, each arrow key carries a piece the way that it points" {
+  set_time_limit(120s)
+  tab = open_on(each(Screen.wide, :phone))
+  tab.click("Crossroads")
+  var spot = place_by_keys(tab, ["right", "left"])
+  arrows = [("right", 1.0, 0.0), ("down", 0.0, 1.0), ("left", -1.0, 0.0), ("up", 0.0, -1.0)]
+  for (key, x, y) in arrows {
+    next = place_by_keys(tab, ["enter", key, key, key, key])
+    step = next - replace(edit spot, next)
+    expect step.x * x + step.y * y > 0.9 * step.length()
+  }
+}
