@@ -1,5 +1,6 @@
 // The map. The land has a canvas of its own underneath, since it seldom has to be painted.
 import browser
+import page
 import ./art/brush { Brush }
 import ./art/land
 import ./art/light
@@ -76,7 +77,10 @@ fn tree_at(point: Point, is_turned: Bool) -> grid.Cell? {
   none
 }
 
-fn nudge(across: Int, down: Int) {
+// The step goes by the screen's axes.
+fn nudge(x: Int, y: Int) {
+  box = page.rect("#map") else panic("the map is there, since it heard the key")
+  (across, down) = if box.height > box.width { (y, x) } else { (x, y) }
   from = hand.aim else grid.at(grid.columns / 2, grid.rows / 2)
   column = (grid.column_of(from) + across).clamp(0, grid.columns - 1)
   row = (grid.row_of(from) + down).clamp(0, grid.rows - 1)
