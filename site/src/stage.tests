@@ -302,3 +302,10 @@ test "on any screen, each arrow key carries a piece the way that it points" {
     expect step.x * x + step.y * y > 0.9 * step.length()
   }
 }
+
+test "the whole map can be seen on a phone that's held sideways" {
+  set_time_limit(120s)
+  tab = open_page()
+  tab.resize(844, 390)
+  expect tab.bounding_box(css("#map")).height <= 390.0
+}
