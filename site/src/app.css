@@ -10,11 +10,20 @@ main {
 
 header { grid-column: 1 / -1; display: flex; flex-wrap: wrap; align-items: center; gap: 8px 14px; }
 h1 { margin: 0 auto 0 0; font-size: 1.8rem; color: #4a2a14; }
-.board, aside { display: grid; gap: 12px; }
+.board, aside { display: grid; grid-template-columns: minmax(0, 1fr); gap: 12px; }
 
-@media (max-width: 860px) {
+@media (max-width: 860px), (max-height: 500px) {
   main { grid-template-columns: minmax(0, 1fr); padding: 8px; }
   h1 { font-size: 1.5rem; }
   aside { display: contents; }
   aside > :global(:first-child) { grid-row: 2; }
+}
+
+/* On a phone that's held sideways, the tools stand beside the map. */
+@media (max-height: 500px) and (orientation: landscape) {
+  .board {
+    grid-template-columns: minmax(0, calc((100svh - 16px) * 1020 / 640)) auto;
+    justify-content: center;
+    align-items: center;
+  }
 }

@@ -43,6 +43,14 @@ canvas { position: absolute; inset: 0; width: 100%; height: 100%; }
 @keyframes drop-in { from { translate: 0 -70px; } }
 
 /* A finger on the map can't scroll, so the map never fills the whole screen. */
+@media (max-width: 860px) and (min-height: 501px) {
+  .stage { width: min(100%, (100svh - 110px) * 1020 / 640); margin-inline: auto; }
+}
+
 @media (max-width: 600px) and (orientation: portrait) {
-  .stage { aspect-ratio: 640 / 1020; width: min(100%, 76svh * 640 / 1020); margin-inline: auto; }
+  .stage {
+    aspect-ratio: 640 / 1020;
+    width: min(100%, min(76svh, 100svh - 110px) * 640 / 1020);
+    margin-inline: auto;
+  }
 }

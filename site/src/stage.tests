@@ -54,15 +54,17 @@ test "on a phone the map is turned, and a finger still lands on what it touches"
   expect player.text_of(tab, "#left-wallow") == "5 left"
 }
 
-type Screen = wide | phone
+type Screen = wide | phone | sideways_phone
 
 fn open_on(screen: Screen) -> BrowserTab {
   tab = open_page()
-  if screen == :phone {
-    tab.resize(390, 800, pixel_ratio: 2.0)
-    tab.reload()
+  match screen {
+    :wide => return tab
+    :phone => tab.resize(390, 800, pixel_ratio: 2.0)
+    :sideways_phone => tab.resize(844, 390, pixel_ratio: 2.0)
   }
 
+  tab.reload()
   tab
 }
 
@@ -141,7 +143,7 @@ test "all three of the first screen's junctions can be read" {
   survey = Game(:open).survey()
   expect survey.junctions.map(it => (it.cell, it.ways))
     == [(grid.at(19, 14), 4), (grid.at(29, 11), 3), (grid.at(10, 15), 3)]
-  tab = open_on(each(Screen.wide, :phone))
+  tab = open_on(each(Screen.wide, :phone, :sideways_phone))
   expect player.text_of(tab, "dd") == "90 | 73 | 3 | 2"
   for junction in survey.junctions {
     expect is_readable(mark_at(tab, roads.spot_of(survey.trails, junction.cell)))
@@ -174,7 +176,7 @@ test "no traffic, route, dusk or piece in hand ever hides a junction's number" {
 
 test "a junction's number is at least seven pixels tall, on a phone too" {
   set_time_limit(120s)
-  tab = open_on(each(Screen.wide, :phone))
+  tab = open_on(each(Screen.wide, :phone, :sideways_phone))
   spot = roads.spot_of(Game(:open).survey().trails, grid.at(29, 11))
   middle = pixels_around(tab, spot, [Point {}])[0]
   steps = List.filled_by(11, step => F64(step - 5))
@@ -292,7 +294,7 @@ test "the right arrow aims to the right when the map is turned" {
 
 test "on any screen, each arrow key carries a piece the way that it points" {
   set_time_limit(120s)
-  tab = open_on(each(Screen.wide, :phone))
+  tab = open_on(each(Screen.wide, :phone, :sideways_phone))
   tab.click("Crossroads")
   var spot = place_by_keys(tab, ["right", "left"])
   arrows = [("right", 1.0, 0.0), ("down", 0.0, 1.0), ("left", -1.0, 0.0), ("up", 0.0, -1.0)]

@@ -23,9 +23,19 @@ button[aria-pressed="true"] { background: #ffefc4; box-shadow: inset 0 0 0 2.5px
 .name { font-weight: 600; line-height: 1.2; text-align: start; }
 small { display: block; font-weight: 400; }
 
-@media (max-width: 1180px) {
+@media (max-width: 1180px), (max-height: 500px) {
   .tools { position: sticky; bottom: 6px; gap: 4px; }
   button { align-content: start; }
   .name { width: 100%; font-size: 0.66rem; text-align: center; white-space: nowrap; }
   small { font-size: inherit; }
+}
+
+@media (max-width: 360px) {
+  .tools { gap: 2px; }
+  button { padding-inline: 0; }
+  .name { font-size: 0.56rem; }
+}
+
+@media (max-height: 500px) and (orientation: landscape) {
+  .tools { position: static; display: grid; grid-template-columns: 68px 68px; }
 }

@@ -4,7 +4,12 @@ import math { tau }
 import ./map { Point }
 
 // On a canvas that's taller than it's wide, as on a phone, the map is turned to run downward.
-pub type Brush { pub readonly pen: CanvasRenderingContext2D, pub readonly is_turned: Bool }
+// A small canvas is one of a phone's size, whichever way it's held.
+pub type Brush {
+  pub readonly pen: CanvasRenderingContext2D,
+  pub readonly is_turned: Bool,
+  pub readonly is_small: Bool,
+}
 
 // Wipes the canvas, and gives a brush for which its longer side is `length` units long.
 pub fn Brush.fresh(canvas: HTMLCanvasElement, length: F64) -> Brush? {
@@ -16,7 +21,8 @@ pub fn Brush.fresh(canvas: HTMLCanvasElement, length: F64) -> Brush? {
   pen.scale(scale, scale)
   pen.line_cap = :round
   pen.line_join = :round
-  brush = Brush { pen, is_turned: canvas.height > canvas.width }
+  is_small = max(canvas.client_width, canvas.client_height) < 750
+  brush = Brush { pen, is_turned: canvas.height > canvas.width, is_small }
   brush.swap_axes_if_turned()
   brush
 }

@@ -68,8 +68,7 @@ pub fn paint_loops(brush: Brush, survey: Survey, blocked: [Bool]) {
 
 // Circles each junction, and says how many ways it has.
 pub fn paint_junctions(brush: Brush, survey: Survey) {
-  // A turned map is a phone's, and is drawn small.
-  size = if brush.is_turned { 1.6 } else { 1.0 }
+  size = if brush.is_small { 1.6 } else { 1.0 }
   for junction in survey.junctions {
     brush.stand(roads.spot_of(survey.trails, junction.cell), size: size, () => {
       brush.stroke("{chalk}c0", 1.5, () => brush.pen.arc(0, 0, 13, 0, tau))
