@@ -54,3 +54,12 @@ test "placing the last of one piece takes up the next" {
   for column in [10, 20, 30, 35] { click_map(tab, column, 15) }
   expect text_of(tab, ".tools small") == "0 left | 0 left | 0 left | 6 left"
 }
+
+test "the first challenge still has its wallow in hand after a reload" {
+  set_time_limit(120s)
+  tab = open_page()
+  tab.click("First footsteps")
+  click_map(tab, 35, 15)
+  tab.reload()
+  expect text_of(tab, ".tools [aria-pressed=true]") == "Wallow 0 left"
+}
