@@ -2,9 +2,10 @@
 import widgets/toasts
 import ./art/map
 import ./art/marks { Preview }
-import ./rules/game { Move }
+import ./rules/game { Game, Move }
 import ./rules/grid { Cell }
 import ./rules/layout { Refusal }
+import ./rules/maps
 import ./rules/pieces { Kind, Piece }
 import ./session
 
@@ -59,10 +60,16 @@ pub fn choose(chosen: Tool) {
 // Empties the hand for a new map.
 pub fn reset() { choose(first_tool()) }
 
-fn first_tool() -> Tool { :place(first_in_stock() else :thicket) }
+fn first_tool() -> Tool { :place(first_to_offer(session.current)) }
 
-fn first_in_stock() -> Kind? {
-  Kind.all.first_where(kind => session.current.left_to_place(kind) > 0)
+fn first_to_offer(played: Game) -> Kind {
+  claim maps.allowance(played.challenge, result) > 0
+
+  first_in_stock(played) else :thicket
+}
+
+fn first_in_stock(played: Game) -> Kind? {
+  Kind.all.first_where(kind => played.left_to_place(kind) > 0)
 }
 
 pub fn point_at(cell: Cell?) {
@@ -112,7 +119,7 @@ fn play(move: Move) {
 
   // Placing the last of one piece takes up the next, though thorns have to be asked for.
   if move is :place(kind, _) and session.current.left_to_place(kind) == 0 {
-    if first_in_stock() is some(next) and next.is_visited() and kind.is_visited() {
+    if first_in_stock(session.current) is some(next) and next.is_visited() and kind.is_visited() {
       @tool = :place(next)
     }
   }
