@@ -65,7 +65,8 @@ fn first_tool() -> Tool { :place(first_to_offer(session.current)) }
 fn first_to_offer(played: Game) -> Kind {
   claim maps.allowance(played.challenge, result) > 0
 
-  first_in_stock(played) else :thicket
+  has_thorns = maps.allowance(played.challenge, :thicket) > 0
+  first_in_stock(played) else (if has_thorns { :thicket } else { :wallow })
 }
 
 fn first_in_stock(played: Game) -> Kind? {
