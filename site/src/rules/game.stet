@@ -155,6 +155,9 @@ pub fn Game.play(edit self, move: Move) {
   // The player can neither draw a path nor rub one out.
   claim identical(@savanna.ground, old @savanna.ground)
   claim if fails { identical(self, old self) }
+  claim if succeeds {
+    is_made(move, old @savanna.layout.pieces, @savanna.layout.pieces)
+  }
 
   // Nobody goes on by a route that was chosen before the move.
   claim if succeeds {
@@ -164,12 +167,27 @@ pub fn Game.play(edit self, move: Move) {
   @savanna.rearrange(@layout_after(move))
 }
 
+// Just the piece that's named has changed. A new one has no polish, and a moved one keeps its own.
+spec fn is_made(move: Move, before: [Piece], after: [Piece]) -> Bool {
+  match move {
+    :place(kind, cell) => after == before + [Piece { kind, cell, is_fixed: false, polish: 0 }]
+    :move(from, to) => any i in 0..before.size {
+      before[i].cell == from
+        and after == before[..i] + before[i + 1..] + [Piece { ..before[i], cell: to }]
+    }
+    :remove(cell) => any i in 0..before.size {
+      before[i].cell == cell and after == before[..i] + before[i + 1..]
+    }
+  }
+}
+
 pub fn Game.allows(self, move: Move) -> Bool {
   _ = @layout_after(move) catch _ { return false }
   true
 }
 
 fn Game.layout_after(self, move: Move) -> Layout {
+  claim if succeeds { is_made(move, @savanna.layout.pieces, result.pieces) }
   claim if succeeds { maps.is_map_of(@challenge, result) }
   claim if succeeds { maps.is_within_allowance(@challenge, result) }
   claim if succeeds {
