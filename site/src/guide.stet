@@ -33,8 +33,9 @@ pub view FieldGuide(on.close) {
         <p>
           "A junction is where three or more trails meet, at least {arm_length} paces from "
           "anywhere that animals visit, and each runs on for {arm_length} paces. It's marked "
-          "with its number of ways. Pink and purple flowers come up inside a closed loop. A "
-          "challenge is won when its shape is there at {dawns_to_win} dawns in a row."
+          "with its number of ways. Forks within {arm_length} paces of each other may share a "
+          "mark. Pink and purple flowers come up inside a closed loop. A challenge is won when "
+          "its shape is there at {dawns_to_win} dawns in a row."
         </p>
         <h3>"Stumps"</h3>
         <p>
