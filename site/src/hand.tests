@@ -3,6 +3,8 @@ import random
 import test_tabs { BrowserTab, becomes_true, css, wait }
 import ./player { click_map, open_page, put, text_of }
 import ./rules/grid { at }
+import ./rules/route
+import ./rules/terrain
 
 with test_tabs
 
@@ -95,6 +97,39 @@ test "a hedge has no gaps if it's dragged quickly, from the edge or behind a tre
   put(tab, "Shade tree", 20, 15)
   drag_thorns(tab, cells)
   expect player.saved_game(tab, :crossroads).savanna.layout.blocks(at(middle, 12))
+}
+
+fn open_crossroads() -> BrowserTab {
+  tab = open_page()
+  tab.click("Crossroads")
+  tab.click("Pause")
+  tab
+}
+
+test "thorns are planted on the edge and stay there, though a wallow is refused" {
+  set_time_limit(120s)
+  tab = open_crossroads()
+  drag_thorns(tab, [(8, 5), (0, 5)])
+  tab.reload()
+  put(tab, "Wallow", 20, 0)
+  expect tab.is_visible("That's too near the edge.") and text_of(tab, "#left-thicket") == "1 left"
+  expect player.saved_game(tab, :crossroads).savanna.layout.pieces.map(it => (it.kind, it.cell))
+    == [8, 6, 4, 2, 0].map(column => (Kind.thicket, at(column, 5)))
+}
+
+// Whether a walk leads from one open cell to another, on the saved "Crossroads".
+fn has_walk(tab: BrowserTab, from: Cell, to: Cell) -> Bool {
+  land = player.saved_game(tab, :crossroads).savanna
+  expect not land.layout.blocks(from) and not land.layout.blocks(to)
+  route.easiest(terrain.costs_for(:rhino, land.layout, land.ground), from, to) is not none
+}
+
+test "a hedge that's dragged from edge to edge fences off a corner" {
+  set_time_limit(120s)
+  tab = open_crossroads()
+  expect has_walk(tab, at(0, 0), at(20, 15))
+  drag_thorns(tab, [(0, 5), (6, 5), (6, 0)])
+  expect not has_walk(tab, at(0, 0), at(20, 15))
 }
 
 // How far a cell's center is from the straight line between two others.
