@@ -165,6 +165,35 @@ test "a drag plants thorns along its line until no more fit, and nowhere else" {
   }
 }
 
+test "a drag that reaches any edge, or runs off it, leaves an unbroken hedge up to it" {
+  set_time_limit(240s)
+  var luck = random.new(1)
+  overshoot = each(0.0, 40.0)
+  tab = open_crossroads()
+  before = player.saved_game(tab, :crossroads)
+  var drags = 0
+  while drags < 16 {
+    to = grid.border[luck.below(grid.border.size)]
+    starts = grid.within(to, 6).filter(cell => grid.distance(cell, to) >= 3)
+    from = starts[luck.below(starts.size)]
+    line = grid.cells.filter(cell => gap_to_line(cell, from, to) < 18.0)
+    if line.any(cell => maps.herd.any(rhino => grid.distance(rhino, cell) <= 1)) { continue }
+
+    (start, end) = (map.centers[from], map.centers[to])
+    beyond = player.pixel_of(tab, end.toward(start, -overshoot / (end - start).length()))
+    tab.click("Thorns")
+    player.aim(tab, grid.column_of(from), grid.row_of(from))
+    tab.pointer_down()
+    tab.point_at(css("#map"), beyond.x, beyond.y)
+    tab.pointer_up()
+    layout = player.saved_game(tab, :crossroads).savanna.layout
+    hedge = grid.clumps(grid.cells.filter(cell => layout.blocks(cell)))
+    expect hedge.any(cells => cells.has(from) and cells.has(to))
+    tab.store(:local, "rhinos.game.crossroads", json.encode(before))
+    drags += 1
+  }
+}
+
 test "a touch that the browser takes over places nothing" {
   set_time_limit(120s)
   tab = open_page()

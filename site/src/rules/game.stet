@@ -182,8 +182,23 @@ spec fn is_made(move: Move, before: [Piece], after: [Piece]) -> Bool {
 }
 
 pub fn Game.allows(self, move: Move) -> Bool {
+  // A hedge is planted wherever this allows, so these are the only gaps that it can be left with.
+  claim if move is :place(:thicket, cell) and not result {
+    @savanna.layout.blocks(cell) or @has_reason_for_gap(cell)
+  }
+
   _ = @layout_after(move) catch _ { return false }
   true
+}
+
+// The thorns have run out, or an animal, another kind of piece or the nest is in the way.
+spec fn Game.has_reason_for_gap(self, cell: Cell) -> Bool {
+  @left_to_place(:thicket) <= 0
+    or (any animal in @savanna.animals { distance(animal.cell, cell) <= 1 })
+    or (any piece in @savanna.layout.pieces {
+      piece.kind != :thicket and distance(piece.cell, cell) <= 2
+    })
+    or (@challenge == :nest and distance(cell, nest_cell) <= 5)
 }
 
 fn Game.layout_after(self, move: Move) -> Layout {
