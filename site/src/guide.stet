@@ -37,6 +37,8 @@ pub view FieldGuide(on.close) {
           "mark. Pink and purple flowers come up inside a closed loop. A challenge is won when "
           "its shape is there at {dawns_to_win} dawns in a row."
         </p>
+        <h3>"Thorns"</h3>
+        <p>"Drag to plant a hedge. Only thorns may go on the map's edge."</p>
         <h3>"Stumps"</h3>
         <p>
           "Every scratch adds polish, and rhinos prefer a smooth stump, so one tends to become "

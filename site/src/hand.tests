@@ -170,6 +170,9 @@ test "a drag that reaches any edge, or runs off it, leaves an unbroken hedge up 
   var luck = random.new(1)
   overshoot = each(0.0, 40.0)
   tab = open_crossroads()
+
+  // This leaves room for the pointer on every side of the map.
+  tab.resize(1500, 800)
   before = player.saved_game(tab, :crossroads)
   var drags = 0
   while drags < 16 {

@@ -150,6 +150,13 @@ test "fixed pieces stay, and thorns keep off the animals and the nest" {
   expect game.play(:place(:thicket, maps.herd[0] + 1)) fails Refusal.occupied
 }
 
+test "thorns can be moved to the edge, and a stump can't" {
+  var game = Game(:open)
+  game.play(:move(at(9, 4), at(9, 0)))
+  expect game.savanna.layout.blocks(at(9, 0))
+  expect game.play(:move(at(20, 5), at(20, 0))) fails Refusal.at_edge
+}
+
 test "a stump keeps its polish when it's moved, even by one pace" {
   var game = Game(:open)
   polish = game.savanna.layout.piece_over(at(20, 5))?.polish else 0

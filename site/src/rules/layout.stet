@@ -49,7 +49,9 @@ fn block_around(edit blocked: [Bool], center: Cell, radius: Int) {
 
 // Why a piece doesn't fit at this cell, or none if it does.
 pub fn Layout.refusal(self, kind: Kind, cell: Cell) -> Refusal? {
-  if grid.border.has(cell) { return :at_edge }
+  claim (result == :at_edge) == (kind != :thicket and grid.border.has(cell))
+
+  if kind.is_visited() and grid.border.has(cell) { return :at_edge }
   if @hills.any(hill => distance(hill.center, cell) < hill.radius + spacing(kind, :thicket) - 1) {
     return :on_hill
   }

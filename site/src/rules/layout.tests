@@ -30,6 +30,12 @@ test "thorns may grow into rocks and other thorns, but not over a stump" {
   expect layout.refusal(:thicket, at(22, 10)) == :crowded
 }
 
+test "thorns on the edge block only cells of the map, and none on its far side" {
+  (cell, count) = each((at(0, 0), 3), (at(0, 5), 6), (at(41, 5), 4), (at(20, 29), 5))
+  expect sample().refusal(:thicket, cell) is none
+  expect Layout { pieces: [Piece { kind: :thicket, cell }] }.blocked().count(it => it) == count
+}
+
 test "a piece is found from any cell that it covers" {
   expect sample().piece_over(at(21, 10))?.kind == :stump
   expect sample().piece_over(at(22, 10)) is none
