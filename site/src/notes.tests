@@ -1,6 +1,9 @@
+import json
 import test_tabs
 import ./player { open_page, put, text_of }
 import ./rules/game { Game }
+import ./rules/grid { at }
+import ./rules/pieces { Kind }
 
 with test_tabs
 
@@ -26,6 +29,23 @@ test "a fresh map has nothing to count" {
   put(tab, "Stump", 20, 15)
   expect text_of(tab, "dd") == "0 | 0 | 0 | 0" and text_of(tab, ".stump") == "Stump: Rough bark"
   expect text_of(tab, "#company") == "Smaller animals move in at dawn, if there's enough trail."
+}
+
+test "a fork that's four paces from a crossroads is counted" {
+  set_time_limit(120s)
+  var played = Game(:crossroads)
+  for index, cell in [at(13, 5), at(28, 22), at(29, 8), at(14, 22)] {
+    played.play(:place(Kind.all[index], cell))
+  }
+
+  while played.day() < 11 { played.tick() }
+  expect played.survey().junctions.map(it => (it.cell, it.ways))
+    == [(at(23, 15), 4), (at(19, 15), 3)]
+  tab = open_page()
+  tab.click("Pause")
+  tab.store(:local, "rhinos.game.crossroads", json.encode(played))
+  tab.click("Crossroads")
+  expect text_of(tab, "#junctions") == "2" and text_of(tab, "#progress") == "Done on day 6!"
 }
 
 test "the smoothest stump is the favorite" {

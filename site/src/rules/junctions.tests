@@ -42,6 +42,12 @@ test "two side roads make a crossroads or two junctions, however far apart they 
   expect found == [4] or found == [3, 3]
 }
 
+test "a side road three paces from a crossroads has its own mark, and one at two paces joins it" {
+  crossroads = road() + down(20, 4, 24)
+  expect ways(crossroads + down(23, 14, 24)) == [4, 3]
+  expect ways(crossroads + down(22, 14, 24)) == [5]
+}
+
 test "a bridge between two rings has a junction at each end, or one crossroads if it's short" {
   gap = each(1..=8)
   found = ways(ring(at(8, 14), 6) + across(14, 14, 14 + gap) + ring(at(20 + gap, 14), 6))
