@@ -100,6 +100,11 @@ spec fn is_part_of_any(fork: Junction, junctions: [Junction], trails: Trails) ->
 fn Junction.takes_in(self, fork: Junction, trails: Trails) -> Bool {
   claim if result { distance(@cell, fork.cell) <= 4 }
 
+  // No way is left uncounted for the sake of a junction that's more than two paces off.
+  claim if result and distance(@cell, fork.cell) > 2 {
+    ways_from([@cell, fork.cell], trails) <= @ways
+  }
+
   gap = distance(@cell, fork.cell)
   gap <= arm_length
     and trail_around([@cell], arm_length, trails).has(fork.cell)

@@ -48,6 +48,12 @@ test "a side road three paces from a crossroads has its own mark, and one at two
   expect ways(crossroads + down(22, 14, 24)) == [5]
 }
 
+test "wherever a side road joins near a crossroads, some mark counts it" {
+  (column, (from, to)) = (20 + each(2..=8) * each(-1, 1), each((4, 14), (14, 24)))
+  found = ways(road() + down(20, 4, 24) + down(column, from, to))
+  expect found == [5] or found == [4, 3]
+}
+
 test "a bridge between two rings has a junction at each end, or one crossroads if it's short" {
   gap = each(1..=8)
   found = ways(ring(at(8, 14), 6) + across(14, 14, 14 + gap) + ring(at(20 + gap, 14), 6))
@@ -191,8 +197,7 @@ fn is_part_of(fork: Junction, junction: Junction, trail: [Cell]) -> Bool {
     return false
   }
 
-  fork.ways < junction.ways
-    or distance(fork.cell, junction.cell) <= 2
+  distance(fork.cell, junction.cell) <= 2
     or plain_ways([fork.cell, junction.cell], trail) <= junction.ways
 }
 
