@@ -4,7 +4,7 @@ import widgets/shortcuts
 import ./commands
 import ./rules/game { dawns_to_win }
 import ./rules/ground { daily_fade }
-import ./rules/junctions { arm_length }
+import ./rules/junctions { arm_length, hub_radius }
 import ./rules/terrain { Species }
 import ./rules/trails { highway_wear, trail_wear }
 
@@ -33,9 +33,10 @@ pub view FieldGuide(on.close) {
         <p>
           "A junction is where three or more trails meet, at least {arm_length} paces from "
           "anywhere that animals visit, and each runs on for {arm_length} paces. It's marked "
-          "with its number of ways. Forks within {arm_length} paces of each other may share a "
-          "mark. Pink and purple flowers come up inside a closed loop. A challenge is won when "
-          "its shape is there at {dawns_to_win} dawns in a row."
+          "with its number of ways. A fork that's joined to it shares that mark if it's within "
+          "{hub_radius} paces, or is within {arm_length} and adds no way. Pink and purple flowers "
+          "come up inside a closed loop. A challenge is won when its shape is there at "
+          "{dawns_to_win} dawns in a row."
         </p>
         <h3>"Thorns"</h3>
         <p>"Drag to plant a hedge. Only thorns may go on the map's edge."</p>

@@ -6,7 +6,7 @@ import ./pieces { Piece }
 import ./trails { Trails }
 
 // Trails may run together this near a junction's center, and must be apart from there on.
-const hub_radius = 2
+pub const hub_radius = 2
 
 // A trail that's shorter than this is a stub, and not one of the junction's ways.
 pub const arm_length = 4
@@ -96,7 +96,7 @@ spec fn is_part_of_any(fork: Junction, junctions: [Junction], trails: Trails) ->
 }
 
 // Whether a fork is part of this junction. It has to be a few paces along the trail, and then be in
-// the hub, have fewer ways, or add none to those that are counted already.
+// the hub, or add no way to those that are counted already.
 fn Junction.takes_in(self, fork: Junction, trails: Trails) -> Bool {
   claim if result { distance(@cell, fork.cell) <= 4 }
 
@@ -108,7 +108,7 @@ fn Junction.takes_in(self, fork: Junction, trails: Trails) -> Bool {
   gap = distance(@cell, fork.cell)
   gap <= arm_length
     and trail_around([@cell], arm_length, trails).has(fork.cell)
-    and (gap <= hub_radius or fork.ways < @ways or ways_from([@cell, fork.cell], trails) <= @ways)
+    and (gap <= hub_radius or ways_from([@cell, fork.cell], trails) <= @ways)
 }
 
 fn is_in_the_open(cell: Cell, pieces: [Piece]) -> Bool {
