@@ -263,3 +263,30 @@ test "a shade tree can be dragged by its crown" {
   tab.pointer_up()
   expect look(tab, 4, 19) == "Shade tree" and look(tab, 14, 23) != "Shade tree"
 }
+
+// The whole caption for a cell.
+fn caption_at(tab: BrowserTab, column: Int, row: Int) -> Text {
+  player.aim(tab, column, row)
+  text_of(tab, ".caption")
+}
+
+test "Remove asks before it takes a polished stump, and not before it takes a new one" {
+  set_time_limit(120s)
+  tab = open_page()
+  tab.click("Pause")
+  put(tab, "Remove", 20, 5)
+  expect tab.count(css("dialog")) == 1
+  expect tab.has_text(
+    css("dialog"),
+    "Its polish will be lost. Dragging the stump keeps its polish.",
+  )
+  tab.press("escape")
+  expect caption_at(tab, 20, 5) == "Stump · polish 62"
+  click_map(tab, 20, 5)
+  tab.click("Remove the stump")
+  expect text_of(tab, "#left-stump") == "5 left" and look(tab, 20, 5) != "Stump"
+  put(tab, "Stump", 20, 5)
+  expect caption_at(tab, 20, 5) == "Stump · polish 0 · drag to move"
+  put(tab, "Remove", 20, 5)
+  expect tab.count(css("dialog")) == 0 and text_of(tab, "#left-stump") == "5 left"
+}
