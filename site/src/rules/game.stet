@@ -32,6 +32,8 @@ pub type Game {
   // Nor does anything else bring a win nearer, or take one away.
   claim every method except [tick, judge] { @is_scored_as(old self) }
   claim every method { @challenge == old @challenge }
+  // No move, and no passing of time, takes a polished stump off the map.
+  claim every method { polished_stumps(@savanna) >= polished_stumps(old @savanna) }
 
 pub Game is Json { is_saved = true }
 
@@ -47,6 +49,10 @@ spec fn is_possible_score(dawns_held: Int, won_on_day: Int?, today: Int) -> Bool
   } else {
     dawns_held < 3 and dawns_held < today
   }
+}
+
+spec fn polished_stumps(land: Savanna) -> Int {
+  land.layout.pieces.count(piece => piece.kind == :stump and piece.polish > 0)
 }
 
 // There are seven rhinos, and then up to four families, who are warthogs and guineafowl by turns.
