@@ -18,6 +18,9 @@ import ./toolbar { Toolbar }
 claim never uses Game.new except [saves.stored_game, session.start_over]
 claim before session.start_over() { dialog.confirm returned true }
 
+// Nothing else that's done to a game takes away a polished stump, so that needs a yes too.
+claim before Game.give_up(_, _) { dialog.confirm returned true }
+
 view Page() {
   <main class="light" on.keydown={commands.handle_key(event)}>
     <header>

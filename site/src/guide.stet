@@ -43,7 +43,8 @@ pub view FieldGuide(on.close) {
         <h3>"Stumps"</h3>
         <p>
           "Every scratch adds polish, and rhinos prefer a smooth stump, so one tends to become "
-          "the favorite."
+          "the favorite. A stump keeps its polish when it's dragged. Remove loses it, so it asks "
+          "first."
         </p>
       </div>
       <div>

@@ -1,8 +1,9 @@
 // The player's hand: the tool that's chosen, where it's pointing, and what it's holding.
+import widgets/dialog
 import widgets/toasts
 import ./art/map
 import ./art/marks { Preview }
-import ./rules/game { Game, Move }
+import ./rules/game { Game, Move, Polished }
 import ./rules/grid { Cell }
 import ./rules/layout { Refusal }
 import ./rules/maps
@@ -20,6 +21,7 @@ pub var aim: Cell? = none
 var grip = Grip.empty
 
 pub live is_carrying = @grip is :carrying(_)
+pub live is_asking = ask_to_remove.running
 pub live is_planting = @tool == :place(:thicket) and @grip is :pressing | :hedging
 pub live piece_under = piece_at_aim()
 pub live rhino_under = rhino_at_aim()
@@ -116,13 +118,33 @@ fn extend_hedge() {
 }
 
 fn play(move: Move) {
-  session.play(move) catch refusal { return explain(refusal) }
+  session.play(move) catch failure {
+    match failure {
+      Polished(found) => ask_to_remove(found.stump)
+      Refusal(refusal) => explain(refusal)
+    }
+
+    return
+  }
 
   // Placing the last of one piece takes up the next, though thorns have to be asked for.
   if move is :place(kind, _) and session.current.left_to_place(kind) == 0 {
     if first_in_stock(session.current) is some(next) and next.is_visited() and kind.is_visited() {
       @tool = :place(next)
     }
+  }
+}
+
+action ask_to_remove(stump: Piece) {
+  skip if running
+
+  if await dialog.confirm(
+    "Remove this stump?",
+    detail: "Its polish will be lost. Dragging the stump keeps its polish.",
+    accept: "Remove the stump",
+    is_destructive: true,
+  ) {
+    session.give_up(stump) catch refusal { explain(refusal) }
   }
 }
 

@@ -290,3 +290,62 @@ test "Remove asks before it takes a polished stump, and not before it takes a ne
   put(tab, "Remove", 20, 5)
   expect tab.count(css("dialog")) == 0 and text_of(tab, "#left-stump") == "5 left"
 }
+
+test "a challenge's own stump is refused without a question" {
+  set_time_limit(120s)
+  tab = open_page()
+  tab.click("A new favorite")
+  put(tab, "Remove", 37, 4)
+  expect tab.is_visible("That one belongs to the challenge, and stays put.")
+  expect tab.count(css("dialog")) == 0 and look(tab, 37, 4) == "Stump"
+}
+
+test "the keyboard is asked too, and a key that's held down doesn't say yes" {
+  set_time_limit(120s)
+  key = each("enter", "space")
+  tab = open_page()
+  tab.click("Pause")
+  tab.focus(css("#map"))
+  for step in ["x", "left"][..] + ["up"; 10] { tab.press(step) }
+  tab.key_down(key)
+  expect tab.is_visible("Remove this stump?")
+  for _ in 0..3 { tab.key_repeat(key) }
+  tab.key_up(key)
+  tab.press("escape")
+  expect text_of(tab, ".caption") == "Stump · polish 62"
+  tab.press(key)
+  tab.press_in("Remove the stump", "enter")
+  expect text_of(tab, "#left-stump") == "5 left"
+}
+
+test "a finger is asked too, and its tap doesn't press the button that comes up under it" {
+  set_time_limit(120s)
+  tab = open_page()
+  tab.click("Pause")
+  put(tab, "Remove", 20, 5)
+  (yes, box) = (tab.bounding_box("Remove the stump"), tab.bounding_box(css("#map")))
+  tab.click("Cancel")
+  pixel = map.Point { x: yes.x + yes.width / 2.0 - box.x, y: yes.y + yes.height / 2.0 - box.y }
+  under = map.cell_at(pixel * (map.width / box.width)) else panic("the button isn't over the map")
+  var played = Game(:open)
+  played.play(:move(at(20, 5), under))
+  tab.store(:local, "rhinos.game.open", json.encode(played))
+  tab.finger_down(css("#map"), pixel.x, pixel.y)
+  tab.finger_up()
+  wait(1s)
+  expect tab.is_visible("Remove this stump?") and text_of(tab, "#left-stump") == "4 left"
+  tab.tap("Remove the stump")
+  expect text_of(tab, "#left-stump") == "5 left"
+}
+
+test "a yes removes a stump that has been rubbed since the question" {
+  set_time_limit(120s)
+  tab = open_page()
+  tab.click("12×")
+  put(tab, "Remove", 20, 5)
+  wait(4s)
+  expect player.saved_game(tab, :open).savanna.layout.pieces.any(piece => piece.polish > 66)
+  tab.click("Remove the stump")
+  tab.reload()
+  expect text_of(tab, ".tools small") == "4 left | 4 left | 5 left | 3 left | 28 left"
+}

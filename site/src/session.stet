@@ -2,6 +2,7 @@
 import ./art/figures { Cast }
 import ./rules/challenges { Challenge }
 import ./rules/game { Game, Move }
+import ./rules/pieces { Piece }
 import ./rules/savanna { ticks_per_second }
 import ./saves
 
@@ -29,6 +30,12 @@ pub live shapes = @current.survey()
 pub fn play(move: Move) {
   catch_up()
   @current.play(move)
+  saves.save(@current)
+}
+
+pub fn give_up(stump: Piece) {
+  catch_up()
+  @current.give_up(stump)
   saves.save(@current)
 }
 

@@ -142,7 +142,10 @@ pub view Stage() {
       on.pointerup={release(event)}
       on.pointerleave={if @pressed is none { abandon() }}
       on.pointercancel={abandon()}
-      on.blur={abandon()}
+      // A tap ends in a click, which would land on whichever button has come up under the finger.
+      on.touchend={if hand.is_asking { event.prevent_default() }}
+      // A question only borrows the focus, so the keyboard keeps its aim.
+      on.blur={if not hand.is_asking { abandon() }}
       on.keydown={handle_key(event)}
       on.mount={await paint_frames(element)}
     ></canvas>

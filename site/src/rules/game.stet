@@ -13,8 +13,12 @@ import ./terrain { Species }
 // A shape has to be there at this many dawns in a row, so that a lucky scuffle doesn't win.
 pub const dawns_to_win = 3
 
-// This is all that a player can do. `move` and `remove` name a piece by the cell at its center.
+// This is all that a player can do without being asked if they're sure. `move` and `remove` name a
+// piece by the cell at its center.
 pub type Move = place(kind: Kind, cell: Cell) | move(from: Cell, to: Cell) | remove(cell: Cell)
+
+// `remove` fails with this for a stump that has polish, which only `give_up` takes away.
+pub data Polished { stump: Piece }
 
 pub type Game {
   pub readonly challenge: Challenge,
@@ -33,7 +37,7 @@ pub type Game {
   claim every method except [tick, judge] { @is_scored_as(old self) }
   claim every method { @challenge == old @challenge }
   // No move, and no passing of time, takes a polished stump off the map.
-  claim every method { polished_stumps(@savanna) >= polished_stumps(old @savanna) }
+  claim every method except [give_up] { polished_stumps(@savanna) >= polished_stumps(old @savanna) }
 
 pub Game is Json { is_saved = true }
 
@@ -156,7 +160,7 @@ pub fn Game.left_to_place(self, kind: Kind) -> Int {
   maps.allowance(@challenge, kind) - placed
 }
 
-// Fails with a Refusal if the move isn't allowed.
+// Fails with a Refusal if the move isn't allowed, or with Polished.
 pub fn Game.play(edit self, move: Move) {
   // The player can neither draw a path nor rub one out.
   claim identical(@savanna.ground, old @savanna.ground)
@@ -185,6 +189,36 @@ spec fn is_made(move: Move, before: [Piece], after: [Piece]) -> Bool {
       before[i].cell == cell and after == before[..i] + before[i + 1..]
     }
   }
+}
+
+// Removes a stump that the player has agreed to lose. Fails with a Refusal if it's no longer there.
+pub fn Game.give_up(edit self, stump: Piece) {
+  spec before = old @savanna.layout.pieces
+  claim succeeds == (any piece in before { is_still(piece, stump) })
+  claim if fails { identical(self, old self) }
+  claim if succeeds {
+    any i in 0..before.size {
+      is_still(before[i], stump) and @savanna.layout.pieces == before[..i] + before[i + 1..]
+    }
+  }
+
+  claim if succeeds {
+    every animal in @savanna.animals { animal.steps.is_empty() }
+  }
+
+  var layout = @savanna.layout
+  index = layout.pieces.find_where(piece => is_still(piece, stump)) else fail Refusal.gone
+  _ = layout.pieces.remove(index)
+  @savanna.rearrange(layout)
+}
+
+// The piece is that stump of the player's, which may have been rubbed since.
+fn is_still(piece: Piece, stump: Piece) -> Bool {
+  claim if result {
+    piece.cell == stump.cell and piece.kind == stump.kind and piece.polish >= stump.polish
+  }
+
+  piece == Piece { ..stump, is_fixed: false, polish: max(stump.polish, piece.polish) }
 }
 
 pub fn Game.allows(self, move: Move) -> Bool {
@@ -225,7 +259,10 @@ fn Game.layout_after(self, move: Move) -> Layout {
       piece = pick_up(edit layout, from)
       @put_down(edit layout, Piece { ..piece, cell: to })
     }
-    :remove(cell) => _ = pick_up(edit layout, cell)
+    :remove(cell) => {
+      piece = pick_up(edit layout, cell)
+      if piece.kind == :stump and piece.polish > 0 { fail Polished { stump: piece } }
+    }
   }
 
   layout

@@ -15,6 +15,7 @@ pub table Refusal | message: Str {
   none_left       | "You have no more of those. Drag one to move it."
   fixed           | "That one belongs to the challenge, and stays put."
   nothing_there   | "There's no piece there."
+  gone            | "That stump is no longer there, so nothing was removed."
 }
 
 // Rocks cover a whole hill, and thorns cover their own cell and the six around it.
