@@ -349,3 +349,66 @@ test "a yes removes a stump that has been rubbed since the question" {
   tab.reload()
   expect text_of(tab, ".tools small") == "4 left | 4 left | 5 left | 3 left | 28 left"
 }
+
+// The first screen, with a second stump that's rubbed less than the one at (20, 5).
+fn two_stumps() -> Game {
+  var played = Game(:open)
+  played.play(:place(:stump, at(31, 26)))
+  while polish_at(played, at(31, 26)) == 0 { played.tick() }
+  expect polish_at(played, at(31, 26)) < polish_at(played, at(20, 5))
+  played
+}
+
+fn polish_at(played: Game, cell: Cell) -> Int {
+  played.savanna.layout.piece_over(cell)?.polish else panic("there's no piece there")
+}
+
+type Meanwhile = rub | move_other | move | remove
+type Successor = nothing | wallow | new_stump | other_stump
+
+test "whatever another tab does while the page asks, a yes removes that stump or nothing" {
+  set_time_limit(240s)
+  (asked, other) = each((at(20, 5), at(31, 26)), (at(31, 26), at(20, 5)))
+  is_heard = each(true, false)
+  start = two_stumps()
+  stump = start.savanna.layout.piece_over(asked) else panic("there's no stump")
+  tab = open_page()
+  tab.click("Pause")
+  for meanwhile in Meanwhile.all {
+    is_gone = meanwhile is :move | :remove
+    for successor in Successor.all.filter(it => is_gone or it == :nothing) {
+      tab.store(:local, "rhinos.game.open", json.encode(start))
+      put(tab, "Remove", grid.column_of(asked), grid.row_of(asked))
+      var elsewhere = copy start
+      match meanwhile {
+        :rub => while polish_at(elsewhere, asked) == stump.polish { elsewhere.tick() }
+        :move_other => elsewhere.play(:move(other, at(4, 19)))
+        :move => elsewhere.play(:move(asked, at(4, 19)))
+        :remove => elsewhere.give_up(stump)
+      }
+
+      match successor {
+        :nothing => {}
+        :wallow => elsewhere.play(:place(:wallow, asked))
+        :new_stump => elsewhere.play(:place(:stump, asked))
+        :other_stump => elsewhere.play(:move(other, asked))
+      }
+
+      tab.store(:local, "rhinos.game.open", json.encode(elsewhere), is_heard: is_heard)
+      tab.click("Remove the stump")
+      expect player.saved_game(tab, :open).savanna.layout.pieces
+        == elsewhere.savanna.layout.pieces.filter(piece => is_gone or piece.cell != asked)
+    }
+  }
+}
+
+test "a tab that slept while a stump was polished still asks" {
+  set_time_limit(120s)
+  tab = open_page()
+  tab.click("Pause")
+  put(tab, "Stump", 31, 26)
+  tab.store(:local, "rhinos.game.open", json.encode(two_stumps()), is_heard: false)
+  put(tab, "Remove", 31, 26)
+  tab.click("Cancel")
+  expect caption_at(tab, 31, 26) == "Stump · polish 2"
+}
