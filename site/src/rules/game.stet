@@ -25,6 +25,8 @@ pub type Game {
   pub readonly savanna: Savanna,
   pub readonly dawns_held: Size = 0,
   pub readonly won_on_day: Int? = none,
+  // The number of the latest move. They count from 1.
+  last_move: Int? = none,
 }
   // These four hold through any play, and a save that breaks one isn't read.
   claim is_possible_score(@dawns_held, @won_on_day, day_of(@challenge, @savanna))
@@ -87,13 +89,15 @@ pub fn Game.new(challenge: Challenge) -> Game {
   Game { challenge, savanna: land }
 }
 
-// Play would take over 100,000 years to get here, and the clock has room for far more than that.
-const most_saved_ticks = 1 << 50
+// Play would take over 100,000 years to count this many ticks or moves, and there's room for far
+// more.
+const most_saved_count = 1 << 50
 
 // It's none if the text is damaged, or is another challenge's.
 pub fn Game.restored(challenge: Challenge, text: Str) -> Game? {
   found = try json.try_decode<Game>(text)
-  if found.challenge != challenge or found.savanna.ticks > most_saved_ticks { return none }
+  count = max(found.savanna.ticks, found.last_move else 0)
+  if found.challenge != challenge or count > most_saved_count { return none }
   found
 }
 
@@ -166,7 +170,8 @@ pub fn Game.play(edit self, move: Move) {
   claim identical(@savanna.ground, old @savanna.ground)
   claim if fails { identical(self, old self) }
   claim if succeeds {
-    is_made(move, old @savanna.layout.pieces, @savanna.layout.pieces)
+    is_made(move, (old self).next_move(), old @savanna.layout.pieces, @savanna.layout.pieces)
+      and @last_move == (old self).next_move()
   }
 
   // Nobody goes on by a route that was chosen before the move.
@@ -175,15 +180,20 @@ pub fn Game.play(edit self, move: Move) {
   }
 
   @savanna.rearrange(@layout_after(move))
+  @last_move = @next_move()
 }
 
+fn Game.next_move(self) -> Int { (@last_move else 0) + 1 }
+
 // Just the piece that's named has changed. A new one has no polish, and a moved one keeps its own.
-spec fn is_made(move: Move, before: [Piece], after: [Piece]) -> Bool {
+spec fn is_made(move: Move, number: Int, before: [Piece], after: [Piece]) -> Bool {
   match move {
-    :place(kind, cell) => after == before + [Piece { kind, cell, is_fixed: false, polish: 0 }]
+    :place(kind, cell) =>
+      after == before + [Piece { kind, cell, is_fixed: false, polish: 0, put_down_by: number }]
     :move(from, to) => any i in 0..before.size {
       before[i].cell == from
-        and after == before[..i] + before[i + 1..] + [Piece { ..before[i], cell: to }]
+        and after
+          == before[..i] + before[i + 1..] + [Piece { ..before[i], cell: to, put_down_by: number }]
     }
     :remove(cell) => any i in 0..before.size {
       before[i].cell == cell and after == before[..i] + before[i + 1..]
@@ -212,10 +222,12 @@ pub fn Game.give_up(edit self, stump: Piece) {
   @savanna.rearrange(layout)
 }
 
-// The piece is that stump of the player's, which may have been rubbed since.
+// The piece is that stump of the player's, which may have been rubbed since, but not moved.
 fn is_still(piece: Piece, stump: Piece) -> Bool {
   claim if result {
-    piece.cell == stump.cell and piece.kind == stump.kind and piece.polish >= stump.polish
+    piece.cell == stump.cell
+      and piece.put_down_by == stump.put_down_by
+      and piece.polish >= stump.polish
   }
 
   piece == Piece { ..stump, is_fixed: false, polish: max(stump.polish, piece.polish) }
@@ -242,7 +254,10 @@ spec fn Game.has_reason_for_gap(self, cell: Cell) -> Bool {
 }
 
 fn Game.layout_after(self, move: Move) -> Layout {
-  claim if succeeds { is_made(move, @savanna.layout.pieces, result.pieces) }
+  claim if succeeds {
+    is_made(move, @next_move(), @savanna.layout.pieces, result.pieces)
+  }
+
   claim if succeeds { maps.is_map_of(@challenge, result) }
   claim if succeeds { maps.is_within_allowance(@challenge, result) }
   claim if succeeds {
@@ -285,5 +300,5 @@ fn Game.put_down(self, edit layout: Layout, piece: Piece) {
     fail Refusal.occupied
   }
 
-  layout.pieces.push(piece)
+  layout.pieces.push(Piece { ..piece, put_down_by: @next_move() })
 }

@@ -221,6 +221,15 @@ test "a save from an earlier version comes back as it was, but only as its own c
   expect Game.restored(:ring, old_save) is none
 }
 
+test "a stump of an earlier version's save can be given up, but not the challenge's own" {
+  var game = Game.restored(:mirror, old_save) else panic("the save can't be read")
+  [fixed, own] = game.savanna.layout.pieces.filter(it => it.kind == :stump) else panic("not two")
+  expect game.give_up(fixed) fails Refusal.gone
+  expect game.play(:remove(own.cell)) fails Polished { stump: own }
+  game.give_up(own)
+  expect game.left_to_place(:stump) == 1 and game.won_on_day == 12
+}
+
 fn edited(text: Str, from: Str, to: Str) -> Text {
   (before, some(after)) = text.cut_text(from) else panic("the save has no such part")
   "{before}{to}{after}"
@@ -243,6 +252,7 @@ test "a save that no play could have led to isn't read" {
     (`"won_on_day":`, `"won_on_day":9`),
     (`"ticks":3677`, `"ticks":72057594037927936`),
     (`"ticks_to_wait":`, `"ticks_to_wait":99`),
+    (`"dawns_held":3`, `"dawns_held":3,"last_move":9223372036854775807`),
   )
   text = edited(old_save, from, to)
   expect json.parse(text) succeeds

@@ -17,4 +17,12 @@ pub const mirror_polish = 100
 pub type Polish = Int where 0 <= it <= mirror_polish
 
 // A piece covers its cell and the six around it. A fixed one is part of a challenge's map.
-pub data Piece { kind: Kind, cell: Cell, is_fixed: Bool = false, polish: Polish = 0 }
+// `put_down_by` is the number of the move that brought it here, which tells it from any other piece
+// that has stood on this cell. It's none for one that came with the map, or with an older save.
+pub data Piece {
+  kind: Kind,
+  cell: Cell,
+  is_fixed: Bool = false,
+  polish: Polish = 0,
+  put_down_by: Int? = none,
+}
