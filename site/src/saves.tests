@@ -152,6 +152,27 @@ test "a save that decodes, but that no play could have led to, starts afresh" {
   }
 }
 
+// How many warnings of an unreadable save are showing.
+fn warnings(tab: BrowserTab) -> Int {
+  tab.screen().lines().count(line => {
+    line.contains("This map's save couldn't be read, so it starts afresh.")
+  })
+}
+
+test "a save that can't be read is warned of once, and a missing one isn't" {
+  set_time_limit(120s)
+  tab = open_page()
+  tab.store(:local, "rhinos.game.crossroads", `{oops`)
+  tab.click("Crossroads")
+  expect warnings(tab) == 1
+  expect text_of(tab, "#day") == "Day 1"
+    and player.saved_game(tab, :crossroads).savanna.layout.pieces.is_empty()
+  tab.reload()
+  expect warnings(tab) == 0
+  tab.click("Spectacles")
+  expect warnings(tab) == 0
+}
+
 // Each of these maps has six thorns to plant, and a herd that stands still.
 const twin_maps = [Challenge.crossroads, :network]
 
