@@ -173,6 +173,61 @@ test "a save that can't be read is warned of once, and a missing one isn't" {
   expect warnings(tab) == 0
 }
 
+// The ways in which the page comes to read a save.
+type Reading = opening | reloading | hearing | waking | moving | dawn | starting_over
+
+fn come_upon(tab: BrowserTab, text: Str?, reading: Reading) {
+  if reading == :opening { tab.click("Spectacles") }
+  if reading == :waking { tab.hide() }
+  tab.store(:local, "rhinos.game.crossroads", text, is_heard: reading == :hearing)
+  match reading {
+    :opening => tab.click("Crossroads")
+    :reloading => tab.reload()
+    :hearing => {}
+    :waking => tab.show()
+    :moving => put(tab, "Remove", 20, 15)
+    :dawn => pass_a_dawn(tab)
+    :starting_over => {
+      tab.click("Start over")
+      tab.click("Start again")
+    }
+  }
+}
+
+test "however the page comes upon a save, it warns once if that can't be read, and else never" {
+  set_time_limit(240s)
+  reading = Reading.all[each(0..Reading.all.size)]
+  sound = json.encode(Game(:crossroads))
+  damaged: List<Text> = ["", sound[..sound.size / 2], json.encode(Game(:ring)), `{oops`, `{oops`]
+  tab = open_page()
+  tab.click("Crossroads")
+  for text in damaged {
+    come_upon(tab, text, reading)
+    expect warnings(tab) == 1
+    tab.reload()
+    expect warnings(tab) == 0
+  }
+
+  for text in [some(sound), none] {
+    come_upon(tab, text, reading)
+    expect warnings(tab) == 0
+  }
+}
+
+test "with no room to replace it, an unreadable save is still warned of only once" {
+  set_time_limit(120s)
+  tab = open_page()
+  tab.store(:local, "rhinos.game.crossroads", `{oops`)
+  tab.set_storage_full(true)
+  tab.click("Crossroads")
+  expect warnings(tab) == 1
+  wait(6s)
+  pass_a_dawn(tab)
+  tab.click("Spectacles")
+  tab.click("Crossroads")
+  expect warnings(tab) == 0
+}
+
 // Each of these maps has six thorns to plant, and a herd that stands still.
 const twin_maps = [Challenge.crossroads, :network]
 
