@@ -25,7 +25,7 @@ pub fn best_day(challenge: Challenge) -> Int? {
 
 fn key_of(challenge: Challenge) -> Text { "rhinos.game.{challenge.name}" }
 
-// A game that's missing or damaged starts afresh.
+// A game that's missing or damaged starts afresh. The player is warned once it's taken up.
 pub fn stored_game(challenge: Challenge) -> Game {
   claim before Game.new(_) { Game.restored returned none }
 
@@ -35,9 +35,21 @@ pub fn stored_game(challenge: Challenge) -> Game {
 
 // Reads a map's game in order to play it, after which this tab may save over it.
 pub fn take_up(challenge: Challenge) -> Game {
-  if was_saved_elsewhere(challenge) { @unsaved.swap_remove(challenge) }
-  if Storage.get(:local, key_of(challenge)) is some(text) { @known[challenge] = text }
+  if was_saved_elsewhere(challenge) and Storage.get(:local, key_of(challenge)) is some(text) {
+    @unsaved.swap_remove(challenge)
+    @known[challenge] = text
+    return Game.restored(challenge, text) else replace_unreadable(challenge)
+  }
+
   stored_game(challenge)
+}
+
+// The fresh game is saved at once, so that a reload doesn't warn of the same loss again.
+fn replace_unreadable(challenge: Challenge) -> Game {
+  toasts.show("This map's save couldn't be read, so it starts afresh.", kind: :warning)
+  fresh = stored_game(challenge)
+  save(fresh)
+  fresh
 }
 
 // Whether the map has a save that this tab hasn't taken up.

@@ -214,6 +214,17 @@ test "however the page comes upon a save, it warns once if that can't be read, a
   }
 }
 
+test "a tab that's hidden when its save is damaged still has the warning when it's shown" {
+  set_time_limit(120s)
+  tab = open_page()
+  tab.click("Crossroads")
+  tab.hide()
+  come_upon(tab, `{oops`, :hearing)
+  wait(1m)
+  tab.show()
+  expect warnings(tab) == 1
+}
+
 test "with no room to replace it, an unreadable save is still warned of only once" {
   set_time_limit(120s)
   tab = open_page()

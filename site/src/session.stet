@@ -105,7 +105,8 @@ task keep_time {
 // A tab that's frozen, or has been left for another site, isn't told of saves.
 task follow_other_tabs {
   loop {
-    catch_up()
+    // A tab that's hidden or closing would warn of an unreadable save where nobody could see.
+    if Window.is_visible() { catch_up() }
     await Window.wait_for(["storage", "visibilitychange", "pageshow"])
   }
 }
