@@ -1,4 +1,4 @@
-import test_tabs { becomes_true, wait }
+import test_tabs { BrowserTab, becomes_true, wait }
 import ./player { click_map, open_page, put, text_of }
 
 with test_tabs
@@ -19,6 +19,28 @@ test "the first challenge is played to its end, and leads to the second" {
   expect tab.is_visible("The rhinos made it!")
   tab.click("Next challenge")
   expect text_of(tab, "#progress") == "0 of 3 ways meet" and text_of(tab, "#day") == "Day 1"
+}
+
+fn is_done(tab: BrowserTab) -> Bool { text_of(tab, "#progress").starts_with("Done on day") }
+fn has_banner(tab: BrowserTab) -> Bool { tab.is_visible("The rhinos made it!") }
+
+test "the banner for a win leaves after five seconds, and doesn't come back" {
+  set_time_limit(120s)
+  tab = open_page()
+  tab.click("First footsteps")
+  click_map(tab, 35, 15)
+  tab.click("12×")
+  expect becomes_true(10s, () => is_done(tab)) and has_banner(tab)
+  tab.click("Pause")
+  wait(4s)
+  expect has_banner(tab)
+  wait(2s)
+  expect not has_banner(tab)
+  tab.reload()
+  expect is_done(tab) and not has_banner(tab)
+  tab.click("Crossroads")
+  tab.click("First footsteps")
+  expect is_done(tab) and not has_banner(tab)
 }
 
 test "a challenge's own waterhole can't be removed or dragged" {
