@@ -1,5 +1,7 @@
+import json
 import test_tabs { BrowserTab, becomes_true, wait }
-import ./player { click_map, open_page, put, text_of }
+import ./player { click_map, nearly_won, open_page, put, text_of }
+import ./rules/game { Game }
 
 with test_tabs
 
@@ -41,6 +43,76 @@ test "the banner for a win leaves after five seconds, and doesn't come back" {
   tab.click("Crossroads")
   tab.click("First footsteps")
   expect is_done(tab) and not has_banner(tab)
+}
+
+// Plays the first challenge up to the frame in which it's won.
+fn win(tab: BrowserTab, speed: Str) {
+  tab.click("Pause")
+  tab.click("First footsteps")
+  tab.store(:local, "rhinos.game.first_trail", nearly_won(0))
+  expect not is_done(tab) and not has_banner(tab)
+  tab.click(speed)
+  expect becomes_true(2s, () => is_done(tab))
+}
+
+test "the banner shows for just five seconds, whatever the clock does" {
+  set_time_limit(120s)
+  (speed, next) = (each("1×", "12×"), each("4×", "Pause", "Field guide"))
+  tab = open_page()
+  win(tab, speed)
+  tab.click(next)
+  for step in 0..20 {
+    expect has_banner(tab) == (step * 450 < 5000)
+    wait(450ms)
+  }
+}
+
+type Leaving = reload | look_away | start_over | start_over_elsewhere
+
+test "the banner goes with the game that was won, even within its five seconds" {
+  set_time_limit(120s)
+  tab = open_page()
+  win(tab, "1×")
+  tab.click("Pause")
+  expect has_banner(tab)
+  match each(Leaving.reload, :look_away, :start_over, :start_over_elsewhere) {
+    :reload => tab.reload()
+    :look_away => {
+      tab.click("Crossroads")
+      expect not has_banner(tab)
+      tab.click("First footsteps")
+    }
+    :start_over => {
+      tab.click("Start over")
+      tab.click("Start again")
+    }
+    :start_over_elsewhere =>
+      tab.store(:local, "rhinos.game.first_trail", json.encode(Game(:first_trail)))
+  }
+
+  expect not has_banner(tab)
+}
+
+test "another tab's win has a banner in one that's watching, but not in one that comes to it late" {
+  set_time_limit(120s)
+  (is_hidden, ticks_since) = each((false, 0), (false, 100), (false, 300), (true, 0))
+  var elsewhere = json.decode<Game>(nearly_won(0))
+  while elsewhere.won_on_day is none { elsewhere.tick() }
+  for _ in 0..ticks_since { elsewhere.tick() }
+  tab = open_page()
+  tab.click("Pause")
+  tab.click("First footsteps")
+  if is_hidden { tab.hide() }
+  tab.store(:local, "rhinos.game.first_trail", json.encode(elsewhere))
+  wait(if is_hidden { 1m } else { 1s })
+  if is_hidden { tab.show() }
+  expect is_done(tab) and has_banner(tab) == (not is_hidden and ticks_since == 0)
+
+  // A later save, such as that of a move, doesn't prolong it.
+  elsewhere.play(:remove(elsewhere.savanna.layout.pieces[1].cell))
+  tab.store(:local, "rhinos.game.first_trail", json.encode(elsewhere))
+  wait(4500ms)
+  expect not has_banner(tab)
 }
 
 test "a challenge's own waterhole can't be removed or dragged" {

@@ -1,4 +1,5 @@
 // What the page tests do with the mouse.
+import json
 import test_tabs { BrowserTab, css, open_blank_tab }
 import ./art/map
 import ./rules/challenges { Challenge }
@@ -38,4 +39,14 @@ pub fn text_of(tab: BrowserTab, selector: Str) -> Text { tab.texts(css(selector)
 pub fn saved_game(tab: BrowserTab, challenge: Challenge) -> Game {
   text = tab.stored(:local, "rhinos.game.{challenge.name}") else panic("the map has no save")
   Game.restored(challenge, text) else panic("the save can't be read")
+}
+
+// The first challenge, a few ticks before it's won by a player who began by doing nothing.
+pub fn nearly_won(idle_days: Int) -> Text {
+  var played = Game(:first_trail)
+  for _ in 0..idle_days * 300 { played.tick() }
+  played.play(:place(:wallow, at(35, 15)))
+  while played.dawns_held < 2 { played.tick() }
+  for _ in 0..295 { played.tick() }
+  json.encode(played)
 }

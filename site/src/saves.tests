@@ -1,6 +1,6 @@
 import random { Rng }
 import test_tabs { BrowserTab, wait }
-import ./player { open_page, put, text_of }
+import ./player { nearly_won, open_page, put, text_of }
 import ./rules/grid { at }
 
 with test_tabs
@@ -26,16 +26,6 @@ test "each map is kept through a change of challenge, and through a reload" {
   expect text_of(tab, "h2") == "Crossroads" and text_of(tab, "#left-stump") == "0 left"
   tab.click("Open savanna")
   expect text_of(tab, "#left-wallow") == "3 left"
-}
-
-// The first challenge, a few ticks before it's won by a player who began by doing nothing.
-fn nearly_won(idle_days: Int) -> Text {
-  var played = Game(:first_trail)
-  for _ in 0..idle_days * 300 { played.tick() }
-  played.play(:place(:wallow, at(35, 15)))
-  while played.dawns_held < 2 { played.tick() }
-  for _ in 0..295 { played.tick() }
-  json.encode(played)
 }
 
 test "a slower win doesn't replace the best one" {
