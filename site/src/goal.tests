@@ -41,7 +41,7 @@ test "the banner for a win leaves after five seconds, and doesn't come back" {
   tab.reload()
   expect is_done(tab) and not has_banner(tab)
   tab.click("Crossroads")
-  tab.click("First footsteps")
+  tab.click("First footsteps, done")
   expect is_done(tab) and not has_banner(tab)
 }
 
@@ -80,7 +80,7 @@ test "the banner goes with the game that was won, even within its five seconds" 
     :look_away => {
       tab.click("Crossroads")
       expect not has_banner(tab)
-      tab.click("First footsteps")
+      tab.click("First footsteps, done")
     }
     :start_over => {
       tab.click("Start over")

@@ -26,6 +26,8 @@ pub var cast = Cast {}
 
 pub live challenge = @current.challenge
 pub live shapes = @current.survey()
+live is_won = @current.won_on_day is not none
+pub live shows_banner = @is_won and celebrate.running
 
 pub fn play(move: Move) {
   catch_up()
@@ -59,7 +61,20 @@ fn show(take next: Game) {
   @current = next
   @cast = Cast {}
   @showing += 1
+  celebrate.stop()
   saves.save(@current)
+}
+
+// This goes by real time, and not the savanna's.
+action celebrate() {
+  restart if running
+
+  await sleep(5s)
+}
+
+fn celebrate_if_just_won(was_won: Bool) {
+  is_winning_dawn = @current.savanna.is_dawn() and @current.won_on_day == @current.day()
+  if is_winning_dawn and not was_won { celebrate() }
 }
 
 pub fn move_figures(is_turned: Bool, elapsed: F64) {
@@ -93,10 +108,12 @@ task keep_time {
     ticks_due += elapsed * ticks_per_second
     while ticks_due >= 1.0 {
       ticks_due -= 1.0
+      was_won = @is_won
       @current.tick()
       if @current.savanna.is_dawn() {
         catch_up()
         saves.save(@current)
+        celebrate_if_just_won(was_won)
       }
     }
   }
@@ -104,9 +121,16 @@ task keep_time {
 
 // A tab that's frozen, or has been left for another site, isn't told of saves.
 task follow_other_tabs {
+  var was_visible = false
   loop {
+    was_won = @is_won
+
     // A tab that's hidden or closing would warn of an unreadable save where nobody could see.
     if Window.is_visible() { catch_up() }
+
+    // Of two tabs that are both in view, either may get to the winning dawn first.
+    if was_visible { celebrate_if_just_won(was_won) }
+    was_visible = Window.is_visible()
     await Window.wait_for(["storage", "visibilitychange", "pageshow"])
   }
 }

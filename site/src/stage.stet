@@ -149,7 +149,7 @@ pub view Stage() {
       on.keydown={handle_key(event)}
       on.mount={await paint_frames(element)}
     ></canvas>
-    if session.current.won_on_day is not none { <p class="banner">"The rhinos made it!"</p> }
+    if session.shows_banner { <p class="banner">"The rhinos made it!"</p> }
     if hand.aim is some(cell) { <p class="caption"><Caption cell={cell}/></p> }
   </div>
 }
