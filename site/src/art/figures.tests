@@ -1,4 +1,4 @@
-import ../rules/game { Game }
+import ../rules/game { Game, Polished }
 import ../rules/grid { Cell, at }
 
 // A game, and the figures that follow it at one frame to a tick.
@@ -15,11 +15,16 @@ fn Show.settle(edit self) {
   for _ in 0..200 { @tick() }
 }
 
+// Removes a piece, and says yes if the page would ask.
+fn clear_away(edit game: Game, cell: Cell) {
+  game.play(:remove(cell)) catch Polished(found) { game.give_up(found.stump) }
+}
+
 // Leaves the open savanna's three species with one piece to visit, as near this cell as it will go.
 fn with_one_piece(kind: Kind, near: Cell, is_turned: Bool) -> (Show, Cell) {
   var game = Game(:open)
   for piece in copy game.savanna.layout.pieces {
-    if piece.kind.is_visited() { game.play(:remove(piece.cell)) }
+    if piece.kind.is_visited() { clear_away(edit game, piece.cell) }
   }
 
   cell = grid.cells
@@ -83,7 +88,7 @@ fn expect_room_for_all(kind: Kind, near: Cell, is_turned: Bool) {
   show.expect_all_on_their_own_land()
 
   // They still share a place when the piece has gone.
-  show.game.play(:remove(cell))
+  clear_away(edit show.game, cell)
   show.settle()
   show.expect_all_in_view([])
   show.expect_all_on_their_own_land()
