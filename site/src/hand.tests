@@ -402,6 +402,22 @@ test "whatever another tab does while the page asks, a yes removes that stump or
   }
 }
 
+test "a yes still counts after a move in a tab that hadn't yet seen the latest rub" {
+  set_time_limit(120s)
+  tab = open_page()
+  tab.store(:local, "rhinos.game.open", json.encode(Game(:open)))
+  tab.click("Remove")
+  player.aim(tab, 20, 5)
+  expect becomes_true(14s, () => text_of(tab, ".caption") == "Stump · polish 64")
+  tab.click("Pause")
+  click_map(tab, 20, 5)
+  var elsewhere = player.saved_game(tab, :open)
+  elsewhere.play(:place(:wallow, at(4, 19)))
+  tab.store(:local, "rhinos.game.open", json.encode(elsewhere))
+  tab.click("Remove the stump")
+  expect text_of(tab, "#left-stump") == "5 left" and text_of(tab, "#left-wallow") == "3 left"
+}
+
 test "a tab that slept while a stump was polished still asks" {
   set_time_limit(120s)
   tab = open_page()

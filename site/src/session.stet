@@ -1,7 +1,7 @@
 // The game that's being played, and the clock that drives it.
 import ./art/figures { Cast }
 import ./rules/challenges { Challenge }
-import ./rules/game { Game, Move }
+import ./rules/game { Game, Move, Polished }
 import ./rules/pieces { Piece }
 import ./rules/savanna { ticks_per_second }
 import ./saves
@@ -31,7 +31,12 @@ pub live shows_banner = @is_won and celebrate.running
 
 pub fn play(move: Move) {
   catch_up()
-  @current.play(move)
+  @current.play(move) catch Polished(found) {
+    // Other tabs go on from this save, so none can take the stump back to before its latest rub.
+    saves.save(@current)
+    fail found
+  }
+
   saves.save(@current)
 }
 
