@@ -140,7 +140,7 @@ action ask_to_remove(stump: Piece) {
 
   if await dialog.confirm(
     "Remove this stump?",
-    detail: "Its polish will be lost. Dragging the stump keeps its polish.",
+    detail: "Its polish will be lost. Dragging the stump keeps it, if you choose another tool first.",
     accept: "Remove the stump",
     is_destructive: true,
   ) {

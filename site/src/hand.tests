@@ -278,7 +278,7 @@ test "Remove asks before it takes a polished stump, and not before it takes a ne
   expect tab.count(css("dialog")) == 1
   expect tab.has_text(
     css("dialog"),
-    "Its polish will be lost. Dragging the stump keeps its polish.",
+    "Its polish will be lost. Dragging the stump keeps it, if you choose another tool first.",
   )
   tab.press("escape")
   expect caption_at(tab, 20, 5) == "Stump · polish 62"
