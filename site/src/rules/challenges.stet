@@ -1,4 +1,5 @@
 // What each challenge asks for, and how that's judged.
+import ./goals { Progress, best_own_polish, has_hill, tally }
 import ./grid { Cell, at }
 import ./layout { Layout }
 import ./pieces { mirror_polish }
@@ -45,8 +46,6 @@ pub table hint(challenge: Challenge) -> Str {
 pub const nest_cell = at(21, 14)
 pub const nest_radius = 4
 
-pub data Progress { is_met: Bool, summary: Text }
-
 // What each brief asks for.
 spec fn has_shape(challenge: Challenge, survey: Survey, layout: Layout) -> Bool {
   match challenge {
@@ -62,10 +61,6 @@ spec fn has_shape(challenge: Challenge, survey: Survey, layout: Layout) -> Bool 
   }
 }
 
-spec fn has_hill(land: [Cell], layout: Layout) -> Bool {
-  any hill in layout.hills { land.has(hill.center) }
-}
-
 spec fn is_nest_at_peace(survey: Survey, layout: Layout) -> Bool {
   (every cell: Cell {
     grid.distance(nest_cell, cell) > 4 or not survey.trails.has(cell)
@@ -75,7 +70,7 @@ spec fn is_nest_at_peace(survey: Survey, layout: Layout) -> Bool {
 pub fn progress(challenge: Challenge, survey: Survey, layout: Layout) -> Progress {
   claim result.is_met == has_shape(challenge, survey, layout)
 
-  rings = survey.loops_around(layout.hills.map(hill => hill.center))
+  rings = goals.rings_in(survey, layout)
   match challenge {
     :open => Progress { is_met: false, summary: "" }
     :first_trail => tally(survey.trails.length(), 20, "paces of trail")
@@ -87,14 +82,6 @@ pub fn progress(challenge: Challenge, survey: Survey, layout: Layout) -> Progres
     :two_rings => tally(rings, 2, "rings closed")
     :network => tally(survey.junctions.size, 3, "junctions")
   }
-}
-
-fn tally(count: Int, target: Int, what: Str) -> Progress {
-  Progress { is_met: count >= target, summary: "{min(count, target)} of {target} {what}" }
-}
-
-fn best_own_polish(layout: Layout) -> Int {
-  layout.pieces.filter(piece => not piece.is_fixed).map(piece => piece.polish).max() else 0
 }
 
 fn nest_progress(survey: Survey, layout: Layout) -> Progress {
