@@ -100,6 +100,7 @@ pub type Flaw =
   | too_many_hills
   | bad_radius
   | covers_start
+  | hill_near_piece
   | misplaced(Refusal)
   | too_many(Kind)
   | empty_hand
@@ -115,6 +116,7 @@ pub fn Flaw.message(self) -> Text {
     :too_many_hills => "A map can have at most {most_hills} hills."
     :bad_radius => "A hill's radius is from 1 to {widest_hill}."
     :covers_start => "That would cover a rhino's starting place."
+    :hill_near_piece => "That's too near a piece."
     :misplaced(refusal) => refusal.message
     :too_many(kind) => "{kind.label}: fixed pieces and hand can come to at most {most_of(kind)}."
     :empty_hand => "The player's hand needs at least one piece."

@@ -75,6 +75,13 @@ pub fn Layout.piece_over(self, cell: Cell) -> Piece? {
   if distance(nearest.cell, cell) <= 1 { nearest } else { none }
 }
 
+// The hill that covers this cell. Where several do, it's the smallest, so that none is out of
+// reach.
+pub fn Layout.hill_over(self, cell: Cell) -> Hill? {
+  covering = @hills.filter(hill => distance(hill.center, cell) <= hill.radius)
+  covering.min_by(hill => (hill.radius, distance(hill.center, cell)))
+}
+
 // The position in `pieces` of the one of this kind that's centered on this cell.
 pub fn Layout.find(self, kind: Kind, cell: Cell) -> Int? {
   @pieces.find_where(piece => piece.kind == kind and piece.cell == cell)

@@ -40,3 +40,10 @@ test "a piece is found from any cell that it covers" {
   expect sample().piece_over(at(21, 10))?.kind == :stump
   expect sample().piece_over(at(22, 10)) is none
 }
+
+test "a hill is found from any cell that it covers, even inside a larger one" {
+  (large, small) = (Hill { center: at(10, 10), radius: 5 }, Hill { center: at(10, 10), radius: 1 })
+  layout = Layout { hills: [large, small] }
+  expect layout.hill_over(at(11, 10)) == small and layout.hill_over(at(15, 10)) == large
+  expect layout.hill_over(at(16, 10)) is none
+}
