@@ -34,17 +34,21 @@ pub view Goal() {
     <tabs.Tabs
       id="challenges"
       aria-label="Challenges"
-      items={Challenge.all}
+      items={challenges.built_in}
       selected={session.challenge}
       on.select={go_to(value)}
     >
       view label(challenge) {
         is_done = saves.best_day(challenge) is not none
         <span class="stop" class.done={is_done} aria-hidden="true">
-          if challenge == :open { <Icon name={icons.sun}/> } else { "{Int(challenge)}" }
+          match challenges.built_in.find(challenge) {
+            some(0) => <Icon name={icons.sun}/>
+            some(number) => "{number}"
+            none => <Icon name={icons.map}/>
+          }
         </span>
         <span class="sr-only">
-          {challenge.title} if is_done { ", done" }
+          {challenges.title(challenge)} if is_done { ", done" }
         </span>
       }
     </tabs.Tabs>
@@ -58,10 +62,10 @@ view Brief(challenge: Challenge) {
   var shows_hint = false
 
   <div class="brief">
-    <h2>{challenge.title}</h2>
+    <h2>{challenges.title(challenge)}</h2>
     <p>{challenges.brief(challenge)}</p>
     if challenge != :open { <Standing/> }
-    if @shows_hint { <p class="hint">{challenges.hint(challenge)}</p> }
+    if @shows_hint and challenges.hint(challenge) is some(hint) { <p class="hint">{hint}</p> }
     if (challenge == :open or session.current.won_on_day is not none)
         and challenge.next() is some(next) {
       <button class="primary" on.click={go_to(next)}>
@@ -86,8 +90,9 @@ view Brief(challenge: Challenge) {
 }
 
 view Standing() {
-  live progress =
-    challenges.progress(session.challenge, session.shapes, session.current.savanna.layout)
+  live layout = session.current.savanna.layout
+  live families = session.current.families()
+  live progress = challenges.progress(session.challenge, session.shapes, @layout, @families)
   live held = session.current.dawns_held
 
   <div class="standing" class.won={session.current.won_on_day is not none}>

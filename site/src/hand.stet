@@ -67,8 +67,9 @@ fn first_tool() -> Tool { :place(first_to_offer(session.current)) }
 fn first_to_offer(played: Game) -> Kind {
   claim maps.allowance(played.challenge, result) > 0
 
-  has_thorns = maps.allowance(played.challenge, :thicket) > 0
-  first_in_stock(played) else (if has_thorns { :thicket } else { :wallow })
+  first_in_stock(played)
+    else Kind.all.last_where(kind => maps.allowance(played.challenge, kind) > 0)
+    else panic("every map offers something")
 }
 
 fn first_in_stock(played: Game) -> Kind? {

@@ -5,6 +5,7 @@ import ./art/map
 import ./rules/challenges { Challenge }
 import ./rules/game { Game }
 import ./rules/grid { Cell, at }
+import ./saves
 
 // A low frame rate keeps long waits cheap.
 pub fn open_page() -> BrowserTab {
@@ -37,7 +38,7 @@ pub fn put(tab: BrowserTab, tool: Str, column: Int, row: Int) {
 pub fn text_of(tab: BrowserTab, selector: Str) -> Text { tab.texts(css(selector)).join(" | ") }
 
 pub fn saved_game(tab: BrowserTab, challenge: Challenge) -> Game {
-  text = tab.stored(:local, "rhinos.game.{challenge.name}") else panic("the map has no save")
+  text = tab.stored(:local, saves.key_of(challenge)) else panic("the map has no save")
   Game.restored(challenge, text) else panic("the save can't be read")
 }
 

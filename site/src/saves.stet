@@ -23,7 +23,20 @@ pub fn best_day(challenge: Challenge) -> Int? {
   if day > dawns_to_win { day } else { none }
 }
 
-fn key_of(challenge: Challenge) -> Text { "rhinos.game.{challenge.name}" }
+table name_of(challenge: Challenge) -> Text {
+  :open        => "open"
+  :first_trail => "first_trail"
+  :three_ways  => "three_ways"
+  :ring        => "ring"
+  :nest        => "nest"
+  :mirror      => "mirror"
+  :crossroads  => "crossroads"
+  :two_rings   => "two_rings"
+  :network     => "network"
+  :own(map)    => "own.{map.version}"
+}
+
+pub fn key_of(challenge: Challenge) -> Text { "rhinos.game.{name_of(challenge)}" }
 
 // A game that's missing or damaged starts afresh. The player is warned once it's taken up.
 pub fn stored_game(challenge: Challenge) -> Game {

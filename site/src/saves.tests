@@ -16,6 +16,11 @@ test "a saved game reads back, and goes on just as it would have" {
   expect json.encode(restored) == json.encode(original)
 }
 
+test "each built-in map is saved under the name that it always had" {
+  names = "open first_trail three_ways ring nest mirror crossroads two_rings network"
+  expect challenges.built_in.map(key_of) == names.words().list().map(name => "rhinos.game.{name}")
+}
+
 test "each map is kept through a change of challenge, and through a reload" {
   set_time_limit(120s)
   tab = open_page()
@@ -261,7 +266,7 @@ fn draw_step(edit luck: Rng) -> Step {
 }
 
 fn plant_in_other_tab(tab: BrowserTab, challenge: Challenge, column: Int, is_heard: Bool) {
-  key = "rhinos.game.{challenge.name}"
+  key = key_of(challenge)
   var other = Game.restored(challenge, tab.stored(:local, key) else "") else Game(challenge)
   other.play(:place(:thicket, at(column, 12)))
   tab.store(:local, key, json.encode(other), is_heard: is_heard)
@@ -278,7 +283,7 @@ test "whatever the tabs do, every piece stays until its map is started over" {
   var luck = random.new(each(1..=4))
   tab = open_page()
   var planted = [0, 0], shown: Twin = 0, is_full = false
-  tab.click(twin_maps[shown].title)
+  tab.click(challenges.title(twin_maps[shown]))
   for _ in 0..40 {
     match draw_step(edit luck) {
       :plant => {
@@ -298,7 +303,7 @@ test "whatever the tabs do, every piece stays until its map is started over" {
       }
       :switch => {
         shown = 1 - shown
-        tab.click(twin_maps[shown].title)
+        tab.click(challenges.title(twin_maps[shown]))
       }
       :start_over => {
         tab.click("Start over")
@@ -309,7 +314,7 @@ test "whatever the tabs do, every piece stays until its map is started over" {
       :reload => {
         if is_full { continue }
         tab.reload()
-        tab.click(twin_maps[shown].title)
+        tab.click(challenges.title(twin_maps[shown]))
       }
       :fill_or_free_storage => {
         is_full = not is_full
@@ -325,7 +330,7 @@ test "whatever the tabs do, every piece stays until its map is started over" {
   pass_a_dawn(tab)
   tab.reload()
   for twin, challenge in twin_maps {
-    tab.click(challenge.title)
+    tab.click(challenges.title(challenge))
     expect text_of(tab, "#left-thicket") == "{6 - planted[twin]} left"
   }
 }

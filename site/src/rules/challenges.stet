@@ -1,23 +1,54 @@
 // What each challenge asks for, and how that's judged.
-import ./goals { Progress, best_own_polish, has_hill, tally }
+import ./design { Plan }
+import ./goals { Goal, Progress, best_own_polish, has_hill, tally }
 import ./grid { Cell, at }
 import ./layout { Layout }
 import ./pieces { mirror_polish }
 import ./survey { Survey }
 
-pub table Challenge | title: Str {
-  open              | "Open savanna"
-  first_trail       | "First footsteps"
-  three_ways        | "Where three ways meet"
-  ring              | "Ring around the hill"
-  nest              | "Let it grass over"
-  mirror            | "A new favorite"
-  crossroads        | "Crossroads"
-  two_rings         | "Spectacles"
-  network           | "The road map"
+pub type Challenge =
+  | open
+  | first_trail
+  | three_ways
+  | ring
+  | nest
+  | mirror
+  | crossroads
+  | two_rings
+  | network
+  | own(OwnMap)
+
+// One version of a map of the player's own. An edit keeps the `id` and changes the `version`, so a
+// game of one version is never taken for another's. The name isn't here, since it's free to change.
+pub data OwnMap { id: Text, version: Text, plan: Plan }
+
+pub const built_in: List<Challenge> = [
+  :open, :first_trail, :three_ways, :ring, :nest, :mirror, :crossroads, :two_rings, :network,
+]
+
+pub fn Challenge.next(self) -> Challenge? { built_in.get((try built_in.find(self)) + 1) }
+
+// Only a map of the player's own has any.
+pub fn Challenge.goals(self) -> List<Goal> {
+  if self is :own(map) { map.plan.parts.goals } else { [] }
 }
 
-pub fn Challenge.next(self) -> Challenge? { Challenge.all.get(Int(self) + 1) }
+pub fn Challenge.is_free_play(self) -> Bool {
+  self == :open or (self is :own(_) and @goals().is_empty())
+}
+
+pub table title(challenge: Challenge) -> Str {
+  :open        => "Open savanna"
+  :first_trail => "First footsteps"
+  :three_ways  => "Where three ways meet"
+  :ring        => "Ring around the hill"
+  :nest        => "Let it grass over"
+  :mirror      => "A new favorite"
+  :crossroads  => "Crossroads"
+  :two_rings   => "Spectacles"
+  :network     => "The road map"
+  :own(_)      => "My map"
+}
 
 pub table brief(challenge: Challenge) -> Str {
   :open        => "You can't draw a path. Click the map to put down what rhinos love, and they'll wear the roads between."
@@ -29,9 +60,10 @@ pub table brief(challenge: Challenge) -> Str {
   :crossroads  => "Get four trails to meet in one junction, out in the open."
   :two_rings   => "Give each of the two hills a loop of its own."
   :network     => "Grow a network that has three junctions at once."
+  :own(_)      => "Get every goal to hold together at three dawns in a row."
 }
 
-pub table hint(challenge: Challenge) -> Str {
+pub table hint(challenge: Challenge) -> Str? {
   :open        => "Drag a piece somewhere new, and watch its old road grass over."
   :first_trail => "Put the wallow on the far side of the map. It takes a few rhinos to make a trail, so try a faster speed."
   :three_ways  => "Let one long road wear in first. Then put the third piece well off to one side of its middle."
@@ -41,13 +73,14 @@ pub table hint(challenge: Challenge) -> Str {
   :crossroads  => "Set the four pieces at the corners of a square, so that the walk from water to mud crosses the walk from stump to shade."
   :two_rings   => "A figure of eight will do it. Make the round cross itself between the hills."
   :network     => "String the pieces out on both sides of one long road, so that each needs its own turning. Don't count on a second stump, since they soon pick a favorite."
+  :own(_)      => none
 }
 
 pub const nest_cell = at(21, 14)
 pub const nest_radius = 4
 
 // What each brief asks for.
-spec fn has_shape(challenge: Challenge, survey: Survey, layout: Layout) -> Bool {
+spec fn has_shape(challenge: Challenge, survey: Survey, layout: Layout, families: Int) -> Bool {
   match challenge {
     :open => false
     :first_trail => grid.cells.count(cell => survey.trails.has(cell)) >= 20
@@ -58,6 +91,8 @@ spec fn has_shape(challenge: Challenge, survey: Survey, layout: Layout) -> Bool 
     :crossroads => any junction in survey.junctions { junction.ways >= 4 }
     :two_rings => survey.loops.count(land => has_hill(land, layout)) >= 2
     :network => survey.junctions.size >= 3
+    :own(map) => map.plan.parts.goals.size > 0
+      and every goal in map.plan.parts.goals { goal.holds(survey, layout, families) }
   }
 }
 
@@ -67,8 +102,8 @@ spec fn is_nest_at_peace(survey: Survey, layout: Layout) -> Bool {
   }) and survey.trails.joins(layout.pieces.filter(it => it.kind != :thicket).map(it => it.cell))
 }
 
-pub fn progress(challenge: Challenge, survey: Survey, layout: Layout) -> Progress {
-  claim result.is_met == has_shape(challenge, survey, layout)
+pub fn progress(challenge: Challenge, survey: Survey, layout: Layout, families: Int) -> Progress {
+  claim result.is_met == has_shape(challenge, survey, layout, families)
 
   rings = goals.rings_in(survey, layout)
   match challenge {
@@ -81,6 +116,15 @@ pub fn progress(challenge: Challenge, survey: Survey, layout: Layout) -> Progres
     :crossroads => tally(survey.most_ways(), 4, "ways meet")
     :two_rings => tally(rings, 2, "rings closed")
     :network => tally(survey.junctions.size, 3, "junctions")
+    :own(map) => own_progress(map.plan.parts.goals, survey, layout, families)
+  }
+}
+
+fn own_progress(asked: [Goal], survey: Survey, layout: Layout, families: Int) -> Progress {
+  met = asked.count(goal => goal.progress(survey, layout, families).is_met)
+  Progress {
+    is_met: met > 0 and met == asked.size,
+    summary: "{met} of {asked.size.with_noun("goal", "goals")} met",
   }
 }
 

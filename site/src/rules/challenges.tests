@@ -4,7 +4,7 @@ import ./sketches { across, down, ring, sketch }
 
 fn judged(challenge: Challenge, cells: [Cell]) -> (Bool, Text) {
   layout = maps.layout_of(challenge)
-  found = progress(challenge, Survey(sketch(cells), layout.pieces), layout)
+  found = progress(challenge, Survey(sketch(cells), layout.pieces), layout, 0)
   (found.is_met, found.summary)
 }
 

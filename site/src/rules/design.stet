@@ -1,4 +1,5 @@
 // A map that a player has made, and the rules of making one.
+import json { Json }
 import unicode
 import ./goals { Aim, Goal }
 import ./grid { Cell, distance }
@@ -31,7 +32,10 @@ pub data Draft {
 
 // Wherever one of these comes from, even a link or a save, it keeps the rules of making.
 pub type Plan { pub readonly parts: Draft }
+  // allow(slow-guard): hills, pieces and goals are counted before any two are compared.
   claim is_playable(@parts) and is_in_order(@parts)
+
+pub Plan is Json
 
 pub type Name = Text where 1 <= it.char_count() <= 40 and unicode.trim(it) == it
 

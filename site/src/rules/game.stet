@@ -108,6 +108,9 @@ fn pass_time(edit land: Savanna) {
 
 pub fn Game.day(self) -> Int { @savanna.day() - maps.head_start(@challenge) }
 
+// How many have moved in.
+pub fn Game.families(self) -> Int { @savanna.animals.size - maps.herd.size }
+
 pub fn Game.survey(self) -> Survey {
   claim result.trails.are_those_of(@savanna.ground, @savanna.layout)
   claim result.is_faithful(@savanna.layout.pieces)
@@ -142,7 +145,7 @@ fn Game.judge(edit self) {
   proved require @won_on_day is none and @dawns_held + 1 < @day()
   claim @is_judged_rightly(old @dawns_held)
 
-  is_met = challenges.progress(@challenge, @survey(), @savanna.layout).is_met
+  is_met = challenges.progress(@challenge, @survey(), @savanna.layout, @families()).is_met
   today = @day()
   @dawns_held = if is_met { @dawns_held + 1 } else { 0 }
   if @dawns_held >= dawns_to_win { @won_on_day = today }
@@ -150,7 +153,8 @@ fn Game.judge(edit self) {
 
 // A dawn with the shape adds one to the count, any other clears it, and the third in a row wins.
 spec fn Game.is_judged_rightly(self, held_before: Int) -> Bool {
-  has_shape = challenges.progress(@challenge, @survey(), @savanna.layout).is_met
+  families = @savanna.animals.size - 7
+  has_shape = challenges.progress(@challenge, @survey(), @savanna.layout, families).is_met
   @dawns_held == (if has_shape { held_before + 1 } else { 0 })
     and if @dawns_held >= 3 { @won_on_day == @day() } else { @won_on_day is none }
 }

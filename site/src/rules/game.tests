@@ -1,4 +1,7 @@
+import ./challenges { OwnMap }
+import ./design { Design }
 import ./grid { at }
+import ./samples { four_ways }
 
 fn place(edit game: Game, kind: Kind, spots: [(Int, Int)]) {
   for (column, row) in spots { game.play(:place(kind, at(column, row))) }
@@ -23,7 +26,7 @@ fn place_round(edit game: Game, spots: [(Int, Int)]) {
 
 fn follow_hint(edit game: Game) {
   match game.challenge {
-    :open => {}
+    :open | :own(_) => {}
     :first_trail => place(edit game, :wallow, [(35, 15)])
     :three_ways => {
       place_round(edit game, [(7, 12), (34, 12)])
@@ -55,14 +58,14 @@ fn follow_hint(edit game: Game) {
 }
 
 test "every challenge can be won by doing what its hint says" {
-  var game = Game(Challenge.all[each(1..Challenge.all.size)])
+  var game = Game(challenges.built_in[each(1..challenges.built_in.size)])
   follow_hint(edit game)
   while game.won_on_day is none and game.day() < 30 { game.tick() }
   expect game.won_on_day is not none
 }
 
 test "no challenge is won by doing nothing" {
-  var game = Game(Challenge.all[each(0..Challenge.all.size)])
+  var game = Game(challenges.built_in[each(0..challenges.built_in.size)])
   pass_days(edit game, 12)
   expect game.won_on_day is none
 }
@@ -282,4 +285,87 @@ test "whichever field of a save gets an extreme number, it's refused or it plays
     pass_days(edit game, 1)
     expect game.day() > 1 and game.survey().trails.length() > 0
   }
+}
+
+fn own(design: Design, version: Str = "1") -> Challenge {
+  :own(OwnMap { id: "1", version, plan: design.plan })
+}
+
+fn with_four_moves(design: Design) -> Game {
+  var game = Game(own(design))
+  for (kind, column, row) in samples.four_moves { place(edit game, kind, [(column, row)]) }
+  game
+}
+
+// Whether each goal holds, in the plan's order.
+fn goals_met(game: Game) -> List<Bool> {
+  survey = game.survey()
+  game.challenge.goals().map(it => it.progress(survey, game.savanna.layout, game.families()).is_met)
+}
+
+test "a map of one's own starts on day 1, with no wear, its fixed pieces and its hand" {
+  game = Game(own(samples.ring_and_mirror()))
+  expect game.day() == 1 and game.savanna.ground.wear.all(wear => wear == 0)
+  expect game.savanna.layout.pieces == [Piece { kind: :waterhole, cell: at(9, 15), is_fixed: true }]
+  expect Kind.all.map(kind => game.left_to_place(kind)) == [0, 1, 1, 0, 0]
+}
+
+test "a map is won only once its last goal has held with the others at three dawns" {
+  var game = with_four_moves(four_ways(samples.three_goals))
+  pass_days(edit game, 6)
+  expect game.day() == 7 and goals_met(game) == [true, false, true] and game.dawns_held == 0
+  expect game.survey().trails.highway_length() == 36
+  pass_days(edit game, 1)
+  expect game.survey().trails.highway_length() == 40 and game.dawns_held == 1
+  pass_days(edit game, 2)
+  expect game.won_on_day == 10
+}
+
+test "goals that hold only at different times don't win" {
+  var game = with_four_moves(four_ways([(:ways, 4), (:trail, 45)]))
+  while game.day() < 31 {
+    pass_days(edit game, 1)
+    is_crossroads = 4 <= game.day() <= 15
+    expect goals_met(game)[0] == is_crossroads and not (is_crossroads and goals_met(game)[1])
+  }
+
+  expect goals_met(game)[1] and game.won_on_day is none
+  game = with_four_moves(four_ways([(:junctions, 2), (:trail, 45)]))
+  pass_days(edit game, 17)
+  expect game.won_on_day == 18
+}
+
+test "a fixed piece stays put, and a loop and a mirror win together" {
+  var game = Game(own(samples.ring_and_mirror()))
+  expect game.play(:move(at(9, 15), at(9, 22))) fails Refusal.fixed
+  expect game.play(:remove(at(9, 15))) fails Refusal.fixed
+  place(edit game, :wallow, [(26, 6)])
+  place(edit game, :stump, [(26, 24)])
+  while game.day() < 21 {
+    pass_days(edit game, 1)
+    expect goals_met(game) == [game.day() >= 4, game.day() >= 19]
+  }
+
+  expect game.won_on_day == 21
+}
+
+test "a family counts at the dawn that it comes" {
+  var game = with_four_moves(four_ways([(:families, 1)]))
+  while game.savanna.animals.size == 7 { game.tick() }
+  expect game.dawns_held == 1
+}
+
+test "free play is never won" {
+  var game = with_four_moves(four_ways([]))
+  pass_days(edit game, 5)
+  expect game.dawns_held == 0 and game.won_on_day is none
+}
+
+test "a save of one's own map is read only as that version of it" {
+  design = four_ways(samples.three_goals)
+  text = json.encode(with_four_moves(design))
+  expect Game.restored(own(design), text) is some(game) and json.encode(game) == text
+  expect Game.restored(own(design, version: "2"), text) is none
+  expect Game.restored(own(four_ways([])), text) is none
+  expect Game.restored(:crossroads, text) is none
 }

@@ -29,6 +29,7 @@ pub fn layout_of(challenge: Challenge) -> Layout {
     :crossroads => Layout { hills: [hill(38, 3, 1), hill(6, 26, 2)] }
     :two_rings => Layout { hills: [hill(13, 15, 3), hill(28, 15, 3)] }
     :network => Layout { hills: [hill(37, 4, 2), hill(8, 26, 1)] }
+    :own(map) => map.plan.parts.layout(true)
   }
 }
 
@@ -63,6 +64,7 @@ pub table head_start(challenge: Challenge) -> Int {
 
 // How many pieces of a kind the player may have on the map, besides the fixed ones.
 pub table allowance(challenge: Challenge, kind: Kind) -> Int {
+  :own(map)              | _                    => map.plan.parts.in_hand(kind)
   :open                  | :thicket             => 30
   :open                  | _                    => 5
   :first_trail           | :wallow              => 1
