@@ -1,4 +1,5 @@
 // A map that a player has made, and the rules of making one.
+import bytes { Bytes }
 import json { Json }
 import unicode
 import ./goals { Aim, Goal }
@@ -35,11 +36,12 @@ pub type Plan { pub readonly parts: Draft }
   // allow(slow-guard): hills, pieces and goals are counted before any two are compared.
   claim is_playable(@parts) and is_in_order(@parts)
 
-pub Plan is Json
+pub Plan is Json, Bytes
 
 pub type Name = Text where 1 <= it.char_count() <= 40 and unicode.trim(it) == it
 
 pub data Design { name: Name, plan: Plan }
+pub Design is Bytes
 
 // The rules of making. Their numbers are written out, so that a slip in the code's own can't change
 // them too.
