@@ -6,26 +6,35 @@ import ./clock { ClockBar }
 import ./commands
 import ./goal { Goal }
 import ./guide { FieldGuide }
+import ./my_maps { MyMaps }
 import ./notes { FieldNotes }
 import ./rules/game { Game }
 import ./saves
 import ./session
+import ./shelf
 import ./stage { Stage }
 import ./toolbar { Toolbar }
 
 // A fresh game takes away all the wear. The page makes one only for a map that has no save to read,
 // or once the player has agreed to start over.
 claim never uses Game.new except [saves.stored_game, session.start_over]
-claim before session.start_over() { dialog.confirm returned true }
+claim before session.start_over(_) { dialog.confirm returned true }
 
 // Nothing else that's done to a game takes away a polished stump, so that needs a yes too.
 claim before Game.give_up(_, _) { dialog.confirm returned true }
+
+// So does deleting a map of the player's own, and dropping a game or a best day.
+claim before shelf.remove(_) { dialog.confirm returned true }
+claim before saves.forget(_) { dialog.confirm returned true }
 
 view Page() {
   <main class="light" on.keydown={commands.handle_key(event)}>
     <header>
       <h1>"Paths the Rhinos Made"</h1>
       <ClockBar/>
+      <button class="ghost" aria-label="My maps" on.click={my_maps.open()}>
+        <Icon name={icons.map}/><span class="wide-only">"My maps"</span>
+      </button>
       <button class="ghost" aria-label="Field guide" on.click={session.set_guide(true)}>
         <Icon name={icons.book_open}/><span class="wide-only">"Field guide"</span>
       </button>
@@ -33,6 +42,7 @@ view Page() {
     <div class="board"><Stage/><Toolbar/></div>
     <aside><Goal/><FieldNotes/></aside>
     if session.shows_guide { <FieldGuide on.close={session.set_guide(false)}/> }
+    if session.shows_maps { <MyMaps/> }
     <dialog.ConfirmDialog/>
     <toasts.ToastList/>
     <tooltips.Tooltips/>

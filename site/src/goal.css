@@ -6,8 +6,13 @@ section :global([role="tab"]) { flex: 1; justify-content: center; min-width: 0; 
 
 .brief { display: grid; gap: 8px; padding-top: 10px; }
 .brief > * { margin: 0; }
-h2 { font-size: 1.3rem; }
+h2 { font-size: 1.3rem; overflow-wrap: anywhere; }
 .hint { padding-inline-start: 10px; border-inline-start: 3px solid #e8961e; font-style: italic; }
+
+.goals { display: grid; gap: 6px; margin: 0; padding: 0; list-style: none; }
+.goals li { display: flex; align-items: center; gap: 8px; margin: 0; }
+.goals small { display: block; }
+.met { color: #2c5318; }
 
 .standing { padding: 8px 12px; border-radius: 10px; background: #f4ead0; }
 .won { background: #dcecc0; color: #2c5318; font-size: 1.1rem; text-align: center; }

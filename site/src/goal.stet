@@ -2,21 +2,16 @@
 import icons { Icon }
 import widgets/dialog
 import widgets/tabs
-import ./hand
 import ./rules/challenges { Challenge }
 import ./rules/game { dawns_to_win }
 import ./saves
 import ./session
-
-fn go_to(challenge: Challenge) {
-  if challenge == session.challenge { return }
-  session.switch_to(challenge)
-  hand.reset()
-}
+import ./shelf
 
 action start_over() {
   skip if running
 
+  asked_on = copy session.challenge
   detail = "Your pieces and trails on this map will be lost."
   if await dialog.confirm(
     "Start this map over?",
@@ -24,19 +19,21 @@ action start_over() {
     accept: "Start again",
     is_destructive: true,
   ) {
-    session.start_over()
-    hand.reset()
+    session.start_over(asked_on)
   }
 }
 
 pub view Goal() {
+  // A map of the player's own has a tab for as long as it's played.
+  live own: List<Challenge> = if session.challenge is :own(_) { [session.challenge] } else { [] }
+
   <section class="sheet">
     <tabs.Tabs
       id="challenges"
       aria-label="Challenges"
-      items={challenges.built_in}
+      items={challenges.built_in + @own}
       selected={session.challenge}
-      on.select={go_to(value)}
+      on.select={session.switch_to(value)}
     >
       view label(challenge) {
         is_done = saves.best_day(challenge) is not none
@@ -48,7 +45,7 @@ pub view Goal() {
           }
         </span>
         <span class="sr-only">
-          {challenges.title(challenge)} if is_done { ", done" }
+          {shelf.title_of(challenge)} if is_done { ", done" }
         </span>
       }
     </tabs.Tabs>
@@ -62,25 +59,31 @@ view Brief(challenge: Challenge) {
   var shows_hint = false
 
   <div class="brief">
-    <h2>{challenges.title(challenge)}</h2>
-    <p>{challenges.brief(challenge)}</p>
-    if challenge != :open { <Standing/> }
+    <h2>{shelf.title_of(challenge)}</h2>
+    if challenge is :own(_) and challenge.is_free_play() {
+      <p>"This map has no goal. Put down what rhinos love, and see what they wear."</p>
+    } else {
+      <p>{challenges.brief(challenge)}</p>
+    }
+    if not challenge.is_free_play() { <Standing/> }
     if @shows_hint and challenges.hint(challenge) is some(hint) { <p class="hint">{hint}</p> }
     if (challenge == :open or session.current.won_on_day is not none)
         and challenge.next() is some(next) {
-      <button class="primary" on.click={go_to(next)}>
+      <button class="primary" on.click={session.switch_to(next)}>
         if challenge == :open { "Try the challenges" } else { "Next challenge" }
         <Icon name={icons.arrow_right}/>
       </button>
     }
     <div class="row">
-      <button
-        class="ghost small"
-        aria-expanded={@shows_hint}
-        on.click={@shows_hint = not @shows_hint}
-      >
-        <Icon name={icons.lightbulb}/>"Hint"
-      </button>
+      if challenges.hint(challenge) is not none {
+        <button
+          class="ghost small"
+          aria-expanded={@shows_hint}
+          on.click={@shows_hint = not @shows_hint}
+        >
+          <Icon name={icons.lightbulb}/>"Hint"
+        </button>
+      }
       if saves.best_day(challenge) is some(day) { <small id="best">"Best: day {day}"</small> }
       <button class="ghost small end" on.click={start_over()}>
         <Icon name={icons.rotate_ccw}/>"Start over"
@@ -95,6 +98,22 @@ view Standing() {
   live progress = challenges.progress(session.challenge, session.shapes, @layout, @families)
   live held = session.current.dawns_held
 
+  if session.challenge is :own(map) {
+    <ul class="goals">
+      for goal in map.plan.parts.goals {
+        found = goal.progress(session.shapes, @layout, @families)
+        <li class.met={found.is_met}>
+          <Icon name={if found.is_met { icons.circle_check } else { icons.circle }}/>
+          <div>
+            <b>{goal.wording()}</b>
+            <small>
+              if found.is_met { <span class="sr-only">"Met: "</span> } {found.summary}
+            </small>
+          </div>
+        </li>
+      }
+    </ul>
+  }
   <div class="standing" class.won={session.current.won_on_day is not none}>
     if session.current.won_on_day is some(day) {
       <b id="progress" role="alert"><Icon name={icons.award}/>" Done on day {day}!"</b>

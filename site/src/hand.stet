@@ -59,8 +59,12 @@ pub fn choose(chosen: Tool) {
   @grip = :empty
 }
 
-// Empties the hand for a new map.
-pub fn reset() { choose(first_tool()) }
+// Another tab can bring on a new map too, so this isn't left to the buttons.
+task empty_for_each_map {
+  restart on session.showing
+
+  choose(first_tool())
+}
 
 fn first_tool() -> Tool { :place(first_to_offer(session.current)) }
 
@@ -113,8 +117,8 @@ pub fn cancel() { @grip = :empty }
 
 fn extend_hedge() {
   if @is_planting and intended_move() is some(move) and session.current.allows(move) {
-    play(move)
     @grip = :hedging
+    play(move)
   }
 }
 
@@ -122,7 +126,10 @@ fn play(move: Move) {
   session.play(move) catch failure {
     match failure {
       Polished(found) => ask_to_remove(found.stump)
-      Refusal(refusal) => explain(refusal)
+      Refusal(refusal) => {
+        if refusal == :map_changed { cancel() }
+        explain(refusal)
+      }
     }
 
     return
@@ -139,13 +146,14 @@ fn play(move: Move) {
 action ask_to_remove(stump: Piece) {
   skip if running
 
+  asked_on = copy session.challenge
   if await dialog.confirm(
     "Remove this stump?",
     detail: "Its polish will be lost. Dragging the stump keeps it, if you choose another tool first.",
     accept: "Remove the stump",
     is_destructive: true,
   ) {
-    session.give_up(stump) catch refusal { explain(refusal) }
+    session.give_up(stump, asked_on) catch refusal { explain(refusal) }
   }
 }
 

@@ -1,11 +1,14 @@
 // What the page tests do with the mouse.
 import json
-import test_tabs { BrowserTab, css, open_blank_tab }
+import test_tabs { BrowserTab, becomes_true, css, open_blank_tab }
 import ./art/map
 import ./rules/challenges { Challenge }
+import ./rules/design { Design }
 import ./rules/game { Game }
 import ./rules/grid { Cell, at }
+import ./rules/samples
 import ./saves
+import ./shelf { Kept }
 
 // A low frame rate keeps long waits cheap.
 pub fn open_page() -> BrowserTab {
@@ -50,4 +53,48 @@ pub fn nearly_won(idle_days: Int) -> Text {
   while played.dawns_held < 2 { played.tick() }
   for _ in 0..295 { played.tick() }
   json.encode(played)
+}
+
+// Puts a map in My maps, as another tab would.
+pub fn keep(tab: BrowserTab, id: Str, design: Design, version: Str = "") -> Kept {
+  kept = Kept { id, version: "{id}{version}", design }
+  tab.store(:local, "rhinos.map.{id}", json.encode(kept))
+  kept
+}
+
+pub fn play_own(tab: BrowserTab, name: Str) {
+  tab.click("My maps")
+  tab.click("Play {name}")
+}
+
+pub fn delete_own(tab: BrowserTab, name: Str) {
+  tab.click("My maps")
+  tab.click("Delete {name}")
+  tab.click("Delete the map")
+  tab.click("Close")
+}
+
+// The rows of My maps.
+pub fn own_maps(tab: BrowserTab) -> List<Text> {
+  tab.click("My maps")
+  rows = tab.texts(css(".maps .name"))
+  tab.click("Close")
+  rows
+}
+
+pub fn make_four_moves(tab: BrowserTab) {
+  for (kind, column, row) in samples.four_moves { put(tab, kind.label, column, row) }
+}
+
+// Runs the clock until a day has begun, and pauses it.
+pub fn play_until(tab: BrowserTab, day: Int) {
+  tab.click("12×")
+  expect becomes_true(60s, () => text_of(tab, "#day") == "Day {day}")
+  tab.click("Pause")
+}
+
+// All that the browser keeps, but for where the player was.
+pub fn maps_and_games(tab: BrowserTab) -> List<(Text, Text?)> {
+  keys = tab.stored_keys(:local).filter(key => key != "rhinos.record")
+  keys.map(key => (key, tab.stored(:local, key)))
 }

@@ -1,10 +1,13 @@
 // The game that's being played, and the clock that drives it.
+import widgets/toasts
 import ./art/figures { Cast }
 import ./rules/challenges { Challenge }
 import ./rules/game { Game, Move, Polished }
+import ./rules/layout { Refusal }
 import ./rules/pieces { Piece }
 import ./rules/savanna { ticks_per_second }
 import ./saves
+import ./shelf
 
 pub const speeds = [1, 4, 12]
 
@@ -12,8 +15,9 @@ pub var current = saves.stored_game(saves.last_challenge())
 pub var speed = 1
 pub var is_paused = false
 
-// No days pass while the field guide is open.
+// No days pass while the field guide or the list of maps is open.
 pub var shows_guide = false
+pub var shows_maps = false
 
 // This goes up whenever another game takes the stage.
 pub var showing = 0
@@ -30,7 +34,7 @@ live is_won = @current.won_on_day is not none
 pub live shows_banner = @is_won and celebrate.running
 
 pub fn play(move: Move) {
-  catch_up()
+  if not is_still_on(copy @challenge) { fail Refusal.map_changed }
   @current.play(move) catch Polished(found) {
     // Other tabs go on from this save, so none can take the stump back to before its latest rub.
     saves.save(@current)
@@ -40,26 +44,47 @@ pub fn play(move: Move) {
   saves.save(@current)
 }
 
-pub fn give_up(stump: Piece) {
-  catch_up()
+pub fn give_up(stump: Piece, asked_on: Challenge) {
+  if not is_still_on(asked_on) { fail Refusal.gone }
   @current.give_up(stump)
   saves.save(@current)
 }
 
 pub fn switch_to(chosen: Challenge) {
+  if chosen == @challenge { return }
   saves.save(@current)
   show(saves.take_up(chosen))
   saves.remember_place(chosen)
 }
 
-pub fn start_over() {
-  catch_up()
-  show(Game(@challenge))
+pub fn start_over(asked_on: Challenge) {
+  if is_still_on(asked_on) { show(Game(asked_on)) }
 }
 
-// Takes up the game that another tab has saved, if there is one.
+// Deletes a map of the player's own, with its game and its best day.
+pub fn delete(id: Str) {
+  kept = shelf.find(id) else return shelf.refresh()
+  shelf.remove(id)
+  saves.forget(kept.map())
+  if @challenge is :own(map) and map.id == id { switch_to(:open) }
+}
+
+// Catching up may lead to another map, where what was meant for this one mustn't be done.
+fn is_still_on(meant: Challenge) -> Bool {
+  catch_up()
+  @challenge == meant
+}
+
+// Follows what another tab has done to this map, or takes up the game that it has saved.
 fn catch_up() {
-  if saves.was_saved_elsewhere(@challenge) { @current = saves.take_up(@challenge) }
+  latest = shelf.latest(@challenge)
+  if latest != @challenge {
+    toasts.show("That map was {if latest is none { "deleted" } else { "edited" }} in another tab.")
+    shelf.refresh()
+    switch_to(latest else :open)
+  } else if saves.was_saved_elsewhere(@challenge) {
+    @current = saves.take_up(@challenge)
+  }
 }
 
 fn show(take next: Game) {
@@ -88,6 +113,7 @@ pub fn move_figures(is_turned: Bool, elapsed: F64) {
 }
 
 pub fn set_guide(is_shown: Bool) { @shows_guide = is_shown }
+pub fn set_maps(is_shown: Bool) { @shows_maps = is_shown }
 pub fn toggle_pause() { @is_paused = not @is_paused }
 
 pub fn set_speed(chosen: Int) {
@@ -102,7 +128,7 @@ task keep_time {
     now = await Window.next_frame()
 
     // A hidden tab gets no frames, so a long gap counts as a short one.
-    elapsed = if @is_paused or @shows_guide {
+    elapsed = if @is_paused or @shows_guide or @shows_maps {
       0.0
     } else {
       min(now - last_frame, 250.0) / 1000.0 * F64(@speed)
@@ -129,6 +155,7 @@ task follow_other_tabs {
   var was_visible = false
   loop {
     was_won = @is_won
+    shelf.refresh()
 
     // A tab that's hidden or closing would warn of an unreadable save where nobody could see.
     if Window.is_visible() { catch_up() }

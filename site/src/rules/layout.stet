@@ -16,6 +16,7 @@ pub table Refusal | message: Str {
   fixed           | "That one belongs to the challenge, and stays put."
   nothing_there   | "There's no piece there."
   gone            | "That stump is no longer there, so nothing was removed."
+  map_changed     | "That move was meant for the last map, so it wasn't made."
 }
 
 // Rocks cover a whole hill, and thorns cover their own cell and the six around it.

@@ -1,0 +1,71 @@
+// The list of the player's own maps.
+import widgets/dialog
+import ./saves
+import ./session
+import ./shelf { Kept, most_maps }
+
+pub fn open() {
+  shelf.refresh()
+  session.set_maps(true)
+}
+
+fn play(id: Str) {
+  shelf.refresh()
+  kept = shelf.find(id) else return
+  session.switch_to(kept.challenge())
+  session.set_maps(false)
+}
+
+action ask_to_delete(kept: Kept) {
+  skip if running
+
+  if await dialog.confirm(
+    "Delete “{kept.design.name}”?",
+    detail: "The map, its game and its best day will be lost.",
+    accept: "Delete the map",
+    is_destructive: true,
+  ) {
+    session.delete(kept.id)
+  }
+}
+
+pub view MyMaps() {
+  <dialog.Dialog class="maps" aria-label="My maps" on.close={session.set_maps(false)}>
+    <div class="row">
+      <h2>"My maps"</h2>
+      <small id="map-count" class="muted">"{shelf.all.size} of {most_maps}"</small>
+      <button class="ghost end" on.click={session.set_maps(false)}>"Close"</button>
+    </div>
+    if shelf.all.is_empty() {
+      <p class="empty">"You have no maps yet. Make one, and set a friend a puzzle."</p>
+    }
+    <ul class="list" tabindex="-1">
+      for kept in shelf.all { <MapRow kept={kept}/> }
+    </ul>
+  </dialog.Dialog>
+}
+
+view MapRow(kept: Kept) {
+  live name = kept.design.name
+
+  <li>
+    <div class="name">
+      <b>{@name}</b>
+      <small>
+        if saves.best_day(kept.challenge()) is some(day) {
+          "Best: day {day}"
+        } else if kept.challenge().is_free_play() {
+          "Free play"
+        } else {
+          "Not won yet"
+        }
+      </small>
+    </div>
+    <div class="row">
+      <button class="small" aria-label="Play {@name}" on.click={play(kept.id)}>"Play"</button>
+      <button class="ghost small" aria-label="Delete {@name}" on.click={ask_to_delete(kept)}>
+        "Delete"
+      </button>
+    </div>
+  </li>
+}

@@ -1,0 +1,49 @@
+// The maps of the player's own. The browser keeps each under its own key, so that saving one can't
+// lose another, or bring it back.
+import json { Json }
+import ./rules/challenges { Challenge, OwnMap }
+import ./rules/design { Design }
+
+pub const most_maps = 12
+
+pub data Kept { key id: Text, version: Text, design: Design }
+pub Kept is Json { is_saved = true }
+
+pub fn Kept.map(self) -> OwnMap { OwnMap { id: @id, version: @version, plan: @design.plan } }
+pub fn Kept.challenge(self) -> Challenge { :own(@map()) }
+
+const prefix = "rhinos.map."
+
+// This is for the views. Whatever acts on a map reads it afresh, since a tab can miss a save.
+pub var all = stored()
+
+pub fn refresh() { @all = stored() }
+
+// They're in the order that they were added.
+fn stored() -> List<Kept> {
+  Storage.keys(:local).filter_map(key => find(try key.strip_prefix(prefix)))
+}
+
+// A map that's damaged is left where it is, and isn't listed.
+pub fn find(id: Str) -> Kept? {
+  kept = try json.try_decode<Kept>(try Storage.get(:local, "{prefix}{id}"))
+  if kept.id == id { kept } else { none }
+}
+
+// The map as it's kept now, or none if it has been deleted.
+pub fn latest(challenge: Challenge) -> Challenge? {
+  if challenge is :own(map) { find(map.id)?.challenge() } else { challenge }
+}
+
+pub fn title_of(challenge: Challenge) -> Text {
+  if challenge is :own(map) and @all.first_where(it => it.id == map.id) is some(kept) {
+    return kept.design.name
+  }
+
+  challenges.title(challenge)
+}
+
+pub fn remove(id: Str) {
+  _ = Storage.set(:local, "{prefix}{id}", none)
+  refresh()
+}
