@@ -11,9 +11,12 @@ import ./notes { FieldNotes }
 import ./rules/game { Game }
 import ./saves
 import ./session
+import ./sharing { BrowserCopier, Copier }
 import ./shelf
 import ./stage { Stage }
 import ./toolbar { Toolbar }
+
+with Copier = BrowserCopier {}
 
 // A fresh game takes away all the wear. The page makes one only for a map that has no save to read,
 // or once the player has agreed to start over.

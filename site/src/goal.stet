@@ -6,6 +6,7 @@ import ./rules/challenges { Challenge }
 import ./rules/game { dawns_to_win }
 import ./saves
 import ./session
+import ./sharing { Share }
 import ./shelf
 
 action start_over() {
@@ -66,6 +67,8 @@ view Brief(challenge: Challenge) {
       <p>{challenges.brief(challenge)}</p>
     }
     if not challenge.is_free_play() { <Standing/> }
+    // A link that's shown has the name in it, so it goes when that changes.
+    if challenge is :own(map) { <Share key={shelf.title_of(challenge)} id={map.id}/> }
     if @shows_hint and challenges.hint(challenge) is some(hint) { <p class="hint">{hint}</p> }
     if (challenge == :open or session.current.won_on_day is not none)
         and challenge.next() is some(next) {

@@ -11,10 +11,10 @@ import ./saves
 import ./shelf { Kept }
 
 // A low frame rate keeps long waits cheap.
-pub fn open_page() -> BrowserTab {
-  tab = open_blank_tab()
+pub fn open_page(address: Str = "/", browser: Str = "tab") -> BrowserTab {
+  tab = open_blank_tab(browser: browser)
   tab.set_frame_rate(4)
-  tab.visit("/")
+  tab.visit(address)
   tab
 }
 
@@ -97,4 +97,13 @@ pub fn play_until(tab: BrowserTab, day: Int) {
 pub fn maps_and_games(tab: BrowserTab) -> List<(Text, Text?)> {
   keys = tab.stored_keys(:local).filter(key => key != "rhinos.record")
   keys.map(key => (key, tab.stored(:local, key)))
+}
+
+// The address that "Copy link" gives, without its site.
+pub fn copy_link(tab: BrowserTab) -> Text {
+  tab.click("Copy link")
+  link = tab.copied() else panic("nothing was copied")
+  expect link.starts_with("http") and link.size < 2000
+  (_, some(fragment)) = link.cut('#') else panic("the link has no map")
+  "/#{fragment}"
 }

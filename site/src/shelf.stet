@@ -43,6 +43,37 @@ pub fn title_of(challenge: Challenge) -> Text {
   challenges.title(challenge)
 }
 
+pub table Trouble | message: Str {
+  full            | "You have 12 maps. Delete one first."
+  no_room         | "This browser won't save the map, so nothing was changed."
+}
+
+// Fails with a Trouble if there's no place for another map.
+pub fn check_for_place() {
+  refresh()
+  if @all.size >= most_maps { fail Trouble.full }
+}
+
+pub fn add(design: Design) -> Kept {
+  check_for_place()
+  id = new_stamp()
+  put(Kept { id, version: id, design })
+}
+
+pub fn find_or_add(design: Design) -> Kept {
+  refresh()
+  @all.first_where(kept => kept.design == design) else add(design)
+}
+
+// These sort by when they were made, and two tabs can't be expected to make the same one.
+fn new_stamp() -> Text { "{Clock.now().ms()}-{Random.below(1 << 50)}" }
+
+fn put(take kept: Kept) -> Kept {
+  if not Storage.set(:local, "{prefix}{kept.id}", json.encode(kept)) { fail Trouble.no_room }
+  refresh()
+  kept
+}
+
 pub fn remove(id: Str) {
   _ = Storage.set(:local, "{prefix}{id}", none)
   refresh()

@@ -1,0 +1,81 @@
+// Copying a map's link, and opening one.
+import browser
+import icons { Icon }
+import router
+import widgets/toasts
+import ./rules/links
+import ./saves
+import ./session
+import ./shelf { Kept }
+
+// The clipboard is behind this, so that a test can have it refuse.
+pub port Copier {
+  copy_text(text: Str) within 10s -> copied | refused
+}
+
+pub data BrowserCopier {}
+
+pub BrowserCopier is Copier {
+  fn copy_text(self, text: Str) -> Copier.copy_text {
+    if await Clipboard.write(text) { :copied } else { :refused }
+  }
+}
+
+task open_links {
+  restart on router.fragment()
+
+  fragment = router.fragment()
+  if not links.is_meant_as_map(fragment) { return }
+  router.replace(router.with_current_query("/"))
+  open_link(fragment)
+}
+
+fn open_link(fragment: Str) {
+  design = links.design_in(fragment) else return warn("That link isn't a map that can be played.")
+  kept = shelf.find_or_add(design) catch trouble { return warn(trouble.message) }
+  session.switch_to(kept.challenge())
+  session.set_maps(false)
+}
+
+// The page may still be opening, so this stays for longer than most.
+fn warn(message: Str) { toasts.show(message, kind: :warning, duration: 10s) }
+
+// Only a version that has been won has a best day.
+fn can_share(kept: Kept) -> Bool {
+  kept.challenge().is_free_play() or saves.best_day(kept.challenge()) is not none
+}
+
+pub view Share(id: Str) {
+  var shown: Text? = none
+  live is_ready = shelf.all.any(kept => kept.id == id and can_share(kept))
+
+  action copy_link() {
+    skip if running
+
+    claim before Copier.copy_text(_) { can_share returned true }
+
+    shelf.refresh()
+    kept = shelf.find(id) else return
+    if not can_share(kept) { return }
+    link = "{window.origin}/#{links.fragment_of(kept.design)}"
+    if await Copier.copy_text(link) is :copied {
+      @shown = none
+      toasts.show("The link is copied.", kind: :success)
+    } else {
+      @shown = link
+    }
+  }
+
+  <button disabled={not @is_ready} aria-describedby="why-no-link" on.click={copy_link()}>
+    <Icon name={icons.link}/>"Copy link"
+  </button>
+  if not @is_ready {
+    <small id="why-no-link">"Win this map first, to show that it can be done."</small>
+  }
+  if @shown is some(link) {
+    <label>
+      "This browser wouldn't copy the link, so here it is"
+      <input readonly autofocus value={link} on.mount={element.select()}/>
+    </label>
+  }
+}
