@@ -6,6 +6,7 @@ import ./clock { ClockBar }
 import ./commands
 import ./goal { Goal }
 import ./guide { FieldGuide }
+import ./maker_panel { MakerPanel }
 import ./my_maps { MyMaps }
 import ./notes { FieldNotes }
 import ./rules/game { Game }
@@ -34,7 +35,7 @@ view Page() {
   <main class="light" on.keydown={commands.handle_key(event)}>
     <header>
       <h1>"Paths the Rhinos Made"</h1>
-      <ClockBar/>
+      if not session.is_making { <ClockBar/> }
       <button class="ghost" aria-label="My maps" on.click={my_maps.open()}>
         <Icon name={icons.map}/><span class="wide-only">"My maps"</span>
       </button>
@@ -43,7 +44,9 @@ view Page() {
       </button>
     </header>
     <div class="board"><Stage/><Toolbar/></div>
-    <aside><Goal/><FieldNotes/></aside>
+    <aside>
+      if session.is_making { <MakerPanel/> } else { <Goal/><FieldNotes/> }
+    </aside>
     if session.shows_guide { <FieldGuide on.close={session.set_guide(false)}/> }
     if session.shows_maps { <MyMaps/> }
     <dialog.ConfirmDialog/>

@@ -2,6 +2,7 @@
 import ./hand
 import ./rules/animal { Animal }
 import ./rules/grid { Cell }
+import ./rules/maps
 import ./rules/pieces { Kind }
 import ./rules/terrain { tall_grass, tallest_grass }
 import ./rules/trails { Trails }
@@ -28,6 +29,10 @@ fn name_of_ground(trails: Trails, cell: Cell) -> Str {
   if trails.is_highway(cell) { return "Highway" }
   if trails.has(cell) { return "Trail" }
   if trails.wear[cell] > 0 { return "Flattened grass" }
+  name_of_grass(cell)
+}
+
+fn name_of_grass(cell: Cell) -> Str {
   if tall_grass[cell] > tallest_grass / 2 { "Tall grass" } else { "Short grass" }
 }
 
@@ -36,6 +41,12 @@ pub view Caption(cell: Cell) {
     <b aria-live="polite">{piece.kind.label}</b>
     if piece.kind == :stump { " · polish {piece.polish}" }
     if piece.is_fixed { " · fixed" } else if hand.tool != :remove { " · drag to move" }
+  } else if hand.hill_under is some(hill) {
+    <b aria-live="polite">"Hill"</b>
+    " · radius {hill.radius}"
+    if hand.load_under is not none and hand.tool != :remove { " · drag to move" }
+  } else if session.is_making {
+    <b aria-live="polite">if maps.herd.has(cell) { "Starting place" } else { {name_of_grass(cell)} }</b>
   } else if hand.rhino_under is some(index) {
     <b>{names[index % names.size]}</b>
     " is {doings_of(session.current.savanna.animals[index])}"

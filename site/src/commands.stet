@@ -1,23 +1,30 @@
 // The keyboard's shortcuts.
 import widgets/shortcuts { Command }
+import ./board
 import ./hand { Tool }
-import ./rules/maps
 import ./rules/pieces { Kind }
 import ./session
 
 pub type Order = choose(Tool) | pause | change_speed | help
 
 pub live available = tool_commands() + [
+  Command { id: Order.choose(:hill), label: "Hill", keys: "6" },
   Command { id: Order.choose(:remove), label: "Remove", keys: "x" },
   Command { id: Order.pause, label: "Pause, or go on", keys: "p" },
   Command { id: Order.change_speed, label: "Change the speed", keys: "s" },
   Command { id: Order.help, label: "Field guide", keys: "?" },
-]
+].filter(command => applies(command.id, session.is_making))
+
+table applies(order: Order, is_making: Bool) -> Bool {
+  :choose(:hill)          | false => false
+  :pause or :change_speed | true  => false
+  _                       | _     => true
+}
 
 var listener = shortcuts.Listener()
 
 fn tool_commands() -> List<Command<Order>> {
-  offered = Kind.all.filter(kind => maps.allowance(session.challenge, kind) > 0)
+  offered = Kind.all.filter(kind => board.offers(kind))
   offered.map(kind => Command {
     id: Order.choose(:place(kind)),
     label: kind.label,

@@ -3,18 +3,26 @@ import widgets/dialog
 import widgets/toasts
 import ./art/map
 import ./art/marks { Preview }
+import ./board
+import ./maker
 import ./rules/game { Game, Move, Polished }
 import ./rules/grid { Cell }
-import ./rules/layout { Refusal }
+import ./rules/layout { Hill, Refusal }
+import ./rules/making { Change }
 import ./rules/maps
 import ./rules/pieces { Kind, Piece }
 import ./session
 
-pub type Tool = place(Kind) | remove
+pub type Tool = place(Kind) | hill | remove
 
 // What a press has begun. Thorns are planted as the pointer goes, and it's hedging once some have
 // been. The rest waits for its release.
-type Grip = empty | pressing | touching(Piece) | carrying(Piece) | hedging
+type Grip = empty | pressing | touching(Load) | carrying(Load) | hedging
+
+// Only in the maker can a hill be lifted.
+pub type Load = piece(Piece) | hill(Hill)
+
+pub fn Load.is_fixed(self) -> Bool { self is :piece(piece) and piece.is_fixed }
 
 pub var tool = first_tool()
 pub var aim: Cell? = none
@@ -24,32 +32,51 @@ pub live is_carrying = @grip is :carrying(_)
 pub live is_asking = ask_to_remove.running
 pub live is_planting = @tool == :place(:thicket) and @grip is :pressing | :hedging
 pub live piece_under = piece_at_aim()
+pub live hill_under = hill_at_aim()
+pub live load_under = load_at_aim()
 pub live rhino_under = rhino_at_aim()
 pub live preview = preview_at_aim()
 
-fn piece_at_aim() -> Piece? { session.current.savanna.layout.piece_over(try @aim) }
+fn piece_at_aim() -> Piece? { board.layout.piece_over(try @aim) }
+
+fn hill_at_aim() -> Hill? {
+  if session.is_making { board.layout.hill_over(try @aim) } else { none }
+}
+
+// A hedge may begin on the rocks, so Thorns take no hold of a hill.
+fn load_at_aim() -> Load? {
+  if @piece_under is some(piece) { return :piece(piece) }
+  if @tool == :place(:thicket) { none } else { :hill(try @hill_under) }
+}
 
 // Its position among the animals.
-fn rhino_at_aim() -> Int? { session.cast.rhino_at(map.centers[try @aim]) }
+fn rhino_at_aim() -> Int? {
+  if session.is_making { none } else { session.cast.rhino_at(map.centers[try @aim]) }
+}
 
-// The move that letting go here would make.
-fn intended_move() -> Move? {
+// What letting go here would do.
+fn intended_change() -> Change? {
   cell = try @aim
-  if @grip is :carrying(piece) { return :move(piece.cell, cell) }
+  if @grip is :carrying(:piece(piece)) { return :piece(:move(piece.cell, cell)) }
+  if @grip is :carrying(:hill(hill)) { return :move_hill(hill, cell) }
   match @tool {
-    :place(kind) => :place(kind, cell)
-    :remove => :remove(@piece_under?.cell else cell)
+    :place(kind) => :piece(:place(kind, cell))
+    :hill => :add_hill(Hill { center: cell, radius: maker.radius })
+    :remove if @load_under is some(:hill(hill)) => :remove_hill(hill)
+    :remove => :piece(:remove(@piece_under?.cell else cell))
   }
 }
 
 fn preview_at_aim() -> Preview? {
   cell = try @aim
-  is_allowed = session.current.allows(try intended_move())
-  if @grip is :carrying(piece) { return :ghost(Piece { ..piece, cell }, is_allowed) }
+  is_allowed = board.allows(try intended_change())
+  if @grip is :carrying(:piece(piece)) { return :ghost(Piece { ..piece, cell }, is_allowed) }
+  if @grip is :carrying(:hill(hill)) { return :ghost_hill(Hill { ..hill, center: cell }, is_allowed) }
   if @piece_under is some(piece) { return :outline(piece.cell, not piece.is_fixed) }
+  if @tool == :hill { return :ghost_hill(Hill { center: cell, radius: maker.radius }, is_allowed) }
+  if @load_under is some(:hill(hill)) { return :hill_outline(hill) }
   match @tool {
-    :place(kind) if session.current.left_to_place(kind) > 0 =>
-      :ghost(Piece { kind, cell }, is_allowed)
+    :place(kind) if board.left_to_place(kind) > 0 => :ghost(Piece { kind, cell }, is_allowed)
     else => :spot(cell)
   }
 }
@@ -66,7 +93,9 @@ task empty_for_each_map {
   choose(first_tool())
 }
 
-fn first_tool() -> Tool { :place(first_to_offer(session.current)) }
+fn first_tool() -> Tool {
+  if session.is_making { :hill } else { :place(first_to_offer(session.current)) }
+}
 
 fn first_to_offer(played: Game) -> Kind {
   claim maps.allowance(played.challenge, result) > 0
@@ -82,15 +111,15 @@ fn first_in_stock(played: Game) -> Kind? {
 
 pub fn point_at(cell: Cell?) {
   // A piece isn't lifted until it's dragged, so a plain click doesn't nudge it.
-  if @grip is :touching(piece) and cell != @aim { lift(copy piece) }
+  if @grip is :touching(load) and cell != @aim { lift(copy load) }
   @aim = cell
   extend_hedge()
 }
 
 pub fn press() {
   if @is_carrying { return }
-  if @tool != :remove and @piece_under is some(piece) {
-    @grip = :touching(piece)
+  if @tool != :remove and @load_under is some(load) {
+    @grip = :touching(load)
   } else {
     @grip = :pressing
     extend_hedge()
@@ -98,26 +127,36 @@ pub fn press() {
 }
 
 pub fn release() {
-  if (@grip == :pressing or @is_carrying) and intended_move() is some(move) { play(move) }
+  // Hills may overlap, so in the maker a click on something still uses the tool.
+  is_click = @grip == :pressing or (session.is_making and @grip is :touching(_))
+  if (is_click or @is_carrying) and intended_change() is some(change) { make(change) }
   @grip = :empty
 }
 
 // A key can't drag, so one press of it lifts a piece, and the next puts it down.
 pub fn use_key() {
   press()
-  if @grip is :touching(piece) { lift(copy piece) } else { release() }
+  if @grip is :touching(load) { lift(copy load) } else { release() }
 }
 
-fn lift(piece: Piece) {
-  @grip = if piece.is_fixed { :empty } else { :carrying(piece) }
-  if piece.is_fixed { explain(:fixed) }
+fn lift(load: Load) {
+  @grip = if load.is_fixed() { :empty } else { :carrying(load) }
+  if load.is_fixed() { explain(:fixed) }
 }
 
 pub fn cancel() { @grip = :empty }
 
 fn extend_hedge() {
-  if @is_planting and intended_move() is some(move) and session.current.allows(move) {
+  if @is_planting and intended_change() is some(change) and board.allows(change) {
     @grip = :hedging
+    make(change)
+  }
+}
+
+pub fn make(change: Change) {
+  if session.is_making {
+    maker.make(change) catch flaw { toasts.show(flaw.message(), duration: 3s) }
+  } else if change is :piece(move) {
     play(move)
   }
 }

@@ -1,5 +1,8 @@
 // The list of the player's own maps.
+import icons { Icon }
 import widgets/dialog
+import widgets/toasts
+import ./maker
 import ./saves
 import ./session
 import ./shelf { Kept, most_maps }
@@ -13,6 +16,11 @@ fn play(id: Str) {
   shelf.refresh()
   kept = shelf.find(id) else return
   session.switch_to(kept.challenge())
+  session.set_maps(false)
+}
+
+fn make_new() {
+  maker.begin() catch trouble { return toasts.show(trouble.message, kind: :warning) }
   session.set_maps(false)
 }
 
@@ -42,6 +50,11 @@ pub view MyMaps() {
     <ul class="list" tabindex="-1">
       for kept in shelf.all { <MapRow kept={kept}/> }
     </ul>
+    if session.is_making {
+      <p class="muted">"Save or leave the map that you're making before you open another."</p>
+    } else {
+      <button class="primary" on.click={make_new()}><Icon name={icons.plus}/>"New map"</button>
+    }
   </dialog.Dialog>
 }
 
@@ -62,7 +75,9 @@ view MapRow(kept: Kept) {
       </small>
     </div>
     <div class="row">
-      <button class="small" aria-label="Play {@name}" on.click={play(kept.id)}>"Play"</button>
+      if not session.is_making {
+        <button class="small" aria-label="Play {@name}" on.click={play(kept.id)}>"Play"</button>
+      }
       <button class="ghost small" aria-label="Delete {@name}" on.click={ask_to_delete(kept)}>
         "Delete"
       </button>

@@ -15,11 +15,12 @@ pub var current = saves.stored_game(saves.last_challenge())
 pub var speed = 1
 pub var is_paused = false
 
-// No days pass while the field guide or the list of maps is open.
+// No days pass while the field guide, the list of maps or the maker is open.
 pub var shows_guide = false
 pub var shows_maps = false
+pub var is_making = false
 
-// This goes up whenever another game takes the stage.
+// This goes up whenever another game, or the maker, takes the stage.
 pub var showing = 0
 
 // The time that has passed on the savanna, which runs faster at a higher speed.
@@ -116,6 +117,12 @@ pub fn set_guide(is_shown: Bool) { @shows_guide = is_shown }
 pub fn set_maps(is_shown: Bool) { @shows_maps = is_shown }
 pub fn toggle_pause() { @is_paused = not @is_paused }
 
+pub fn set_making(is_on: Bool) {
+  @is_making = is_on
+  @showing += 1
+  celebrate.stop()
+}
+
 pub fn set_speed(chosen: Int) {
   @speed = chosen
   @is_paused = false
@@ -128,7 +135,7 @@ task keep_time {
     now = await Window.next_frame()
 
     // A hidden tab gets no frames, so a long gap counts as a short one.
-    elapsed = if @is_paused or @shows_guide or @shows_maps {
+    elapsed = if @is_paused or @shows_guide or @shows_maps or @is_making {
       0.0
     } else {
       min(now - last_frame, 250.0) / 1000.0 * F64(@speed)

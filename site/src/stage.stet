@@ -8,13 +8,14 @@ import ./art/map { Point }
 import ./art/marks
 import ./art/scene { Scene }
 import ./art/scenery
+import ./board
 import ./caption { Caption }
 import ./hand
 import ./rules/grid
 import ./session
 
 fn paint_land(canvas: HTMLCanvasElement) {
-  land.paint(Brush.fresh(canvas, map.width) else return, session.current.savanna.layout.hills)
+  land.paint(Brush.fresh(canvas, map.width) else return, board.layout.hills)
 }
 
 // An observer is told the canvas's first size too.
@@ -30,6 +31,12 @@ fn paint_frames(canvas: HTMLCanvasElement) {
   loop {
     _ = await Window.next_frame()
     paints = Brush.fresh(canvas, map.width) else return
+    if session.is_making {
+      scene.paint_draft(paints, board.layout)
+      if hand.preview is some(preview) { marks.paint_preview(paints, preview) }
+      continue
+    }
+
     elapsed = session.seconds - replace(edit last_seconds, session.seconds)
     seconds += elapsed / F64(session.speed)
     session.move_figures(paints.is_turned, elapsed)
@@ -69,7 +76,7 @@ fn follow(event: PointerEvent) {
 
 // People take hold of a tree by its crown, which stands well above the cells that it covers.
 fn tree_at(point: Point, is_turned: Bool) -> grid.Cell? {
-  for piece in session.current.savanna.layout.pieces {
+  for piece in board.layout.pieces {
     from_foot = (point - map.centers[piece.cell]).turned_if(is_turned)
     if piece.kind == :shade and scenery.is_in_crown(from_foot) { return piece.cell }
   }
@@ -129,13 +136,13 @@ pub view Stage() {
   // A finger that was down on the last map is never heard to lift, so each map begins by letting
   // go.
   <div class="stage" key={session.showing} on.mount={abandon()}>
-    <canvas aria-hidden="true" on.mount={keep_land_painted(element)}></canvas>
+    <canvas key={board.layout.hills} aria-hidden="true" on.mount={keep_land_painted(element)}></canvas>
     <canvas
       id="map"
       role="application"
       tabindex="0"
       aria-label="The savanna. The arrow keys aim, and Enter places, lifts or drops a piece."
-      class.over-piece={hand.piece_under is some(piece) and not piece.is_fixed}
+      class.over-piece={hand.load_under is some(load) and not load.is_fixed()}
       class.carrying={hand.is_carrying}
       on.pointerdown={press(event)}
       on.pointermove={if is_heeded(event) { follow(event) }}

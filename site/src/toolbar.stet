@@ -4,8 +4,9 @@ import icons { Icon }
 import ./art/brush { Brush }
 import ./art/map { Point }
 import ./art/scenery
+import ./board
 import ./hand
-import ./rules/maps
+import ./rules/design { most_hills }
 import ./rules/pieces { Kind, Piece }
 import ./session
 
@@ -40,12 +41,17 @@ fn paint_portrait(canvas: HTMLCanvasElement, kind: Kind) {
 pub view Toolbar() {
   <div class="tools" role="group" aria-label="Tools">
     for kind in Kind.all {
-      if maps.allowance(session.current.challenge, kind) > 0 { <PieceButton kind={kind}/> }
+      if board.offers(kind) { <PieceButton kind={kind}/> }
     }
+    if session.is_making { <HillButton/> }
     <button
       class="plain"
       aria-pressed={hand.tool == :remove}
-      data-tip="Take a piece away. Its trails stay until they grass over."
+      data-tip={if session.is_making {
+        "Take a piece or a hill away."
+      } else {
+        "Take a piece away. Its trails stay until they grass over."
+      }}
       on.click={hand.choose(:remove)}
     >
       <span class="picture"><Icon name={icons.shovel}/></span>
@@ -55,7 +61,7 @@ pub view Toolbar() {
 }
 
 view PieceButton(kind: Kind) {
-  live left = session.current.left_to_place(kind)
+  live left = board.left_to_place(kind)
 
   <button
     class="plain"
@@ -68,5 +74,22 @@ view PieceButton(kind: Kind) {
   >
     <canvas class="picture" aria-hidden="true" on.mount={paint_portrait(element, kind)}></canvas>
     <span class="name">{kind.label} <small id="left-{kind.name}">"{@left} left"</small></span>
+  </button>
+}
+
+view HillButton() {
+  live left = most_hills - board.layout.hills.size
+
+  <button
+    class="plain"
+    class.spent={@left == 0}
+    aria-label="Hill"
+    aria-describedby="left-hill"
+    aria-pressed={hand.tool == :hill}
+    data-tip="Nothing walks over rocks. Hills may overlap each other and the edge."
+    on.click={hand.choose(:hill)}
+  >
+    <span class="picture"><Icon name={icons.mountain}/></span>
+    <span class="name">"Hill" <small id="left-hill">"{@left} left"</small></span>
   </button>
 }

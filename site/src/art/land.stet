@@ -18,6 +18,10 @@ pub fn paint(brush: Brush, hills: [Hill]) {
     paint_tufts(brush, map.centers[cell], lushness(cell), edit luck)
   }
 
+  paint_hills(brush, hills)
+}
+
+pub fn paint_hills(brush: Brush, hills: [Hill]) {
   for hill in hills {
     brush.stand(map.centers[hill.center], () => paint_mound(brush, hill))
   }

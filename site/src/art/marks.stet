@@ -3,18 +3,25 @@ import browser
 import math { tau }
 import ../rules/challenges { nest_cell, nest_radius }
 import ../rules/grid { Cell }
+import ../rules/layout { Hill }
+import ../rules/maps
 import ../rules/pieces { Piece }
 import ../rules/survey { Survey }
 import ../rules/trails { Trails }
+import ./beasts
 import ./brush { Brush }
+import ./figures { Body, Figure }
+import ./land
 import ./map
 import ./roads
 import ./scenery
 
-// What shows under the pointer: a piece that would go there, one that's there already, or a dot.
+// What shows under the pointer: a piece or a hill that would go there, one that's there already, or a dot.
 pub type Preview =
   | ghost(piece: Piece, is_allowed: Bool)
   | outline(cell: Cell, is_allowed: Bool)
+  | ghost_hill(hill: Hill, is_allowed: Bool)
+  | hill_outline(hill: Hill)
   | spot(cell: Cell)
 
 const chalk = "#fffbea"
@@ -29,9 +36,16 @@ pub fn paint_preview(brush: Brush, preview: Preview) {
       paint_circle(brush, piece.cell, 42.0, color_for(is_allowed))
     }
     :outline(cell, is_allowed) => paint_circle(brush, cell, 42.0, color_for(is_allowed))
+    :ghost_hill(hill, is_allowed) => {
+      brush.faded(if is_allowed { 0.75 } else { 0.3 }, () => land.paint_hills(brush, [hill]))
+      paint_circle(brush, hill.center, girth_of(hill), color_for(is_allowed))
+    }
+    :hill_outline(hill) => paint_circle(brush, hill.center, girth_of(hill), chalk)
     :spot(cell) => paint_circle(brush, cell, 7.0, chalk)
   }
 }
+
+fn girth_of(hill: Hill) -> F64 { (F64(hill.radius) + 0.75) * map.pace }
 
 fn color_for(is_allowed: Bool) -> Str {
   if is_allowed { chalk } else { "#b3261e" }
@@ -42,6 +56,20 @@ fn paint_circle(brush: Brush, cell: Cell, radius: F64, color: Str) {
     brush.pen.set_line_dash([5, 6])
     brush.stroke(color, 2.0, () => brush.pen.arc(0, 0, radius, 0, tau))
   })
+}
+
+// Shows a small rhino in a ring at each starting place.
+pub fn paint_starts(brush: Brush) {
+  body = Body { spot: map.Point {} }
+  for cell in maps.herd {
+    brush.stand(map.centers[cell], () => {
+      brush.oval("{chalk}b0", 0.0, 0.0, 20.0, 20.0)
+      brush.stroke("#7a3c16", 1.5, () => brush.pen.arc(0, 0, 20, 0, tau))
+      brush.at(map.Point { x: -3.0, y: 9.0 }, size: 0.6, () => {
+        beasts.paint(brush, Figure { species: :rhino, body, young: [] }, body, 0.0)
+      })
+    })
+  }
 }
 
 // Dots the way that an animal means to go.

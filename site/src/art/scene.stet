@@ -1,6 +1,7 @@
 // Paints one frame of everything on the savanna that moves or changes.
 import ../rules/challenges { nest_cell }
 import ../rules/game { Game }
+import ../rules/layout { Layout }
 import ../rules/survey { Survey }
 import ./beasts
 import ./brush { Brush }
@@ -24,6 +25,18 @@ pub fn Scene.paint(self, brush: Brush) {
   @paint_uprights(brush)
 }
 
+// A map that's being made has no trails or animals, and nothing on it moves.
+pub fn paint_draft(brush: Brush, layout: Layout) {
+  for piece in layout.pieces.sorted_by(it => depth_of(brush, map.centers[it.cell])) {
+    brush.stand(map.centers[piece.cell], () => scenery.paint_whole(brush, piece))
+  }
+
+  marks.paint_starts(brush)
+}
+
+// What's lower on the screen is in front.
+fn depth_of(brush: Brush, spot: Point) -> Int { spot.turned_if(brush.is_turned).y.to_int_clamped() }
+
 fn Scene.paint_ground(self, brush: Brush) {
   pieces = @game.savanna.layout.pieces
   for piece in pieces {
@@ -38,8 +51,7 @@ fn Scene.paint_ground(self, brush: Brush) {
 
 fn Scene.paint_uprights(self, brush: Brush) {
   pieces = @game.savanna.layout.pieces
-  for upright in @uprights()
-      .sorted_by(it => it.spot.turned_if(brush.is_turned).y.to_int_clamped()) {
+  for upright in @uprights().sorted_by(it => depth_of(brush, it.spot)) {
     brush.stand(upright.spot, size: upright.size, () => match upright.subject {
       :piece(index) => scenery.paint_upright(brush, pieces[index], @seconds)
       :animal(index, body) => beasts.paint(brush, @cast.figures[index], body, @seconds)

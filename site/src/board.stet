@@ -1,0 +1,28 @@
+// What's on the stage, which is either the game or the map that's being made.
+import ./maker
+import ./rules/making { Change }
+import ./rules/maps
+import ./rules/pieces { Kind }
+import ./session
+
+// A map's fixed pieces are loose while it's being made.
+pub live layout = if session.is_making {
+  maker.draft.layout(false)
+} else {
+  session.current.savanna.layout
+}
+
+pub fn offers(kind: Kind) -> Bool {
+  session.is_making or maps.allowance(session.challenge, kind) > 0
+}
+
+pub fn left_to_place(kind: Kind) -> Int {
+  if not session.is_making { return session.current.left_to_place(kind) }
+  maker.draft.room_for(kind) - maker.draft.in_hand(kind)
+}
+
+pub fn allows(change: Change) -> Bool {
+  if not session.is_making { return change is :piece(move) and session.current.allows(move) }
+  _ = making.after(maker.draft, change) catch _ { return false }
+  true
+}

@@ -1,0 +1,136 @@
+import test_tabs { BrowserTab, css, wait }
+import ./art/map
+import ./player { click_map, maps_and_games, open_page, put, text_of }
+import ./rules/grid { at }
+
+with test_tabs
+
+fn open_maker(tab: BrowserTab) {
+  tab.click("My maps")
+  tab.click("New map")
+}
+
+fn in_maker() -> BrowserTab {
+  tab = open_page()
+  open_maker(tab)
+  tab
+}
+
+// What the page says is at a cell.
+fn look(tab: BrowserTab, column: Int, row: Int) -> Text {
+  player.aim(tab, column, row)
+  text_of(tab, ".caption b")
+}
+
+fn drag(tab: BrowserTab, from: (Int, Int), to: (Int, Int)) {
+  player.aim(tab, from.0, from.1)
+  tab.pointer_down()
+  player.aim(tab, to.0, to.1)
+  tab.pointer_up()
+}
+
+// Expects this one toast, and waits for it to go.
+fn expect_told(tab: BrowserTab, why: Str) {
+  expect tab.is_visible(why) and tab.count(css(".toast")) == 1
+  tab.hover(css("h1"))
+  wait(6s)
+}
+
+test "the maker opens on bare grass with seven starting places, and no time passes in it" {
+  set_time_limit(120s)
+  tab = open_page()
+  tab.click("12×")
+  open_maker(tab)
+  before = maps_and_games(tab)
+  wait(3s)
+  starts = [(4, 8), (13, 3), (25, 3), (39, 17), (31, 27), (18, 27), (3, 20)]
+  for (column, row) in starts[..] + [(7, 11), (19, 14), (27, 15)] {
+    pixel = player.pixel_of(tab, map.centers[at(column, row)])
+    is_painted = tab.color_at(css("#map"), pixel.x, pixel.y).a > 0
+    expect is_painted == starts.has((column, row))
+    expect is_painted == (look(tab, column, row) == "Starting place")
+  }
+
+  put(tab, "Wallow", 20, 15)
+  tab.click("Leave unsaved")
+  expect text_of(tab, "#day") == "Day 1" and maps_and_games(tab) == before
+  expect text_of(tab, ".tools [aria-pressed=true]") == "Waterhole 4 left"
+}
+
+test "the maker refuses a hill or a piece that would break a rule, and says why" {
+  set_time_limit(120s)
+  tab = in_maker()
+  put(tab, "Radius 2", 4, 10)
+  expect_told(tab, "That would cover a rhino's starting place.")
+  click_map(tab, 4, 11)
+  put(tab, "Wallow", 7, 11)
+  expect_told(tab, "That's too near the rocks.")
+  click_map(tab, 8, 11)
+  drag(tab, (4, 11), (5, 11))
+  expect_told(tab, "That's too near a piece.")
+  expect look(tab, 2, 11) == "Hill" and look(tab, 8, 11) == "Wallow"
+  put(tab, "Thorns", 13, 4)
+  expect_told(tab, "That would cover a rhino's starting place.")
+  expect text_of(tab, ".tools small") == "5 left | 4 left | 5 left | 5 left | 30 left | 7 left"
+}
+
+fn ground_at(tab: BrowserTab, column: Int, row: Int) -> test_tabs.TestColor {
+  wait(250ms)
+  pixel = player.pixel_of(tab, map.centers[at(column, row)])
+  tab.color_at(css(".stage canvas:first-child"), pixel.x, pixel.y)
+}
+
+test "hills and pieces are placed, dragged and removed, and the land is painted to match" {
+  set_time_limit(120s)
+  tab = in_maker()
+  grass = ground_at(tab, 20, 15)
+  put(tab, "Radius 3", 20, 15)
+  put(tab, "Radius 1", 21, 15)
+  expect text_of(tab, "#left-hill") == "6 left" and ground_at(tab, 20, 15) != grass
+  drag(tab, (21, 15), (41, 0))
+  expect look(tab, 41, 1) == "Hill" and look(tab, 17, 15) == "Hill"
+
+  // A hedge that begins on the rocks doesn't move them.
+  tab.click("Thorns")
+  drag(tab, (23, 15), (30, 15))
+  expect text_of(tab, "#left-thicket") == "26 left" and look(tab, 17, 15) == "Hill"
+  put(tab, "Stump", 10, 20)
+  drag(tab, (10, 20), (12, 24))
+  expect look(tab, 12, 24) == "Stump" and look(tab, 10, 20) != "Stump"
+  put(tab, "Remove", 12, 24)
+  click_map(tab, 18, 15)
+  expect text_of(tab, "#left-stump") == "5 left" and text_of(tab, "#left-hill") == "7 left"
+  expect ground_at(tab, 20, 15) == grass
+}
+
+test "the keyboard places, carries and removes a hill" {
+  set_time_limit(120s)
+  tab = in_maker()
+  tab.focus(css("#map"))
+  for key in ["2", "6", "right", "enter", "enter"] { tab.press(key) }
+  for key in ["right"; 5] { tab.press(key) }
+  tab.press("enter")
+  expect text_of(tab, ".caption") == "Hill · radius 2 · drag to move"
+  expect text_of(tab, "#left-hill") == "7 left"
+  for key in ["x", "enter"] { tab.press(key) }
+  expect text_of(tab, "#left-hill") == "8 left"
+}
+
+test "a finger places and drags a hill on a phone" {
+  set_time_limit(120s)
+  tab = open_page()
+  tab.resize(390, 1100)
+  open_maker(tab)
+  scale = tab.bounding_box(css("#map")).height / map.width
+  (from, to) = (map.centers[at(10, 15)] * scale, map.centers[at(30, 12)] * scale)
+  tab.finger_down(css("#map"), from.y, from.x)
+  tab.finger_up()
+  tab.finger_down(css("#map"), from.y, from.x)
+  tab.finger_move(css("#map"), to.y, to.x)
+  tab.finger_up()
+  expect text_of(tab, "#left-hill") == "7 left"
+  tab.tap("Remove")
+  tab.finger_down(css("#map"), to.y, to.x)
+  tab.finger_up()
+  expect text_of(tab, "#left-hill") == "8 left"
+}
