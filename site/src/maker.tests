@@ -1,7 +1,11 @@
+import json
 import test_tabs { BrowserTab, css, wait }
 import ./art/map
-import ./player { click_map, maps_and_games, open_page, put, text_of }
+import ./player { click_map, keep, maps_and_games, open_page, own_maps, put, text_of }
+import ./rules/goals { Aim }
 import ./rules/grid { at }
+import ./rules/samples { four_ways, three_goals }
+import ./shelf { Kept }
 
 with test_tabs
 
@@ -133,4 +137,103 @@ test "a finger places and drags a hill on a phone" {
   tab.finger_down(css("#map"), to.y, to.x)
   tab.finger_up()
   expect text_of(tab, "#left-hill") == "8 left"
+}
+
+fn add_goal(tab: BrowserTab, aim: Aim, count: Int) {
+  tab.click(aim.label)
+  tab.type("{aim.label} how many", "{count}")
+}
+
+fn expect_unsaved(tab: BrowserTab, why: Str) {
+  tab.click("Save and play")
+  expect text_of(tab, "#flaw") == why and kept_in(tab) == []
+}
+
+fn kept_in(tab: BrowserTab) -> List<Kept> {
+  maps = maps_and_games(tab).filter(entry => entry.0.starts_with("rhinos.map."))
+  maps.map(entry => json.decode<Kept>(entry.1 else ""))
+}
+
+test "a hand or a goal that would break a rule is refused, and so is saving such a map" {
+  set_time_limit(120s)
+  tab = in_maker()
+  click_map(tab, 4, 11)
+  put(tab, "Wallow", 8, 11)
+  tab.type("Name", "1 six, plus?")
+  expect tab.count(css("dialog")) == 0 and tab.attribute("Wallow", "aria-pressed") == "true"
+  expect_unsaved(tab, "The player's hand needs at least one piece.")
+  for count in ["4", "5"] { tab.type("Wallow in hand", count) }
+  expect_told(tab, "Wallow: fixed pieces and hand can come to at most 5.")
+  expect tab.value("Wallow in hand") == "4" and text_of(tab, "#left-wallow") == "0 left"
+  tab.type("Name", "   ")
+  expect_unsaved(tab, "A map needs a name of 1 to 40 characters.")
+  tab.type("Name", "Mine")
+  add_goal(tab, :loops, 2)
+  expect_unsaved(tab, "A map can't ask for more loops than it has hills.")
+  tab.click(Aim.loops.label)
+  add_goal(tab, :trail, 50)
+  expect_unsaved(tab, "A limit on paces of trail is only allowed with another goal.")
+  for aim in [Aim.highway, :mirror, :ways] { tab.click(aim.label) }
+  expect_told(tab, "A map can have at most 3 goals.")
+  expect not tab.is_checked(Aim.ways.label) and tab.is_checked(Aim.mirror.label)
+  for count in ["", "9", "201", "10.5"] {
+    tab.type("Paces of highway, at least how many", count)
+    expect_unsaved(tab, "“Paces of highway, at least” takes a whole number from 10 to 200.")
+  }
+}
+
+test "a map is made, saved and played to its win" {
+  set_time_limit(120s)
+  tab = open_page()
+  tab.click("Pause")
+  open_maker(tab)
+  tab.type("Name", "Ring and mirror")
+  put(tab, "Radius 5", 21, 15)
+  put(tab, "Waterhole", 9, 15)
+  for field in ["Wallow in hand", "Stump in hand"] { tab.type(field, "1") }
+  for aim in [Aim.mirror, :loops] { tab.click(aim.label) }
+  tab.click("Save and play")
+  expect kept_in(tab).map(kept => kept.design) == [samples.ring_and_mirror()]
+  expect text_of(tab, "h2") == "Ring and mirror" and text_of(tab, "#day") == "Day 1"
+  expect text_of(tab, ".goals b")
+    == "At least 1 loop with a hill inside | A mirror on a stump of your own"
+
+  drag(tab, (9, 15), (9, 22))
+  put(tab, "Remove", 9, 15)
+  expect text_of(tab, ".caption") == "Waterhole · fixed"
+  put(tab, "Wallow", 26, 6)
+  put(tab, "Stump", 26, 24)
+  player.play_until(tab, 21)
+  expect text_of(tab, "#progress") == "Done on day 21!"
+}
+
+test "a thirteenth map isn't made, even if another tab adds the twelfth meanwhile" {
+  set_time_limit(120s)
+  full = "You have 12 maps. Delete one first."
+  tab = open_page()
+  for index in 0..11 { _ = keep(tab, "{index}", four_ways([])) }
+  open_maker(tab)
+  tab.type("Name", "Mine")
+  tab.type("Thorns in hand", "30")
+  _ = keep(tab, "twelfth", samples.ring_and_mirror())
+  tab.click("Save and play")
+  expect_told(tab, full)
+  player.delete_own(tab, "Ring and mirror")
+  tab.click("Save and play")
+  expect text_of(tab, "h2") == "Mine" and text_of(tab, ".tools small") == "30 left"
+  open_maker(tab)
+  expect tab.is_visible(full) and not tab.is_visible("Save and play") and kept_in(tab).size == 12
+}
+
+test "with no room to save a map, the maker says so and keeps it" {
+  set_time_limit(120s)
+  tab = in_maker()
+  tab.type("Name", "Mine")
+  tab.type("Stump in hand", "1")
+  tab.set_storage_full(true)
+  tab.click("Save and play")
+  expect_told(tab, "This browser won't save the map, so nothing was changed.")
+  tab.set_storage_full(false)
+  tab.click("Save and play")
+  expect own_maps(tab) == ["Mine Free play"]
 }

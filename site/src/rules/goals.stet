@@ -5,15 +5,16 @@ import ./layout { Layout }
 import ./pieces { mirror_polish }
 import ./survey { Survey }
 
-// A goal's count runs from `least` to `most`. A mirror has no count to choose.
-pub table Aim | least: Int | most: Int | label: Str {
-  junctions   | 1          | 6         | "Junctions, at least"
-  ways        | 3          | 5         | "Ways at a junction, at least"
-  loops       | 1          | 8         | "Loops around hills, at least"
-  highway     | 10         | 200       | "Paces of highway, at least"
-  trail       | 10         | 200       | "Paces of trail, at most"
-  families    | 1          | 4         | "Families moved in, at least"
-  mirror      | 1          | 1         | "A mirror on the player's stump"
+// A goal's count runs from `least` to `most`, and the maker first offers `usual`. A mirror has no
+// count to choose.
+pub table Aim | least: Int | usual: Int | most: Int | label: Str {
+  junctions   | 1          | 1          | 6         | "Junctions, at least"
+  ways        | 3          | 3          | 5         | "Ways at a junction, at least"
+  loops       | 1          | 1          | 8         | "Loops around hills, at least"
+  highway     | 10         | 40         | 200       | "Paces of highway, at least"
+  trail       | 10         | 50         | 200       | "Paces of trail, at most"
+  families    | 1          | 1          | 4         | "Families moved in, at least"
+  mirror      | 1          | 1          | 1         | "A mirror on the player's own stump"
 }
 
 pub data Goal { key aim: Aim, count: Int }
