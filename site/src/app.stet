@@ -27,8 +27,9 @@ claim before session.start_over(_) { dialog.confirm returned true }
 // Nothing else that's done to a game takes away a polished stump, so that needs a yes too.
 claim before Game.give_up(_, _) { dialog.confirm returned true }
 
-// So does deleting a map of the player's own, and dropping a game or a best day.
+// So does deleting a map of the player's own, making a new version of one, and dropping a game or a best day.
 claim before shelf.remove(_) { dialog.confirm returned true }
+claim before shelf.remake(_, _) { dialog.confirm returned true }
 claim before saves.forget(_) { dialog.confirm returned true }
 
 view Page() {

@@ -2,6 +2,7 @@
 import icons { Icon }
 import widgets/dialog
 import widgets/tabs
+import ./maker
 import ./rules/challenges { Challenge }
 import ./rules/game { dawns_to_win }
 import ./saves
@@ -85,6 +86,11 @@ view Brief(challenge: Challenge) {
           on.click={@shows_hint = not @shows_hint}
         >
           <Icon name={icons.lightbulb}/>"Hint"
+        </button>
+      }
+      if challenge is :own(map) {
+        <button class="ghost small" on.click={maker.begin_editing(map.id)}>
+          <Icon name={icons.pencil}/>"Edit"
         </button>
       }
       if saves.best_day(challenge) is some(day) { <small id="best">"Best: day {day}"</small> }

@@ -2,10 +2,11 @@ import json
 import test_tabs { BrowserTab, css, wait }
 import ./art/map
 import ./player { click_map, keep, maps_and_games, open_page, own_maps, put, text_of }
+import ./rules/game { Game }
 import ./rules/goals { Aim }
 import ./rules/grid { at }
+import ./rules/links
 import ./rules/samples { four_ways, three_goals }
-import ./shelf { Kept }
 
 with test_tabs
 
@@ -236,4 +237,131 @@ test "with no room to save a map, the maker says so and keeps it" {
   tab.set_storage_full(false)
   tab.click("Save and play")
   expect own_maps(tab) == ["Mine Free play"]
+}
+
+const odd_name = "Nomsa's <b> & 100% 🦏"
+
+// A paused tab that's playing "Four ways", which was won on day 10.
+fn with_won_map() -> (BrowserTab, Kept) {
+  tab = open_page()
+  tab.click("Pause")
+  kept = keep(tab, "1", four_ways(three_goals))
+  var played = Game(kept.challenge())
+  for (kind, column, row) in samples.four_moves { played.play(:place(kind, at(column, row))) }
+  while played.won_on_day is none { played.tick() }
+  tab.store(:local, saves.key_of(kept.challenge()), json.encode(played))
+  player.play_own(tab, "Four ways")
+  expect text_of(tab, "#best") == "Best: day 10"
+  (tab, kept)
+}
+
+test "a new name keeps the game and the best day, and any other edit asks and starts over" {
+  set_time_limit(240s)
+  (tab, kept) = with_won_map()
+  tab.click("Edit")
+  tab.type("Name", odd_name)
+
+  // A hill that's put back where it was is no change.
+  put(tab, "Remove", 38, 3)
+  put(tab, "Radius 1", 38, 3)
+  tab.click("Save and play")
+  expect text_of(tab, "h2") == odd_name and text_of(tab, "#progress") == "Done on day 10!"
+  expect own_maps(tab) == ["{odd_name} Best: day 10"]
+  expect links.design_in(player.copy_link(tab)[2..])
+    == samples.named(odd_name, kept.design.plan.parts)
+
+  tab.click("My maps")
+  tab.click("Edit {odd_name}")
+  for aim in [Aim.highway, :families] { tab.click(aim.label) }
+  add_goal(tab, :trail, 45)
+  before = maps_and_games(tab)
+  tab.click("Save and play")
+  expect tab.is_visible("Save your changes?")
+  tab.press("escape")
+  expect maps_and_games(tab) == before and own_maps(tab) == ["{odd_name} Best: day 10"]
+  tab.click("Save and play")
+  tab.click("Save and start over")
+  expect text_of(tab, "#day") == "Day 1" and text_of(tab, "#left-wallow") == "1 left"
+  expect own_maps(tab) == ["{odd_name} Not won yet"] and tab.is_disabled("Copy link")
+  expect kept_in(tab).map(it => it.design.plan) == [four_ways([(:ways, 4), (:trail, 45)]).plan]
+  expect tab.stored(:local, saves.key_of(kept.challenge())) is none
+}
+
+test "leaving the maker unsaved changes no map" {
+  set_time_limit(120s)
+  (tab, _) = with_won_map()
+  before = maps_and_games(tab)
+  tab.click("Edit")
+  tab.type("Name", "Other")
+  put(tab, "Remove", 38, 3)
+  if each(true, false) { tab.click("Leave unsaved") } else { tab.reload() }
+  expect maps_and_games(tab) == before and text_of(tab, "h2") == "Four ways"
+  tab.click("Edit")
+  expect tab.value("Name") == "Four ways" and text_of(tab, "#left-hill") == "6 left"
+}
+
+fn deal_thorns(tab: BrowserTab, count: Int) {
+  tab.click("Edit")
+  tab.type("Thorns in hand", "{count}")
+  tab.click("Save and play")
+  tab.click("Save and start over")
+}
+
+test "another tab follows an edit, and one that's undone doesn't bring back the old game" {
+  set_time_limit(120s)
+  (tab, kept) = with_won_map()
+  (watching, asleep) = (open_page(), open_page())
+  asleep.hide()
+  deal_thorns(tab, 7)
+  expect text_of(watching, "#left-thicket") == "7 left" and text_of(watching, "#day") == "Day 1"
+  deal_thorns(tab, 6)
+  asleep.show()
+  expect kept_in(tab).map(it => it.design) == [kept.design]
+  for each_tab in [tab, watching, asleep] {
+    expect text_of(each_tab, "#left-wallow") == "1 left" and each_tab.is_disabled("Copy link")
+  }
+}
+
+test "saving doesn't bring back a map that was deleted before the question, or during it" {
+  set_time_limit(120s)
+  (is_renamed, is_asked) = each((true, false), (false, false), (false, true))
+  (tab, _) = with_won_map()
+  tab.click("Edit")
+  if is_renamed { tab.type("Name", "Other") } else { tab.type("Thorns in hand", "7") }
+  if is_asked { tab.click("Save and play") }
+  tab.store(:local, "rhinos.map.1", none, is_heard: false)
+  tab.click(if is_asked { "Save and start over" } else { "Save and play" })
+  expect tab.is_visible("This map has been deleted, so nothing was saved.") and kept_in(tab) == []
+}
+
+test "a new name doesn't undo an edit that another tab has made meanwhile" {
+  set_time_limit(120s)
+  (tab, _) = with_won_map()
+  tab.click("Edit")
+  tab.type("Name", "Other")
+  newer = keep(tab, "1", four_ways([]), version: "b")
+  tab.click("Save and play")
+  expect kept_in(tab) == [Kept { ..newer, design: samples.named("Other", newer.design.plan.parts) }]
+}
+
+test "an edit that there's no room for costs no game or best day" {
+  set_time_limit(120s)
+  (tab, _) = with_won_map()
+  before = maps_and_games(tab)
+  tab.set_storage_full(true)
+  deal_thorns(tab, 30)
+  expect maps_and_games(tab) == before and own_maps(tab) == ["Four ways Best: day 10"]
+}
+
+test "a link that's opened in the maker's tab doesn't cost the map that's being made" {
+  set_time_limit(120s)
+  tab = in_maker()
+  tab.type("Name", "Mine")
+  address = "/#{links.fragment_of(four_ways([]))}"
+  tab.visit(address)
+  tab.click("Go on making")
+  expect tab.value("Name") == "Mine" and own_maps(tab) == ["Four ways Free play"]
+  tab.visit(address)
+  tab.click("Leave the maker")
+  expect text_of(tab, "h2") == "Four ways"
 }

@@ -10,7 +10,7 @@ pub view MakerPanel() {
 
   <section class="sheet">
     <div class="row">
-      <h2>"New map"</h2>
+      <h2>if maker.original is none { "New map" } else { "Edit map" }</h2>
       <button class="ghost small end" on.click={maker.leave()}>"Leave unsaved"</button>
     </div>
     <label>

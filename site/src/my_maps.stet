@@ -20,8 +20,7 @@ fn play(id: Str) {
 }
 
 fn make_new() {
-  maker.begin() catch trouble { return toasts.show(trouble.message, kind: :warning) }
-  session.set_maps(false)
+  maker.begin_new() catch trouble { toasts.show(trouble.message, kind: :warning) }
 }
 
 action ask_to_delete(kept: Kept) {
@@ -77,6 +76,9 @@ view MapRow(kept: Kept) {
     <div class="row">
       if not session.is_making {
         <button class="small" aria-label="Play {@name}" on.click={play(kept.id)}>"Play"</button>
+        <button class="small" aria-label="Edit {@name}" on.click={maker.begin_editing(kept.id)}>
+          "Edit"
+        </button>
       }
       <button class="ghost small" aria-label="Delete {@name}" on.click={ask_to_delete(kept)}>
         "Delete"

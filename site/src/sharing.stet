@@ -2,7 +2,9 @@
 import browser
 import icons { Icon }
 import router
+import widgets/dialog
 import widgets/toasts
+import ./maker
 import ./rules/links
 import ./saves
 import ./session
@@ -35,6 +37,22 @@ fn open_link(fragment: Str) {
   kept = shelf.find_or_add(design) catch trouble { return warn(trouble.message) }
   session.switch_to(kept.challenge())
   session.set_maps(false)
+  if session.is_making { ask_to_leave_maker(kept.design.name) }
+}
+
+// A link that's pasted into the maker's own tab mustn't cost the map that's being made.
+action ask_to_leave_maker(name: Text) {
+  skip if running
+
+  if await dialog.confirm(
+    "Play “{name}” now?",
+    detail: "It's in My maps. What you haven't saved in the maker will be lost.",
+    accept: "Leave the maker",
+    decline: "Go on making",
+    is_destructive: true,
+  ) {
+    maker.leave()
+  }
 }
 
 // The page may still be opening, so this stays for longer than most.

@@ -2,7 +2,7 @@
 // lose another, or bring it back.
 import json { Json }
 import ./rules/challenges { Challenge, OwnMap }
-import ./rules/design { Design }
+import ./rules/design { Design, Name }
 
 pub const most_maps = 12
 
@@ -46,6 +46,7 @@ pub fn title_of(challenge: Challenge) -> Text {
 pub table Trouble | message: Str {
   full            | "You have 12 maps. Delete one first."
   no_room         | "This browser won't save the map, so nothing was changed."
+  deleted         | "This map has been deleted, so nothing was saved."
 }
 
 // Fails with a Trouble if there's no place for another map.
@@ -63,6 +64,18 @@ pub fn add(design: Design) -> Kept {
 pub fn find_or_add(design: Design) -> Kept {
   refresh()
   @all.first_where(kept => kept.design == design) else add(design)
+}
+
+// The version stays, and with it the game and the best day.
+pub fn rename(id: Str, name: Name) -> Kept {
+  var kept = find(id) else fail Trouble.deleted
+  kept.design.name = name
+  put(kept)
+}
+
+// A new version has no game and no best day.
+pub fn remake(was: Kept, design: Design) -> Kept {
+  put(Kept { id: was.id, version: new_stamp(), design })
 }
 
 // These sort by when they were made, and two tabs can't be expected to make the same one.
