@@ -10,6 +10,7 @@
 }
 
 html, body, main { background: #f2e7c9; }
+dialog.confirm { overflow-wrap: anywhere; }
 h2, h3 { font-family: var(--font-heading); }
 
 .sheet {

@@ -10,6 +10,7 @@ main {
 
 header { grid-column: 1 / -1; display: flex; flex-wrap: wrap; align-items: center; gap: 8px 14px; }
 h1 { margin: 0 auto 0 0; font-size: 1.8rem; color: #4a2a14; }
+.doors { display: flex; }
 .board, aside { display: grid; grid-template-columns: minmax(0, 1fr); gap: 12px; }
 
 @media (max-width: 860px), (max-height: 500px) {
@@ -17,6 +18,17 @@ h1 { margin: 0 auto 0 0; font-size: 1.8rem; color: #4a2a14; }
   h1 { font-size: 1.5rem; }
   aside { display: contents; }
   aside > :global(:first-child) { grid-row: 2; }
+}
+
+/* The buttons go beside the title, and the clock under both. */
+@media (max-width: 600px) {
+  header { column-gap: 0; }
+  h1, .doors { order: -1; }
+  .doors button { padding-inline: 8px; }
+}
+
+@media (max-width: 380px) {
+  .roomy-only { display: none; }
 }
 
 /* On a phone that's held sideways, the tools stand beside the map. */

@@ -27,7 +27,8 @@ claim before session.start_over(_) { dialog.confirm returned true }
 // Nothing else that's done to a game takes away a polished stump, so that needs a yes too.
 claim before Game.give_up(_, _) { dialog.confirm returned true }
 
-// So does deleting a map of the player's own, making a new version of one, and dropping a game or a best day.
+// So does deleting a map of the player's own, making a new version of one, and dropping a game or a
+// best day.
 claim before shelf.remove(_) { dialog.confirm returned true }
 claim before shelf.remake(_, _) { dialog.confirm returned true }
 claim before saves.forget(_) { dialog.confirm returned true }
@@ -37,12 +38,14 @@ view Page() {
     <header>
       <h1>"Paths the Rhinos Made"</h1>
       if not session.is_making { <ClockBar/> }
-      <button class="ghost" aria-label="My maps" on.click={my_maps.open()}>
-        <Icon name={icons.map}/><span class="wide-only">"My maps"</span>
-      </button>
-      <button class="ghost" aria-label="Field guide" on.click={session.set_guide(true)}>
-        <Icon name={icons.book_open}/><span class="wide-only">"Field guide"</span>
-      </button>
+      <div class="doors">
+        <button class="ghost" aria-label="My maps" on.click={my_maps.open()}>
+          <Icon name={icons.map}/><span class="roomy-only">"My maps"</span>
+        </button>
+        <button class="ghost" aria-label="Field guide" on.click={session.set_guide(true)}>
+          <Icon name={icons.book_open}/><span class="wide-only">"Field guide"</span>
+        </button>
+      </div>
     </header>
     <div class="board"><Stage/><Toolbar/></div>
     <aside>

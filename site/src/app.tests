@@ -1,5 +1,6 @@
 import test_tabs { css }
 import ./player { open_page }
+import ./rules/samples
 
 test "the page survives being used at random" with test_tabs {
   set_time_limit(120s)
@@ -13,6 +14,11 @@ test "in any window, the map and its tools fit together, and leave room to scrol
   set_time_limit(240s)
   tab = open_page()
   tab.click("Pause")
+  if each(false, true) {
+    tab.click("My maps")
+    tab.click("New map")
+  }
+
   var misfits = List<(Int, Int)>()
   for width in [320, 390, 568, 600, 601, 844, 860, 861, 1180, 1181, 1920] {
     for height in [320, 390, 500, 501, 568, 640, 800, 1100] {
@@ -27,4 +33,28 @@ test "in any window, the map and its tools fit together, and leave room to scrol
   }
 
   expect misfits == []
+}
+
+test "the longest name fits the narrowest phone, in play and in My maps" with test_tabs {
+  set_time_limit(120s)
+  tab = open_page()
+  tab.resize(320, 640)
+  name = "W".repeat(40)
+  _ = player.keep(tab, "1", samples.named(name, samples.fullest().plan.parts))
+  player.play_own(tab, name)
+  expect not tab.overflows_horizontally(css("html"))
+  tab.click("My maps")
+  expect not tab.overflows_horizontally(css("dialog"))
+  tab.click("Delete {name}")
+  expect not tab.overflows_horizontally(css("dialog"))
+}
+
+test "the maker survives being used at random" with test_tabs {
+  set_time_limit(120s)
+  tab = open_page()
+  _ = player.keep(tab, "1", samples.fullest())
+  player.play_own(tab, samples.fullest().name)
+  tab.click("Edit")
+  tab.run_random_steps(40)
+  expect tab.count(css("#map")) == 1
 }

@@ -23,9 +23,20 @@ button[aria-pressed="true"] { background: #ffefc4; box-shadow: inset 0 0 0 2.5px
 .name { font-weight: 600; line-height: 1.2; text-align: start; }
 small { display: block; font-weight: 400; }
 
+/* The maker has a seventh tool, so each takes just the room that its name needs. */
+.crowded button { flex: 1 1 min-content; flex-wrap: nowrap; }
+.crowded .picture { flex: none; width: 36px; }
+.crowded .name { white-space: nowrap; }
+
+@media (max-height: 680px) {
+  .crowded button { flex-wrap: wrap; }
+  .crowded .name { width: 100%; text-align: center; }
+}
+
 @media (max-width: 1180px), (max-height: 500px) {
   .tools { position: sticky; bottom: 6px; gap: 4px; }
   button { align-content: start; }
+  .crowded button { flex-wrap: wrap; }
   .name { width: 100%; font-size: 0.66rem; text-align: center; white-space: nowrap; }
   small { font-size: inherit; }
 }

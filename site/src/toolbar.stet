@@ -39,7 +39,7 @@ fn paint_portrait(canvas: HTMLCanvasElement, kind: Kind) {
 }
 
 pub view Toolbar() {
-  <div class="tools" role="group" aria-label="Tools">
+  <div class="tools" class.crowded={session.is_making} role="group" aria-label="Tools">
     for kind in Kind.all {
       if board.offers(kind) { <PieceButton kind={kind}/> }
     }
