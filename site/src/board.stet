@@ -22,7 +22,10 @@ pub fn left_to_place(kind: Kind) -> Int {
 }
 
 pub fn allows(change: Change) -> Bool {
-  if not session.is_making { return change is :piece(move) and session.current.allows(move) }
+  if not session.is_making {
+    return change is :piece(move) and session.current.allows(move)
+  }
+
   _ = making.after(maker.draft, change) catch _ { return false }
   true
 }

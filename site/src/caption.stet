@@ -46,7 +46,9 @@ pub view Caption(cell: Cell) {
     " · radius {hill.radius}"
     if hand.load_under is not none and hand.tool != :remove { " · drag to move" }
   } else if session.is_making {
-    <b aria-live="polite">if maps.herd.has(cell) { "Starting place" } else { {name_of_grass(cell)} }</b>
+    <b aria-live="polite">
+      if maps.herd.has(cell) { "Starting place" } else { {name_of_grass(cell)} }
+    </b>
   } else if hand.rhino_under is some(index) {
     <b>{names[index % names.size]}</b>
     " is {doings_of(session.current.savanna.animals[index])}"

@@ -7,13 +7,14 @@ import ./session
 
 pub type Order = choose(Tool) | pause | change_speed | help
 
-pub live available = tool_commands() + [
-  Command { id: Order.choose(:hill), label: "Hill", keys: "6" },
-  Command { id: Order.choose(:remove), label: "Remove", keys: "x" },
-  Command { id: Order.pause, label: "Pause, or go on", keys: "p" },
-  Command { id: Order.change_speed, label: "Change the speed", keys: "s" },
-  Command { id: Order.help, label: "Field guide", keys: "?" },
-].filter(command => applies(command.id, session.is_making))
+pub live available = tool_commands()
+  + [
+    Command { id: Order.choose(:hill), label: "Hill", keys: "6" },
+    Command { id: Order.choose(:remove), label: "Remove", keys: "x" },
+    Command { id: Order.pause, label: "Pause, or go on", keys: "p" },
+    Command { id: Order.change_speed, label: "Change the speed", keys: "s" },
+    Command { id: Order.help, label: "Field guide", keys: "?" },
+  ].filter(command => applies(command.id, session.is_making))
 
 table applies(order: Order, is_making: Bool) -> Bool {
   :choose(:hill)          | false => false

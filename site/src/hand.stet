@@ -71,9 +71,15 @@ fn preview_at_aim() -> Preview? {
   cell = try @aim
   is_allowed = board.allows(try intended_change())
   if @grip is :carrying(:piece(piece)) { return :ghost(Piece { ..piece, cell }, is_allowed) }
-  if @grip is :carrying(:hill(hill)) { return :ghost_hill(Hill { ..hill, center: cell }, is_allowed) }
+  if @grip is :carrying(:hill(hill)) {
+    return :ghost_hill(Hill { ..hill, center: cell }, is_allowed)
+  }
+
   if @piece_under is some(piece) { return :outline(piece.cell, not piece.is_fixed) }
-  if @tool == :hill { return :ghost_hill(Hill { center: cell, radius: maker.radius }, is_allowed) }
+  if @tool == :hill {
+    return :ghost_hill(Hill { center: cell, radius: maker.radius }, is_allowed)
+  }
+
   if @load_under is some(:hill(hill)) { return :hill_outline(hill) }
   match @tool {
     :place(kind) if board.left_to_place(kind) > 0 => :ghost(Piece { kind, cell }, is_allowed)

@@ -10,7 +10,9 @@ pub view MakerPanel() {
 
   <section class="sheet">
     <div class="row">
-      <h2>if maker.original is none { "New map" } else { "Edit map" }</h2>
+      <h2>
+        if maker.original is none { "New map" } else { "Edit map" }
+      </h2>
       <button class="ghost small end" on.click={maker.leave()}>"Leave unsaved"</button>
     </div>
     <label>
@@ -27,7 +29,10 @@ pub view MakerPanel() {
           <button
             aria-label="Radius {radius}"
             aria-pressed={maker.radius == radius}
-            on.click={maker.set_radius(radius); hand.choose(:hill)}
+            on.click={
+              maker.set_radius(radius)
+              hand.choose(:hill)
+            }
           >
             "{radius}"
           </button>
@@ -35,7 +40,14 @@ pub view MakerPanel() {
       </div>
     </div>
   </section>
-  <form class="sheet" novalidate on.submit={@has_tried_to_save = true; maker.save()}>
+  <form
+    class="sheet"
+    novalidate
+    on.submit={
+      @has_tried_to_save = true
+      maker.save()
+    }
+  >
     <fieldset class="hand">
       <legend>"The player's hand"</legend>
       for kind in Kind.all { <HandField kind={kind}/> }
@@ -72,9 +84,9 @@ view GoalField(aim: Aim) {
       <input
         type="checkbox"
         checked={@chosen is not none}
-        on.change={
-          hand.make(if checked { :set_goal(Goal { aim, count: aim.usual }) } else { :remove_goal(aim) })
-        }
+        on.change={hand.make(
+          if checked { :set_goal(Goal { aim, count: aim.usual }) } else { :remove_goal(aim) }
+        )}
       />
       {aim.label}
     </label>
@@ -82,8 +94,8 @@ view GoalField(aim: Aim) {
   </div>
 }
 
-// A count that's half typed may be out of range, so it's only refused when the map is saved. No goal
-// takes 0, which stands for anything that isn't a whole number.
+// A count that's half typed may be out of range, so it's only refused when the map is saved. No
+// goal takes 0, which stands for anything that isn't a whole number.
 view CountField(goal: Goal) {
   var typed = "{goal.count}"
 

@@ -136,7 +136,11 @@ pub view Stage() {
   // A finger that was down on the last map is never heard to lift, so each map begins by letting
   // go.
   <div class="stage" key={session.showing} on.mount={abandon()}>
-    <canvas key={board.layout.hills} aria-hidden="true" on.mount={keep_land_painted(element)}></canvas>
+    <canvas
+      key={board.layout.hills}
+      aria-hidden="true"
+      on.mount={keep_land_painted(element)}
+    ></canvas>
     <canvas
       id="map"
       role="application"

@@ -3,7 +3,9 @@ import test_tabs { BrowserTab, TestColor, css, wait }
 import ./player { open_page, pixel_of }
 import ./art/roads
 import ./rules/game { Game }
-import ./rules/grid { Cell, distance }
+import ./rules/design { Draft, Fixture }
+import ./rules/grid { Cell, at, distance }
+import ./rules/samples
 
 with test_tabs
 
@@ -310,4 +312,61 @@ test "the whole map can be seen on a phone that's held sideways" {
   tab = open_page()
   tab.resize(844, 390)
   expect tab.bounding_box(css("#map")).height <= 390.0
+}
+
+// The grass is yellow to green. Rocks are grayer, and thorns and their berries darker.
+fn shows_grass(tab: BrowserTab, point: Point) -> Bool {
+  pixel = pixels_around(tab, point, [Point {}])[0]
+  land = tab.color_at(css(".stage canvas:first-child"), pixel.x, pixel.y)
+  tab.color_at(css("#map"), pixel.x, pixel.y).a < 128 and land.g > land.b + 45
+}
+
+fn shows_grass_between(tab: BrowserTab, from: Cell, to: Cell) -> Bool {
+  steps = List.filled_by(41, step => map.centers[from].toward(map.centers[to], F64(step) / 40.0))
+  steps.any(point => shows_grass(tab, point))
+}
+
+test "no grass shows between thorns and a hill that they touch, but it does in a way through" {
+  set_time_limit(120s)
+  tab = open_on(each(Screen.wide, :phone))
+  tab.click("Pause")
+  tab.click("A new favorite")
+  var played = Game(:mirror)
+  for (move, row) in [(game.Move.place(:thicket, at(31, 6)), 6), (:move(at(31, 6), at(31, 7)), 7)] {
+    played.play(move)
+    tab.store(:local, "rhinos.game.mirror", json.encode(played))
+    wait(500ms)
+    expect shows_grass_between(tab, at(30, 2), at(31, row)) == (row == 7)
+  }
+}
+
+test "from any side, and for any size of hill, grass shows just where there's a way through" {
+  set_time_limit(240s)
+  (screen, radius) = each((Screen.wide, 1), (Screen.wide, 5), (Screen.phone, 2), (Screen.phone, 4))
+  tab = open_on(screen)
+  tab.click("Pause")
+  hill = samples.hill(21, 15, radius)
+  for gap in [0, 1] {
+    ring = grid.cells.filter(cell => distance(hill.center, cell) == radius + 2 + gap)
+    var fixtures = List<Fixture>()
+    for cell in ring {
+      if fixtures.all(it => distance(it.cell, cell) >= 3) {
+        fixtures.push(Fixture { kind: :thicket, cell })
+      }
+    }
+
+    name = "Gap {gap}"
+    design = samples.named(name, Draft { hills: [hill], fixtures, hand: [1, 0, 0, 0, 0] })
+    _ = player.keep(tab, "{gap}", design)
+    player.play_own(tab, name)
+    wait(500ms)
+    blocked = design.plan.parts.layout(true).blocked()
+    for cell in grid.within(hill.center, radius + 3) {
+      if not blocked[cell] { expect shows_grass(tab, map.centers[cell]) }
+      if not blocked[cell] or distance(hill.center, cell) < radius { continue }
+      for next in grid.neighbors(cell).filter(it => it > cell and blocked[it]) {
+        expect not shows_grass(tab, map.centers[cell].toward(map.centers[next], 0.5))
+      }
+    }
+  }
 }

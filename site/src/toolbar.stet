@@ -47,11 +47,13 @@ pub view Toolbar() {
     <button
       class="plain"
       aria-pressed={hand.tool == :remove}
-      data-tip={if session.is_making {
-        "Take a piece or a hill away."
-      } else {
-        "Take a piece away. Its trails stay until they grass over."
-      }}
+      data-tip={
+        if session.is_making {
+          "Take a piece or a hill away."
+        } else {
+          "Take a piece away. Its trails stay until they grass over."
+        }
+      }
       on.click={hand.choose(:remove)}
     >
       <span class="picture"><Icon name={icons.shovel}/></span>

@@ -1,7 +1,7 @@
 // Paints what never changes: the grass and the hills.
 import browser
 import random { Rng }
-import ../rules/grid
+import ../rules/grid { Cell }
 import ../rules/layout { Hill }
 import ../rules/terrain { tall_grass, tallest_grass }
 import ./brush { Brush }
@@ -22,8 +22,21 @@ pub fn paint(brush: Brush, hills: [Hill]) {
 }
 
 pub fn paint_hills(brush: Brush, hills: [Hill]) {
+  rocks = Set.of(hills.flat_map(hill => grid.within(hill.center, hill.radius)))
+  shadow = Point { x: 1.0, y: 2.5 }.turned_if(brush.is_turned)
+  brush.at(shadow, () => paint_footing(brush, "#4a422655", rocks))
+  paint_footing(brush, "#9c8f79", rocks)
   for hill in hills {
     brush.stand(map.centers[hill.center], () => paint_mound(brush, hill))
+  }
+
+  // Small boulders go around the foot.
+  for cell in rocks {
+    if grid.neighbors(cell).all(next => rocks.has(next)) { continue }
+    spot = map.centers[cell] + map.around(F64(cell) * 0.382, 2.5)
+    brush.stand(spot, size: 0.36 + 0.07 * F64(cell * cell % 5), () => {
+      brush.at(Point { y: 7.0 }, () => paint_boulder(brush))
+    })
   }
 
   for hill in hills {
@@ -31,8 +44,25 @@ pub fn paint_hills(brush: Brush, hills: [Hill]) {
   }
 }
 
+// Covers these cells, up to any edge of the map that they're on. It joins two only if they touch,
+// so grass shows just where an animal could pass.
+pub fn paint_footing(brush: Brush, color: Str, cells: Set<Cell>) {
+  brush.stroke(color, map.pace - 1.0, () => {
+    for cell in cells {
+      from = map.centers[cell]
+      later = grid.neighbors(cell).filter(next => next > cell and cells.has(next))
+      var ends = later.map(next => map.centers[next])
+      if grid.border.has(cell) { ends.push(map.nearest_on_edge(from)) }
+      for to in ends {
+        brush.pen.move_to(from.x, from.y)
+        brush.pen.line_to(to.x, to.y)
+      }
+    }
+  })
+}
+
 // The grass is painted as tall as the animals find it.
-fn lushness(cell: grid.Cell) -> F64 { F64(tall_grass[cell]) / F64(tallest_grass) }
+fn lushness(cell: Cell) -> F64 { F64(tall_grass[cell]) / F64(tallest_grass) }
 
 fn paint_tufts(brush: Brush, center: Point, lush: F64, edit luck: Rng) {
   for _ in 0..3 {
@@ -59,10 +89,9 @@ fn reach_of(hill: Hill) -> F64 { (F64(hill.radius) + 0.4) * map.row_height }
 
 fn paint_mound(brush: Brush, hill: Hill) {
   reach = reach_of(hill)
-  brush.glow("70 70 30", 0.9, Point { x: 4.0, y: 7.0 }, reach * 1.25)
-  for level, color in ["#b5a862", "#c6b673", "#d6c586"] {
-    radius = reach * (1.0 - 0.22 * F64(level))
-    y = -reach * 0.09 * F64(level)
+  for level, color in ["#b3a587", "#c8ba98"] {
+    radius = reach * (0.78 - 0.22 * F64(level))
+    y = -reach * 0.07 * F64(level + 1)
     brush.blob("#5e552c55", 1.0, y + 3.0, radius * 1.04, radius * 0.93, hill.center + level)
     brush.blob(color, 0.0, y - 1.0, radius * 1.04, radius * 0.93, hill.center + level)
   }

@@ -40,6 +40,12 @@ fn warp(x: F64, y: F64, seed: u64) -> F64 {
 
 pub fn holds(point: Point) -> Bool { 0.0 <= point.x <= width and 0.0 <= point.y <= height }
 
+pub fn nearest_on_edge(point: Point) -> Point {
+  Point { x, y } = point
+  feet = [Point { y }, Point { x }, Point { x: width, y }, Point { x, y: height }]
+  feet.min_by(foot => (foot - point).length()) else panic("there are four")
+}
+
 // It's none for a point that's off the map.
 pub fn cell_at(point: Point) -> Cell? {
   if not holds(point) { return none }

@@ -16,7 +16,8 @@ import ./map
 import ./roads
 import ./scenery
 
-// What shows under the pointer: a piece or a hill that would go there, one that's there already, or a dot.
+// What shows under the pointer: a piece or a hill that would go there, one that's there already, or
+// a dot.
 pub type Preview =
   | ghost(piece: Piece, is_allowed: Bool)
   | outline(cell: Cell, is_allowed: Bool)

@@ -10,6 +10,7 @@ import ./map { Point }
 import ./marks
 import ./roads
 import ./scenery
+import ./undergrowth
 
 // `seconds` drives the ripples and the other small movements.
 pub data Scene { game: read Game, survey: read Survey, cast: read Cast, seconds: F64 }
@@ -21,12 +22,14 @@ type Subject = piece(index: Int) | animal(index: Int, body: Body) | ostrich
 pub fn Scene.paint(self, brush: Brush) {
   if @game.challenge == :nest { marks.paint_nest_patch(brush) }
   marks.paint_loops(brush, @survey, @game.savanna.layout.blocked())
+  undergrowth.paint(brush, @game.savanna.layout)
   @paint_ground(brush)
   @paint_uprights(brush)
 }
 
 // A map that's being made has no trails or animals, and nothing on it moves.
 pub fn paint_draft(brush: Brush, layout: Layout) {
+  undergrowth.paint(brush, layout)
   for piece in layout.pieces.sorted_by(it => depth_of(brush, map.centers[it.cell])) {
     brush.stand(map.centers[piece.cell], () => scenery.paint_whole(brush, piece))
   }

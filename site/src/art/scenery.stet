@@ -132,15 +132,17 @@ fn paint_acacia(brush: Brush, seconds: F64) {
 
 // A bush for each of the seven cells that a thicket blocks, from the back to the front.
 const bushes = [(-10, -15), (10, -15), (-20, 2), (20, 2), (0, 3), (-10, 20), (10, 20)]
+const turned_bushes = [(0, -16), (-17, -6), (17, -6), (0, 4), (-17, 14), (17, 14), (0, 24)]
 
 fn paint_thicket(brush: Brush, seed: Int) {
-  for index, (x, y) in bushes {
+  spots = if brush.is_turned { turned_bushes } else { bushes }
+  for index, (x, y) in spots {
     size = 0.9 + 0.1 * F64((seed + index) % 3)
     brush.at(Point { x: F64(x), y: F64(y) }, size: size, () => paint_bush(brush))
   }
 }
 
-fn paint_bush(brush: Brush) {
+pub fn paint_bush(brush: Brush) {
   brush.shape(
     "#3b4a30",
     "M-12 4L-15 -2L-11 -4L-13 -11L-7 -10L-5 -17L0 -13L5 -17L7 -10L13 -11L11 -4L15 -1L11 5Q0 9 -12 4Z",
