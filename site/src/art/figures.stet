@@ -1,11 +1,13 @@
 // An animal moves a whole cell at a time. Its figure glides after it, and acts out its visits.
 // Figures are only for show, and nothing in the rules reads them.
 import ../rules/animal { Animal }
+import ../rules/grid { Cell }
 import ../rules/layout { Layout }
 import ../rules/pieces { Kind }
 import ../rules/savanna { Savanna, ticks_per_second }
 import ../rules/terrain { Species }
 import ../rules/trails { Trails }
+import ./berths { Berth }
 import ./map { Point }
 import ./resting { Idler, Patch, Place }
 import ./roads
@@ -14,7 +16,8 @@ import ./roads
 pub data Body { spot: Point, facing: F64 = 1.0, stride: F64 = 0.0, walked: F64 = 0.0 }
 
 // `settled` rises from 0 to 1 as the figure takes up the pose for its `pastime`. It's astray from
-// when it's given a resting place until it has caught up with its animal again.
+// when it's given a resting place until it has caught up with its animal again. It has a `berth`
+// while it's at a wallow.
 pub data Figure {
   species: Species,
   body: Body,
@@ -23,6 +26,7 @@ pub data Figure {
   settled: F64 = 0.0,
   mud: F64 = 0.0,
   is_astray: Bool = false,
+  berth: Berth? = none,
 }
 
 // There's a figure for each animal. Their spots go by the screen's axes, so that they face left and
@@ -63,14 +67,44 @@ pub fn Cast.follow(edit self, savanna: Savanna, trails: Trails, seconds: F64) {
       @figures.push(new_figure(animal.species, index, rest else Place { spot: anchor + offset }))
     }
 
+    @assign_berth(index, animal, savanna.layout)
     edit figure = @figures[index]
+    from = figure.body.spot
     if rest is some(place) {
-      figure.rest_at(place, seconds)
+      figure.rest_at(place, 0.75, seconds)
+    } else if copy figure.berth?.place is some(place) {
+      figure.rest_at(place, 2.0, seconds)
     } else {
       figure.keep_up(anchor + offset, seconds)
     }
 
+    if figure.is_astray and rest is none {
+      figure.body.spot = berths.skirting(from, figure.body.spot, savanna.layout, @is_turned)
+    }
+
     figure.act_out(animal, -offset.x.sign(), seconds)
+  }
+}
+
+// The wallow that an animal is visiting, or has all but reached.
+fn wallow_of(animal: Animal) -> Cell? {
+  if animal.wants() != :wallow { return none }
+  match animal.activity {
+    :visiting => animal.cell
+    :heading(goal) if max(animal.steps.size, grid.distance(animal.cell, goal)) <= 3 => goal
+    else => none
+  }
+}
+
+fn Cast.assign_berth(edit self, index: Int, animal: Animal, layout: Layout) {
+  wallow = wallow_of(animal)
+  if @figures[index].berth?.wallow == wallow { return }
+  taken = @figures.filter_map(figure => figure.berth)
+  from = @figures[index].body.spot
+  @figures[index].berth = if wallow is some(cell) {
+    berths.choose(cell, from, taken, layout, @is_turned)
+  } else {
+    none
   }
 }
 
@@ -179,9 +213,9 @@ fn Body.turn(edit self, facing: F64, seconds: F64) {
 // How far the species walks in a second.
 fn speed_of(species: Species) -> F64 { map.pace * ticks_per_second / F64(species.ticks_per_pace) }
 
-fn Figure.rest_at(edit self, place: Place, seconds: F64) {
+fn Figure.rest_at(edit self, place: Place, haste: F64, seconds: F64) {
   @is_astray = true
-  speed = 0.75 * speed_of(@species)
+  speed = haste * speed_of(@species)
   @body.settle(place.spot, place.facing, speed, seconds)
   for rank, edit body in @young {
     body.settle(spot_in_line(@species, place, rank), place.facing, speed, seconds)

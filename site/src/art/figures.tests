@@ -165,3 +165,62 @@ test "an animal that's idle by itself stays on its cell" {
   show.settle()
   expect show.is_every_rhino_within(5.0)
 }
+
+// The share of a wallow's mud that no animal's picture is over.
+fn Show.mud_in_view(self, wallow: Cell) -> F64 {
+  center = map.centers[wallow].turned_if(@cast.is_turned)
+  var pictures = List<(Point, Point)>()
+  for figure in @cast.figures {
+    for place, body in [figure.body] + figure.young {
+      size = size_of(figure.species) * (if place == 0 { 1.0 } else { 0.58 })
+      pictures.push((body.spot - Point { y: size.y / 2.0 }, size))
+    }
+  }
+
+  mud = List
+    .filled_by(100, i => map.around(F64(i) * 0.382, (F64(i) / 100.0).sqrt()))
+    .map(spot => center + Point { x: spot.x * 33.0, y: spot.y * 23.0 })
+  F64(mud.count(spot => pictures.all(it => are_apart(it, (spot, Point {}))))) / 100.0
+}
+
+// Gathers the whole herd at the waterhole, and then sends it to a wallow all at once.
+fn stampede_to(wallow: Cell, is_turned: Bool) -> Show {
+  var show = Show { game: Game(:first_trail), cast: Cast { is_turned } }
+  while show.game.day() < 3 { show.tick() }
+  show.game.play(:place(:wallow, wallow))
+  show
+}
+
+// The rhinos that have been at the wallow for long enough to lie down.
+fn Show.wallowers(self) -> List<Point> {
+  lying = @cast.figures.filter(it => it.pastime == :wallow and it.settled > 0.97)
+  lying.filter(figure => figure.species == :rhino).map(figure => figure.body.spot)
+}
+
+test "rhinos that visit a wallow together leave it in view, and don't pile up" {
+  wallow = each(at(20, 15), at(10, 25))
+  var show = stampede_to(wallow, each(false, true)), most = 0
+  for _ in 0..3000 {
+    show.tick()
+    spots = show.wallowers()
+    most = max(most, spots.size)
+    if show.game.day() > 3 { expect show.is_every_rhino_within(6.0 * map.pace) }
+    if spots.size >= 3 { expect show.mud_in_view(wallow) >= 0.4 }
+    for index, spot in spots {
+      expect spots[..index].all(other => (other - spot).length() >= 25.0)
+    }
+  }
+
+  expect most >= 5
+}
+
+test "visitors to a wallow by the edge or the rocks stay on open ground" {
+  var show = stampede_to(each(at(1, 1), at(22, 13), at(40, 28)), each(false, true))
+  for _ in 0..1500 {
+    show.tick()
+    for spot in show.wallowers() {
+      expect map.cell_at(spot.turned_if(show.cast.is_turned)) is some(cell)
+        and not show.game.savanna.layout.blocks(cell)
+    }
+  }
+}
