@@ -2,11 +2,13 @@
 import widgets/dialog
 import widgets/shortcuts
 import ./commands
+import ./rules/design { most_goals, most_hills, most_of }
 import ./rules/game { dawns_to_win }
 import ./rules/ground { daily_fade }
 import ./rules/junctions { arm_length, hub_radius }
 import ./rules/terrain { Species }
 import ./rules/trails { highway_wear, trail_wear }
+import ./shelf { most_maps }
 
 pub view FieldGuide(on.close) {
   <dialog.Dialog class="guide" aria-label="Field guide" on.close={on.close()}>
@@ -39,19 +41,36 @@ pub view FieldGuide(on.close) {
           "{dawns_to_win} dawns in a row."
         </p>
         <h3>"Thorns"</h3>
-        <p>"Drag to plant a hedge. Only thorns may go on the map's edge."</p>
+        <p>
+          "Drag to plant a hedge. Of the pieces, only thorns may go on the map's edge. Thorns that "
+          "touch rocks or other thorns close the way, and a strip of grass leaves it open."
+        </p>
         <h3>"Stumps"</h3>
         <p>
           "Every scratch adds polish, and rhinos prefer a smooth stump, so one tends to become "
           "the favorite. A stump keeps its polish when it's dragged. Remove loses it, so it asks "
           "first."
         </p>
+        <h3>"My maps"</h3>
+        <p>
+          "You can keep {most_maps} maps of your own. Each has up to {most_hills} hills, fixed "
+          "pieces, a hand for the player and up to {most_goals} goals. Fixed pieces and hand come "
+          "to at most {most_of(:stump)} of a kind, or {most_of(:thicket)} of thorns. Neither rocks "
+          "nor thorns may cover a starting place. In the maker, drag a hill with any tool but "
+          "Thorns or Remove."
+        </p>
+        <p>
+          "A map is won when all its goals hold together at {dawns_to_win} dawns in a row. Once "
+          "you've won it, or if it has no goal, Copy link shares the map without your game. Saving "
+          "an edit starts its game over and clears its best day, unless only the name changed."
+        </p>
       </div>
       <div>
         <h3>"Keys"</h3>
         <shortcuts.Sheet commands={commands.available}/>
         <p class="muted">
-          "On the map, the arrow keys aim, and Enter places, lifts or drops a piece."
+          "On the map, the arrow keys aim, and Enter places, lifts or drops a piece. In the maker "
+          "it does the same for a hill, which 6 chooses."
         </p>
       </div>
     </div>
