@@ -121,6 +121,13 @@ test "the keyboard places, carries and removes a hill" {
   expect text_of(tab, "#left-hill") == "8 left"
 }
 
+test "a count for the hand can be typed, and isn't taken for a tool's key" {
+  set_time_limit(120s)
+  tab = in_maker()
+  tab.press_in("Stump in hand", "2")
+  expect tab.value("Stump in hand") == "2" and tab.attribute("Hill", "aria-pressed") == "true"
+}
+
 test "a finger places and drags a hill on a phone" {
   set_time_limit(120s)
   tab = open_page()

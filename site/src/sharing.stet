@@ -33,6 +33,13 @@ task open_links {
 }
 
 fn open_link(fragment: Str) {
+  // A link can only add a map, and open it.
+  claim never uses shelf.remove
+  claim never uses shelf.remake
+  claim never uses shelf.rename
+  claim never uses saves.forget
+  claim never uses session.start_over
+
   design = links.design_in(fragment) else return warn("That link isn't a map that can be played.")
   kept = shelf.find_or_add(design) catch trouble { return warn(trouble.message) }
   session.switch_to(kept.challenge())

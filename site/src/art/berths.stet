@@ -17,7 +17,13 @@ pub data Berth { wallow: Cell, place: Place }
 
 // The free berth that's nearest an animal. None is in rocks or thorns, or off the map, so animals
 // share if there are too few.
-pub fn choose(wallow: Cell, from: Point, taken: [Berth], layout: Layout, is_turned: Bool) -> Berth? {
+pub fn choose(
+  wallow: Cell,
+  from: Point,
+  taken: [Berth],
+  layout: Layout,
+  is_turned: Bool,
+) -> Berth? {
   center = map.centers[wallow].turned_if(is_turned)
   places = offsets.map(((x, y)) => Place {
     spot: center + Point { x: F64(x), y: F64(y) },
@@ -27,7 +33,10 @@ pub fn choose(wallow: Cell, from: Point, taken: [Berth], layout: Layout, is_turn
   open = places.filter(it => is_open(it.spot.turned_if(is_turned), layout))
   place = try open.min_by(it => {
     reluctance = if places[..muddy_count].has(it) { 0.0 } else { map.pace }
-    (taken.count(other => other.place == it), ((it.spot - from).length() + reluctance).to_int_clamped())
+    (
+      taken.count(other => other.place == it),
+      ((it.spot - from).length() + reluctance).to_int_clamped(),
+    )
   })
 
   Berth { wallow, place }

@@ -77,6 +77,14 @@ pub fn Game.new(challenge: Challenge) -> Game {
     every wear in result.savanna.ground.wear { wear == 0 }
   }
 
+  // Whoever made a map, and however it came, it brings no wear, no polish and no win.
+  claim if challenge is :own(map) {
+    maps.is_fresh_layout_of(map.plan.parts, result.savanna.layout)
+      and (every wear in result.savanna.ground.wear { wear == 0 })
+      and result.dawns_held == 0
+      and result.won_on_day is none
+  }
+
   var land = Savanna(maps.layout_of(challenge), maps.herd)
   for ticks in 0..maps.head_start(challenge) * ticks_per_day {
     invariant land.ticks == ticks

@@ -29,3 +29,8 @@ pub fn design_in(fragment: Str) -> Design? {
 pub proof fn a_link_gives_exactly_its_map(design: Design) {
   claim design_in(fragment_of(design)) == design
 }
+
+pub proof fn a_link_cut_short_is_no_map(design: Design, size: Size) {
+  require size < fragment_of(design).size
+  claim design_in(fragment_of(design)[..size]) is none
+}

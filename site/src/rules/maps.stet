@@ -1,5 +1,6 @@
 // How each challenge begins, and what the player is given for it.
-import ./challenges { Challenge }
+import ./challenges { Challenge, OwnMap }
+import ./design { Draft }
 import ./grid { Cell, at }
 import ./layout { Hill, Layout }
 import ./pieces { Kind, Piece, mirror_polish }
@@ -76,6 +77,23 @@ pub table allowance(challenge: Challenge, kind: Kind) -> Int {
   :three_ways or :mirror | :shade               => 0
   :network               | _                    => 2
   _                      | _                    => 1
+}
+
+pub proof fn every_map_offers_a_piece(challenge: Challenge) {
+  claim any kind in Kind.all { allowance(challenge, kind) > 0 }
+}
+
+pub proof fn no_own_map_blocks_a_starting_place(map: OwnMap) {
+  claim every start in herd { not layout_of(:own(map)).blocks(start) }
+}
+
+// The layout has just the hills and the pieces that its maker put down, all fixed and unpolished.
+pub spec fn is_fresh_layout_of(parts: Draft, layout: Layout) -> Bool {
+  layout.hills == parts.hills
+    and layout.pieces.size == parts.fixtures.size
+    and every i, it in parts.fixtures {
+      layout.pieces[i] == Piece { kind: it.kind, cell: it.cell, is_fixed: true, polish: 0 }
+    }
 }
 
 // The layout has the hills and the fixed pieces that the challenge began with, and no others.
