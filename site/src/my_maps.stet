@@ -43,17 +43,17 @@ pub view MyMaps() {
       <small id="map-count" class="muted">"{shelf.all.size} of {most_maps}"</small>
       <button class="ghost end" on.click={session.set_maps(false)}>"Close"</button>
     </div>
+    if session.is_making {
+      <p class="muted">"Save or leave the map that you're making before you open another."</p>
+    } else {
+      <button class="primary" on.click={make_new()}><Icon name={icons.plus}/>"New map"</button>
+    }
     if shelf.all.is_empty() {
       <p class="empty">"You have no maps yet. Make one, and set a friend a puzzle."</p>
     }
     <ul class="list" tabindex="-1">
       for kept in shelf.all { <MapRow kept={kept}/> }
     </ul>
-    if session.is_making {
-      <p class="muted">"Save or leave the map that you're making before you open another."</p>
-    } else {
-      <button class="primary" on.click={make_new()}><Icon name={icons.plus}/>"New map"</button>
-    }
   </dialog.Dialog>
 }
 

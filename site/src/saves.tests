@@ -59,6 +59,14 @@ test "a best day that's too early to be true doesn't count, or keep out a real o
   expect text_of(tab, "#best") == "Best: day 9"
 }
 
+test "a record from before there were maps of one's own is still read" {
+  set_time_limit(120s)
+  tab = open_page()
+  tab.store(:local, "rhinos.record", `{"last":"ring","best_days":[["ring",7]]}`)
+  tab.reload()
+  expect text_of(tab, "h2") == "Ring around the hill" and text_of(tab, "#best") == "Best: day 7"
+}
+
 test "two tabs share one savanna, and don't undo each other's moves" {
   set_time_limit(120s)
   (first, second) = (open_page(), open_page())
