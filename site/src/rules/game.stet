@@ -2,6 +2,7 @@
 import json { Json }
 import ./animal { Animal }
 import ./challenges { Challenge, nest_cell, nest_radius }
+import ./deeds { Deed }
 import ./grid { Cell, distance }
 import ./layout { Layout, Refusal }
 import ./maps
@@ -17,7 +18,8 @@ pub const dawns_to_win = 3
 // piece by the cell at its center.
 pub type Move = place(kind: Kind, cell: Cell) | move(from: Cell, to: Cell) | remove(cell: Cell)
 
-// `remove` fails with this for a stump that has polish, which only `give_up` takes away.
+// `remove` and `take_back` fail with this for a stump that has polish, which only `give_up` takes
+// away.
 pub data Polished { stump: Piece }
 
 pub type Game {
@@ -245,6 +247,38 @@ fn is_still(piece: Piece, stump: Piece) -> Bool {
   piece == Piece { ..stump, is_fixed: false, polish: max(stump.polish, piece.polish) }
 }
 
+// Undoes a move, by the same rules as making one. Fails with a Refusal, or with Polished.
+pub fn Game.take_back(edit self, deed: Deed) {
+  claim identical(@savanna.ground, old @savanna.ground)
+  claim if fails { identical(self, old self) }
+  claim if succeeds {
+    is_undone(deed, (old self).next_move(), old @savanna.layout.pieces, @savanna.layout.pieces)
+      and @last_move == (old self).next_move()
+  }
+
+  claim if succeeds {
+    every animal in @savanna.animals { animal.steps.is_empty() }
+  }
+
+  @savanna.rearrange(@layout_without(deed))
+  @last_move = @next_move()
+}
+
+// Just the deed's pieces have changed. One that's put back has its polish, and its old rank.
+spec fn is_undone(deed: Deed, number: Int, before: [Piece], after: [Piece]) -> Bool {
+  match deed {
+    :placed(_, cells) =>
+      after == before.filter(piece => piece.is_fixed or not cells.has(piece.cell))
+    :dragged(from, to, rank) => rank < after.size and any i in 0..before.size {
+      before[i].cell == to
+        and after[rank] == Piece { ..before[i], cell: from, put_down_by: number }
+        and after[..rank] + after[rank + 1..] == before[..i] + before[i + 1..]
+    }
+    :removed(piece, rank) => rank <= before.size
+      and after == before[..rank] + [Piece { ..piece, put_down_by: number }] + before[rank..]
+  }
+}
+
 pub fn Game.allows(self, move: Move) -> Bool {
   // A hedge is planted wherever this allows, so these are the only gaps that it can be left with.
   claim if move is :place(:thicket, cell) and not result {
@@ -286,13 +320,48 @@ fn Game.layout_after(self, move: Move) -> Layout {
       piece = pick_up(edit layout, from)
       @put_down(edit layout, Piece { ..piece, cell: to })
     }
-    :remove(cell) => {
-      piece = pick_up(edit layout, cell)
-      if piece.kind == :stump and piece.polish > 0 { fail Polished { stump: piece } }
+    :remove(cell) => check_unpolished(pick_up(edit layout, cell))
+  }
+
+  layout
+}
+
+fn Game.layout_without(self, deed: Deed) -> Layout {
+  claim if succeeds {
+    is_undone(deed, @next_move(), @savanna.layout.pieces, result.pieces)
+  }
+
+  claim if succeeds { maps.is_map_of(@challenge, result) }
+  claim if succeeds { maps.is_within_allowance(@challenge, result) }
+  claim if succeeds {
+    every animal in @savanna.animals { not result.blocks(animal.cell) }
+  }
+
+  var layout = @savanna.layout
+  match deed {
+    :placed(_, cells) => {
+      for piece in layout.pieces {
+        if cells.has(piece.cell) { check_unpolished(piece) }
+      }
+
+      layout.pieces.retain(piece => piece.is_fixed or not cells.has(piece.cell))
+    }
+    :dragged(from, to, rank) => {
+      piece = pick_up(edit layout, to)
+      @put_back(edit layout, Piece { ..piece, cell: from }, rank)
+    }
+    :removed(piece, rank) => {
+      if piece.is_fixed { fail Refusal.fixed }
+      if @left_to_place(piece.kind) <= 0 { fail Refusal.none_left }
+      @put_back(edit layout, piece, rank)
     }
   }
 
   layout
+}
+
+fn check_unpolished(piece: Piece) {
+  if piece.kind == :stump and piece.polish > 0 { fail Polished { stump: piece } }
 }
 
 fn pick_up(edit layout: Layout, cell: Cell) -> Piece {
@@ -302,6 +371,16 @@ fn pick_up(edit layout: Layout, cell: Cell) -> Piece {
 }
 
 fn Game.put_down(self, edit layout: Layout, piece: Piece) {
+  @check_room(layout, piece)
+  layout.pieces.push(Piece { ..piece, put_down_by: @next_move() })
+}
+
+fn Game.put_back(self, edit layout: Layout, piece: Piece, rank: Size) {
+  @check_room(layout, piece)
+  layout.pieces.insert(rank, Piece { ..piece, put_down_by: @next_move() })
+}
+
+fn Game.check_room(self, layout: Layout, piece: Piece) {
   if layout.refusal(piece.kind, piece.cell) is some(refusal) { fail refusal }
   if @challenge == :nest and distance(piece.cell, nest_cell) <= nest_radius + 1 {
     fail Refusal.near_nest
@@ -311,6 +390,4 @@ fn Game.put_down(self, edit layout: Layout, piece: Piece) {
       and @savanna.animals.any(animal => distance(animal.cell, piece.cell) <= 1) {
     fail Refusal.occupied
   }
-
-  layout.pieces.push(Piece { ..piece, put_down_by: @next_move() })
 }
