@@ -20,7 +20,7 @@ test "in any window, the map and its tools fit together, and leave room to scrol
   }
 
   var misfits = List<(Int, Int)>()
-  for width in [320, 390, 568, 600, 601, 844, 860, 861, 1180, 1181, 1920] {
+  for width in [320, 381, 390, 568, 600, 601, 844, 860, 861, 1180, 1181, 1920] {
     for height in [320, 390, 500, 501, 568, 640, 800, 1100] {
       tab.resize(width, height)
       map = tab.bounding_box(css("#map"))

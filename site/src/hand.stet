@@ -28,8 +28,12 @@ pub var tool = first_tool()
 pub var aim: Cell? = none
 var grip = Grip.empty
 
+// Counts the presses, so that the thorns of each can be undone together.
+var presses = 0
+
 pub live is_carrying = @grip is :carrying(_)
-pub live is_asking = ask_to_remove.running
+pub live can_undo = @is_carrying or session.can_undo
+pub live is_asking = ask_to_remove.running or ask_to_undo.running
 pub live is_planting = @tool == :place(:thicket) and @grip is :pressing | :hedging
 pub live piece_under = piece_at_aim()
 pub live hill_under = hill_at_aim()
@@ -124,6 +128,7 @@ pub fn point_at(cell: Cell?) {
 
 pub fn press() {
   if @is_carrying { return }
+  @presses += 1
   if @tool != :remove and @load_under is some(load) {
     @grip = :touching(load)
   } else {
@@ -168,7 +173,7 @@ pub fn make(change: Change) {
 }
 
 fn play(move: Move) {
-  session.play(move) catch failure {
+  session.play(move, @presses) catch failure {
     match failure {
       Polished(found) => ask_to_remove(found.stump)
       Refusal(refusal) => {
@@ -198,7 +203,40 @@ action ask_to_remove(stump: Piece) {
     accept: "Remove the stump",
     is_destructive: true,
   ) {
-    session.give_up(stump, asked_on) catch refusal { explain(refusal) }
+    session.give_up(stump, asked_on, @presses) catch refusal { explain(refusal) }
+  }
+}
+
+pub fn undo() {
+  if not @can_undo { return }
+
+  // A press that's under way may be about a piece that's now going, so it ends here too.
+  was_carrying = @is_carrying
+  cancel()
+  if was_carrying { return }
+  undone = session.undo() catch failure {
+    match failure {
+      Polished(found) => ask_to_undo(found.stump)
+      Refusal(refusal) => explain(refusal)
+    }
+
+    return
+  }
+
+  if undone is some(:placed(kind, _)) { choose(:place(kind)) }
+}
+
+action ask_to_undo(stump: Piece) {
+  skip if running
+
+  if await dialog.confirm(
+    "Remove this stump?",
+    detail: "It has been rubbed since you put it down. Its polish will be lost.",
+    accept: "Remove the stump",
+    is_destructive: true,
+  ) {
+    session.undo_by_giving_up(stump) catch refusal { return explain(refusal) }
+    choose(:place(:stump))
   }
 }
 

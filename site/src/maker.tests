@@ -1,7 +1,7 @@
 import json
 import test_tabs { BrowserTab, css, wait }
 import ./art/map
-import ./player { click_map, keep, maps_and_games, open_page, own_maps, put, text_of }
+import ./player { click_map, drag, keep, maps_and_games, open_page, own_maps, put, text_of }
 import ./rules/game { Game }
 import ./rules/goals { Aim }
 import ./rules/grid { at }
@@ -25,13 +25,6 @@ fn in_maker() -> BrowserTab {
 fn look(tab: BrowserTab, column: Int, row: Int) -> Text {
   player.aim(tab, column, row)
   text_of(tab, ".caption b")
-}
-
-fn drag(tab: BrowserTab, from: (Int, Int), to: (Int, Int)) {
-  player.aim(tab, from.0, from.1)
-  tab.pointer_down()
-  player.aim(tab, to.0, to.1)
-  tab.pointer_up()
 }
 
 // Expects this one toast, and waits for it to go.

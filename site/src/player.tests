@@ -38,6 +38,13 @@ pub fn put(tab: BrowserTab, tool: Str, column: Int, row: Int) {
   click_map(tab, column, row)
 }
 
+pub fn drag(tab: BrowserTab, from: (Int, Int), to: (Int, Int)) {
+  aim(tab, from.0, from.1)
+  tab.pointer_down()
+  aim(tab, to.0, to.1)
+  tab.pointer_up()
+}
+
 pub fn text_of(tab: BrowserTab, selector: Str) -> Text { tab.texts(css(selector)).join(" | ") }
 
 pub fn saved_game(tab: BrowserTab, challenge: Challenge) -> Game {

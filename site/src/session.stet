@@ -2,7 +2,9 @@
 import widgets/toasts
 import ./art/figures { Cast }
 import ./rules/challenges { Challenge }
+import ./rules/deeds { Deed, deed_of }
 import ./rules/game { Game, Move, Polished }
+import ./rules/history { History }
 import ./rules/layout { Refusal }
 import ./rules/pieces { Piece }
 import ./rules/savanna { ticks_per_second }
@@ -29,25 +31,57 @@ pub var seconds = 0.0
 // Where the animals are drawn.
 pub var cast = Cast {}
 
+// The moves that this tab has made in the current game, since any other tab made one.
+var moves = History()
+
+pub live can_undo = not @moves.deeds.is_empty()
 pub live challenge = @current.challenge
 pub live shapes = @current.survey()
 live is_won = @current.won_on_day is not none
 pub live shows_banner = @is_won and celebrate.running
 
-pub fn play(move: Move) {
+// `press` tells one press of the pointer or a key from the next.
+pub fn play(move: Move, press: Int) {
   if not is_still_on(copy @challenge) { fail Refusal.map_changed }
+  before = copy @current.savanna.layout.pieces
   @current.play(move) catch Polished(found) {
     // Other tabs go on from this save, so none can take the stump back to before its latest rub.
     saves.save(@current)
     fail found
   }
 
+  @moves.add(deed_of(move, before), press)
   saves.save(@current)
 }
 
-pub fn give_up(stump: Piece, asked_on: Challenge) {
+pub fn give_up(stump: Piece, asked_on: Challenge, press: Int) {
   if not is_still_on(asked_on) { fail Refusal.gone }
+  before = copy @current.savanna.layout.pieces
   @current.give_up(stump)
+  @moves.add(deed_of(:remove(stump.cell), before), press)
+  saves.save(@current)
+}
+
+// Takes back the latest move, if there is one. It fails as `play` does, and then keeps the move.
+pub fn undo() -> Deed? {
+  catch_up()
+  deed = copy try @moves.deeds.last()
+  @current.take_back(deed) catch Polished(found) {
+    saves.save(@current)
+    fail found
+  }
+
+  @moves.drop_latest()
+  saves.save(@current)
+  deed
+}
+
+// Takes back the placing of a stump whose polish the player has agreed to lose.
+pub fn undo_by_giving_up(stump: Piece) {
+  catch_up()
+  if @moves.deeds.last() != Deed.placed(:stump, [stump.cell]) { fail Refusal.forgotten }
+  @current.give_up(stump)
+  @moves.drop_latest()
   saves.save(@current)
 }
 
@@ -84,12 +118,20 @@ fn catch_up() {
     shelf.refresh()
     switch_to(latest else :open)
   } else if saves.was_saved_elsewhere(@challenge) {
-    @current = saves.take_up(@challenge)
+    saved = saves.take_up(@challenge)
+    forget_moves_unless_in(saved)
+    @current = saved
   }
+}
+
+// Another tab saves at every dawn too, which leaves this one's moves to be undone.
+fn forget_moves_unless_in(saved: Game) {
+  if not saved.has_same_moves_as(@current) { @moves = History() }
 }
 
 fn show(take next: Game) {
   @current = next
+  @moves = History()
   @cast = Cast {}
   @showing += 1
   celebrate.stop()

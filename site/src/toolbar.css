@@ -15,15 +15,19 @@ button {
   box-shadow: inset 0 0 0 1px var(--edge);
 }
 
-button:hover { background: white; }
+button:enabled:hover { background: white; }
 button[aria-pressed="true"] { background: #ffefc4; box-shadow: inset 0 0 0 2.5px var(--primary); }
+
+/* The tools may lie over the map, which mustn't show through. */
+button:disabled { opacity: 1; }
+button:disabled > span { opacity: 0.4; }
 
 .picture { display: grid; place-items: center; width: 60px; max-width: 100%; aspect-ratio: 15 / 11; font-size: 1.5rem; }
 .spent .picture { opacity: 0.4; }
 .name { font-weight: 600; line-height: 1.2; text-align: start; }
 small { display: block; font-weight: 400; }
 
-/* The maker has a seventh tool, so each takes just the room that its name needs. */
+/* Where there are seven buttons, each takes just the room that its name needs. */
 .crowded button { flex: 1 1 min-content; flex-wrap: nowrap; }
 .crowded .picture { flex: none; width: 36px; }
 .crowded .name { white-space: nowrap; }
@@ -41,7 +45,7 @@ small { display: block; font-weight: 400; }
   small { font-size: inherit; }
 }
 
-@media (max-width: 360px) {
+@media (max-width: 380px) {
   .tools { gap: 2px; }
   button { padding-inline: 0; }
   .name { font-size: 0.56rem; }

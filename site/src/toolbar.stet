@@ -1,4 +1,4 @@
-// The buttons that choose what a click on the map does.
+// The buttons that choose what a click on the map does, and Undo.
 import browser
 import icons { Icon }
 import ./art/brush { Brush }
@@ -39,7 +39,10 @@ fn paint_portrait(canvas: HTMLCanvasElement, kind: Kind) {
 }
 
 pub view Toolbar() {
-  <div class="tools" class.crowded={session.is_making} role="group" aria-label="Tools">
+  live is_crowded = Kind.all.all(kind => board.offers(kind))
+
+  // The portraits are painted once, at the size that they're shown.
+  <div key={@is_crowded} class="tools" class.crowded={@is_crowded} role="group" aria-label="Tools">
     for kind in Kind.all {
       if board.offers(kind) { <PieceButton kind={kind}/> }
     }
@@ -59,7 +62,22 @@ pub view Toolbar() {
       <span class="picture"><Icon name={icons.shovel}/></span>
       <span class="name">"Remove"</span>
     </button>
+    if not session.is_making { <UndoButton/> }
   </div>
+}
+
+view UndoButton() {
+  <button
+    class="plain"
+    disabled={not hand.can_undo}
+    data-tip="Take back your latest move."
+    // The map keeps the focus. Losing it would drop a lifted piece, and the click then undo a move.
+    on.mousedown={event.prevent_default()}
+    on.click={hand.undo()}
+  >
+    <span class="picture"><Icon name={icons.undo_2}/></span>
+    <span class="name">"Undo"</span>
+  </button>
 }
 
 view PieceButton(kind: Kind) {

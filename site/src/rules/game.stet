@@ -279,6 +279,16 @@ spec fn is_undone(deed: Deed, number: Int, before: [Piece], after: [Piece]) -> B
   }
 }
 
+// Whether nothing but time can lie between the two games. Giving up a stump has no number, so the
+// pieces are compared too.
+pub fn Game.has_same_moves_as(self, other: Game) -> Bool {
+  @challenge == other.challenge
+    and @last_move == other.last_move
+    and without_polish(@savanna.layout.pieces) == without_polish(other.savanna.layout.pieces)
+}
+
+fn without_polish(pieces: [Piece]) -> List<Piece> { pieces.map(it => Piece { ..it, polish: 0 }) }
+
 pub fn Game.allows(self, move: Move) -> Bool {
   // A hedge is planted wherever this allows, so these are the only gaps that it can be left with.
   claim if move is :place(:thicket, cell) and not result {

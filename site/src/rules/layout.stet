@@ -17,6 +17,7 @@ pub table Refusal | message: Str {
   nothing_there   | "There's no piece there."
   gone            | "That stump is no longer there, so nothing was removed."
   map_changed     | "That move was meant for the last map, so it wasn't made."
+  forgotten       | "That move can no longer be undone, so nothing was removed."
 }
 
 // Rocks cover a whole hill, and thorns cover their own cell and the six around it.

@@ -1,0 +1,177 @@
+// Undo, as a player meets it.
+import json
+import test_tabs { BrowserTab, becomes_true, css, wait }
+import ./player { click_map, drag, open_page, put, saved_game, text_of }
+import ./rules/grid { Cell, at }
+import ./rules/pieces { Kind }
+
+with test_tabs
+
+fn open_paused(challenge: Challenge) -> BrowserTab {
+  tab = open_page()
+  tab.click("Pause")
+  tab.click(challenges.title(challenge))
+  tab
+}
+
+fn pieces_of(played: Game) -> List<(Kind, Int, Int)> {
+  played.savanna.layout.pieces.map(it => (it.kind, grid.column_of(it.cell), grid.row_of(it.cell)))
+}
+
+fn saved_pieces(tab: BrowserTab, challenge: Challenge) -> List<(Kind, Int, Int)> {
+  pieces_of(saved_game(tab, challenge))
+}
+
+fn chosen_tool(tab: BrowserTab) -> Text { text_of(tab, ".tools [aria-pressed=true]") }
+
+fn caption_at(tab: BrowserTab, column: Int, row: Int) -> Text {
+  player.aim(tab, column, row)
+  text_of(tab, ".caption")
+}
+
+test "a piece that's undone is in hand again, and the map is won as if it had never been" {
+  set_time_limit(120s)
+  tab = open_paused(:crossroads)
+  expect tab.is_disabled("Undo")
+  put(tab, "Waterhole", 20, 15)
+  expect chosen_tool(tab) == "Wallow 1 left"
+  tab.click("Undo")
+  expect saved_pieces(tab, :crossroads) == [] and chosen_tool(tab) == "Waterhole 1 left"
+  expect tab.is_disabled("Undo")
+  player.make_four_moves(tab)
+  player.play_until(tab, 6)
+  expect text_of(tab, "#progress") == "Done on day 6!"
+
+  // An undo takes back neither the win nor the wear.
+  notes = text_of(tab, "dd")
+  tab.click("Undo")
+  expect chosen_tool(tab) == "Shade tree 1 left" and text_of(tab, "#trail") == notes.cut(' ').0
+  expect text_of(tab, "#progress") == "Done on day 6!" and text_of(tab, "#day") == "Day 6"
+}
+
+test "all the thorns of one drag are one move" {
+  set_time_limit(120s)
+  tab = open_paused(:nest)
+  tab.click("Thorns")
+  drag(tab, (10, 24), (18, 24))
+  hedge = saved_pieces(tab, :nest)
+  click_map(tab, 30, 24)
+  expect text_of(tab, "#left-thicket") == "8 left"
+  tab.click("Undo")
+  expect text_of(tab, "#left-thicket") == "9 left" and saved_pieces(tab, :nest) == hedge
+  tab.click("Undo")
+  expect text_of(tab, "#left-thicket") == "14 left" and tab.is_disabled("Undo")
+}
+
+test "Undo goes back as far as the last 20 moves" {
+  set_time_limit(240s)
+  tab = open_paused(:first_trail)
+  click_map(tab, 10, 15)
+  for column in 10..32 { drag(tab, (column, 15), (column + 1, 15)) }
+  for column in reverse 12..32 {
+    tab.click("Undo")
+    expect saved_pieces(tab, :first_trail) == [(:waterhole, 7, 15), (:wallow, column, 15)]
+  }
+
+  expect tab.is_disabled("Undo")
+}
+
+test "the button only lets go of a piece that's lifted" {
+  set_time_limit(120s)
+  tab = open_paused(:first_trail)
+  tab.focus(css("#map"))
+  for key in ["down", "enter", "enter", "right", "right"] { tab.press(key) }
+  expect tab.count(css(".carrying")) == 1
+  if each(false, true) { tab.tap("Undo") } else { tab.click("Undo") }
+  expect tab.count(css(".carrying")) == 0
+  expect saved_pieces(tab, :first_trail) == [(:waterhole, 7, 15), (:wallow, 21, 16)]
+}
+
+test "the moves are forgotten on another map, and when another tab makes one" {
+  set_time_limit(120s)
+  first = open_paused(:crossroads)
+  put(first, "Stump", 20, 15)
+  first.click("Spectacles")
+  expect first.is_disabled("Undo")
+  first.click("Crossroads")
+  expect saved_pieces(first, :crossroads) == [(:stump, 20, 15)] and first.is_disabled("Undo")
+  drag(first, (20, 15), (24, 15))
+  second = open_paused(:crossroads)
+  expect second.is_disabled("Undo") and not first.is_disabled("Undo")
+  put(second, "Wallow", 10, 15)
+  expect first.is_disabled("Undo")
+  second.click("Undo")
+  expect saved_pieces(first, :crossroads) == [(:stump, 24, 15)]
+  for tab in [first, second] {
+    expect caption_at(tab, 24, 15).starts_with("Stump") and tab.is_disabled("Undo")
+    expect text_of(tab, "#left-wallow") == "1 left"
+  }
+}
+
+test "the moves are forgotten on starting over or reloading, but not after a no" {
+  set_time_limit(120s)
+  tab = open_paused(:crossroads)
+  put(tab, "Stump", 20, 15)
+  tab.click("Start over")
+  tab.click("Cancel")
+  expect not tab.is_disabled("Undo")
+  if each(false, true) {
+    tab.reload()
+  } else {
+    tab.click("Start over")
+    tab.click("Start again")
+  }
+
+  expect tab.is_disabled("Undo")
+}
+
+// A paused tab, whose stump at (20, 15) has been rubbed since it was put down.
+fn with_rubbed_stump() -> BrowserTab {
+  tab = open_paused(:crossroads)
+  put(tab, "Stump", 20, 15)
+  player.play_until(tab, 2)
+  expect text_of(tab, "#left-stump") == "0 left" and caption_at(tab, 20, 15) == rubbed
+  tab
+}
+
+const rubbed = "Stump · polish 14 · drag to move"
+
+test "Undo asks before it takes a stump that has been polished, and a no keeps the move" {
+  set_time_limit(120s)
+  tab = with_rubbed_stump()
+  tab.click("Undo")
+  expect tab.is_visible("Remove this stump?")
+  tab.click("Cancel")
+  expect caption_at(tab, 20, 15) == rubbed and chosen_tool(tab) == "Waterhole 1 left"
+  tab.click("Undo")
+  tab.click("Remove the stump")
+  expect saved_pieces(tab, :crossroads) == [] and chosen_tool(tab) == "Stump 1 left"
+  expect tab.is_disabled("Undo")
+}
+
+test "a stump that was removed after a yes comes back with its polish, and is asked about again" {
+  set_time_limit(120s)
+  tab = with_rubbed_stump()
+  put(tab, "Remove", 20, 15)
+  tab.click("Remove the stump")
+  tab.click("Undo")
+  expect caption_at(tab, 20, 15) == "Stump · polish 14" and chosen_tool(tab) == "Remove"
+  tab.click("Undo")
+  tab.click("Remove the stump")
+  expect saved_pieces(tab, :crossroads) == [] and tab.is_disabled("Undo")
+}
+
+test "thorns wait for an animal to leave before they're put back" {
+  set_time_limit(120s)
+  tab = open_paused(:open)
+  put(tab, "Thorns", 26, 20)
+  put(tab, "Remove", 26, 20)
+  var later = saved_game(tab, :open)
+  for is_in_way in [true, false] {
+    while later.allows(:place(:thicket, at(26, 20))) == is_in_way { later.tick() }
+    tab.store(:local, "rhinos.game.open", json.encode(later))
+    tab.click("Undo")
+    expect tab.is_visible("An animal is standing there.")
+    expect saved_pieces(tab, :open).has((:thicket, 26, 20)) == (not is_in_way)
+  }
+}
