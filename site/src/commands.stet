@@ -5,21 +5,23 @@ import ./hand { Tool }
 import ./rules/pieces { Kind }
 import ./session
 
-pub type Order = choose(Tool) | pause | change_speed | help
+pub type Order = choose(Tool) | undo | pause | change_speed | help
 
 pub live available = tool_commands()
   + [
     Command { id: Order.choose(:hill), label: "Hill", keys: "6" },
     Command { id: Order.choose(:remove), label: "Remove", keys: "x" },
+    Command { id: Order.undo, label: "Undo", keys: "u" },
+    Command { id: Order.undo, label: "Undo", keys: "mod+z" },
     Command { id: Order.pause, label: "Pause, or go on", keys: "p" },
     Command { id: Order.change_speed, label: "Change the speed", keys: "s" },
     Command { id: Order.help, label: "Field guide", keys: "?" },
   ].filter(command => applies(command.id, session.is_making))
 
 table applies(order: Order, is_making: Bool) -> Bool {
-  :choose(:hill)          | false => false
-  :pause or :change_speed | true  => false
-  _                       | _     => true
+  :choose(:hill)                   | false => false
+  :undo or :pause or :change_speed | true  => false
+  _                                | _     => true
 }
 
 var listener = shortcuts.Listener()
@@ -36,6 +38,8 @@ fn tool_commands() -> List<Command<Order>> {
 pub fn handle_key(event: KeyEvent) {
   match @listener.press(event, @available) else return {
     :choose(tool) => hand.choose(tool)
+    // There's no redo, so a key that's held down doesn't run through the moves.
+    :undo => if not event.repeat { hand.undo() }
     :pause => session.toggle_pause()
     :change_speed => session.set_speed(session.speeds.first_where(it => it > session.speed) else 1)
     :help => session.set_guide(true)

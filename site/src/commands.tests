@@ -22,6 +22,7 @@ test "the field guide gives the rules' numbers, and no days are lost while it's 
   wait(2s)
   expect tab.has_text(css("dialog"), "adds 12 wear, and each dawn takes 8 away. At 24 the red")
   expect tab.has_text(css("dialog"), "You can keep 12 maps of your own. Each has up to 8 hills")
+  expect tab.has_text(css("dialog"), "and then the one before, as far as the last 20.")
   tab.click("Back to the savanna")
   expect tab.count(css("dialog")) == 0 and text_of(tab, "#day") == "Day 1"
 }

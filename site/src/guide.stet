@@ -5,6 +5,7 @@ import ./commands
 import ./rules/design { most_goals, most_hills, most_of }
 import ./rules/game { dawns_to_win }
 import ./rules/ground { daily_fade }
+import ./rules/history { most_undos }
 import ./rules/junctions { arm_length, hub_radius }
 import ./rules/terrain { Species }
 import ./rules/trails { highway_wear, trail_wear }
@@ -50,6 +51,14 @@ pub view FieldGuide(on.close) {
           "Every scratch adds polish, and rhinos prefer a smooth stump, so one tends to become "
           "the favorite. A stump keeps its polish when it's dragged. Remove loses it, so it asks "
           "first."
+        </p>
+        <h3>"Undo"</h3>
+        <p>
+          "Undo takes back your latest move, and then the one before, as far as the last "
+          "{most_undos}. A hedge is one move. Days and wear stay as they are, and there's no redo. "
+          "It asks before it takes a stump that has polish, and won't put thorns back on an animal. "
+          "Your moves are forgotten when you go to another map, start over or reload, or when "
+          "another tab makes a move here."
         </p>
         <h3>"My maps"</h3>
         <p>

@@ -175,3 +175,111 @@ test "thorns wait for an animal to leave before they're put back" {
     expect saved_pieces(tab, :open).has((:thicket, 26, 20)) == (not is_in_way)
   }
 }
+
+test "the button, U and Ctrl+Z each take back a move, which stays undone after a reload" {
+  set_time_limit(120s)
+  tab = open_paused(:open)
+  start = pieces_of(Game(:open))
+  drag(tab, (7, 11), (10, 18))
+  put(tab, "Remove", 35, 9)
+  put(tab, "Wallow", 34, 9)
+  tab.click("Undo")
+  expect text_of(tab, "#left-wallow") == "4 left" and text_of(tab, "#left-shade") == "4 left"
+  tab.press("u")
+  expect text_of(tab, "#left-shade") == "3 left" and saved_pieces(tab, :open).has((:shade, 35, 9))
+  expect saved_pieces(tab, :open).has((:waterhole, 10, 18))
+  tab.press(each("ctrl+z", "meta+z"))
+  expect saved_pieces(tab, :open) == start
+  before = player.maps_and_games(tab)
+  tab.press("u")
+  expect player.maps_and_games(tab) == before and tab.is_disabled("Undo")
+  tab.reload()
+  expect saved_pieces(tab, :open) == start and caption_at(tab, 7, 11).starts_with("Waterhole")
+}
+
+test "a refused move doesn't count, and U only lets go of a piece that's lifted" {
+  set_time_limit(120s)
+  tab = open_paused(:first_trail)
+  click_map(tab, 35, 15)
+  drag(tab, (7, 15), (7, 20))
+  drag(tab, (35, 15), (22, 9))
+  expect tab.count(css(".toast")) == 2
+  player.aim(tab, 35, 15)
+  for key in ["enter", "left", "left", "left"] { tab.press(key) }
+  expect tab.count(css(".carrying")) == 1
+  tab.press("u")
+  expect tab.count(css(".carrying")) == 0
+  expect saved_pieces(tab, :first_trail) == [(:waterhole, 7, 15), (:wallow, 35, 15)]
+  tab.press("u")
+  expect chosen_tool(tab) == "Wallow 1 left" and tab.is_disabled("Undo")
+}
+
+test "U lets go of a piece that's being dragged, even before any move" {
+  set_time_limit(120s)
+  tab = open_paused(:open)
+  player.aim(tab, 7, 11)
+  tab.pointer_down()
+  player.aim(tab, 10, 18)
+  tab.press("u")
+  tab.pointer_up()
+  expect caption_at(tab, 7, 11).starts_with("Waterhole") and tab.is_disabled("Undo")
+}
+
+test "U in the middle of a hedge takes back its thorns, and ends the drag" {
+  set_time_limit(120s)
+  tab = open_paused(:nest)
+  put(tab, "Thorns", 30, 24)
+  player.aim(tab, 10, 24)
+  tab.pointer_down()
+  player.aim(tab, 14, 24)
+  expect text_of(tab, "#left-thicket") == "10 left"
+  tab.press("u")
+  player.aim(tab, 18, 24)
+  tab.pointer_up()
+  expect saved_pieces(tab, :nest)[2..] == [(:thicket, 30, 24)]
+}
+
+test "a key that's held down undoes once, and none undoes behind a dialog, or redoes" {
+  set_time_limit(120s)
+  tab = open_paused(:crossroads)
+  player.make_four_moves(tab)
+  tab.key_down("u")
+  for _ in 0..3 { tab.key_repeat("u") }
+  tab.key_up("u")
+  for key in ["ctrl+shift+z", "ctrl+y", "z"] { tab.press(key) }
+  for opener in ["Field guide", "My maps", "Start over"] {
+    tab.click(opener)
+    for key in ["u", "ctrl+z", "escape"] { tab.press(key) }
+  }
+
+  expect saved_pieces(tab, :crossroads).size == 3
+}
+
+test "the keys still work once the button that had the focus is disabled" {
+  set_time_limit(120s)
+  tab = open_paused(:crossroads)
+  put(tab, "Stump", 20, 15)
+  tab.press_in("Undo", "enter")
+  expect tab.is_disabled("Undo")
+  tab.press("x")
+  expect chosen_tool(tab) == "Remove"
+}
+
+test "the maker has no Undo, and a map that's made has one that leaves its fixed pieces" {
+  set_time_limit(120s)
+  tab = open_paused(:crossroads)
+  put(tab, "Stump", 20, 15)
+  tab.click("My maps")
+  tab.click("New map")
+  put(tab, "Waterhole", 9, 15)
+  for key in ["u", "ctrl+z"] { tab.press(key) }
+  tab.type("Wallow in hand", "1")
+  tab.press_in("Name", "u")
+  expect not tab.is_visible("Undo") and tab.value("Name") == "u"
+  tab.click("Save and play")
+  expect tab.is_disabled("Undo")
+  put(tab, "Wallow", 26, 6)
+  tab.click("Undo")
+  expect chosen_tool(tab) == "Wallow 1 left" and caption_at(tab, 9, 15) == "Waterhole · fixed"
+  expect tab.is_disabled("Undo") and saved_pieces(tab, :crossroads) == [(:stump, 20, 15)]
+}
