@@ -207,7 +207,12 @@ task follow_other_tabs {
     shelf.refresh()
 
     // A tab that's hidden or closing would warn of an unreadable save where nobody could see.
-    if Window.is_visible() { catch_up() }
+    if Window.is_visible() {
+      catch_up()
+    } else if @can_undo and saves.was_saved_elsewhere(@challenge) {
+      // By the time it's shown, a game that was started over may look like this one again.
+      forget_moves_unless_in(saves.stored_game(@challenge))
+    }
 
     // Of two tabs that are both in view, either may get to the winning dawn first.
     if was_visible { celebrate_if_just_won(was_won) }

@@ -4,6 +4,7 @@ import test_tabs { BrowserTab, becomes_true, css, wait }
 import ./player { click_map, drag, open_page, put, saved_game, text_of }
 import ./rules/grid { Cell, at }
 import ./rules/pieces { Kind }
+import ./rules/samples
 
 with test_tabs
 
@@ -282,4 +283,108 @@ test "the maker has no Undo, and a map that's made has one that leaves its fixed
   tab.click("Undo")
   expect chosen_tool(tab) == "Wallow 1 left" and caption_at(tab, 9, 15) == "Waterhole · fixed"
   expect tab.is_disabled("Undo") and saved_pieces(tab, :crossroads) == [(:stump, 20, 15)]
+}
+
+test "two tabs that are both running keep the moves through each other's dawns" {
+  set_time_limit(120s)
+  (first, second) = (open_paused(:open), open_paused(:open))
+  for tab in [first, second] { tab.click("12×") }
+  drag(first, (20, 5), (23, 5))
+  expect becomes_true(10s, () => text_of(first, "#day") == "Day 3")
+  expect second.is_disabled("Undo")
+  first.click("Undo")
+  expect becomes_true(10s, () => text_of(first, "#day") == "Day 4")
+  expect saved_pieces(first, :open) == pieces_of(Game(:open))
+  expect saved_game(first, :open).savanna.layout.pieces[2].polish > 62
+}
+
+type Elsewhere = days_pass | move | move_and_undo | give_up_stump | start_over
+
+// Another tab saves the open savanna, and this one isn't told.
+fn do_unheard(tab: BrowserTab, elsewhere: Elsewhere) -> Game {
+  var other = saved_game(tab, :open)
+  match elsewhere {
+    :days_pass => for _ in 0..300 { other.tick() }
+    :move => other.play(:remove(at(9, 4)))
+    :move_and_undo => {
+      other.play(:place(:wallow, at(30, 3)))
+      other.take_back(:placed(:wallow, [at(30, 3)]))
+    }
+    :give_up_stump => other.give_up(copy other.savanna.layout.pieces[2])
+    :start_over => other = Game(:open)
+  }
+
+  tab.store(:local, "rhinos.game.open", json.encode(other), is_heard: false)
+  other
+}
+
+test "a tab that slept undoes nothing, unless only days have passed in the other" {
+  set_time_limit(240s)
+  tab = open_paused(:open)
+  for elsewhere in Elsewhere.all {
+    tab.store(:local, "rhinos.game.open", json.encode(Game(:open)))
+    put(tab, "Shade tree", 4, 19)
+    other = do_unheard(tab, elsewhere)
+    tab.click("Undo")
+    saved = saved_game(tab, :open)
+    expect pieces_of(saved) == pieces_of(if elsewhere == :days_pass { Game(:open) } else { other })
+    expect saved.savanna.ticks == other.savanna.ticks and tab.is_disabled("Undo")
+  }
+}
+
+test "a yes to Undo's question does nothing if another tab has made a move meanwhile" {
+  set_time_limit(240s)
+  var placed = Game(:open)
+  placed.play(:place(:stump, at(31, 26)))
+  while placed.savanna.layout.pieces[7].polish == 0 { placed.tick() }
+  tab = open_paused(:open)
+  for elsewhere in Elsewhere.all {
+    tab.store(:local, "rhinos.game.open", json.encode(Game(:open)))
+    put(tab, "Stump", 31, 26)
+
+    // The page hasn't heard of the rub either, and still has to ask.
+    tab.store(:local, "rhinos.game.open", json.encode(placed), is_heard: false)
+    tab.click("Undo")
+    other = do_unheard(tab, elsewhere)
+    tab.click("Remove the stump")
+    is_undone = elsewhere == :days_pass
+    expect saved_pieces(tab, :open) == pieces_of(if is_undone { Game(:open) } else { other })
+    expect is_undone != tab.is_visible("That move can no longer be undone, so nothing was removed.")
+  }
+}
+
+test "a hidden tab forgets its moves though another starts over and makes the same ones" {
+  set_time_limit(120s)
+  (first, second) = (open_paused(:crossroads), open_paused(:crossroads))
+  put(first, "Stump", 20, 15)
+  first.hide()
+  second.click("Start over")
+  second.click("Start again")
+  put(second, "Stump", 20, 15)
+  first.show()
+  expect first.is_disabled("Undo") and not second.is_disabled("Undo")
+}
+
+test "an undo that was meant for a map which has since been deleted touches no other" {
+  set_time_limit(120s)
+  tab = open_paused(:open)
+  put(tab, "Wallow", 4, 19)
+  before = saved_pieces(tab, :open)
+  _ = player.keep(tab, "1", samples.four_ways([]))
+  player.play_own(tab, "Four ways")
+  put(tab, "Wallow", 4, 19)
+  tab.store(:local, "rhinos.map.1", none, is_heard: false)
+  tab.click("Undo")
+  expect text_of(tab, "h2") == "Open savanna" and tab.is_disabled("Undo")
+  expect saved_pieces(tab, :open) == before and chosen_tool(tab) == "Waterhole 4 left"
+}
+
+test "Undo works with no room to save" {
+  set_time_limit(120s)
+  tab = open_paused(:crossroads)
+  put(tab, "Stump", 20, 15)
+  tab.set_storage_full(true)
+  put(tab, "Wallow", 10, 15)
+  for _ in 0..2 { tab.click("Undo") }
+  expect text_of(tab, ".tools small") == "1 left | 1 left | 1 left | 1 left | 6 left"
 }
