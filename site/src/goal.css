@@ -20,3 +20,37 @@ h2 { font-size: 1.3rem; overflow-wrap: anywhere; }
 .dawns { display: flex; align-items: center; gap: 4px; color: #bfae84; }
 .dawns small { color: var(--muted-foreground); margin-inline-start: 4px; }
 .lit { color: #d2690a; }
+
+.keeping { display: grid; gap: 8px; }
+.rule { display: none; margin: 0; }
+
+/* Here the goals stand above the map, so they take as little of its room as they can. */
+@media (max-width: 860px), (max-height: 500px) {
+  .sheet:has(.with-goals) { padding-block: 0 6px; }
+  .with-goals { gap: 4px; padding-top: 6px; line-height: 1.15; }
+  .with-goals h2 { font-size: 1.1rem; }
+  .with-goals > p { display: none; }
+  .rule { display: block; }
+  .goals { gap: 5px 16px; }
+  .goals small { line-height: inherit; }
+
+  .with-goals .standing {
+    display: flex;
+    flex-wrap: wrap;
+    align-items: center;
+    justify-content: space-between;
+    gap: 0 8px;
+    padding: 4px 8px;
+    font-size: 0.8rem;
+  }
+}
+
+@media (max-width: 380px) {
+  .with-goals .dawns span { display: none; }
+}
+
+@media (max-height: 500px) and (orientation: landscape) {
+  .with-goals { grid-template-columns: minmax(0, 1fr) auto; align-items: center; }
+  .with-goals .standing { grid-area: 1 / 2; }
+  .goals { display: flex; flex-wrap: wrap; grid-column: 1 / -1; }
+}

@@ -55,12 +55,28 @@ pub view Goal() {
       <Brief key={session.challenge} challenge={session.challenge}/>
     </tabs.Panel>
   </section>
+
+  // These have their own sheet, which on a phone goes below the map.
+  if session.challenge is :own(map) {
+    <section key={session.challenge} class="sheet keeping">
+      if not session.challenge.is_free_play() {
+        <p class="rule">{challenges.brief(session.challenge)}</p>
+      }
+      // A link that's shown has the name in it, so it goes when that changes.
+      <Share key={shelf.title_of(session.challenge)} id={map.id}/>
+      <Footer challenge={session.challenge}>
+        <button class="ghost small" on.click={maker.begin_editing(map.id)}>
+          <Icon name={icons.pencil}/>"Edit"
+        </button>
+      </Footer>
+    </section>
+  }
 }
 
 view Brief(challenge: Challenge) {
   var shows_hint = false
 
-  <div class="brief">
+  <div class="brief" class.with-goals={not challenge.goals().is_empty()}>
     <h2>{shelf.title_of(challenge)}</h2>
     if challenge is :own(_) and challenge.is_free_play() {
       <p>"This map has no goal. Put down what rhinos love, and see what they wear."</p>
@@ -68,8 +84,6 @@ view Brief(challenge: Challenge) {
       <p>{challenges.brief(challenge)}</p>
     }
     if not challenge.is_free_play() { <Standing/> }
-    // A link that's shown has the name in it, so it goes when that changes.
-    if challenge is :own(map) { <Share key={shelf.title_of(challenge)} id={map.id}/> }
     if @shows_hint and challenges.hint(challenge) is some(hint) { <p class="hint">{hint}</p> }
     if (challenge == :open or session.current.won_on_day is not none)
         and challenge.next() is some(next) {
@@ -78,8 +92,8 @@ view Brief(challenge: Challenge) {
         <Icon name={icons.arrow_right}/>
       </button>
     }
-    <div class="row">
-      if challenges.hint(challenge) is not none {
+    if challenge is not :own(_) {
+      <Footer challenge={challenge}>
         <button
           class="ghost small"
           aria-expanded={@shows_hint}
@@ -87,17 +101,18 @@ view Brief(challenge: Challenge) {
         >
           <Icon name={icons.lightbulb}/>"Hint"
         </button>
-      }
-      if challenge is :own(map) {
-        <button class="ghost small" on.click={maker.begin_editing(map.id)}>
-          <Icon name={icons.pencil}/>"Edit"
-        </button>
-      }
-      if saves.best_day(challenge) is some(day) { <small id="best">"Best: day {day}"</small> }
-      <button class="ghost small end" on.click={start_over()}>
-        <Icon name={icons.rotate_ccw}/>"Start over"
-      </button>
-    </div>
+      </Footer>
+    }
+  </div>
+}
+
+view Footer(challenge: Challenge, children: view()) {
+  <div class="row">
+    children()
+    if saves.best_day(challenge) is some(day) { <small id="best">"Best: day {day}"</small> }
+    <button class="ghost small end" on.click={start_over()}>
+      <Icon name={icons.rotate_ccw}/>"Start over"
+    </button>
   </div>
 }
 

@@ -57,6 +57,33 @@ test "free play is shared at once, by its very name" {
   expect text_of(tab, "h2") == name and copy_link(tab) == address_of(design)
 }
 
+test "on a phone, a link's map begins in the top half, below all three of its goals" {
+  set_time_limit(240s)
+  (name, width, height): (Text, Int, Int) = each(
+    ("Four ways", 390, 800),
+    ("W".repeat(40), 390, 800),
+    ("Four ways", 320, 640),
+    ("Four ways", 844, 390),
+  )
+  tab = open_page()
+  tab.resize(width, height)
+  tab.visit(address_of(samples.named(name, four_ways(three_goals).plan.parts)))
+  top = tab.bounding_box(css("#map")).y
+  expect top <= F64(height) / 2.0 and not tab.overflows_horizontally(css("html"))
+  wordings = [
+    "A junction of at least 4 ways",
+    "At least 40 paces of highway",
+    "At least 2 families moved in",
+  ]
+  for wording in wordings {
+    box = tab.bounding_box(css(".goals b", text: wording))
+    expect tab.is_visible(wording) and 0.0 < box.y and box.y + box.height < top
+  }
+
+  expect tab.is_visible("Get every goal to hold together at three dawns in a row.")
+  for button in ["Copy link", "Edit", "Start over"] { expect tab.bounding_box(button).y > top }
+}
+
 // A paused tab on "Crossroads", with a game there and this many maps of its own.
 fn open_with_maps(count: Int) -> BrowserTab {
   tab = open_page()
