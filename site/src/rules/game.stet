@@ -188,6 +188,8 @@ pub fn Game.play(edit self, move: Move) {
       and @last_move == (old self).next_move()
   }
 
+  claim if succeeds and move is not :remove(_) { is_last_alone(@savanna.layout.pieces) }
+
   // Nobody goes on by a route that was chosen before the move.
   claim if succeeds {
     every animal in @savanna.animals { animal.steps.is_empty() }
@@ -213,6 +215,11 @@ spec fn is_made(move: Move, number: Int, before: [Piece], after: [Piece]) -> Boo
       before[i].cell == cell and after == before[..i] + before[i + 1..]
     }
   }
+}
+
+// No other piece is on the last one's cell, so an undo can name it by that.
+spec fn is_last_alone(pieces: [Piece]) -> Bool {
+  every i in 0..pieces.size - 1 { pieces[i].cell != pieces[pieces.size - 1].cell }
 }
 
 // Removes a stump that the player has agreed to lose. Fails with a Refusal if it's no longer there.
@@ -258,6 +265,13 @@ pub fn Game.take_back(edit self, deed: Deed) {
 
   claim if succeeds {
     every animal in @savanna.animals { animal.steps.is_empty() }
+  }
+
+  // Only polish keeps a piece from going back to the hand.
+  claim if deed is :placed(_, cells) {
+    fails == any piece in old @savanna.layout.pieces {
+      cells.has(piece.cell) and piece.kind == :stump and piece.polish > 0
+    }
   }
 
   @savanna.rearrange(@layout_without(deed))
@@ -314,6 +328,7 @@ fn Game.layout_after(self, move: Move) -> Layout {
     is_made(move, @next_move(), @savanna.layout.pieces, result.pieces)
   }
 
+  claim if succeeds and move is not :remove(_) { is_last_alone(result.pieces) }
   claim if succeeds { maps.is_map_of(@challenge, result) }
   claim if succeeds { maps.is_within_allowance(@challenge, result) }
   claim if succeeds {
@@ -391,6 +406,10 @@ fn Game.put_back(self, edit layout: Layout, piece: Piece, rank: Size) {
 }
 
 fn Game.check_room(self, layout: Layout, piece: Piece) {
+  claim if succeeds {
+    every other in layout.pieces { other.cell != piece.cell }
+  }
+
   if layout.refusal(piece.kind, piece.cell) is some(refusal) { fail refusal }
   if @challenge == :nest and distance(piece.cell, nest_cell) <= nest_radius + 1 {
     fail Refusal.near_nest
