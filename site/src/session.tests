@@ -253,6 +253,10 @@ test "a key that's held down undoes once, and none undoes behind a dialog, or re
     for key in ["u", "ctrl+z", "escape"] { tab.press(key) }
   }
 
+  // The button that had the focus goes with its map.
+  _ = player.keep(tab, "1", samples.four_ways([]))
+  for button in ["My maps", "Delete Four ways", "Delete the map"] { tab.click(button) }
+  tab.press("u")
   expect saved_pieces(tab, :crossroads).size == 3
 }
 
@@ -387,4 +391,37 @@ test "Undo works with no room to save" {
   put(tab, "Wallow", 10, 15)
   for _ in 0..2 { tab.click("Undo") }
   expect text_of(tab, ".tools small") == "1 left | 1 left | 1 left | 1 left | 6 left"
+}
+
+test "a game in which Undo is never used is saved just as its moves alone would leave it" {
+  set_time_limit(120s)
+  tab = open_paused(:open)
+  drag(tab, (7, 11), (10, 18))
+  put(tab, "Remove", 20, 5)
+  tab.click("Remove the stump")
+  tab.click("Thorns")
+  drag(tab, (26, 2), (28, 2))
+  player.play_until(tab, 3)
+
+  var plain = Game(:open)
+  plain.play(:move(at(7, 11), at(10, 18)))
+  plain.give_up(plain.savanna.layout.piece_over(at(20, 5)) else panic("there's no stump"))
+  for column in [26, 28] { plain.play(:place(:thicket, at(column, 2))) }
+  while plain.day() < 3 { plain.tick() }
+  expect tab.stored(:local, "rhinos.game.open") == json.encode(plain)
+}
+
+test "a hedge of more thorns than there are undos is still one move" {
+  set_time_limit(120s)
+  tab = open_paused(:open)
+  put(tab, "Wallow", 4, 19)
+  before = saved_pieces(tab, :open)
+  tab.click("Thorns")
+  player.aim(tab, 0, 0)
+  tab.pointer_down()
+  for (column, row) in [(41, 0), (41, 29)] { player.aim(tab, column, row) }
+  tab.pointer_up()
+  expect text_of(tab, "#left-thicket") == "0 left"
+  tab.click("Undo")
+  expect saved_pieces(tab, :open) == before and not tab.is_disabled("Undo")
 }
