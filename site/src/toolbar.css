@@ -27,7 +27,7 @@ button:disabled > span { opacity: 0.4; }
 .name { font-weight: 600; line-height: 1.2; text-align: start; }
 small { display: block; font-weight: 400; }
 
-/* Where there are seven buttons, each takes just the room that its name needs. */
+/* Where there are six buttons or more, each takes just the room that its name needs. */
 .crowded button { flex: 1 1 min-content; flex-wrap: nowrap; }
 .crowded .picture { flex: none; width: 36px; }
 .crowded .name { white-space: nowrap; }

@@ -39,7 +39,7 @@ fn paint_portrait(canvas: HTMLCanvasElement, kind: Kind) {
 }
 
 pub view Toolbar() {
-  live is_crowded = Kind.all.all(kind => board.offers(kind))
+  live is_crowded = Kind.all.count(kind => board.offers(kind)) >= 4
 
   // The portraits are painted once, at the size that they're shown.
   <div key={@is_crowded} class="tools" class.crowded={@is_crowded} role="group" aria-label="Tools">
