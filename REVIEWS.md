@@ -43,13 +43,13 @@ I saw each of these. README.md names the first four, or the rule that they follo
   move the mouse from the map to Undo, and click. The piece is let go on the way, so the move before
   is undone, with no redo. The ticket says that Undo only lets go of a lifted piece.
 - **Should a move in one window take back the other's day so far?** With 30 paces of trail worn on
-  day 1 in one window, putting down a piece in a second left 0 in both. A move every second in a
+  day 1 in one window, putting down a piece in a second left 0 in both. A run of quick moves in a
   paused window all but stops one that's running at 12×.
 - **May a move be lost to another window's dawn?** With the other at 12×, 1 drag of 150 was lost.
   The piece went back with no message, and Undo forgot its moves.
 - **Should Undo be able to stay stuck?** In "Crossroads", put thorns at (8, 9), remove them, and put
   the waterhole there. Let the rhinos come, and undo the waterhole. With nowhere to go they stay, so
-  Undo says "An animal is standing there." ten days later too, and no earlier move can be reached.
+  Undo still says "An animal is standing there." on day 11, and no earlier move can be reached.
 - **Should a message cover the toolbar on a phone?** At 390 by 800, a refused move's message lies
   over most of the buttons for three seconds. A tap on Undo only closes the message.
 - **Should the maker ask before a reload?** The map that's being made is lost without a question.
