@@ -55,3 +55,61 @@ I saw each of these. README.md names the first four, or the rule that they follo
 - **Should the maker ask before a reload?** The map that's being made is lost without a question.
 - **Should a double click reach the map?** One on Play in My maps also puts down a piece on the map
   that opens, where the button was.
+
+## 2027-01-08, of dc10437
+
+Two small bugs, both in what's shown. None was found in the rules or the saves. The code hasn't
+changed since the review above, so its two bugs still stand.
+
+I looked where that review didn't, mostly by driving the built page in Chromium:
+- Junctions at 1,386 dawns of 99 random games. The field notes, and the place and digit of all 1,916
+  marks, matched a separate count by README.md's definition.
+- Saves from the builds before each of the last four tickets that changed play, on all nine maps.
+  Each opened with its day, trails, families and any win.
+- 300 days played straight, and with a reload every 50. The two saves were the same.
+- 1,500 links with changed bytes and a right checksum. The 37 that opened kept the rules of making.
+  Also links with a query, bad percent signs or a million characters, and invisible marks in names.
+- Storage that's blocked altogether, a damaged record, and 270 changes of map without a reload.
+- The maker's form after refusals and edits, drags off the map and back, a second finger, Caps Lock
+  and other keyboard layouts.
+- Through `stet eval`, that figures keep up with their animals among several wallows, and stay out
+  of rocks and thorns.
+
+### Bugs
+
+**1. The hills vanish when the browser resets its graphics, though they still block the way.**
+- Input: go to "Ring around the hill", and have Chromium restart its GPU process. I used DevTools'
+  `Browser.crashGpuProcess`. A player would meet this after a driver reset, or on a phone that's
+  short of memory, though I tried neither.
+- Right: once the browser has restored the canvases, the whole map shows again. README.md says
+  "Rocks and thorns are painted over the cells that they block".
+- Seen: animals, pieces and trails come back, but the hill, the grass and the pieces' pictures on
+  the toolbar don't. Two days later the hill to be ringed is still missing, and a click on the empty
+  ground there says "That's too near the rocks." A move doesn't mend it. Resizing the map brings
+  back the land, and so does going to another map. Nothing is lost.
+
+**2. In a light high-contrast theme, the chosen tool's name can't be read.**
+- Input: open the page with `forced-colors: active` and a light scheme, as Windows' contrast themes
+  set it. I emulated that in Chromium.
+- Right: the chosen tool's name and its count are as readable as the others'.
+- Seen: they're white on cream (#ffffff on #ffefc4, a contrast of about 1.1 to 1), as is Remove's
+  icon when that's chosen. The stump's bar of polish doesn't show either. In the dark scheme the
+  name is black on cream, and readable.
+
+### For the owner to decide
+
+I saw each of these. They follow from rules that README.md gives, but for the damaged record.
+- **Should three roads that meet around a small island be a junction?** In "The road map", before
+  any time passes, put down in this order a waterhole at (26, 23), a stump at (20, 17), a shade tree
+  at (4, 24), a waterhole at (18, 2), a wallow at (31, 6), a shade tree at (7, 9), and thorns at
+  (22, 13), (17, 21) and (33, 2). From day 4, three roads meet in a triangle with corners at
+  (23, 15), (26, 15) and (24, 18). It gets no mark, and is too small for a loop. At the dawns of
+  days 10 to 14 the page says "2 of 3 junctions", so with it the map would be won on day 12. That's
+  right by how README.md counts ways, but the Field guide says only that "three or more trails
+  meet". I found it in 1 of the 99 games.
+- **Should a damaged map or record be warned of, as a damaged game is?** With five characters cut
+  from the stored map that was being played, the page opens the open savanna, and My maps says "You
+  have no maps yet." With the same done to `rhinos.record`, the best day is gone. Neither warns.
+- **Should a link be playable in a browser that blocks storage?** The built-in maps play there, and
+  can be won. A friend's link gives only "This browser won't save the map, so nothing was changed.",
+  and is taken out of the address bar.
