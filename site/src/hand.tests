@@ -428,3 +428,26 @@ test "a tab that slept while a stump was polished still asks" {
   tab.click("Cancel")
   expect caption_at(tab, 31, 26) == "Stump · polish 2"
 }
+
+test "a stump that was rubbed since the last dawn is asked about in another tab, or after a reload" {
+  set_time_limit(120s)
+  first = open_crossroads()
+  put(first, "Stump", 6, 10)
+  player.play_for(first, 9s)
+  expect text_of(first, "#day") == "Day 1"
+  expect caption_at(first, 6, 10) == "Stump · polish 6 · drag to move"
+  is_reloaded = each(false, true)
+  if is_reloaded { first.reload() }
+  second = if is_reloaded { first } else { open_page() }
+  second.click("Pause")
+  put(second, "Remove", 6, 10)
+  expect second.is_visible("Remove this stump?")
+  second.click("Cancel")
+  for tab in [first, second] {
+    expect text_of(tab, ".stump") == "Favorite stump: Rough bark"
+  }
+
+  click_map(second, 6, 10)
+  second.click("Remove the stump")
+  for tab in [first, second] { expect text_of(tab, "#left-stump") == "1 left" }
+}

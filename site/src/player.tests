@@ -1,6 +1,6 @@
 // What the page tests do with the mouse.
 import json
-import test_tabs { BrowserTab, becomes_true, css, open_blank_tab }
+import test_tabs { BrowserTab, becomes_true, css, open_blank_tab, wait }
 import ./art/map
 import ./rules/challenges { Challenge }
 import ./rules/design { Design }
@@ -97,6 +97,13 @@ pub fn make_four_moves(tab: BrowserTab) {
 pub fn play_until(tab: BrowserTab, day: Int) {
   tab.click("12×")
   expect becomes_true(60s, () => text_of(tab, "#day") == "Day {day}")
+  tab.click("Pause")
+}
+
+// Runs the clock for a while, and pauses it.
+pub fn play_for(tab: BrowserTab, time: Duration, speed: Str = "1×") {
+  tab.click(speed)
+  wait(time)
   tab.click("Pause")
 }
 

@@ -150,6 +150,26 @@ test "Undo asks before it takes a stump that has been polished, and a no keeps t
   expect tab.is_disabled("Undo")
 }
 
+test "Undo asks about a stump that another tab has rubbed since the last dawn, and only then" {
+  set_time_limit(120s)
+  first = open_paused(:crossroads)
+  put(first, "Stump", 6, 10)
+  second = open_paused(:crossroads)
+  if each(false, true) {
+    player.play_for(second, 9s)
+    first.click("Undo")
+    expect first.is_visible("Remove this stump?")
+    first.click("Cancel")
+    expect text_of(first, "#left-stump") == "0 left" and first.is_enabled("Undo")
+    first.click("Undo")
+    first.click("Remove the stump")
+  } else {
+    first.click("Undo")
+  }
+
+  expect chosen_tool(first) == "Stump 1 left" and text_of(second, "#left-stump") == "1 left"
+}
+
 test "a stump that was removed after a yes comes back with its polish, and is asked about again" {
   set_time_limit(120s)
   tab = with_rubbed_stump()
