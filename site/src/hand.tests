@@ -2,8 +2,11 @@ import json
 import random
 import test_tabs { BrowserTab, becomes_true, css, wait }
 import ./player { click_map, open_page, put, text_of }
+import ./rules/design { Draft }
 import ./rules/grid { at }
+import ./rules/links
 import ./rules/route
+import ./rules/samples
 import ./rules/terrain
 
 with test_tabs
@@ -450,4 +453,64 @@ test "a stump that was rubbed since the last dawn is asked about in another tab,
   click_map(second, 6, 10)
   second.click("Remove the stump")
   for tab in [first, second] { expect text_of(tab, "#left-stump") == "1 left" }
+}
+
+fn shows_polish(tab: BrowserTab, stump: (Int, Int)) -> Bool {
+  caption = caption_at(tab, stump.0, stump.1)
+  expect caption.starts_with("Stump · polish ")
+  not caption.starts_with("Stump · polish 0")
+}
+
+// What may come between a stump's first rub and a try at taking it.
+type Interlude = nothing | reload | other_map | hide | drag | other_move | run_on
+
+test "whatever two tabs do, a stump is asked about just when either has shown polish on it" {
+  set_time_limit(240s)
+  interlude = Interlude.all[each(0..Interlude.all.size)]
+  var luck = random.new(Int(interlude))
+  link = "/#{links.fragment_of(samples.named("Stumps", Draft { hand: [0, 0, 2, 0, 1] }))}"
+  tabs = [open_page(address: link), open_page(address: link)]
+  for tab in tabs { tab.click("Pause") }
+
+  // One tab stops the clock soon after the first rub, wherever that falls in the day.
+  (runner, placer, actor) = (tabs[0], tabs[luck.below(2)], tabs[luck.below(2)])
+  var stumps: List<(Int, Int)> = [(6, 10), (27, 5), (20, 25), (37, 18)]
+  luck.shuffle(edit stumps)
+  stumps.truncate(2)
+  player.play_for(runner, 250ms * luck.below(4), speed: "12×")
+  for (column, row) in stumps { put(placer, "Stump", column, row) }
+  runner.click("12×")
+  expect becomes_true(5s, () => text_of(runner, ".stump").starts_with("Favorite"))
+  runner.click("Pause")
+  var has_shown = stumps.map(stump => shows_polish(runner, stump))
+  match interlude {
+    :nothing => {}
+    :reload => {
+      runner.reload()
+      runner.click("Pause")
+    }
+    :other_map => {
+      actor.click("Crossroads")
+      player.play_own(actor, "Stumps")
+    }
+    :hide => for tab in tabs {
+      tab.hide()
+      tab.show()
+    }
+    :drag => player.drag(actor, replace(edit stumps[1], (30, 15)), (30, 15))
+    :other_move => put(actor, "Thorns", 41, 0)
+    :run_on => player.play_for(actor, 250ms, speed: "12×")
+  }
+
+  // Undo reaches a stump for as long as putting it down is the latest move.
+  var by_undo = interlude is not :drag | :other_move and placer.is_enabled("Undo")
+  for index, (column, row) in reverse stumps {
+    has_shown[index] = has_shown[index] or tabs.any(tab => shows_polish(tab, (column, row)))
+    by_undo = by_undo and luck.chance(0.7)
+    taker = if by_undo { placer } else if luck.chance(0.25) { runner } else { tabs[1] }
+    if by_undo { taker.click("Undo") } else { put(taker, "Remove", column, row) }
+    expect taker.is_visible("Remove this stump?") == has_shown[index]
+    if has_shown[index] { taker.click("Remove the stump") }
+    for tab in tabs { expect text_of(tab, "#left-stump") == "{2 - index} left" }
+  }
 }
