@@ -189,8 +189,11 @@ task keep_time {
     while ticks_due >= 1.0 {
       ticks_due -= 1.0
       was_won = @is_won
+      was_polished = @current.polished_cells()
       @current.tick()
-      if @current.savanna.is_dawn() {
+
+      // A stump's first rub is saved before it's shown, so that every tab knows to ask about it.
+      if @current.savanna.is_dawn() or @current.polished_cells() != was_polished {
         catch_up()
         saves.save(@current)
         celebrate_if_just_won(was_won)

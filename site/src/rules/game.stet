@@ -121,6 +121,11 @@ pub fn Game.day(self) -> Int { @savanna.day() - maps.head_start(@challenge) }
 // How many have moved in.
 pub fn Game.families(self) -> Int { @savanna.animals.size - maps.herd.size }
 
+// Where the stumps that have any polish stand.
+pub fn Game.polished_cells(self) -> List<Cell> {
+  @savanna.layout.pieces.filter(piece => piece.polish > 0).map(piece => piece.cell)
+}
+
 pub fn Game.survey(self) -> Survey {
   claim result.trails.are_those_of(@savanna.ground, @savanna.layout)
   claim result.is_faithful(@savanna.layout.pieces)
