@@ -88,6 +88,50 @@ test "the button only lets go of a piece that's lifted" {
   expect saved_pieces(tab, :first_trail) == [(:waterhole, 7, 15), (:wallow, 21, 16)]
 }
 
+// After two moves, the mouse points at the waterhole, and Enter lifts it.
+fn with_lifted_waterhole() -> BrowserTab {
+  tab = open_paused(:crossroads)
+  put(tab, "Waterhole", 20, 15)
+  put(tab, "Wallow", 10, 15)
+  player.aim(tab, 20, 15)
+  tab.press("enter")
+  expect is_lifted(tab)
+  tab
+}
+
+const both_pieces: List<(Kind, Int, Int)> = [(:waterhole, 20, 15), (:wallow, 10, 15)]
+
+fn is_lifted(tab: BrowserTab) -> Bool { tab.count(css(".carrying")) == 1 }
+
+fn tab_to_undo(tab: BrowserTab) {
+  for _ in 0..7 { tab.press("tab") }
+  expect tab.is_focused("Undo")
+}
+
+test "Undo only lets go of a piece that Enter lifted, though the mouse or the focus left the map" {
+  set_time_limit(120s)
+  tab = with_lifted_waterhole()
+  by_tab = each(false, true)
+  if by_tab { tab_to_undo(tab) }
+  for left in [2, 1] {
+    if by_tab { tab.press("enter") } else { tab.click("Undo") }
+    expect not is_lifted(tab) and saved_pieces(tab, :crossroads) == both_pieces[..left]
+  }
+
+  expect chosen_tool(tab) == "Wallow 1 left"
+}
+
+test "a piece that Enter lifted can be put down once the mouse is back on the map" {
+  set_time_limit(120s)
+  tab = with_lifted_waterhole()
+  tab.hover(css("h1"))
+  player.aim(tab, 24, 15)
+  tab.press("enter")
+  expect saved_pieces(tab, :crossroads) == [(:wallow, 10, 15), (:waterhole, 24, 15)]
+  tab.click("Undo")
+  expect saved_pieces(tab, :crossroads) == both_pieces
+}
+
 test "the moves are forgotten on another map, and when another tab makes one" {
   set_time_limit(120s)
   first = open_paused(:crossroads)
