@@ -1,5 +1,6 @@
 // Undo, as a player meets it.
 import json
+import random
 import test_tabs { BrowserTab, becomes_true, css, wait }
 import ./player { click_map, drag, open_page, put, saved_game, text_of }
 import ./rules/grid { Cell, at }
@@ -130,6 +131,107 @@ test "a piece that Enter lifted can be put down once the mouse is back on the ma
   expect saved_pieces(tab, :crossroads) == [(:wallow, 10, 15), (:waterhole, 24, 15)]
   tab.click("Undo")
   expect saved_pieces(tab, :crossroads) == both_pieces
+}
+
+// None of these puts a piece down, or asks to let go of it.
+type Detour =
+  | mouse_off
+  | mouse_back
+  | enter_with_no_aim
+  | drag_off
+  | broken_touch
+  | tab_on
+  | tab_back
+  | clock
+  | guide
+  | my_maps
+  | refuse_to_start_over
+  | hide
+  | dawn_elsewhere
+
+fn take_detour(tab: BrowserTab, detour: Detour) {
+  match detour {
+    :mouse_off => tab.hover(css("h1"))
+    :mouse_back => player.aim(tab, 24, 15)
+    :enter_with_no_aim => {
+      player.aim(tab, 24, 15)
+      tab.hover(css("h1"))
+      tab.press_in(css("#map"), "enter")
+    }
+    :drag_off => {
+      player.aim(tab, 24, 15)
+      tab.pointer_down()
+      tab.point_at(css("h1"), 5.0, 5.0)
+      tab.pointer_up()
+    }
+    :broken_touch => {
+      tab.finger_down(css("#map"), 100.0, 400.0)
+      tab.cancel_touch()
+    }
+    :tab_on => tab.press_in(css("#map"), "tab")
+    :tab_back => tab.press_in(css("#map"), "shift+tab")
+    :clock => for _ in 0..2 { tab.click("Pause") }
+    :guide => for button in ["Field guide", "Back to the savanna"] { tab.click(button) }
+    :my_maps => for button in ["My maps", "Close"] { tab.click(button) }
+    :refuse_to_start_over => for button in ["Start over", "Cancel"] { tab.click(button) }
+    :hide => {
+      tab.hide()
+      tab.show()
+    }
+    :dawn_elsewhere => {
+      var later = saved_game(tab, :crossroads)
+      for _ in 0..300 { later.tick() }
+      tab.store(:local, "rhinos.game.crossroads", json.encode(later))
+    }
+  }
+}
+
+type LettingGo = click | tap | held_enter | space | u | escape | escape_at_tip | tool | other_map
+
+fn let_go(tab: BrowserTab, way: LettingGo) {
+  match way {
+    :click => tab.click("Undo")
+    :tap => tab.tap("Undo")
+    :held_enter => {
+      tab.focus("Undo")
+      tab.key_down("enter")
+      for _ in 0..2 { tab.key_repeat("enter") }
+      tab.key_up("enter")
+    }
+    :space => tab.press_in("Undo", "space")
+    :u => tab.press("u")
+    :escape => tab.press_in("Pause", "escape")
+    :escape_at_tip => {
+      tab.focus(css("#map"))
+      tab_to_undo(tab)
+      expect becomes_true(1s, () => tab.is_visible("Take back your latest move."))
+      tab.press("escape")
+    }
+    :tool => tab.click("Stump")
+    :other_map => for title in ["Spectacles", "Crossroads"] { tab.click(title) }
+  }
+}
+
+test "a piece stays lifted through any detour, and no way of letting go takes back a move" {
+  set_time_limit(240s)
+  var luck = random.new(each(1, 2))
+  var detours = List.filled_by(18, index => Detour.all[index % Detour.all.size])
+  luck.shuffle(edit detours)
+  tab = with_lifted_waterhole()
+  for index, way in LettingGo.all {
+    if index > 0 {
+      player.aim(tab, 20, 15)
+      tab.press_in(css("#map"), "enter")
+    }
+
+    for detour in detours[2 * index..2 * index + 2] {
+      take_detour(tab, detour)
+      expect (detour, is_lifted(tab)) == (detour, true)
+    }
+
+    let_go(tab, way)
+    expect (way, is_lifted(tab), saved_pieces(tab, :crossroads)) == (way, false, both_pieces)
+  }
 }
 
 test "the moves are forgotten on another map, and when another tab makes one" {
