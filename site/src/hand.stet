@@ -16,13 +16,20 @@ import ./session
 pub type Tool = place(Kind) | hill | remove
 
 // What a press has begun. Thorns are planted as the pointer goes, and it's hedging once some have
-// been. The rest waits for its release.
-type Grip = empty | pressing | touching(Load) | carrying(Load) | hedging
+// been. The rest waits for its release. It's holding what a key has lifted, which needs no press.
+type Grip = empty | pressing | touching(Load) | dragging(Load) | holding(Load) | hedging
 
 // Only in the maker can a hill be lifted.
 pub type Load = piece(Piece) | hill(Hill)
 
 pub fn Load.is_fixed(self) -> Bool { self is :piece(piece) and piece.is_fixed }
+
+fn Load.outline(self) -> Preview {
+  match self {
+    :piece(piece) => :outline(piece.cell, not piece.is_fixed)
+    :hill(hill) => :hill_outline(hill)
+  }
+}
 
 pub var tool = first_tool()
 pub var aim: Cell? = none
@@ -31,7 +38,8 @@ var grip = Grip.empty
 // Counts the presses, so that the thorns of each can be undone together.
 var presses = 0
 
-pub live is_carrying = @grip is :carrying(_)
+live carried: Load? = if @grip is :dragging(load) | :holding(load) { load } else { none }
+pub live is_carrying = @carried is not none
 pub live can_undo = @is_carrying or session.can_undo
 pub live is_asking = ask_to_remove.running or ask_to_undo.running
 pub live is_planting = @tool == :place(:thicket) and @grip is :pressing | :hedging
@@ -61,8 +69,8 @@ fn rhino_at_aim() -> Int? {
 // What letting go here would do.
 fn intended_change() -> Change? {
   cell = try @aim
-  if @grip is :carrying(:piece(piece)) { return :piece(:move(piece.cell, cell)) }
-  if @grip is :carrying(:hill(hill)) { return :move_hill(hill, cell) }
+  if @carried is some(:piece(piece)) { return :piece(:move(piece.cell, cell)) }
+  if @carried is some(:hill(hill)) { return :move_hill(hill, cell) }
   match @tool {
     :place(kind) => :piece(:place(kind, cell))
     :hill => :add_hill(Hill { center: cell, radius: maker.radius })
@@ -72,10 +80,11 @@ fn intended_change() -> Change? {
 }
 
 fn preview_at_aim() -> Preview? {
+  if @aim is none and @grip is :holding(load) { return load.outline() }
   cell = try @aim
   is_allowed = board.allows(try intended_change())
-  if @grip is :carrying(:piece(piece)) { return :ghost(Piece { ..piece, cell }, is_allowed) }
-  if @grip is :carrying(:hill(hill)) {
+  if @carried is some(:piece(piece)) { return :ghost(Piece { ..piece, cell }, is_allowed) }
+  if @carried is some(:hill(hill)) {
     return :ghost_hill(Hill { ..hill, center: cell }, is_allowed)
   }
 
@@ -103,6 +112,14 @@ task empty_for_each_map {
   choose(first_tool())
 }
 
+// Another tab may move or remove a piece that's lifted here, and put another in its place.
+task let_go_of_what_has_gone {
+  run while @grip is :holding(:piece(piece))
+    and not board.layout.pieces.any(it => it == Piece { ..piece, polish: it.polish })
+
+  cancel()
+}
+
 fn first_tool() -> Tool {
   if session.is_making { :hill } else { :place(first_to_offer(session.current)) }
 }
@@ -121,7 +138,7 @@ fn first_in_stock(played: Game) -> Kind? {
 
 pub fn point_at(cell: Cell?) {
   // A piece isn't lifted until it's dragged, so a plain click doesn't nudge it.
-  if @grip is :touching(load) and cell != @aim { lift(copy load) }
+  if @grip is :touching(load) and cell != @aim { lift(:dragging(load)) }
   @aim = cell
   extend_hedge()
 }
@@ -138,6 +155,8 @@ pub fn press() {
 }
 
 pub fn release() {
+  if @aim is none { return leave() }
+
   // Hills may overlap, so in the maker a click on something still uses the tool.
   is_click = @grip == :pressing or (session.is_making and @grip is :touching(_))
   if (is_click or @is_carrying) and intended_change() is some(change) { make(change) }
@@ -147,15 +166,25 @@ pub fn release() {
 // A key can't drag, so one press of it lifts a piece, and the next puts it down.
 pub fn use_key() {
   press()
-  if @grip is :touching(load) { lift(copy load) } else { release() }
+  if @grip is :touching(load) { lift(:holding(load)) } else { release() }
 }
 
-fn lift(load: Load) {
-  @grip = if load.is_fixed() { :empty } else { :carrying(load) }
-  if load.is_fixed() { explain(:fixed) }
+fn lift(take lifted: Grip) {
+  @grip = lifted
+  if @carried is some(load) and load.is_fixed() {
+    cancel()
+    explain(:fixed)
+  }
 }
 
 pub fn cancel() { @grip = :empty }
+
+// Leaving the map ends a press. What a key has lifted stays lifted, since the way to Undo leads off
+// the map, and with nothing to let go of, that would take back a move.
+pub fn leave() {
+  if @grip is not :holding(_) { cancel() }
+  @aim = none
+}
 
 fn extend_hedge() {
   if @is_planting and intended_change() is some(change) and board.allows(change) {

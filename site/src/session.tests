@@ -171,7 +171,10 @@ fn take_detour(tab: BrowserTab, detour: Detour) {
     :tab_on => tab.press_in(css("#map"), "tab")
     :tab_back => tab.press_in(css("#map"), "shift+tab")
     :clock => for _ in 0..2 { tab.click("Pause") }
-    :guide => for button in ["Field guide", "Back to the savanna"] { tab.click(button) }
+    :guide => {
+      tab.click("Field guide")
+      tab.press("escape")
+    }
     :my_maps => for button in ["My maps", "Close"] { tab.click(button) }
     :refuse_to_start_over => for button in ["Start over", "Cancel"] { tab.click(button) }
     :hide => {
@@ -232,6 +235,17 @@ test "a piece stays lifted through any detour, and no way of letting go takes ba
     let_go(tab, way)
     expect (way, is_lifted(tab), saved_pieces(tab, :crossroads)) == (way, false, both_pieces)
   }
+}
+
+test "a lifted piece is let go if another tab takes it away, and not for another piece's move" {
+  set_time_limit(120s)
+  first = with_lifted_waterhole()
+  second = open_paused(:crossroads)
+  drag(second, (10, 15), (10, 20))
+  expect is_lifted(first)
+  put(second, "Remove", 20, 15)
+  put(second, "Stump", 20, 15)
+  expect not is_lifted(first)
 }
 
 test "the moves are forgotten on another map, and when another tab makes one" {

@@ -101,11 +101,22 @@ fn handle_key(event: KeyEvent) {
     "ArrowUp" => nudge(0, -1)
     "ArrowDown" => nudge(0, 1)
     "Enter" | " " => if not event.repeat { hand.use_key() }
-    "Escape" => hand.cancel()
     else => return
   }
 
   event.prevent_default()
+}
+
+// Escape lets go wherever the focus is, unless it's closing a dialog. This listens ahead of the
+// tooltips, which would keep the key to themselves.
+task let_go_on_escape {
+  window.on_keydown(
+    event => if event.key == "Escape" and document.query_selector("dialog[open]") is none {
+      hand.cancel()
+    },
+    capture: true,
+  )
+  await until false
 }
 
 // The pointer that's pressed. Any other, such as a second finger, is ignored until it's lifted.
@@ -126,8 +137,7 @@ fn release(event: PointerEvent) {
 
 fn abandon() {
   @pressed = none
-  hand.cancel()
-  hand.point_at(none)
+  hand.leave()
 }
 
 fn is_heeded(event: PointerEvent) -> Bool { @pressed is none or @pressed == event.id }

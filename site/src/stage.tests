@@ -307,6 +307,22 @@ test "on any screen, each arrow key carries a piece the way that it points" {
   }
 }
 
+test "a lifted piece has a ring around it while the mouse is off the map" {
+  set_time_limit(120s)
+  tab = open_page()
+  tab.click("Pause")
+  tab.click("Crossroads")
+  player.put(tab, "Wallow", 20, 15)
+  rim = List.filled_by(24, step => map.around(F64(step) / 24.0, 42.0))
+  for key in ["enter", "escape"] {
+    tab.press(key)
+    tab.hover(css("h1"))
+    wait(500ms)
+    has_ring = colors_around(tab, map.centers[at(20, 15)], rim).any(it => it.a > 200 and it.b > 220)
+    expect has_ring == (key == "enter")
+  }
+}
+
 test "the whole map can be seen on a phone that's held sideways" {
   set_time_limit(120s)
   tab = open_page()

@@ -71,7 +71,7 @@ view UndoButton() {
     class="plain"
     disabled={not hand.can_undo}
     data-tip="Take back your latest move."
-    // The map keeps the focus. Losing it would drop a lifted piece, and the click then undo a move.
+    // The map keeps the focus. Losing it would end a drag, and the click then undo a move.
     on.mousedown={event.prevent_default()}
     on.click={hand.undo()}
   >
