@@ -1,5 +1,5 @@
 import json
-import test_tabs { BrowserTab, css }
+import test_tabs { BrowserTab, css, open_blank_tab, wait }
 import ./player { copy_link, keep, maps_and_games, open_page, own_maps, play_own, put, text_of }
 import ./rules/design { Design }
 import ./rules/game { Game }
@@ -133,6 +133,66 @@ test "a link that there's no room for says so" {
   tab.visit(address_of(four_ways(three_goals)))
   expect tab.is_visible("This browser won't save the map, so nothing was changed.")
   expect text_of(tab, "h2") == "Crossroads" and own_maps(tab).size == 1
+}
+
+fn open_in_background(address: Str, is_storage_full: Bool = false) -> BrowserTab {
+  tab = open_blank_tab()
+  tab.set_frame_rate(4)
+  tab.set_storage_full(is_storage_full)
+  tab.hide()
+  tab.visit(address)
+  wait(1m)
+  tab
+}
+
+test "a link that's refused in a background tab says why when that's first seen, and only then" {
+  set_time_limit(120s)
+  whole = address_of(four_ways(three_goals))
+  (maps, cut, is_storage_full, why): (Int, Int, Bool, Text) = each(
+    (0, 5, false, no_map),
+    (12, 0, false, "You have 12 maps. Delete one first."),
+    (0, 0, true, "This browser won't save the map, so nothing was changed."),
+  )
+  open_with_maps(maps).close()
+  tab = open_in_background(whole[..whole.size - cut], is_storage_full: is_storage_full)
+  tab.show()
+  expect tab.texts(css(".toast")) == [why] and tab.address() == "/"
+  wait(9s)
+  expect tab.is_visible(why)
+  wait(2s)
+  expect not tab.is_visible(why)
+  tab.hide()
+  tab.show()
+  expect not tab.is_visible(why)
+  tab.reload()
+  expect not tab.is_visible(why)
+}
+
+test "a background tab that the browser reloads before it's seen still says why, once" {
+  set_time_limit(120s)
+  tab = open_in_background("/#map=")
+  tab.reload()
+  wait(1m)
+  tab.show()
+  expect tab.texts(css(".toast")) == [no_map]
+}
+
+test "a link's map that's opened in the background keeps its warnings until it's seen" {
+  set_time_limit(120s)
+  first = open_with_maps(0)
+  kept = keep(first, "1", four_ways([]))
+  is_storage_full = each(false, true)
+  if not is_storage_full { first.store(:local, saves.key_of(kept.challenge()), `{oops`) }
+  first.close()
+  tab = open_in_background(address_of(kept.design), is_storage_full: is_storage_full)
+  tab.show()
+  expect text_of(tab, "h2") == "Four ways"
+  expect text_of(tab, ".toast")
+    == if is_storage_full {
+      "This browser won't save your savanna."
+    } else {
+      "This map's save couldn't be read, so it starts afresh."
+    }
 }
 
 test "links that are opened in several tabs are all kept, beside a map of the same name" {
