@@ -9,6 +9,7 @@ import ./guide { FieldGuide }
 import ./maker_panel { MakerPanel }
 import ./my_maps { MyMaps }
 import ./notes { FieldNotes }
+import ./notices
 import ./rules/game { Game }
 import ./saves
 import ./session
@@ -32,6 +33,10 @@ claim before Game.give_up(_, _) { dialog.confirm returned true }
 claim before shelf.remove(_) { dialog.confirm returned true }
 claim before shelf.remake(_, _) { dialog.confirm returned true }
 claim before saves.forget(_) { dialog.confirm returned true }
+
+// Every message goes by way of the one function that makes sure it can be seen.
+claim never uses toasts.show except [notices.show]
+claim never uses toasts.show_with_button
 
 view Page() {
   <main class="light" on.keydown={commands.handle_key(event)}>

@@ -1,10 +1,10 @@
 // The player's hand: the tool that's chosen, where it's pointing, and what it's holding.
 import widgets/dialog
-import widgets/toasts
 import ./art/map
 import ./art/marks { Preview }
 import ./board
 import ./maker
+import ./notices
 import ./rules/game { Game, Move, Polished }
 import ./rules/grid { Cell }
 import ./rules/layout { Hill, Refusal }
@@ -195,7 +195,7 @@ fn extend_hedge() {
 
 pub fn make(change: Change) {
   if session.is_making {
-    maker.make(change) catch flaw { toasts.show(flaw.message(), duration: 3s) }
+    maker.make(change) catch flaw { notices.show(flaw.message(), duration: 3s) }
   } else if change is :piece(move) {
     play(move)
   }
@@ -269,4 +269,4 @@ action ask_to_undo(stump: Piece) {
   }
 }
 
-fn explain(refusal: Refusal) { toasts.show(refusal.message, duration: 3s) }
+fn explain(refusal: Refusal) { notices.show(refusal.message, duration: 3s) }

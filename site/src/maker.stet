@@ -1,6 +1,6 @@
 // The map that's being made. Nothing that's kept changes until it's saved.
 import widgets/dialog
-import widgets/toasts
+import ./notices
 import ./rules/design { Design, Draft, Flaw }
 import ./rules/making { Change }
 import ./saves
@@ -61,7 +61,7 @@ pub action save() {
 
   made = design_of(@name, @draft) catch _ { return }
   outcome = await shelve(made, copy @original) catch trouble {
-    return toasts.show(trouble.message, kind: :warning)
+    return notices.show(trouble.message, kind: :warning)
   }
 
   kept = outcome else return

@@ -1,8 +1,8 @@
 // The list of the player's own maps.
 import icons { Icon }
 import widgets/dialog
-import widgets/toasts
 import ./maker
+import ./notices
 import ./saves
 import ./session
 import ./shelf { Kept, most_maps }
@@ -20,7 +20,7 @@ fn play(id: Str) {
 }
 
 fn make_new() {
-  maker.begin_new() catch trouble { toasts.show(trouble.message, kind: :warning) }
+  maker.begin_new() catch trouble { notices.show(trouble.message, kind: :warning) }
 }
 
 action ask_to_delete(kept: Kept) {

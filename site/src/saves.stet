@@ -1,7 +1,7 @@
 // What the browser keeps: a game for each challenge, the best results, and where the player was.
 import json { Json }
 import storage
-import widgets/toasts
+import ./notices
 import ./rules/challenges { Challenge, OwnMap }
 import ./rules/game { Game, dawns_to_win }
 import ./shelf
@@ -82,7 +82,7 @@ pub fn take_up(challenge: Challenge) -> Game {
 
 // The fresh game is saved at once, so that a reload doesn't warn of the same loss again.
 fn replace_unreadable(challenge: Challenge) -> Game {
-  toasts.show("This map's save couldn't be read, so it starts afresh.", kind: :warning)
+  notices.show("This map's save couldn't be read, so it starts afresh.", kind: :warning)
   fresh = stored_game(challenge)
   save(fresh)
   fresh
@@ -101,7 +101,7 @@ pub fn save(current: Game) {
   @unsaved[challenge] = json.encode(current)
   for waiting in @unsaved.keys() { write(waiting) }
   if not @unsaved.is_empty() and not has_warned {
-    toasts.show("This browser won't save your savanna.", kind: :warning)
+    notices.show("This browser won't save your savanna.", kind: :warning)
   }
 
   if current.won_on_day is some(day) and day < (best_day(challenge) else day + 1) {

@@ -1,6 +1,6 @@
 // The game that's being played, and the clock that drives it.
-import widgets/toasts
 import ./art/figures { Cast }
+import ./notices
 import ./rules/challenges { Challenge }
 import ./rules/deeds { Deed, deed_of }
 import ./rules/game { Game, Move, Polished }
@@ -114,7 +114,7 @@ fn is_still_on(meant: Challenge) -> Bool {
 fn catch_up() {
   latest = shelf.latest(@challenge)
   if latest != @challenge {
-    toasts.show("That map was {if latest is none { "deleted" } else { "edited" }} in another tab.")
+    notices.show("That map was {if latest is none { "deleted" } else { "edited" }} in another tab.")
     shelf.refresh()
     switch_to(latest else :open)
   } else if saves.was_saved_elsewhere(@challenge) {

@@ -3,8 +3,8 @@ import browser
 import icons { Icon }
 import router
 import widgets/dialog
-import widgets/toasts
 import ./maker
+import ./notices
 import ./rules/links
 import ./saves
 import ./session
@@ -63,7 +63,7 @@ action ask_to_leave_maker(name: Text) {
 }
 
 // The page may still be opening, so this stays for longer than most.
-fn warn(message: Str) { toasts.show(message, kind: :warning, duration: 10s) }
+fn warn(message: Str) { notices.show(message, kind: :warning, duration: 10s) }
 
 // Only a version that has been won has a best day.
 fn can_share(kept: Kept) -> Bool {
@@ -85,7 +85,7 @@ pub view Share(id: Str) {
     link = "{window.origin}/#{links.fragment_of(kept.design)}"
     if await Copier.copy_text(link) is :copied {
       @shown = none
-      toasts.show("The link is copied.", kind: :success)
+      notices.show("The link is copied.", kind: :success)
     } else {
       @shown = link
     }
