@@ -7,5 +7,11 @@ pub action show(text: Text, kind: Kind = :info, duration: Duration = 5s) {
   // A message soon goes, so it's never shown in a tab that's hidden.
   claim before toasts.show(_, _, _) { last Window.is_visible() returned true }
 
+  await until_seen()
   toasts.show(text, kind: kind, duration: duration)
+}
+
+// Returns at once in a tab that's in view.
+pub fn until_seen() {
+  while not Window.is_visible() { await Window.wait_for(["visibilitychange", "pageshow"]) }
 }

@@ -28,11 +28,14 @@ task open_links {
 
   fragment = router.fragment()
   if not links.is_meant_as_map(fragment) { return }
+
+  // A browser may unload a hidden tab, so a refused link stays in the address until it's explained.
+  if not open_link(fragment) { await notices.until_seen() }
   router.replace(router.with_current_query("/"))
-  open_link(fragment)
 }
 
-fn open_link(fragment: Str) {
+// Returns false if the link is refused.
+fn open_link(fragment: Str) -> Bool {
   // A link can only add a map, and open it.
   claim never uses shelf.remove
   claim never uses shelf.remake
@@ -40,11 +43,15 @@ fn open_link(fragment: Str) {
   claim never uses saves.forget
   claim never uses session.start_over
 
-  design = links.design_in(fragment) else return warn("That link isn't a map that can be played.")
-  kept = shelf.find_or_add(design) catch trouble { return warn(trouble.message) }
+  // The player is told of every refusal.
+  claim result or notices.show called
+
+  design = links.design_in(fragment) else return refuse("That link isn't a map that can be played.")
+  kept = shelf.find_or_add(design) catch trouble { return refuse(trouble.message) }
   session.switch_to(kept.challenge())
   session.set_maps(false)
   if session.is_making { ask_to_leave_maker(kept.design.name) }
+  true
 }
 
 // A link that's pasted into the maker's own tab mustn't cost the map that's being made.
@@ -63,7 +70,10 @@ action ask_to_leave_maker(name: Text) {
 }
 
 // The page may still be opening, so this stays for longer than most.
-fn warn(message: Str) { notices.show(message, kind: :warning, duration: 10s) }
+fn refuse(why: Str) -> Bool {
+  notices.show(why, kind: :warning, duration: 10s)
+  false
+}
 
 // Only a version that has been won has a best day.
 fn can_share(kept: Kept) -> Bool {

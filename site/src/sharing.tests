@@ -145,6 +145,10 @@ fn open_in_background(address: Str, is_storage_full: Bool = false) -> BrowserTab
   tab
 }
 
+fn messages(tab: BrowserTab) -> List<Text> {
+  tab.texts(css(".toast")).map(text => text.replace(" ×", ""))
+}
+
 test "a link that's refused in a background tab says why when that's first seen, and only then" {
   set_time_limit(120s)
   whole = address_of(four_ways(three_goals))
@@ -156,7 +160,7 @@ test "a link that's refused in a background tab says why when that's first seen,
   open_with_maps(maps).close()
   tab = open_in_background(whole[..whole.size - cut], is_storage_full: is_storage_full)
   tab.show()
-  expect tab.texts(css(".toast")) == [why] and tab.address() == "/"
+  expect messages(tab) == [why] and tab.address() == "/"
   wait(9s)
   expect tab.is_visible(why)
   wait(2s)
@@ -174,25 +178,22 @@ test "a background tab that the browser reloads before it's seen still says why,
   tab.reload()
   wait(1m)
   tab.show()
-  expect tab.texts(css(".toast")) == [no_map]
+  expect messages(tab) == [no_map]
 }
 
 test "a link's map that's opened in the background keeps its warnings until it's seen" {
   set_time_limit(120s)
   first = open_with_maps(0)
   kept = keep(first, "1", four_ways([]))
-  is_storage_full = each(false, true)
+  (is_storage_full, warning): (Bool, Text) = each(
+    (false, "This map's save couldn't be read, so it starts afresh."),
+    (true, "This browser won't save your savanna."),
+  )
   if not is_storage_full { first.store(:local, saves.key_of(kept.challenge()), `{oops`) }
   first.close()
   tab = open_in_background(address_of(kept.design), is_storage_full: is_storage_full)
   tab.show()
-  expect text_of(tab, "h2") == "Four ways"
-  expect text_of(tab, ".toast")
-    == if is_storage_full {
-      "This browser won't save your savanna."
-    } else {
-      "This map's save couldn't be read, so it starts afresh."
-    }
+  expect text_of(tab, "h2") == "Four ways" and messages(tab) == [warning]
 }
 
 test "links that are opened in several tabs are all kept, beside a map of the same name" {
