@@ -57,11 +57,6 @@ class Tab:
             await Promise.allSettled(document.getAnimations().map(animation => animation.finished))
         })()""")
 
-    def resize(self, width, height, pixel_ratio=1):
-        self.call("Emulation.setDeviceMetricsOverride",
-                  width=width, height=height, deviceScaleFactor=pixel_ratio, mobile=False)
-        self.settle()
-
     def point_at(self, x, y):
         self.call("Input.dispatchMouseEvent", type="mouseMoved", x=x, y=y)
         self.settle()
@@ -95,14 +90,18 @@ class QuietHandler(http.server.SimpleHTTPRequestHandler):
 
 
 @contextlib.contextmanager
-def open_page():
+def open_page(width=1280, height=800, pixel_ratio=1):
     """Gives a paused tab, in a browser with nothing stored."""
     handler = functools.partial(QuietHandler, directory=os.environ["SITE"])
     server = http.server.ThreadingHTTPServer(("127.0.0.1", 0), handler)
     threading.Thread(target=server.serve_forever, daemon=True).start()
     program = os.environ.get("CHROME_PATH") or shutil.which("chromium")
     assert program, "this needs Chromium, on the PATH or in CHROME_PATH"
-    flags = ["--no-sandbox"] if os.environ.get("STET_NO_BROWSER_SANDBOX") == "1" else []
+
+    # Otherwise a round corner's pixels depend on how much of it was last redrawn.
+    flags = ["--disable-partial-raster"]
+    if os.environ.get("STET_NO_BROWSER_SANDBOX") == "1":
+        flags.append("--no-sandbox")
     with tempfile.TemporaryDirectory(ignore_cleanup_errors=True) as profile:
         # It reads commands from file descriptor 3, and replies on 4.
         browser = subprocess.Popen(
@@ -111,7 +110,8 @@ def open_page():
             stdin=subprocess.PIPE, stdout=subprocess.PIPE)
         try:
             tab = Tab(browser.stdin.fileno(), browser.stdout.fileno())
-            tab.resize(1280, 800)
+            tab.call("Emulation.setDeviceMetricsOverride",
+                     width=width, height=height, deviceScaleFactor=pixel_ratio, mobile=False)
             tab.call("Page.navigate", url=f"http://127.0.0.1:{server.server_port}/")
             tab.wait_until("document.querySelector('#map') != null")
             tab.click("Pause")

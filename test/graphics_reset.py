@@ -25,6 +25,16 @@ def expect_unharmed(tab, names):
     assert tab.run("({...localStorage})") == saves
 
 
+# Whatever is on the screen, and however it's painted, the whole window has to look the same.
+for size in [(1280, 800, 1), (390, 1100, 2)]:
+    with open_page(*size) as tab:
+        for buttons in [["Hint"], ["Spectacles", "Field guide"], ["Back to the savanna", "My maps", "New map"]]:
+            for label in buttons:
+                tab.click(label)
+            before = tab.call("Page.captureScreenshot")
+            reset_graphics(tab)
+            assert tab.call("Page.captureScreenshot") == before, f"the window changed after {buttons} at {size}"
+
 with open_page() as tab:
     tab.click("Ring around the hill")
     expect_unharmed(tab, ["Wallow", "Stump", "Thorns"])
