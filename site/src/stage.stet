@@ -18,9 +18,11 @@ fn paint_land(canvas: HTMLCanvasElement) {
   land.paint(Brush.fresh(canvas, map.width) else return, board.layout.hills)
 }
 
-// An observer is told the canvas's first size too.
+// An observer is told the canvas's first size too. A browser that resets its graphics gives a
+// canvas back blank.
 fn keep_land_painted(canvas: HTMLCanvasElement) {
   ResizeObserver(_ => paint_land(canvas)).observe(canvas)
+  canvas.on_contextrestored(_ => paint_land(canvas))
 }
 
 fn paint_frames(canvas: HTMLCanvasElement) {

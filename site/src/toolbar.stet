@@ -38,10 +38,16 @@ fn paint_portrait(canvas: HTMLCanvasElement, kind: Kind) {
   })
 }
 
+// A browser that resets its graphics gives a canvas back blank.
+fn keep_portrait_painted(canvas: HTMLCanvasElement, kind: Kind) {
+  paint_portrait(canvas, kind)
+  canvas.on_contextrestored(_ => paint_portrait(canvas, kind))
+}
+
 pub view Toolbar() {
   live is_crowded = Kind.all.count(kind => board.offers(kind)) >= 4
 
-  // The portraits are painted once, at the size that they're shown.
+  // The portraits are painted as they appear, at the size that they're shown.
   <div key={@is_crowded} class="tools" class.crowded={@is_crowded} role="group" aria-label="Tools">
     for kind in Kind.all {
       if board.offers(kind) { <PieceButton kind={kind}/> }
@@ -92,7 +98,11 @@ view PieceButton(kind: Kind) {
     data-tip={tip(kind)}
     on.click={hand.choose(:place(kind))}
   >
-    <canvas class="picture" aria-hidden="true" on.mount={paint_portrait(element, kind)}></canvas>
+    <canvas
+      class="picture"
+      aria-hidden="true"
+      on.mount={keep_portrait_painted(element, kind)}
+    ></canvas>
     <span class="name">{kind.label} <small id="left-{kind.name}">"{@left} left"</small></span>
   </button>
 }
