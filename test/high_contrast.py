@@ -1,6 +1,6 @@
 #!/usr/bin/env -S python3 -B
-"""In a high-contrast theme, light or dark, the tools and the bar of polish can be read."""
-import collections
+"""In a high-contrast theme, light or dark, the tools, the bar of polish and the marks for wins can be read."""
+from concurrent.futures import ThreadPoolExecutor
 
 from chromium import button, open_page
 
@@ -15,29 +15,29 @@ def force_colors(tab, scheme):
 
 def look(tab):
     """Takes a picture of the window, for `colors_in` to read."""
-    picture = tab.call("Page.captureScreenshot")["data"]
+    picture = tab.call("Page.captureScreenshot", optimizeForSpeed=True)["data"]
     tab.run(f"""(async () => {{
-        const bytes = Uint8Array.from(atob("{picture}"), it => it.charCodeAt(0))
-        const image = await createImageBitmap(new Blob([bytes]))
-        window.seen = new OffscreenCanvas(image.width, image.height).getContext("2d")
+        const image = await createImageBitmap(new Blob([Uint8Array.fromBase64("{picture}")]))
+        window.seen = new OffscreenCanvas(image.width, image.height).getContext("2d", {{willReadFrequently: true}})
         seen.drawImage(image, 0, 0)
     }})()""")
 
 
 def colors_in(tab, part, start=0, end=1):
-    """The pixels of an element or a piece of text, between these shares of its width."""
-    values = tab.run(f"""{{
+    """Counts the pixels of each color in an element or a text, between these shares of its width."""
+    counts = tab.run(f"""{{
         let part = {part}
         if (part instanceof Text) {{ const range = new Range(); range.selectNode(part); part = range }}
         const box = part.getBoundingClientRect()
-        const area = [box.x + box.width * {start}, box.y, box.width * {end - start}, box.height];
-        [...seen.getImageData(...area.map(it => Math.round(it * devicePixelRatio))).data]
+        const area = [box.x + box.width * {start}, box.y, box.width * {end - start}, box.height]
+        const pixels = new Uint32Array(seen.getImageData(...area.map(it => Math.round(it * devicePixelRatio))).data.buffer);
+        [...Map.groupBy(pixels, it => it)].map(([color, all]) => [color, all.length])
     }}""")
-    return [tuple(values[at:at + 3]) for at in range(0, len(values), 4)]
+    return {tuple(color.to_bytes(4, "little")[:3]): count for color, count in counts}
 
 
 def commonest(colors):
-    return collections.Counter(colors).most_common(1)[0][0]
+    return max(colors, key=colors.get)
 
 
 def contrast(one, other):
@@ -51,7 +51,11 @@ def contrast(one, other):
 
 def ink_contrast(colors, ground):
     """The contrast with the ground that a fiftieth of the pixels reach, so a few specks won't do."""
-    return sorted(contrast(color, ground) for color in colors)[-len(colors) // 50]
+    wanted = sum(colors.values()) / 50
+    for color in sorted(colors, key=lambda it: -contrast(it, ground)):
+        wanted -= colors[color]
+        if wanted <= 0:
+            return contrast(color, ground)
 
 
 def check_tool(tab, label, where):
@@ -79,12 +83,70 @@ def check_bar(tab, where):
     assert ink_contrast(rest, page) >= READABLE, f"{where}: the bar's full length doesn't show"
 
 
-for scheme in ["light", "dark"]:
-    with open_page() as tab:
+def check_tools(tab, where):
+    """Chooses each tool in turn, and looks at them all, with the mouse on it and off it."""
+    labels = tab.run("[...document.querySelectorAll('.tools button:enabled')].map(it => it.ariaLabel ?? it.textContent)")
+    assert len(labels) == 7
+    for chosen in labels:
+        if chosen == "Undo":
+            continue
+        tab.click(chosen)
+        look(tab)
+        grounds = {label: check_tool(tab, label, f"{where}, with {chosen} chosen") for label in labels}
+        for label in labels:
+            stands_out = contrast(grounds[chosen], grounds[label]) >= READABLE
+            assert stands_out or label == chosen, f"{where}: the chosen {chosen} looks like {label}"
+        tab.point_at(*tab.middle_of(button(chosen)))
+        look(tab)
+        assert check_tool(tab, chosen, f"{where}, under the mouse") == grounds[chosen]
+
+
+def check_done_mark(tab, where):
+    """A challenge that's done has a ring or a disc around its number, so ink at its very edge."""
+    tab.run("""localStorage["rhinos.record"] = '{"best_days":[["ring",7]]}'
+        dispatchEvent(new StorageEvent("storage", {key: "rhinos.record", storageArea: localStorage}))""")
+    tab.middle_of(button("Ring around the hill, done"))
+    tab.settle()
+    look(tab)
+    for label, is_done in [("Ring around the hill, done", True), ("Crossroads", False)]:
+        ground = commonest(colors_in(tab, button(label)))
+        edge = colors_in(tab, f"{button(label)}.querySelector('.stop')", 0, 0.2)
+        assert (ink_contrast(edge, ground) >= READABLE) == is_done, f"{where}: {label} is marked wrongly"
+
+
+def click_map(tab, offset=0):
+    x, y = tab.middle_of("document.querySelector('#map')")
+    tab.click_at(x + offset, y)
+
+
+def check_theme(scheme, size):
+    where = f"{scheme} at {size}"
+    with open_page(*size) as tab:
         force_colors(tab, scheme)
+        for label in ["Waterhole", "Remove"]:
+            tab.click(label)
+            look(tab)
+            check_tool(tab, label, where)
+        tab.middle_of("document.querySelector('#company')")
         look(tab)
-        check_tool(tab, "Waterhole", scheme)
-        check_bar(tab, scheme)
-        tab.click("Remove")
-        look(tab)
-        check_tool(tab, "Remove", scheme)
+        check_bar(tab, where)
+        check_done_mark(tab, where)
+
+        # In each of these, one tool has run out.
+        tab.click("Crossroads")
+        click_map(tab)
+        assert tab.run("document.querySelector('#left-waterhole').textContent") == "0 left"
+        check_tools(tab, where)
+        tab.click("My maps")
+        tab.click("New map")
+        for step in range(8):
+            click_map(tab, 25 * step - 90)
+        assert tab.run("document.querySelector('#left-hill').textContent") == "0 left"
+        check_tools(tab, f"{where}, in the maker")
+
+
+with ThreadPoolExecutor() as pool:
+    runs = [pool.submit(check_theme, scheme, size)
+            for scheme in ["light", "dark"] for size in [(1280, 800, 1), (390, 800, 2)]]
+for run in runs:
+    run.result()
