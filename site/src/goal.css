@@ -4,6 +4,11 @@ section :global([role="tab"]) { flex: 1; justify-content: center; min-width: 0; 
 .stop { display: grid; place-items: center; width: 23px; height: 23px; border-radius: 50%; }
 .done { color: white; background: #4a7a2c; }
 
+/* A high-contrast theme takes that background away. */
+@media (forced-colors: active) {
+  .done { outline: 2px solid; outline-offset: -2px; }
+}
+
 .brief { display: grid; gap: 8px; padding-top: 10px; }
 .brief > * { margin: 0; }
 h2 { font-size: 1.3rem; overflow-wrap: anywhere; }

@@ -54,3 +54,20 @@ small { display: block; font-weight: 400; }
 @media (max-height: 500px) and (orientation: landscape) {
   .tools { position: static; display: grid; grid-template-columns: 68px 68px; }
 }
+
+/* The chosen tool swaps the theme's colors. Highlight won't do, since the map may show through it. */
+@media (forced-colors: active) {
+  button[aria-pressed="true"], button[aria-pressed="true"]:enabled:hover {
+    forced-color-adjust: none;
+    color: ButtonFace;
+    background: ButtonText;
+    border-color: ButtonText;
+    outline-color: ButtonText;
+    box-shadow: none;
+  }
+
+  .spent .picture { opacity: 1; }
+
+  /* A painted picture keeps its colors, so it gets an outline in the text's. */
+  canvas { filter: drop-shadow(1px 0) drop-shadow(-1px 0) drop-shadow(0 1px) drop-shadow(0 -1px); }
+}
