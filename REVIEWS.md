@@ -1,5 +1,8 @@
 # Reviews
 
+The four bugs below have been fixed, and so has Undo's taking back a move after a piece was lifted.
+The owner settled the other nine questions as the page behaves, and README.md gives each as a limit.
+
 ## 2027-01-08, of 7809539
 
 Two small bugs. None was found in the rules, or in Undo within one tab.
