@@ -124,7 +124,7 @@ fn catch_up() {
   }
 }
 
-// Another tab saves at every dawn too, which leaves this one's moves to be undone.
+// Another tab saves as time passes too, which leaves this one's moves to be undone.
 fn forget_moves_unless_in(saved: Game) {
   if not saved.has_same_moves_as(@current) { @moves = History() }
 }
