@@ -1,5 +1,5 @@
 import test_tabs { css }
-import ./player { open_page }
+import ./player { keep_and_play, open_page, open_paused }
 import ./rules/samples
 
 test "the page survives being used at random" with test_tabs {
@@ -12,8 +12,7 @@ test "the page survives being used at random" with test_tabs {
 // A finger on the map can't scroll, so it needs somewhere else to swipe.
 test "in any window, the map and its tools fit together, and leave room to scroll" with test_tabs {
   set_time_limit(240s)
-  tab = open_page()
-  tab.click("Pause")
+  tab = open_paused()
   if each(false, true) {
     tab.click("My maps")
     tab.click("New map")
@@ -40,8 +39,7 @@ test "the longest name fits the narrowest phone, in play and in My maps" with te
   tab = open_page()
   tab.resize(320, 640)
   name = "W".repeat(40)
-  _ = player.keep(tab, "1", samples.named(name, samples.fullest().plan.parts))
-  player.play_own(tab, name)
+  _ = keep_and_play(tab, samples.named(name, samples.fullest().plan.parts))
   expect not tab.overflows_horizontally(css("html"))
   tab.click("My maps")
   expect not tab.overflows_horizontally(css("dialog"))
@@ -52,8 +50,7 @@ test "the longest name fits the narrowest phone, in play and in My maps" with te
 test "the maker survives being used at random" with test_tabs {
   set_time_limit(120s)
   tab = open_page()
-  _ = player.keep(tab, "1", samples.fullest())
-  player.play_own(tab, samples.fullest().name)
+  _ = keep_and_play(tab, samples.fullest())
   tab.click("Edit")
   tab.run_random_steps(40)
   expect tab.count(css("#map")) == 1

@@ -1,6 +1,6 @@
 import json
 import test_tabs { BrowserTab, becomes_true, wait }
-import ./player { click_map, nearly_won, open_page, put, text_of }
+import ./player { chosen_tool, click_map, nearly_won, open_page, open_paused, put, text_of }
 import ./rules/game { Game }
 
 with test_tabs
@@ -99,9 +99,7 @@ test "another tab's win has a banner in one that's watching, but not in one that
   var elsewhere = json.decode<Game>(nearly_won(0))
   while elsewhere.won_on_day is none { elsewhere.tick() }
   for _ in 0..ticks_since { elsewhere.tick() }
-  tab = open_page()
-  tab.click("Pause")
-  tab.click("First footsteps")
+  tab = open_paused(:first_trail)
   if is_hidden { tab.hide() }
   tab.store(:local, "rhinos.game.first_trail", json.encode(elsewhere))
   wait(if is_hidden { 1m } else { 1s })
@@ -155,5 +153,5 @@ test "the first challenge still has its wallow in hand after a reload" {
   tab.click("First footsteps")
   click_map(tab, 35, 15)
   tab.reload()
-  expect text_of(tab, ".tools [aria-pressed=true]") == "Wallow 0 left"
+  expect chosen_tool(tab) == "Wallow 0 left"
 }

@@ -1,21 +1,15 @@
 import json
 import random
 import test_tabs { BrowserTab, becomes_true, css, wait }
-import ./player { click_map, open_page, put, text_of }
+import ./player { caption_at, click_map, look, open_page, open_paused, put, text_of }
 import ./rules/design { Draft }
 import ./rules/grid { at }
 import ./rules/links
 import ./rules/route
-import ./rules/samples
+import ./rules/samples { polish_at }
 import ./rules/terrain
 
 with test_tabs
-
-// What the page says is at a cell.
-fn look(tab: BrowserTab, column: Int, row: Int) -> Text {
-  player.aim(tab, column, row)
-  text_of(tab, ".caption b")
-}
 
 test "a click places the chosen piece, once, and Remove takes it back" {
   set_time_limit(120s)
@@ -94,24 +88,15 @@ test "a hedge has no gaps if it's dragged quickly, from the edge or behind a tre
     (List.filled_by(10, column => (column, 12)), 3),
     (List.filled_by(11, step => (15 + step, 12)), 21),
   )
-  tab = open_page()
-  tab.click("Crossroads")
-  tab.click("Pause")
+  tab = open_paused(:crossroads)
   put(tab, "Shade tree", 20, 15)
   drag_thorns(tab, cells)
   expect player.saved_game(tab, :crossroads).savanna.layout.blocks(at(middle, 12))
 }
 
-fn open_crossroads() -> BrowserTab {
-  tab = open_page()
-  tab.click("Crossroads")
-  tab.click("Pause")
-  tab
-}
-
 test "thorns are planted on the edge and stay there, though a wallow is refused" {
   set_time_limit(120s)
-  tab = open_crossroads()
+  tab = open_paused(:crossroads)
   drag_thorns(tab, [(8, 5), (0, 5)])
   tab.reload()
   put(tab, "Wallow", 20, 0)
@@ -129,7 +114,7 @@ fn has_walk(tab: BrowserTab, from: Cell, to: Cell) -> Bool {
 
 test "a hedge that's dragged from edge to edge fences off a corner" {
   set_time_limit(120s)
-  tab = open_crossroads()
+  tab = open_paused(:crossroads)
   expect has_walk(tab, at(0, 0), at(20, 15))
   drag_thorns(tab, [(0, 5), (6, 5), (6, 0)])
   expect not has_walk(tab, at(0, 0), at(20, 15))
@@ -145,8 +130,7 @@ fn gap_to_line(cell: Cell, from: Cell, to: Cell) -> F64 {
 test "a drag plants thorns along its line until no more fit, and nowhere else" {
   set_time_limit(240s)
   var luck = random.new(1)
-  tab = open_page()
-  tab.click("Pause")
+  tab = open_paused()
   put(tab, "Shade tree", 20, 15)
   before = player.saved_game(tab, :open)
 
@@ -172,7 +156,7 @@ test "a drag that reaches any edge, or runs off it, leaves an unbroken hedge up 
   set_time_limit(240s)
   var luck = random.new(1)
   overshoot = each(0.0, 40.0)
-  tab = open_crossroads()
+  tab = open_paused(:crossroads)
 
   // This leaves room for the pointer on every side of the map.
   tab.resize(1500, 800)
@@ -267,16 +251,9 @@ test "a shade tree can be dragged by its crown" {
   expect look(tab, 4, 19) == "Shade tree" and look(tab, 14, 23) != "Shade tree"
 }
 
-// The whole caption for a cell.
-fn caption_at(tab: BrowserTab, column: Int, row: Int) -> Text {
-  player.aim(tab, column, row)
-  text_of(tab, ".caption")
-}
-
 test "Remove asks before it takes a polished stump, and not before it takes a new one" {
   set_time_limit(120s)
-  tab = open_page()
-  tab.click("Pause")
+  tab = open_paused()
   put(tab, "Remove", 20, 5)
   expect tab.count(css("dialog")) == 1
   expect tab.has_text(
@@ -306,8 +283,7 @@ test "a challenge's own stump is refused without a question" {
 test "the keyboard is asked too, and a key that's held down doesn't say yes" {
   set_time_limit(120s)
   key = each("enter", "space")
-  tab = open_page()
-  tab.click("Pause")
+  tab = open_paused()
   tab.focus(css("#map"))
   for step in ["x", "left"][..] + ["up"; 10] { tab.press(step) }
   tab.key_down(key)
@@ -323,8 +299,7 @@ test "the keyboard is asked too, and a key that's held down doesn't say yes" {
 
 test "a finger is asked too, and its tap doesn't press the button that comes up under it" {
   set_time_limit(120s)
-  tab = open_page()
-  tab.click("Pause")
+  tab = open_paused()
   put(tab, "Remove", 20, 5)
   (yes, box) = (tab.bounding_box("Remove the stump"), tab.bounding_box(css("#map")))
   tab.click("Cancel")
@@ -362,10 +337,6 @@ fn two_stumps() -> Game {
   played
 }
 
-fn polish_at(played: Game, cell: Cell) -> Int {
-  played.savanna.layout.piece_over(cell)?.polish else panic("there's no piece there")
-}
-
 type Meanwhile = rub | move_other | move | remove
 type Successor = nothing | wallow | new_stump | other_stump
 
@@ -375,8 +346,7 @@ test "whatever another tab does while the page asks, a yes removes that stump or
   is_heard = each(true, false)
   start = two_stumps()
   stump = start.savanna.layout.piece_over(asked) else panic("there's no stump")
-  tab = open_page()
-  tab.click("Pause")
+  tab = open_paused()
   for meanwhile in Meanwhile.all {
     is_gone = meanwhile is :move | :remove
     for successor in Successor.all.filter(it => is_gone or it == :nothing) {
@@ -423,8 +393,7 @@ test "a yes still counts after a move in a tab that hadn't yet seen the latest r
 
 test "a tab that slept while a stump was polished still asks" {
   set_time_limit(120s)
-  tab = open_page()
-  tab.click("Pause")
+  tab = open_paused()
   put(tab, "Stump", 31, 26)
   tab.store(:local, "rhinos.game.open", json.encode(two_stumps()), is_heard: false)
   put(tab, "Remove", 31, 26)
@@ -434,7 +403,7 @@ test "a tab that slept while a stump was polished still asks" {
 
 test "a stump that was rubbed since the last dawn is asked about in another tab, or after a reload" {
   set_time_limit(120s)
-  first = open_crossroads()
+  first = open_paused(:crossroads)
   put(first, "Stump", 6, 10)
   player.play_for(first, 9s)
   expect text_of(first, "#day") == "Day 1"

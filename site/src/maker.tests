@@ -1,7 +1,10 @@
 import json
 import test_tabs { BrowserTab, css, wait }
 import ./art/map
-import ./player { click_map, drag, keep, maps_and_games, open_page, own_maps, put, text_of }
+import ./player {
+  chosen_tool, click_map, drag, keep, look, maps_and_games, open_page, open_paused, own_maps, put,
+  text_of,
+}
 import ./rules/game { Game }
 import ./rules/goals { Aim }
 import ./rules/grid { at }
@@ -19,12 +22,6 @@ fn in_maker() -> BrowserTab {
   tab = open_page()
   open_maker(tab)
   tab
-}
-
-// What the page says is at a cell.
-fn look(tab: BrowserTab, column: Int, row: Int) -> Text {
-  player.aim(tab, column, row)
-  text_of(tab, ".caption b")
 }
 
 // Expects this one toast, and waits for it to go.
@@ -52,7 +49,7 @@ test "the maker opens on bare grass with seven starting places, and no time pass
   put(tab, "Wallow", 20, 15)
   tab.click("Leave unsaved")
   expect text_of(tab, "#day") == "Day 1" and maps_and_games(tab) == before
-  expect text_of(tab, ".tools [aria-pressed=true]") == "Waterhole 4 left"
+  expect chosen_tool(tab) == "Waterhole 4 left"
 }
 
 test "the maker refuses a hill or a piece that would break a rule, and says why" {
@@ -185,8 +182,7 @@ test "a hand or a goal that would break a rule is refused, and so is saving such
 
 test "a map is made, saved and played to its win" {
   set_time_limit(120s)
-  tab = open_page()
-  tab.click("Pause")
+  tab = open_paused()
   open_maker(tab)
   tab.type("Name", "Ring and mirror")
   put(tab, "Radius 5", 21, 15)
@@ -241,10 +237,8 @@ test "with no room to save a map, the maker says so and keeps it" {
 
 const odd_name = "Nomsa's <b> & 100% 🦏"
 
-// A paused tab that's playing "Four ways", which was won on day 10.
-fn with_won_map() -> (BrowserTab, Kept) {
-  tab = open_page()
-  tab.click("Pause")
+// Goes to "Four ways", which was won on day 10.
+fn play_won_map(tab: BrowserTab) -> Kept {
   kept = keep(tab, "1", four_ways(three_goals))
   var played = Game(kept.challenge())
   for (kind, column, row) in samples.four_moves { played.play(:place(kind, at(column, row))) }
@@ -252,12 +246,13 @@ fn with_won_map() -> (BrowserTab, Kept) {
   tab.store(:local, saves.key_of(kept.challenge()), json.encode(played))
   player.play_own(tab, "Four ways")
   expect text_of(tab, "#best") == "Best: day 10"
-  (tab, kept)
+  kept
 }
 
 test "a new name keeps the game and the best day, and any other edit asks and starts over" {
   set_time_limit(240s)
-  (tab, kept) = with_won_map()
+  tab = open_paused()
+  kept = play_won_map(tab)
   tab.click("Edit")
   tab.type("Name", odd_name)
 
@@ -289,7 +284,8 @@ test "a new name keeps the game and the best day, and any other edit asks and st
 
 test "leaving the maker unsaved changes no map" {
   set_time_limit(120s)
-  (tab, _) = with_won_map()
+  tab = open_paused()
+  _ = play_won_map(tab)
   before = maps_and_games(tab)
   tab.click("Edit")
   tab.type("Name", "Other")
@@ -309,7 +305,8 @@ fn deal_thorns(tab: BrowserTab, count: Int) {
 
 test "another tab follows an edit, and one that's undone doesn't bring back the old game" {
   set_time_limit(120s)
-  (tab, kept) = with_won_map()
+  tab = open_paused()
+  kept = play_won_map(tab)
   (watching, asleep) = (open_page(), open_page())
   asleep.hide()
   deal_thorns(tab, 7)
@@ -325,7 +322,8 @@ test "another tab follows an edit, and one that's undone doesn't bring back the 
 test "saving doesn't bring back a map that was deleted before the question, or during it" {
   set_time_limit(120s)
   (is_renamed, is_asked) = each((true, false), (false, false), (false, true))
-  (tab, _) = with_won_map()
+  tab = open_paused()
+  _ = play_won_map(tab)
   tab.click("Edit")
   if is_renamed { tab.type("Name", "Other") } else { tab.type("Thorns in hand", "7") }
   if is_asked { tab.click("Save and play") }
@@ -336,7 +334,8 @@ test "saving doesn't bring back a map that was deleted before the question, or d
 
 test "a new name doesn't undo an edit that another tab has made meanwhile" {
   set_time_limit(120s)
-  (tab, _) = with_won_map()
+  tab = open_paused()
+  _ = play_won_map(tab)
   tab.click("Edit")
   tab.type("Name", "Other")
   newer = keep(tab, "1", four_ways([]), version: "b")
@@ -346,7 +345,8 @@ test "a new name doesn't undo an edit that another tab has made meanwhile" {
 
 test "an edit that there's no room for costs no game or best day" {
   set_time_limit(120s)
-  (tab, _) = with_won_map()
+  tab = open_paused()
+  _ = play_won_map(tab)
   before = maps_and_games(tab)
   tab.set_storage_full(true)
   deal_thorns(tab, 30)

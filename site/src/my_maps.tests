@@ -1,20 +1,14 @@
 import json
 import test_tabs { BrowserTab, css, wait }
-import ./player { delete_own, keep, open_page, own_maps, play_own, play_until, put, text_of }
+import ./player {
+  delete_own, keep, keep_and_play, open_page, open_paused, own_maps, play_own, play_until, put,
+  text_of,
+}
 import ./rules/game { Game }
 import ./rules/grid { at }
 import ./rules/samples { four_ways, three_goals }
 
 with test_tabs
-
-// A paused tab that's playing "Four ways".
-fn open_four_ways() -> (BrowserTab, Kept) {
-  tab = open_page()
-  tab.click("Pause")
-  kept = keep(tab, "1", four_ways(three_goals))
-  play_own(tab, "Four ways")
-  (tab, kept)
-}
 
 fn own_keys(tab: BrowserTab) -> List<Text> {
   tab.stored_keys(:local).filter(key => key.contains(".map.") or key.contains(".own."))
@@ -22,7 +16,8 @@ fn own_keys(tab: BrowserTab) -> List<Text> {
 
 test "a map's goals are worded, their progress shows, and its win is kept" {
   set_time_limit(120s)
-  (tab, _) = open_four_ways()
+  tab = open_paused()
+  _ = keep_and_play(tab, four_ways(three_goals))
   expect text_of(tab, ".goals b")
     == "A junction of at least 4 ways | At least 40 paces of highway | At least 2 families moved in"
   expect own_maps(tab) == ["Four ways Not won yet"]
@@ -40,7 +35,8 @@ test "a map's goals are worded, their progress shows, and its win is kept" {
 
 test "each map has its own game, even if two are alike, and free play has no standing" {
   set_time_limit(120s)
-  (tab, _) = open_four_ways()
+  tab = open_paused()
+  _ = keep_and_play(tab, four_ways(three_goals))
   _ = keep(tab, "2", samples.named("Twin", four_ways(three_goals).plan.parts))
   _ = keep(tab, "3", samples.named("Free", four_ways([]).plan.parts))
   put(tab, "Stump", 20, 15)
@@ -57,7 +53,8 @@ test "each map has its own game, even if two are alike, and free play has no sta
 
 test "deleting asks first, and leaves nothing of the map behind" {
   set_time_limit(120s)
-  (tab, _) = open_four_ways()
+  tab = open_paused()
+  _ = keep_and_play(tab, four_ways(three_goals))
   tab.click("My maps")
   tab.click("Delete Four ways")
   tab.press("escape")
@@ -71,7 +68,8 @@ test "deleting asks first, and leaves nothing of the map behind" {
 
 test "a second tab leaves a map that's deleted, and doesn't bring it back" {
   set_time_limit(120s)
-  (first, _) = open_four_ways()
+  first = open_paused()
+  _ = keep_and_play(first, four_ways(three_goals))
   second = open_page()
   expect text_of(second, "h2") == "Four ways"
   delete_own(first, "Four ways")
@@ -87,7 +85,8 @@ type Next = dawn | move | hedge | switch | start_over | remove_stump | find_room
 test "whatever a tab that has missed a deletion or an edit does next, no game comes back or is lost" {
   set_time_limit(240s)
   (next, is_deleted) = (Next.all[each(0..Next.all.size)], each(true, false))
-  (tab, kept) = open_four_ways()
+  tab = open_paused()
+  kept = keep_and_play(tab, four_ways(three_goals))
   var played = Game(kept.challenge())
   played.play(:place(:stump, at(20, 5)))
   played.play(:place(:wallow, at(26, 5)))
@@ -131,7 +130,8 @@ test "whatever a tab that has missed a deletion or an edit does next, no game co
 
 test "a damaged map isn't listed, and costs no other" {
   set_time_limit(120s)
-  (tab, kept) = open_four_ways()
+  tab = open_paused()
+  kept = keep_and_play(tab, four_ways(three_goals))
   broken = json.encode(Kept { ..kept, id: "2" }).replace(`"radius":2`, `"radius":9`)
   tab.store(:local, "rhinos.map.2", broken)
   tab.store(:local, "rhinos.map.3", `{oops`)

@@ -1,6 +1,6 @@
 import json
 import test_tabs
-import ./player { open_page, put, text_of }
+import ./player { open_page, open_paused, put, text_of }
 import ./rules/game { Game }
 import ./rules/grid { at }
 import ./rules/pieces { Kind }
@@ -11,8 +11,7 @@ test "the notes count the first screen's trails, shapes, stump and animals" {
   set_time_limit(120s)
   start = Game(:open)
   wear = start.savanna.ground.wear
-  tab = open_page()
-  tab.click("Pause")
+  tab = open_paused()
   expect text_of(tab, "#trail") == "{wear.count(it => it >= 24)}"
   expect text_of(tab, "#highway") == "{wear.count(it => it >= 120)}"
 
@@ -41,8 +40,7 @@ test "a fork that's four paces from a crossroads is counted" {
   while played.day() < 11 { played.tick() }
   expect played.survey().junctions.map(it => (it.cell, it.ways))
     == [(at(23, 15), 4), (at(19, 15), 3)]
-  tab = open_page()
-  tab.click("Pause")
+  tab = open_paused()
   tab.store(:local, "rhinos.game.crossroads", json.encode(played))
   tab.click("Crossroads")
   expect text_of(tab, "#junctions") == "2" and text_of(tab, "#progress") == "Done on day 6!"

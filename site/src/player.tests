@@ -1,4 +1,4 @@
-// What the page tests do with the mouse.
+// What the page tests share: opening the page, playing it, and reading it and its storage.
 import json
 import test_tabs { BrowserTab, becomes_true, css, open_blank_tab, wait }
 import ./art/map
@@ -15,6 +15,14 @@ pub fn open_page(address: Str = "/", browser: Str = "tab") -> BrowserTab {
   tab = open_blank_tab(browser: browser)
   tab.set_frame_rate(4)
   tab.visit(address)
+  tab
+}
+
+// Pauses before any time has passed. With no challenge, it stays on the map that the page opens.
+pub fn open_paused(challenge: Challenge? = none) -> BrowserTab {
+  tab = open_page()
+  tab.click("Pause")
+  if challenge is some(chosen) { tab.click(challenges.title(chosen)) }
   tab
 }
 
@@ -47,6 +55,20 @@ pub fn drag(tab: BrowserTab, from: (Int, Int), to: (Int, Int)) {
 
 pub fn text_of(tab: BrowserTab, selector: Str) -> Text { tab.texts(css(selector)).join(" | ") }
 
+// What the page says is at a cell.
+pub fn look(tab: BrowserTab, column: Int, row: Int) -> Text {
+  aim(tab, column, row)
+  text_of(tab, ".caption b")
+}
+
+// The whole caption for a cell.
+pub fn caption_at(tab: BrowserTab, column: Int, row: Int) -> Text {
+  aim(tab, column, row)
+  text_of(tab, ".caption")
+}
+
+pub fn chosen_tool(tab: BrowserTab) -> Text { text_of(tab, ".tools [aria-pressed=true]") }
+
 pub fn saved_game(tab: BrowserTab, challenge: Challenge) -> Game {
   text = tab.stored(:local, saves.key_of(challenge)) else panic("the map has no save")
   Game.restored(challenge, text) else panic("the save can't be read")
@@ -72,6 +94,12 @@ pub fn keep(tab: BrowserTab, id: Str, design: Design, version: Str = "") -> Kept
 pub fn play_own(tab: BrowserTab, name: Str) {
   tab.click("My maps")
   tab.click("Play {name}")
+}
+
+pub fn keep_and_play(tab: BrowserTab, design: Design) -> Kept {
+  kept = keep(tab, "1", design)
+  play_own(tab, design.name)
+  kept
 }
 
 pub fn delete_own(tab: BrowserTab, name: Str) {

@@ -2,19 +2,14 @@
 import json
 import random
 import test_tabs { BrowserTab, becomes_true, css, wait }
-import ./player { click_map, drag, open_page, put, saved_game, text_of }
+import ./player {
+  caption_at, chosen_tool, click_map, drag, keep_and_play, open_paused, put, saved_game, text_of,
+}
 import ./rules/grid { Cell, at }
 import ./rules/pieces { Kind }
 import ./rules/samples
 
 with test_tabs
-
-fn open_paused(challenge: Challenge) -> BrowserTab {
-  tab = open_page()
-  tab.click("Pause")
-  tab.click(challenges.title(challenge))
-  tab
-}
 
 fn pieces_of(played: Game) -> List<(Kind, Int, Int)> {
   played.savanna.layout.pieces.map(it => (it.kind, grid.column_of(it.cell), grid.row_of(it.cell)))
@@ -22,13 +17,6 @@ fn pieces_of(played: Game) -> List<(Kind, Int, Int)> {
 
 fn saved_pieces(tab: BrowserTab, challenge: Challenge) -> List<(Kind, Int, Int)> {
   pieces_of(saved_game(tab, challenge))
-}
-
-fn chosen_tool(tab: BrowserTab) -> Text { text_of(tab, ".tools [aria-pressed=true]") }
-
-fn caption_at(tab: BrowserTab, column: Int, row: Int) -> Text {
-  player.aim(tab, column, row)
-  text_of(tab, ".caption")
 }
 
 test "a piece that's undone is in hand again, and the map is won as if it had never been" {
@@ -554,8 +542,7 @@ test "an undo that was meant for a map which has since been deleted touches no o
   tab = open_paused(:open)
   put(tab, "Wallow", 4, 19)
   before = saved_pieces(tab, :open)
-  _ = player.keep(tab, "1", samples.four_ways([]))
-  player.play_own(tab, "Four ways")
+  _ = keep_and_play(tab, samples.four_ways([]))
   put(tab, "Wallow", 4, 19)
   tab.store(:local, "rhinos.map.1", none, is_heard: false)
   tab.click("Undo")

@@ -1,6 +1,8 @@
 import json
 import test_tabs { BrowserTab, css, open_blank_tab, wait }
-import ./player { copy_link, keep, maps_and_games, open_page, own_maps, play_own, put, text_of }
+import ./player {
+  copy_link, keep, keep_and_play, maps_and_games, open_page, open_paused, own_maps, put, text_of,
+}
 import ./rules/design { Design }
 import ./rules/game { Game }
 import ./rules/samples { four_ways, three_goals }
@@ -20,10 +22,8 @@ fn win_four_ways(tab: BrowserTab) {
 
 test "a map that's won is shared, and a friend gets all of it and none of its game" {
   set_time_limit(240s)
-  tab = open_page()
-  tab.click("Pause")
-  _ = keep(tab, "1", four_ways(three_goals))
-  play_own(tab, "Four ways")
+  tab = open_paused()
+  _ = keep_and_play(tab, four_ways(three_goals))
   expect tab.is_disabled("Copy link") and tab.is_visible(why_not)
   win_four_ways(tab)
   expect not tab.is_visible(why_not)
@@ -84,18 +84,13 @@ test "on a phone, a link's map begins in the top half, below all three of its go
   for button in ["Copy link", "Edit", "Start over"] { expect tab.bounding_box(button).y > top }
 }
 
-// A paused tab on "Crossroads", with a game there and this many maps of its own.
-fn open_with_maps(count: Int) -> BrowserTab {
-  tab = open_page()
-  tab.click("Pause")
-  tab.click("Crossroads")
+// Gives the player something to lose: a move on the map that's showing, and maps with their games.
+fn stock_with_maps(tab: BrowserTab, count: Int) {
   put(tab, "Stump", 20, 15)
   for index in 0..count {
     kept = keep(tab, "{index}", samples.named("Map {index}", four_ways([]).plan.parts))
     tab.store(:local, saves.key_of(kept.challenge()), json.encode(Game(kept.challenge())))
   }
-
-  tab
 }
 
 // Opens an address in a new tab, and expects it to say why it has changed nothing.
@@ -111,7 +106,8 @@ fn expect_refused(tab: BrowserTab, address: Str, why: Str) {
 
 test "a link that's cut short or garbled adds nothing, and costs nothing" {
   set_time_limit(120s)
-  tab = open_with_maps(2)
+  tab = open_paused(:crossroads)
+  stock_with_maps(tab, 2)
   whole = address_of(four_ways(three_goals))
   for address in [whole[..whole.size - 5], "/#map=", "/#ma", "/#map=%E0%A4%A.%00"] {
     expect_refused(tab, address, no_map)
@@ -120,7 +116,8 @@ test "a link that's cut short or garbled adds nothing, and costs nothing" {
 
 test "a link adds no thirteenth map, but still opens one that's kept" {
   set_time_limit(120s)
-  tab = open_with_maps(12)
+  tab = open_paused(:crossroads)
+  stock_with_maps(tab, 12)
   expect_refused(tab, address_of(four_ways(three_goals)), "You have 12 maps. Delete one first.")
   tab.visit(address_of(samples.named("Map 7", four_ways([]).plan.parts)))
   expect text_of(tab, "h2") == "Map 7" and own_maps(tab).size == 12
@@ -128,7 +125,8 @@ test "a link adds no thirteenth map, but still opens one that's kept" {
 
 test "a link that there's no room for says so" {
   set_time_limit(120s)
-  tab = open_with_maps(1)
+  tab = open_paused(:crossroads)
+  stock_with_maps(tab, 1)
   tab.set_storage_full(true)
   tab.visit(address_of(four_ways(three_goals)))
   expect tab.is_visible("This browser won't save the map, so nothing was changed.")
@@ -157,7 +155,9 @@ test "a link that's refused in a background tab says why when that's first seen,
     (12, 0, false, "You have 12 maps. Delete one first."),
     (0, 0, true, "This browser won't save the map, so nothing was changed."),
   )
-  open_with_maps(maps).close()
+  first = open_paused(:crossroads)
+  stock_with_maps(first, maps)
+  first.close()
   tab = open_in_background(whole[..whole.size - cut], is_storage_full: is_storage_full)
   tab.show()
   expect messages(tab) == [why] and tab.address() == "/"
@@ -183,7 +183,8 @@ test "a background tab that the browser reloads before it's seen still says why,
 
 test "a link's map that's opened in the background keeps its warnings until it's seen" {
   set_time_limit(120s)
-  first = open_with_maps(0)
+  first = open_paused(:crossroads)
+  stock_with_maps(first, 0)
   kept = keep(first, "1", four_ways([]))
   (is_storage_full, warning): (Bool, Text) = each(
     (false, "This map's save couldn't be read, so it starts afresh."),
@@ -198,7 +199,8 @@ test "a link's map that's opened in the background keeps its warnings until it's
 
 test "links that are opened in several tabs are all kept, beside a map of the same name" {
   set_time_limit(120s)
-  tab = open_with_maps(1)
+  tab = open_paused(:crossroads)
+  stock_with_maps(tab, 1)
   before = maps_and_games(tab)
   for ways in 3..=5 {
     design = samples.named("Map 0", four_ways([(:ways, ways)]).plan.parts)

@@ -1,6 +1,6 @@
 import json
 import test_tabs { BrowserTab, TestColor, css, wait }
-import ./player { open_page, pixel_of }
+import ./player { open_page, open_paused, pixel_of }
 import ./art/roads
 import ./rules/game { Game }
 import ./rules/design { Draft, Fixture }
@@ -309,9 +309,7 @@ test "on any screen, each arrow key carries a piece the way that it points" {
 
 test "a lifted piece has a ring around it while the mouse is off the map" {
   set_time_limit(120s)
-  tab = open_page()
-  tab.click("Pause")
-  tab.click("Crossroads")
+  tab = open_paused(:crossroads)
   player.put(tab, "Wallow", 20, 15)
   rim = List.filled_by(24, step => map.around(F64(step) / 24.0, 42.0))
   for key in ["enter", "escape"] {

@@ -2,7 +2,7 @@ import json
 import ./game { Game, Polished }
 import ./grid { at }
 import ./layout { Refusal }
-import ./samples
+import ./samples { polish_at }
 
 fn make(edit played: Game, move: Move) -> Deed {
   before = copy played.savanna.layout.pieces
@@ -13,10 +13,6 @@ fn make(edit played: Game, move: Move) -> Deed {
 // The pieces in their order, without the numbers of the moves that put them down.
 fn standing(played: Game) -> List<Piece> {
   played.savanna.layout.pieces.map(piece => Piece { ..piece, put_down_by: none })
-}
-
-fn polish_at(played: Game, cell: Cell) -> Int {
-  played.savanna.layout.piece_over(cell)?.polish else panic("there's no piece there")
 }
 
 test "each piece that the open savanna begins with can be dragged or removed, and put back" {

@@ -1,7 +1,8 @@
-// Maps for the tests to make, play and share.
+// Maps for the tests to make, play and share, and a look at the games that are played on them.
 import ./design { Design, Draft, Fixture, name_from }
+import ./game { Game }
 import ./goals { Aim, Goal }
-import ./grid { at }
+import ./grid { Cell, at }
 import ./layout { Hill }
 import ./pieces { Kind }
 
@@ -55,4 +56,8 @@ pub fn fullest() -> Design {
     hand: [0, 0, 0, 1, 0],
     goals: goals_of([(:highway, 200), (:trail, 200), (:loops, 8)]),
   })
+}
+
+pub fn polish_at(played: Game, cell: Cell) -> Int {
+  played.savanna.layout.piece_over(cell)?.polish else panic("there's no piece there")
 }
