@@ -1,6 +1,7 @@
-import json
 import test_tabs { BrowserTab, becomes_true, wait }
-import ./player { chosen_tool, click_map, nearly_won, open_page, open_paused, put, text_of }
+import ./player {
+  chosen_tool, click_map, nearly_won, open_page, open_paused, put, store_game, text_of,
+}
 import ./rules/game { Game }
 
 with test_tabs
@@ -49,7 +50,7 @@ test "the banner for a win leaves after five seconds, and doesn't come back" {
 fn win(tab: BrowserTab, speed: Str) {
   tab.click("Pause")
   tab.click("First footsteps")
-  tab.store(:local, "rhinos.game.first_trail", nearly_won(0))
+  store_game(tab, nearly_won(0))
   expect not is_done(tab) and not has_banner(tab)
   tab.click(speed)
   expect becomes_true(2s, () => is_done(tab))
@@ -86,8 +87,7 @@ test "the banner goes with the game that was won, even within its five seconds" 
       tab.click("Start over")
       tab.click("Start again")
     }
-    :start_over_elsewhere =>
-      tab.store(:local, "rhinos.game.first_trail", json.encode(Game(:first_trail)))
+    :start_over_elsewhere => store_game(tab, Game(:first_trail))
   }
 
   expect not has_banner(tab)
@@ -96,19 +96,19 @@ test "the banner goes with the game that was won, even within its five seconds" 
 test "another tab's win has a banner in one that's watching, but not in one that comes to it late" {
   set_time_limit(120s)
   (is_hidden, ticks_since) = each((false, 0), (false, 100), (false, 300), (true, 0))
-  var elsewhere = json.decode<Game>(nearly_won(0))
+  var elsewhere = nearly_won(0)
   while elsewhere.won_on_day is none { elsewhere.tick() }
   for _ in 0..ticks_since { elsewhere.tick() }
   tab = open_paused(:first_trail)
   if is_hidden { tab.hide() }
-  tab.store(:local, "rhinos.game.first_trail", json.encode(elsewhere))
+  store_game(tab, elsewhere)
   wait(if is_hidden { 1m } else { 1s })
   if is_hidden { tab.show() }
   expect is_done(tab) and has_banner(tab) == (not is_hidden and ticks_since == 0)
 
   // A later save, such as that of a move, doesn't prolong it.
   elsewhere.play(:remove(elsewhere.savanna.layout.pieces[1].cell))
-  tab.store(:local, "rhinos.game.first_trail", json.encode(elsewhere))
+  store_game(tab, elsewhere)
   wait(4500ms)
   expect not has_banner(tab)
 }

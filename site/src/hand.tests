@@ -1,7 +1,6 @@
-import json
 import random
 import test_tabs { BrowserTab, becomes_true, css, wait }
-import ./player { caption_at, click_map, look, open_page, open_paused, put, text_of }
+import ./player { caption_at, click_map, look, open_page, open_paused, put, store_game, text_of }
 import ./rules/design { Draft }
 import ./rules/grid { at }
 import ./rules/links
@@ -148,7 +147,7 @@ test "a drag plants thorns along its line until no more fit, and nowhere else" {
     expect line.filter(cell => after.allows(:place(:thicket, cell))) == []
     planted = after.savanna.layout.pieces[before.savanna.layout.pieces.size..]
     expect planted.filter(piece => gap_to_line(piece.cell, from, to) > 18.0) == []
-    tab.store(:local, "rhinos.game.open", json.encode(before))
+    store_game(tab, before)
   }
 }
 
@@ -179,7 +178,7 @@ test "a drag that reaches any edge, or runs off it, leaves an unbroken hedge up 
     layout = player.saved_game(tab, :crossroads).savanna.layout
     hedge = grid.clumps(grid.cells.filter(cell => layout.blocks(cell)))
     expect hedge.any(cells => cells.has(from) and cells.has(to))
-    tab.store(:local, "rhinos.game.crossroads", json.encode(before))
+    store_game(tab, before)
     drags += 1
   }
 }
@@ -307,7 +306,7 @@ test "a finger is asked too, and its tap doesn't press the button that comes up 
   under = map.cell_at(pixel * (map.width / box.width)) else panic("the button isn't over the map")
   var played = Game(:open)
   played.play(:move(at(20, 5), under))
-  tab.store(:local, "rhinos.game.open", json.encode(played))
+  store_game(tab, played)
   tab.finger_down(css("#map"), pixel.x, pixel.y)
   tab.finger_up()
   wait(1s)
@@ -350,7 +349,7 @@ test "whatever another tab does while the page asks, a yes removes that stump or
   for meanwhile in Meanwhile.all {
     is_gone = meanwhile is :move | :remove
     for successor in Successor.all.filter(it => is_gone or it == :nothing) {
-      tab.store(:local, "rhinos.game.open", json.encode(start))
+      store_game(tab, start)
       put(tab, "Remove", grid.column_of(asked), grid.row_of(asked))
       var elsewhere = copy start
       match meanwhile {
@@ -367,7 +366,7 @@ test "whatever another tab does while the page asks, a yes removes that stump or
         :other_stump => elsewhere.play(:move(other, asked))
       }
 
-      tab.store(:local, "rhinos.game.open", json.encode(elsewhere), is_heard: is_heard)
+      store_game(tab, elsewhere, is_heard: is_heard)
       tab.click("Remove the stump")
       expect player.saved_game(tab, :open).savanna.layout.pieces
         == elsewhere.savanna.layout.pieces.filter(piece => is_gone or piece.cell != asked)
@@ -378,7 +377,7 @@ test "whatever another tab does while the page asks, a yes removes that stump or
 test "a yes still counts after a move in a tab that hadn't yet seen the latest rub" {
   set_time_limit(120s)
   tab = open_page()
-  tab.store(:local, "rhinos.game.open", json.encode(Game(:open)))
+  store_game(tab, Game(:open))
   tab.click("Remove")
   player.aim(tab, 20, 5)
   expect becomes_true(14s, () => text_of(tab, ".caption") == "Stump · polish 64")
@@ -386,7 +385,7 @@ test "a yes still counts after a move in a tab that hadn't yet seen the latest r
   click_map(tab, 20, 5)
   var elsewhere = player.saved_game(tab, :open)
   elsewhere.play(:place(:wallow, at(4, 19)))
-  tab.store(:local, "rhinos.game.open", json.encode(elsewhere))
+  store_game(tab, elsewhere)
   tab.click("Remove the stump")
   expect text_of(tab, "#left-stump") == "5 left" and text_of(tab, "#left-wallow") == "3 left"
 }
@@ -395,7 +394,7 @@ test "a tab that slept while a stump was polished still asks" {
   set_time_limit(120s)
   tab = open_paused()
   put(tab, "Stump", 31, 26)
-  tab.store(:local, "rhinos.game.open", json.encode(two_stumps()), is_heard: false)
+  store_game(tab, two_stumps(), is_heard: false)
   put(tab, "Remove", 31, 26)
   tab.click("Cancel")
   expect caption_at(tab, 31, 26) == "Stump · polish 2"

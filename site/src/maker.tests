@@ -3,7 +3,7 @@ import test_tabs { BrowserTab, css, wait }
 import ./art/map
 import ./player {
   chosen_tool, click_map, drag, keep, look, maps_and_games, open_page, open_paused, own_maps, put,
-  text_of,
+  saved_text, store_game, text_of,
 }
 import ./rules/game { Game }
 import ./rules/goals { Aim }
@@ -243,7 +243,7 @@ fn play_won_map(tab: BrowserTab) -> Kept {
   var played = Game(kept.challenge())
   for (kind, column, row) in samples.four_moves { played.play(:place(kind, at(column, row))) }
   while played.won_on_day is none { played.tick() }
-  tab.store(:local, saves.key_of(kept.challenge()), json.encode(played))
+  store_game(tab, played)
   player.play_own(tab, "Four ways")
   expect text_of(tab, "#best") == "Best: day 10"
   kept
@@ -279,7 +279,7 @@ test "a new name keeps the game and the best day, and any other edit asks and st
   expect text_of(tab, "#day") == "Day 1" and text_of(tab, "#left-wallow") == "1 left"
   expect own_maps(tab) == ["{odd_name} Not won yet"] and tab.is_disabled("Copy link")
   expect kept_in(tab).map(it => it.design.plan) == [four_ways([(:ways, 4), (:trail, 45)]).plan]
-  expect tab.stored(:local, saves.key_of(kept.challenge())) is none
+  expect saved_text(tab, kept.challenge()) is none
 }
 
 test "leaving the maker unsaved changes no map" {

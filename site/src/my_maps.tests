@@ -2,7 +2,7 @@ import json
 import test_tabs { BrowserTab, css, wait }
 import ./player {
   delete_own, keep, keep_and_play, open_page, open_paused, own_maps, play_own, play_until, put,
-  text_of,
+  saved_text, store_game, store_text, text_of,
 }
 import ./rules/game { Game }
 import ./rules/grid { at }
@@ -91,7 +91,7 @@ test "whatever a tab that has missed a deletion or an edit does next, no game co
   played.play(:place(:stump, at(20, 5)))
   played.play(:place(:wallow, at(26, 5)))
   for _ in 0..590 { played.tick() }
-  tab.store(:local, saves.key_of(kept.challenge()), json.encode(played))
+  store_game(tab, played)
   savanna = json.encode(player.saved_game(tab, :open))
   match next {
     :start_over => tab.click("Start over")
@@ -107,7 +107,7 @@ test "whatever a tab that has missed a deletion or an edit does next, no game co
   edited = Kept { ..kept, version: "2", design: four_ways([]) }
   entry = if is_deleted { none } else { some(json.encode(edited)) }
   tab.store(:local, "rhinos.map.1", entry, is_heard: false)
-  tab.store(:local, saves.key_of(kept.challenge()), none, is_heard: false)
+  store_text(tab, kept.challenge(), none, is_heard: false)
   match next {
     :dawn => {
       tab.click("1×")
@@ -120,7 +120,7 @@ test "whatever a tab that has missed a deletion or an edit does next, no game co
     :remove_stump => tab.click("Remove the stump")
   }
 
-  expect tab.stored(:local, saves.key_of(kept.challenge())) is none
+  expect saved_text(tab, kept.challenge()) is none
   expect tab.stored(:local, "rhinos.map.1") == entry
   expect json.encode(player.saved_game(tab, :open)) == savanna
   if next is :switch | :find_room { return }

@@ -1,6 +1,5 @@
-import json
 import test_tabs
-import ./player { open_page, open_paused, put, text_of }
+import ./player { open_page, open_paused, put, store_game, text_of }
 import ./rules/game { Game }
 import ./rules/grid { at }
 import ./rules/pieces { Kind }
@@ -41,7 +40,7 @@ test "a fork that's four paces from a crossroads is counted" {
   expect played.survey().junctions.map(it => (it.cell, it.ways))
     == [(at(23, 15), 4), (at(19, 15), 3)]
   tab = open_paused()
-  tab.store(:local, "rhinos.game.crossroads", json.encode(played))
+  store_game(tab, played)
   tab.click("Crossroads")
   expect text_of(tab, "#junctions") == "2" and text_of(tab, "#progress") == "Done on day 6!"
 }

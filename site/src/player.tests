@@ -69,19 +69,33 @@ pub fn caption_at(tab: BrowserTab, column: Int, row: Int) -> Text {
 
 pub fn chosen_tool(tab: BrowserTab) -> Text { text_of(tab, ".tools [aria-pressed=true]") }
 
+pub fn saved_text(tab: BrowserTab, challenge: Challenge) -> Text? {
+  tab.stored(:local, saves.key_of(challenge))
+}
+
 pub fn saved_game(tab: BrowserTab, challenge: Challenge) -> Game {
-  text = tab.stored(:local, saves.key_of(challenge)) else panic("the map has no save")
+  text = saved_text(tab, challenge) else panic("the map has no save")
   Game.restored(challenge, text) else panic("the save can't be read")
 }
 
+// Saves a game, as another tab would. A page that's asleep doesn't hear of that.
+pub fn store_game(tab: BrowserTab, played: Game, is_heard: Bool = true) {
+  store_text(tab, played.challenge, json.encode(played), is_heard: is_heard)
+}
+
+// This is for a save that's damaged or dropped.
+pub fn store_text(tab: BrowserTab, challenge: Challenge, text: Str?, is_heard: Bool = true) {
+  tab.store(:local, saves.key_of(challenge), text, is_heard: is_heard)
+}
+
 // The first challenge, a few ticks before it's won by a player who began by doing nothing.
-pub fn nearly_won(idle_days: Int) -> Text {
+pub fn nearly_won(idle_days: Int) -> Game {
   var played = Game(:first_trail)
   for _ in 0..idle_days * 300 { played.tick() }
   played.play(:place(:wallow, at(35, 15)))
   while played.dawns_held < 2 { played.tick() }
   for _ in 0..295 { played.tick() }
-  json.encode(played)
+  played
 }
 
 // Puts a map in My maps, as another tab would.

@@ -1,6 +1,6 @@
 import random { Rng }
 import test_tabs { BrowserTab, wait }
-import ./player { nearly_won, open_page, put, text_of }
+import ./player { nearly_won, open_page, put, saved_text, store_game, store_text, text_of }
 import ./rules/grid { at }
 
 with test_tabs
@@ -38,7 +38,7 @@ test "a slower win doesn't replace the best one" {
   tab = open_page()
   tab.click("First footsteps")
   for idle_days in [0, 5] {
-    tab.store(:local, "rhinos.game.first_trail", nearly_won(idle_days))
+    store_game(tab, nearly_won(idle_days))
     wait(1s)
   }
 
@@ -54,7 +54,7 @@ test "a best day that's too early to be true doesn't count, or keep out a real o
   tab.reload()
   expect tab.is_visible("Ring around the hill, done")
     and not tab.is_visible("First footsteps, done")
-  tab.store(:local, "rhinos.game.first_trail", nearly_won(5))
+  store_game(tab, nearly_won(5))
   wait(1s)
   expect text_of(tab, "#best") == "Best: day 9"
 }
@@ -84,7 +84,7 @@ test "a tab that slept through another's move doesn't save over it at the next d
   tab.hide()
   var elsewhere = Game(:crossroads)
   elsewhere.play(:place(:stump, at(20, 15)))
-  tab.store(:local, "rhinos.game.crossroads", json.encode(elsewhere), is_heard: false)
+  store_game(tab, elsewhere, is_heard: false)
   tab.show()
   expect text_of(tab, "#left-stump") == "0 left"
   wait(3s)
@@ -96,7 +96,7 @@ test "a save that the browser drops during play is made again" {
   set_time_limit(120s)
   tab = open_page()
   put(tab, "Wallow", 4, 19)
-  tab.store(:local, "rhinos.game.open", none)
+  store_text(tab, :open, none)
   put(tab, "Stump", 30, 3)
   tab.reload()
   expect text_of(tab, "#left-wallow") == "3 left" and text_of(tab, "#left-stump") == "3 left"
@@ -105,7 +105,7 @@ test "a save that the browser drops during play is made again" {
 test "the page plays on with a damaged save, or with no room to save" {
   set_time_limit(120s)
   tab = open_page()
-  tab.store(:local, "rhinos.game.open", json.encode(Game(:open)).replace(`"wear":[0,`, `"wear":[`))
+  store_text(tab, :open, json.encode(Game(:open)).replace(`"wear":[0,`, `"wear":[`))
   tab.reload()
   tab.set_storage_full(true)
   put(tab, "Wallow", 4, 19)
@@ -127,7 +127,7 @@ test "a win that there was no room for is kept once there is" {
   set_time_limit(120s)
   tab = open_page()
   tab.click("First footsteps")
-  tab.store(:local, "rhinos.game.first_trail", nearly_won(0))
+  store_game(tab, nearly_won(0))
   tab.set_storage_full(true)
   wait(1s)
   tab.click("Next challenge")
@@ -145,9 +145,9 @@ test "a save that decodes, but that no play could have led to, starts afresh" {
   played.play(:place(:thicket, at(10, 5)))
   tab = open_page()
   tab.click("Let it grass over")
-  tab.store(:local, "rhinos.game.nest", json.encode(played))
+  store_game(tab, played)
   expect text_of(tab, "#left-thicket") == "13 left"
-  tab.store(:local, "rhinos.game.nest", json.encode(played).replace(from, to))
+  store_text(tab, :nest, json.encode(played).replace(from, to))
   for _ in 0..2 {
     wait(500ms)
     expect text_of(tab, "#day") == "Day 1" and text_of(tab, "#left-thicket") == "14 left"
@@ -165,7 +165,7 @@ fn warnings(tab: BrowserTab) -> Int {
 test "a save that can't be read is warned of once, and a missing one isn't" {
   set_time_limit(120s)
   tab = open_page()
-  tab.store(:local, "rhinos.game.crossroads", `{oops`)
+  store_text(tab, :crossroads, `{oops`)
   tab.click("Crossroads")
   expect warnings(tab) == 1
   expect text_of(tab, "#day") == "Day 1"
@@ -182,7 +182,7 @@ type Reading = opening | reloading | hearing | waking | moving | dawn | starting
 fn come_upon(tab: BrowserTab, text: Str?, reading: Reading) {
   if reading == :opening { tab.click("Spectacles") }
   if reading == :waking { tab.hide() }
-  tab.store(:local, "rhinos.game.crossroads", text, is_heard: reading == :hearing)
+  store_text(tab, :crossroads, text, is_heard: reading == :hearing)
   match reading {
     :opening => tab.click("Crossroads")
     :reloading => tab.reload()
@@ -231,7 +231,7 @@ test "a tab that's hidden when its save is damaged still has the warning when it
 test "with no room to replace it, an unreadable save is still warned of only once" {
   set_time_limit(120s)
   tab = open_page()
-  tab.store(:local, "rhinos.game.crossroads", `{oops`)
+  store_text(tab, :crossroads, `{oops`)
   tab.set_storage_full(true)
   tab.click("Crossroads")
   expect warnings(tab) == 1
@@ -274,10 +274,9 @@ fn draw_step(edit luck: Rng) -> Step {
 }
 
 fn plant_in_other_tab(tab: BrowserTab, challenge: Challenge, column: Int, is_heard: Bool) {
-  key = key_of(challenge)
-  var other = Game.restored(challenge, tab.stored(:local, key) else "") else Game(challenge)
+  var other = Game.restored(challenge, saved_text(tab, challenge) else "") else Game(challenge)
   other.play(:place(:thicket, at(column, 12)))
-  tab.store(:local, key, json.encode(other), is_heard: is_heard)
+  store_game(tab, other, is_heard: is_heard)
 }
 
 fn pass_a_dawn(tab: BrowserTab) {

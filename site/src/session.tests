@@ -3,7 +3,8 @@ import json
 import random
 import test_tabs { BrowserTab, becomes_true, css, wait }
 import ./player {
-  caption_at, chosen_tool, click_map, drag, keep_and_play, open_paused, put, saved_game, text_of,
+  caption_at, chosen_tool, click_map, drag, keep_and_play, open_paused, put, saved_game, saved_text,
+  store_game, text_of,
 }
 import ./rules/grid { Cell, at }
 import ./rules/pieces { Kind }
@@ -172,7 +173,7 @@ fn take_detour(tab: BrowserTab, detour: Detour) {
     :dawn_elsewhere => {
       var later = saved_game(tab, :crossroads)
       for _ in 0..300 { later.tick() }
-      tab.store(:local, "rhinos.game.crossroads", json.encode(later))
+      store_game(tab, later)
     }
   }
 }
@@ -338,7 +339,7 @@ test "thorns wait for an animal to leave before they're put back" {
   var later = saved_game(tab, :open)
   for is_in_way in [true, false] {
     while later.allows(:place(:thicket, at(26, 20))) == is_in_way { later.tick() }
-    tab.store(:local, "rhinos.game.open", json.encode(later))
+    store_game(tab, later)
     tab.click("Undo")
     expect tab.is_visible("An animal is standing there.")
     expect saved_pieces(tab, :open).has((:thicket, 26, 20)) == (not is_in_way)
@@ -486,7 +487,7 @@ fn do_unheard(tab: BrowserTab, elsewhere: Elsewhere) -> Game {
     :start_over => other = Game(:open)
   }
 
-  tab.store(:local, "rhinos.game.open", json.encode(other), is_heard: false)
+  store_game(tab, other, is_heard: false)
   other
 }
 
@@ -494,7 +495,7 @@ test "a tab that slept undoes nothing, unless only days have passed in the other
   set_time_limit(240s)
   tab = open_paused(:open)
   for elsewhere in Elsewhere.all {
-    tab.store(:local, "rhinos.game.open", json.encode(Game(:open)))
+    store_game(tab, Game(:open))
     put(tab, "Shade tree", 4, 19)
     other = do_unheard(tab, elsewhere)
     tab.click("Undo")
@@ -511,11 +512,11 @@ test "a yes to Undo's question does nothing if another tab has made a move meanw
   while placed.savanna.layout.pieces[7].polish == 0 { placed.tick() }
   tab = open_paused(:open)
   for elsewhere in Elsewhere.all {
-    tab.store(:local, "rhinos.game.open", json.encode(Game(:open)))
+    store_game(tab, Game(:open))
     put(tab, "Stump", 31, 26)
 
     // The page hasn't heard of the rub either, and still has to ask.
-    tab.store(:local, "rhinos.game.open", json.encode(placed), is_heard: false)
+    store_game(tab, placed, is_heard: false)
     tab.click("Undo")
     other = do_unheard(tab, elsewhere)
     tab.click("Remove the stump")
@@ -575,7 +576,7 @@ test "a game in which Undo is never used is saved just as its moves alone would 
   plain.give_up(plain.savanna.layout.piece_over(at(20, 5)) else panic("there's no stump"))
   for column in [26, 28] { plain.play(:place(:thicket, at(column, 2))) }
   while plain.day() < 3 { plain.tick() }
-  expect tab.stored(:local, "rhinos.game.open") == json.encode(plain)
+  expect saved_text(tab, :open) == json.encode(plain)
 }
 
 test "a hedge of more thorns than there are undos is still one move" {

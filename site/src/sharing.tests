@@ -1,7 +1,7 @@
-import json
 import test_tabs { BrowserTab, css, open_blank_tab, wait }
 import ./player {
-  copy_link, keep, keep_and_play, maps_and_games, open_page, open_paused, own_maps, put, text_of,
+  copy_link, keep, keep_and_play, maps_and_games, open_page, open_paused, own_maps, put, store_game,
+  store_text, text_of,
 }
 import ./rules/design { Design }
 import ./rules/game { Game }
@@ -89,7 +89,7 @@ fn stock_with_maps(tab: BrowserTab, count: Int) {
   put(tab, "Stump", 20, 15)
   for index in 0..count {
     kept = keep(tab, "{index}", samples.named("Map {index}", four_ways([]).plan.parts))
-    tab.store(:local, saves.key_of(kept.challenge()), json.encode(Game(kept.challenge())))
+    store_game(tab, Game(kept.challenge()))
   }
 }
 
@@ -190,7 +190,7 @@ test "a link's map that's opened in the background keeps its warnings until it's
     (false, "This map's save couldn't be read, so it starts afresh."),
     (true, "This browser won't save your savanna."),
   )
-  if not is_storage_full { first.store(:local, saves.key_of(kept.challenge()), `{oops`) }
+  if not is_storage_full { store_text(first, kept.challenge(), `{oops`) }
   first.close()
   tab = open_in_background(address_of(kept.design), is_storage_full: is_storage_full)
   tab.show()

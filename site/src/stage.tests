@@ -1,6 +1,6 @@
 import json
 import test_tabs { BrowserTab, TestColor, css, wait }
-import ./player { open_page, open_paused, pixel_of }
+import ./player { open_page, open_paused, pixel_of, saved_text, store_game }
 import ./art/roads
 import ./rules/game { Game }
 import ./rules/design { Draft, Fixture }
@@ -114,15 +114,15 @@ test "a game that's drawn comes out just like one that isn't" {
   wait(4s)
   var unseen = Game(:first_trail)
   while unseen.day() < 4 { unseen.tick() }
-  expect tab.stored(:local, "rhinos.game.first_trail") == json.encode(unseen)
+  expect saved_text(tab, :first_trail) == json.encode(unseen)
 
   // The herd sets off from where it has spread.
   unseen.play(:place(:wallow, grid.at(35, 15)))
-  tab.store(:local, "rhinos.game.first_trail", json.encode(unseen))
+  store_game(tab, unseen)
   wait(5500ms)
   while unseen.day() < 8 { unseen.tick() }
   expect unseen.won_on_day is not none
-  expect tab.stored(:local, "rhinos.game.first_trail") == json.encode(unseen)
+  expect saved_text(tab, :first_trail) == json.encode(unseen)
 }
 
 // The colors of a junction's number, and of the disc just around it.
@@ -158,7 +158,7 @@ test "no traffic, route, dusk or piece in hand ever hides a junction's number" {
   var played = Game(:open)
   for _ in 0..5 {
     for _ in 0..61 { played.tick() }
-    tab.store(:local, "rhinos.game.open", json.encode(played))
+    store_game(tab, played)
     tab.reload()
     tab.click("Pause")
     survey = played.survey()
@@ -200,12 +200,12 @@ fn stroke(tab: BrowserTab, tool: Str, from: Cell, to: Cell) -> Game {
   tab.click(tool)
   start = pixels_around(tab, map.centers[from], [Point {}])[0]
   end = pixels_around(tab, map.centers[to], [Point {}])[0]
-  before = tab.stored(:local, "rhinos.game.open")
+  before = saved_text(tab, :open)
   tab.finger_down(css("#map"), start.x, start.y)
   tab.finger_move(css("#map"), end.x, end.y)
   tab.finger_up()
   wait(500ms)
-  saved = tab.stored(:local, "rhinos.game.open")
+  saved = saved_text(tab, :open)
   expect saved != before
   json.decode<Game>(saved else "")
 }
@@ -348,7 +348,7 @@ test "no grass shows between thorns and a hill that they touch, but it does in a
   var played = Game(:mirror)
   for (move, row) in [(game.Move.place(:thicket, at(31, 6)), 6), (:move(at(31, 6), at(31, 7)), 7)] {
     played.play(move)
-    tab.store(:local, "rhinos.game.mirror", json.encode(played))
+    store_game(tab, played)
     wait(500ms)
     expect shows_grass_between(tab, at(30, 2), at(31, row)) == (row == 7)
   }
