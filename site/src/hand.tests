@@ -169,7 +169,7 @@ test "a drag that reaches any edge, or runs off it, leaves an unbroken hedge up 
     if line.any(cell => maps.herd.any(rhino => grid.distance(rhino, cell) <= 1)) { continue }
 
     (start, end) = (map.centers[from], map.centers[to])
-    beyond = player.pixel_of(tab, end.toward(start, -overshoot / (end - start).length()))
+    beyond = player.frame_of(tab).pixel_of(end.toward(start, -overshoot / (end - start).length()))
     tab.click("Thorns")
     player.aim(tab, grid.column_of(from), grid.row_of(from))
     tab.pointer_down()

@@ -2,8 +2,8 @@ import json
 import test_tabs { BrowserTab, css, wait }
 import ./art/map
 import ./player {
-  chosen_tool, click_map, drag, keep, look, maps_and_games, open_page, open_paused, own_maps, put,
-  saved_text, store_game, text_of,
+  chosen_tool, click_map, color_at, drag, keep, look, maps_and_games, open_page, open_paused,
+  own_maps, pixel_of, put, saved_text, store_game, text_of,
 }
 import ./rules/game { Game }
 import ./rules/goals { Aim }
@@ -40,8 +40,7 @@ test "the maker opens on bare grass with seven starting places, and no time pass
   wait(3s)
   starts = [(4, 8), (13, 3), (25, 3), (39, 17), (31, 27), (18, 27), (3, 20)]
   for (column, row) in starts[..] + [(7, 11), (19, 14), (27, 15)] {
-    pixel = player.pixel_of(tab, map.centers[at(column, row)])
-    is_painted = tab.color_at(css("#map"), pixel.x, pixel.y).a > 0
+    is_painted = color_at(tab, map.centers[at(column, row)]).a > 0
     expect is_painted == starts.has((column, row))
     expect is_painted == (look(tab, column, row) == "Starting place")
   }
@@ -71,8 +70,7 @@ test "the maker refuses a hill or a piece that would break a rule, and says why"
 
 fn ground_at(tab: BrowserTab, column: Int, row: Int) -> test_tabs.TestColor {
   wait(250ms)
-  pixel = player.pixel_of(tab, map.centers[at(column, row)])
-  tab.color_at(css(".stage canvas:first-child"), pixel.x, pixel.y)
+  color_at(tab, map.centers[at(column, row)], canvas: player.land_canvas)
 }
 
 test "hills and pieces are placed, dragged and removed, and the land is painted to match" {
@@ -123,16 +121,16 @@ test "a finger places and drags a hill on a phone" {
   tab = open_page()
   tab.resize(390, 1100)
   open_maker(tab)
-  scale = tab.bounding_box(css("#map")).height / map.width
-  (from, to) = (map.centers[at(10, 15)] * scale, map.centers[at(30, 12)] * scale)
-  tab.finger_down(css("#map"), from.y, from.x)
+  expect player.frame_of(tab).is_turned
+  (from, to) = (pixel_of(tab, at(10, 15)), pixel_of(tab, at(30, 12)))
+  tab.finger_down(css("#map"), from.x, from.y)
   tab.finger_up()
-  tab.finger_down(css("#map"), from.y, from.x)
-  tab.finger_move(css("#map"), to.y, to.x)
+  tab.finger_down(css("#map"), from.x, from.y)
+  tab.finger_move(css("#map"), to.x, to.y)
   tab.finger_up()
   expect text_of(tab, "#left-hill") == "7 left"
   tab.tap("Remove")
-  tab.finger_down(css("#map"), to.y, to.x)
+  tab.finger_down(css("#map"), to.x, to.y)
   tab.finger_up()
   expect text_of(tab, "#left-hill") == "8 left"
 }

@@ -1,7 +1,7 @@
 // What the page tests share: opening the page, playing it, and reading it and its storage.
 import json
-import test_tabs { BrowserTab, becomes_true, css, open_blank_tab, wait }
-import ./art/map
+import test_tabs { BrowserTab, TestColor, becomes_true, css, open_blank_tab, wait }
+import ./art/map { Point }
 import ./rules/challenges { Challenge }
 import ./rules/design { Design }
 import ./rules/game { Game }
@@ -26,12 +26,32 @@ pub fn open_paused(challenge: Challenge? = none) -> BrowserTab {
   tab
 }
 
-pub fn pixel_of(tab: BrowserTab, point: map.Point) -> map.Point {
-  point * (tab.bounding_box(css("#map")).width / map.width)
+// How the map lies on the screen. On an upright phone it's turned.
+pub data Frame { scale: F64, is_turned: Bool }
+
+pub fn frame_of(tab: BrowserTab) -> Frame {
+  box = tab.bounding_box(css("#map"))
+  Frame { scale: max(box.width, box.height) / map.width, is_turned: box.height > box.width }
+}
+
+pub fn Frame.pixel_of(self, point: Point) -> Point { point.turned_if(@is_turned) * @scale }
+
+pub fn pixel_of(tab: BrowserTab, cell: Cell) -> Point { frame_of(tab).pixel_of(map.centers[cell]) }
+
+// The land has a canvas of its own, under the one that everything else is painted on.
+pub const land_canvas = ".stage canvas:first-child"
+
+pub fn colors_at(tab: BrowserTab, points: [Point], canvas: Str = "#map") -> List<TestColor> {
+  frame = frame_of(tab)
+  points.map(point => frame.pixel_of(point)).map(it => tab.color_at(css(canvas), it.x, it.y))
+}
+
+pub fn color_at(tab: BrowserTab, point: Point, canvas: Str = "#map") -> TestColor {
+  colors_at(tab, [point], canvas: canvas)[0]
 }
 
 pub fn aim(tab: BrowserTab, column: Int, row: Int) {
-  pixel = pixel_of(tab, map.centers[at(column, row)])
+  pixel = pixel_of(tab, at(column, row))
   tab.point_at(css("#map"), pixel.x, pixel.y)
 }
 

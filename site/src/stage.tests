@@ -1,6 +1,8 @@
 import json
 import test_tabs { BrowserTab, TestColor, css, wait }
-import ./player { open_page, open_paused, pixel_of, saved_text, store_game }
+import ./player {
+  color_at, colors_at, frame_of, open_page, open_paused, pixel_of, saved_text, store_game,
+}
 import ./art/roads
 import ./rules/game { Game }
 import ./rules/design { Draft, Fixture }
@@ -8,11 +10,6 @@ import ./rules/grid { Cell, at, distance }
 import ./rules/samples
 
 with test_tabs
-
-fn shows_earth(tab: BrowserTab, point: Point) -> Bool {
-  pixel = pixel_of(tab, point)
-  is_earth(tab.color_at(css("#map"), pixel.x, pixel.y))
-}
 
 fn is_earth(color: TestColor) -> Bool {
   color.a == 255 and color.r > color.g + 40 and color.g > color.b + 25
@@ -37,7 +34,7 @@ test "the canvas shows bare earth on just the cells that the judge counts as tra
   expect cells.count(cell => trails.has(cell)) > 15
   expect cells.any(cell => trails.wear[cell] > 0 and not trails.has(cell))
   tab = open_page()
-  expect cells.filter(cell => shows_earth(tab, roads.spot_of(trails, cell)))
+  expect cells.filter(cell => is_earth(color_at(tab, roads.spot_of(trails, cell))))
     == cells.filter(cell => trails.has(cell))
 }
 
@@ -70,15 +67,10 @@ fn open_on(screen: Screen) -> BrowserTab {
   tab
 }
 
-// The pixels at these offsets from a point on the map. The offsets go by the screen's axes.
-fn pixels_around(tab: BrowserTab, point: Point, offsets: [Point]) -> List<Point> {
-  box = tab.bounding_box(css("#map"))
-  scale = max(box.width, box.height) / map.width
-  offsets.map(offset => (point.turned_if(box.height > box.width) + offset) * scale)
-}
-
+// The offsets go by the screen's axes.
 fn colors_around(tab: BrowserTab, point: Point, offsets: [Point]) -> List<TestColor> {
-  pixels_around(tab, point, offsets).map(pixel => tab.color_at(css("#map"), pixel.x, pixel.y))
+  is_turned = frame_of(tab).is_turned
+  colors_at(tab, offsets.map(offset => point + offset.turned_if(is_turned)))
 }
 
 // Counts the separate patches of gray around a cell that are the size of one grown rhino. It looks
@@ -167,8 +159,7 @@ test "no traffic, route, dusk or piece in hand ever hides a junction's number" {
       // Pointing at the junction shows a piece there, and pointing at a rhino shows its route.
       walkers = played.savanna.animals[..7].filter(rhino => rhino.steps.has(junction.cell))
       for cell in walkers.map(rhino => rhino.cell) + [junction.cell] {
-        pixel = pixels_around(tab, map.centers[cell], [Point {}])[0]
-        tab.point_at(css("#map"), pixel.x, pixel.y)
+        player.aim(tab, grid.column_of(cell), grid.row_of(cell))
         wait(250ms)
         expect is_readable(mark_at(tab, roads.spot_of(survey.trails, junction.cell)))
       }
@@ -180,7 +171,7 @@ test "a junction's number is at least seven pixels tall, on a phone too" {
   set_time_limit(120s)
   tab = open_on(each(Screen.wide, :phone, :sideways_phone))
   spot = roads.spot_of(Game(:open).survey().trails, grid.at(29, 11))
-  middle = pixels_around(tab, spot, [Point {}])[0]
+  middle = frame_of(tab).pixel_of(spot)
   steps = List.filled_by(11, step => F64(step - 5))
   inked_rows = steps.count(
     down => steps[3..8].any(
@@ -190,16 +181,10 @@ test "a junction's number is at least seven pixels tall, on a phone too" {
   expect inked_rows >= 7
 }
 
-fn colors_at(tab: BrowserTab, points: [Point]) -> List<TestColor> {
-  box = tab.bounding_box(css("#map"))
-  colors_around(tab, Point {}, points.map(point => point.turned_if(box.height > box.width)))
-}
-
 // Drags a finger across the map, and returns the game that the move has saved.
 fn stroke(tab: BrowserTab, tool: Str, from: Cell, to: Cell) -> Game {
   tab.click(tool)
-  start = pixels_around(tab, map.centers[from], [Point {}])[0]
-  end = pixels_around(tab, map.centers[to], [Point {}])[0]
+  (start, end) = (pixel_of(tab, from), pixel_of(tab, to))
   before = saved_text(tab, :open)
   tab.finger_down(css("#map"), start.x, start.y)
   tab.finger_move(css("#map"), end.x, end.y)
@@ -283,7 +268,7 @@ fn place_by_keys(tab: BrowserTab, keys: [Str]) -> Point {
   for key in keys { tab.press(key) }
   tab.press("enter")
   [piece] = player.saved_game(tab, :crossroads).savanna.layout.pieces else panic("none was placed")
-  pixels_around(tab, map.centers[piece.cell], [Point {}])[0]
+  pixel_of(tab, piece.cell)
 }
 
 test "the right arrow aims to the right when the map is turned" {
@@ -330,9 +315,8 @@ test "the whole map can be seen on a phone that's held sideways" {
 
 // The grass is yellow to green. Rocks are grayer, and thorns and their berries darker.
 fn shows_grass(tab: BrowserTab, point: Point) -> Bool {
-  pixel = pixels_around(tab, point, [Point {}])[0]
-  land = tab.color_at(css(".stage canvas:first-child"), pixel.x, pixel.y)
-  tab.color_at(css("#map"), pixel.x, pixel.y).a < 128 and land.g > land.b + 45
+  land = color_at(tab, point, canvas: player.land_canvas)
+  color_at(tab, point).a < 128 and land.g > land.b + 45
 }
 
 fn shows_grass_between(tab: BrowserTab, from: Cell, to: Cell) -> Bool {
