@@ -6,6 +6,7 @@ import ./rules/challenges { Challenge }
 import ./rules/design { Design }
 import ./rules/game { Game }
 import ./rules/grid { Cell, at }
+import ./rules/pieces { Kind }
 import ./rules/samples
 import ./saves
 import ./shelf { Kept }
@@ -98,6 +99,14 @@ pub fn saved_game(tab: BrowserTab, challenge: Challenge) -> Game {
   Game.restored(challenge, text) else panic("the save can't be read")
 }
 
+pub fn pieces_of(played: Game) -> List<(Kind, Int, Int)> {
+  played.savanna.layout.pieces.map(it => (it.kind, grid.column_of(it.cell), grid.row_of(it.cell)))
+}
+
+pub fn saved_pieces(tab: BrowserTab, challenge: Challenge) -> List<(Kind, Int, Int)> {
+  pieces_of(saved_game(tab, challenge))
+}
+
 // Saves a game, as another tab would. A page that's asleep doesn't hear of that.
 pub fn store_game(tab: BrowserTab, played: Game, is_heard: Bool = true) {
   store_text(tab, played.challenge, json.encode(played), is_heard: is_heard)
@@ -106,6 +115,26 @@ pub fn store_game(tab: BrowserTab, played: Game, is_heard: Bool = true) {
 // This is for a save that's damaged or dropped.
 pub fn store_text(tab: BrowserTab, challenge: Challenge, text: Str?, is_heard: Bool = true) {
   tab.store(:local, saves.key_of(challenge), text, is_heard: is_heard)
+}
+
+pub type Elsewhere = days_pass | move | move_and_undo | give_up_stump | start_over
+
+// Another tab saves the open savanna, and this one isn't told.
+pub fn do_unheard(tab: BrowserTab, elsewhere: Elsewhere) -> Game {
+  var other = saved_game(tab, :open)
+  match elsewhere {
+    :days_pass => for _ in 0..300 { other.tick() }
+    :move => other.play(:remove(at(9, 4)))
+    :move_and_undo => {
+      other.play(:place(:wallow, at(30, 3)))
+      other.take_back(:placed(:wallow, [at(30, 3)]))
+    }
+    :give_up_stump => other.give_up(copy other.savanna.layout.pieces[2])
+    :start_over => other = Game(:open)
+  }
+
+  store_game(tab, other, is_heard: false)
+  other
 }
 
 // The first challenge, a few ticks before it's won by a player who began by doing nothing.
