@@ -1,5 +1,5 @@
 import test_tabs { css, wait }
-import ./player { open_page, text_of }
+import ./player { open_page, open_paused, text_of }
 
 with test_tabs
 
@@ -25,4 +25,13 @@ test "the field guide gives the rules' numbers, and no days are lost while it's 
   expect tab.has_text(css("dialog"), "and then the one before, as far as the last 20.")
   tab.click("Back to the savanna")
   expect tab.count(css("dialog")) == 0 and text_of(tab, "#day") == "Day 1"
+}
+
+test "S starts the clock at the next speed, and comes round to the slowest" {
+  set_time_limit(120s)
+  tab = open_paused(:crossroads)
+  for speed in ["4×", "12×", "1×"] {
+    tab.press("s")
+    expect text_of(tab, ".segmented [aria-pressed=true]") == speed
+  }
 }

@@ -155,3 +155,18 @@ test "the first challenge still has its wallow in hand after a reload" {
   tab.reload()
   expect chosen_tool(tab) == "Wallow 0 left"
 }
+
+test "Hint shows and hides a challenge's hint, which doesn't follow to another map or back" {
+  set_time_limit(120s)
+  tab = open_paused(:crossroads)
+  for is_shown in [true, false, true] {
+    tab.click("Hint")
+    hint = text_of(tab, ".hint")
+    expect hint.starts_with("Set the four pieces at the corners of a square") == is_shown
+  }
+
+  for title in ["Spectacles", "Crossroads"] {
+    tab.click(title)
+    expect text_of(tab, "h2") == title and text_of(tab, ".hint") == ""
+  }
+}

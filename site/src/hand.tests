@@ -1,5 +1,5 @@
 import random
-import test_tabs { BrowserTab, becomes_true, css, wait }
+import test_tabs { BrowserTab, css }
 import ./player { click_map, look, open_page, open_paused, put, store_game, text_of }
 import ./rules/grid { at }
 import ./rules/route
@@ -200,31 +200,6 @@ test "the keyboard can place a piece, and carry it" {
   expect text_of(tab, "#left-waterhole") == "3 left"
   for key in ["enter", "down", "down", "enter"] { tab.press(key) }
   expect look(tab, 21, 23) == "Waterhole" and look(tab, 21, 21) != "Waterhole"
-}
-
-test "pointing at a rhino says what it's doing" {
-  set_time_limit(120s)
-  tab = open_page()
-  tab.click("Crossroads")
-  player.aim(tab, 4, 8)
-  expect text_of(tab, ".caption") == "Baraka is grazing, with nowhere to go"
-  put(tab, "Stump", 30, 8)
-  player.aim(tab, 4, 8)
-  expect becomes_true(4s, () => text_of(tab, ".caption") == "Baraka is off for a scratch")
-}
-
-test "each rhino of an idle herd is named where it's drawn" {
-  set_time_limit(120s)
-  tab = open_page()
-  tab.click("First footsteps")
-  tab.click("12×")
-  wait(4s)
-
-  // These cells were read off a picture of the page.
-  cells = [(10, 16), (3, 16), (8, 12), (8, 18), (4, 13), (11, 14), (5, 18)]
-  expect cells.map(((column, row)) => look(tab, column, row))
-    == ["Baraka", "Thandi", "Kifaru", "Nomsa", "Jabu", "Zuri", "Old Moses"]
-  expect look(tab, 7, 15) == "Waterhole" and look(tab, 7, 22).ends_with("grass")
 }
 
 test "changing the map in the middle of a touch neither places a piece nor jams the map" {

@@ -2,8 +2,8 @@ import json
 import test_tabs { BrowserTab, css, wait }
 import ./art/map
 import ./player {
-  chosen_tool, click_map, color_at, drag, keep, look, maps_and_games, open_page, open_paused,
-  own_maps, pixel_of, put, saved_text, store_game, text_of,
+  caption_at, chosen_tool, click_map, color_at, drag, keep, look, maps_and_games, open_page,
+  open_paused, own_maps, pixel_of, put, saved_text, store_game, text_of,
 }
 import ./rules/game { Game }
 import ./rules/goals { Aim }
@@ -362,4 +362,41 @@ test "a link that's opened in the maker's tab doesn't cost the map that's being 
   tab.visit(address)
   tab.click("Leave the maker")
   expect text_of(tab, "h2") == "Four ways"
+}
+
+test "a hill that Enter lifted waits for the mouse to come back, and My maps opens no other" {
+  set_time_limit(120s)
+  tab = in_maker()
+  put(tab, "Radius 2", 20, 15)
+  tab.press("enter")
+  tab.hover(css("h1"))
+  player.aim(tab, 30, 15)
+  tab.press("enter")
+  expect caption_at(tab, 30, 15) == "Hill · radius 2 · drag to move"
+  expect caption_at(tab, 20, 15) == "Short grass" and text_of(tab, "#left-hill") == "7 left"
+  tab.click("My maps")
+  expect tab.is_visible("Save or leave the map that you're making before you open another.")
+  expect tab.count(css("dialog button", text: "New map")) == 0
+}
+
+test "a map with no goal is shared at once, and another tab is told of its edit and its deletion" {
+  set_time_limit(120s)
+  first = open_paused()
+  open_maker(first)
+  first.type("Name", "Mine")
+  first.type("Thorns in hand", "6")
+  first.click("Save and play")
+  expect first.is_visible(
+    "This map has no goal. Put down what rhinos love, and see what they wear."
+  )
+  expect not first.is_visible("Hint")
+  first.click("Copy link")
+  expect first.is_visible("The link is copied.")
+  second = open_paused()
+  deal_thorns(first, 7)
+  expect second.is_visible("That map was edited in another tab.")
+  expect text_of(second, "#left-thicket") == "7 left"
+  player.delete_own(first, "Mine")
+  expect second.is_visible("That map was deleted in another tab.")
+  expect text_of(second, "h2") == "Open savanna" and second.is_visible("Hint")
 }

@@ -1,8 +1,8 @@
 import json
 import test_tabs { BrowserTab, css, wait }
 import ./player {
-  delete_own, keep, keep_and_play, open_page, open_paused, own_maps, play_own, play_until, put,
-  saved_text, store_game, store_text, text_of,
+  chosen_tool, delete_own, keep, keep_and_play, open_page, open_paused, own_maps, play_own,
+  play_until, put, saved_text, store_game, store_text, text_of,
 }
 import ./rules/game { Game }
 import ./rules/grid { at }
@@ -137,4 +137,23 @@ test "a damaged map isn't listed, and costs no other" {
   tab.store(:local, "rhinos.map.3", `{oops`)
   tab.reload()
   expect own_maps(tab) == ["Four ways Not won yet"]
+}
+
+test "an empty My maps says so, a look at the maker forgets no move, and no days pass meanwhile" {
+  set_time_limit(120s)
+  tab = open_paused(:crossroads)
+  put(tab, "Stump", 20, 15)
+  tab.click("My maps")
+  expect text_of(tab, "#map-count") == "0 of 12"
+  expect tab.is_visible("You have no maps yet. Make one, and set a friend a puzzle.")
+  tab.click("New map")
+  tab.click("Leave unsaved")
+  expect tab.is_enabled("Undo")
+  tab.click("Undo")
+  expect chosen_tool(tab) == "Stump 1 left"
+  tab.click("12×")
+  tab.click("My maps")
+  wait(5s)
+  tab.click("Close")
+  expect text_of(tab, "#day") == "Day 1"
 }

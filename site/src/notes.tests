@@ -1,8 +1,9 @@
 import test_tabs
-import ./player { open_page, open_paused, put, store_game, text_of }
+import ./player { open_page, open_paused, play_until, put, saved_game, store_game, text_of }
 import ./rules/game { Game }
 import ./rules/grid { at }
 import ./rules/pieces { Kind }
+import ./rules/samples
 
 with test_tabs
 
@@ -52,4 +53,17 @@ test "the smoothest stump is the favorite" {
   put(tab, "Stump", 20, 15)
   expect text_of(tab, ".stump") == "Favorite stump: Mirror | Stump: Rough bark"
   expect text_of(tab, "#progress") == "0 of 100 polish"
+}
+
+test "a favorite stump goes from rough bark to a mirror" {
+  set_time_limit(120s)
+  tab = open_paused(:crossroads)
+  put(tab, "Waterhole", 14, 15)
+  put(tab, "Stump", 20, 15)
+  dawns = [(2, 10, "Rough bark"), (3, 34, "Rubbed smooth"), (5, 66, "Gleaming"), (7, 100, "Mirror")]
+  for (day, polish, words) in dawns {
+    play_until(tab, day)
+    expect samples.polish_at(saved_game(tab, :crossroads), at(20, 15)) == polish
+    expect text_of(tab, ".stump") == "Favorite stump: {words}"
+  }
 }

@@ -3,8 +3,8 @@ import random
 import test_tabs { BrowserTab, becomes_true, css, wait }
 import ./art/map
 import ./player {
-  caption_at, chosen_tool, click_map, do_unheard, look, open_page, open_paused, pieces_of, put,
-  saved_pieces, store_game, text_of,
+  caption_at, chosen_tool, click_map, do_unheard, drag, look, open_page, open_paused, pieces_of,
+  put, saved_pieces, store_game, text_of,
 }
 import ./rules/design { Draft }
 import ./rules/game { Game }
@@ -136,6 +136,16 @@ test "whatever another tab does while the page asks, a yes removes that stump or
         == elsewhere.savanna.layout.pieces.filter(piece => is_gone or piece.cell != asked)
     }
   }
+}
+
+test "a yes says that nothing was removed, if another tab has dragged the stump away" {
+  set_time_limit(120s)
+  first = open_paused()
+  put(first, "Remove", 20, 5)
+  drag(open_paused(), (20, 5), (23, 5))
+  first.click("Remove the stump")
+  expect first.is_visible("That stump is no longer there, so nothing was removed.")
+  expect caption_at(first, 23, 5) == "Stump · polish 62" and first.is_disabled("Undo")
 }
 
 test "a yes still counts after a move in a tab that hadn't yet seen the latest rub" {
@@ -306,7 +316,7 @@ test "whatever two tabs do, a stump is asked about just when either has shown po
       tab.hide()
       tab.show()
     }
-    :drag => player.drag(actor, replace(edit stumps[1], (30, 15)), (30, 15))
+    :drag => drag(actor, replace(edit stumps[1], (30, 15)), (30, 15))
     :other_move => put(actor, "Thorns", 41, 0)
     :run_on => player.play_for(actor, 250ms, speed: "12×")
   }

@@ -289,3 +289,15 @@ test "a hedge of more thorns than there are undos is still one move" {
   tab.click("Undo")
   expect saved_pieces(tab, :open) == before and not tab.is_disabled("Undo")
 }
+
+test "a click with no piece left, or with none to remove, says so and is no move" {
+  set_time_limit(120s)
+  tab = open_paused(:first_trail)
+  put(tab, "Wallow", 35, 15)
+  click_map(tab, 20, 20)
+  expect tab.is_visible("You have no more of those. Drag one to move it.")
+  put(tab, "Remove", 20, 20)
+  expect tab.is_visible("There's no piece there.")
+  tab.click("Undo")
+  expect chosen_tool(tab) == "Wallow 1 left" and tab.is_disabled("Undo")
+}
