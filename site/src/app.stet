@@ -12,6 +12,7 @@ import ./notes { FieldNotes }
 import ./notices
 import ./rules/game { Game }
 import ./saves
+import ./screen
 import ./session
 import ./sharing { BrowserCopier, Copier }
 import ./shelf
@@ -43,22 +44,22 @@ view Page() {
   <main class="light" on.keydown={commands.handle_key(event)}>
     <header>
       <h1>"Paths the Rhinos Made"</h1>
-      if not session.is_making { <ClockBar/> }
+      if not screen.is_making { <ClockBar/> }
       <div class="doors">
         <button class="ghost" aria-label="My maps" on.click={my_maps.open()}>
           <Icon name={icons.map}/><span class="roomy-only">"My maps"</span>
         </button>
-        <button class="ghost" aria-label="Field guide" on.click={session.set_guide(true)}>
+        <button class="ghost" aria-label="Field guide" on.click={screen.set_guide(true)}>
           <Icon name={icons.book_open}/><span class="wide-only">"Field guide"</span>
         </button>
       </div>
     </header>
     <div class="board"><Stage/><Toolbar/></div>
     <aside>
-      if session.is_making { <MakerPanel/> } else { <Goal/><FieldNotes/> }
+      if screen.is_making { <MakerPanel/> } else { <Goal/><FieldNotes/> }
     </aside>
-    if session.shows_guide { <FieldGuide on.close={session.set_guide(false)}/> }
-    if session.shows_maps { <MyMaps/> }
+    if screen.shows_guide { <FieldGuide on.close={screen.set_guide(false)}/> }
+    if screen.shows_maps { <MyMaps/> }
     <dialog.ConfirmDialog/>
     <toasts.ToastList/>
     <tooltips.Tooltips/>

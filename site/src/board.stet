@@ -3,26 +3,27 @@ import ./maker
 import ./rules/making { Change }
 import ./rules/maps
 import ./rules/pieces { Kind }
+import ./screen
 import ./session
 
 // A map's fixed pieces are loose while it's being made.
-pub live layout = if session.is_making {
+pub live layout = if screen.is_making {
   maker.draft.layout(false)
 } else {
   session.current.savanna.layout
 }
 
 pub fn offers(kind: Kind) -> Bool {
-  session.is_making or maps.allowance(session.challenge, kind) > 0
+  screen.is_making or maps.allowance(session.challenge, kind) > 0
 }
 
 pub fn left_to_place(kind: Kind) -> Int {
-  if not session.is_making { return session.current.left_to_place(kind) }
+  if not screen.is_making { return session.current.left_to_place(kind) }
   maker.draft.room_for(kind) - maker.draft.in_hand(kind)
 }
 
 pub fn allows(change: Change) -> Bool {
-  if not session.is_making {
+  if not screen.is_making {
     return change is :piece(move) and session.current.allows(move)
   }
 

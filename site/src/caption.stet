@@ -6,6 +6,7 @@ import ./rules/maps
 import ./rules/pieces { Kind }
 import ./rules/terrain { tall_grass, tallest_grass }
 import ./rules/trails { Trails }
+import ./screen
 import ./session
 
 const names: List<Text> = ["Baraka", "Thandi", "Kifaru", "Nomsa", "Jabu", "Zuri", "Old Moses"]
@@ -45,7 +46,7 @@ pub view Caption(cell: Cell) {
     <b aria-live="polite">"Hill"</b>
     " · radius {hill.radius}"
     if hand.load_under is not none and hand.tool != :remove { " · drag to move" }
-  } else if session.is_making {
+  } else if screen.is_making {
     <b aria-live="polite">
       if maps.herd.has(cell) { "Starting place" } else { {name_of_grass(cell)} }
     </b>

@@ -1,9 +1,10 @@
 // The keyboard's shortcuts.
 import widgets/shortcuts { Command }
 import ./board
+import ./clock
 import ./hand { Tool }
 import ./rules/pieces { Kind }
-import ./session
+import ./screen
 
 pub type Order = choose(Tool) | undo | pause | change_speed | help
 
@@ -16,7 +17,7 @@ pub live available = tool_commands()
     Command { id: Order.pause, label: "Pause, or go on", keys: "p" },
     Command { id: Order.change_speed, label: "Change the speed", keys: "s" },
     Command { id: Order.help, label: "Field guide", keys: "?" },
-  ].filter(command => applies(command.id, session.is_making))
+  ].filter(command => applies(command.id, screen.is_making))
 
 table applies(order: Order, is_making: Bool) -> Bool {
   :choose(:hill)                   | false => false
@@ -40,8 +41,8 @@ pub fn handle_key(event: KeyEvent) {
     :choose(tool) => hand.choose(tool)
     // There's no redo, so a key that's held down doesn't run through the moves.
     :undo => if not event.repeat { hand.undo() }
-    :pause => session.toggle_pause()
-    :change_speed => session.set_speed(session.speeds.first_where(it => it > session.speed) else 1)
-    :help => session.set_guide(true)
+    :pause => clock.toggle_pause()
+    :change_speed => clock.choose_next_speed()
+    :help => screen.set_guide(true)
   }
 }

@@ -3,6 +3,7 @@ import widgets/dialog
 import ./art/map
 import ./art/marks { Preview }
 import ./board
+import ./cast
 import ./maker
 import ./notices
 import ./rules/game { Game, Move, Polished }
@@ -11,6 +12,7 @@ import ./rules/layout { Hill, Refusal }
 import ./rules/making { Change }
 import ./rules/maps
 import ./rules/pieces { Kind, Piece }
+import ./screen
 import ./session
 
 pub type Tool = place(Kind) | hill | remove
@@ -52,7 +54,7 @@ pub live preview = preview_at_aim()
 fn piece_at_aim() -> Piece? { board.layout.piece_over(try @aim) }
 
 fn hill_at_aim() -> Hill? {
-  if session.is_making { board.layout.hill_over(try @aim) } else { none }
+  if screen.is_making { board.layout.hill_over(try @aim) } else { none }
 }
 
 // A hedge may begin on the rocks, so Thorns take no hold of a hill.
@@ -63,7 +65,7 @@ fn load_at_aim() -> Load? {
 
 // Its position among the animals.
 fn rhino_at_aim() -> Int? {
-  if session.is_making { none } else { session.cast.rhino_at(map.centers[try @aim]) }
+  if screen.is_making { none } else { cast.current.rhino_at(map.centers[try @aim]) }
 }
 
 // What letting go here would do.
@@ -107,7 +109,7 @@ pub fn choose(chosen: Tool) {
 
 // Another tab can bring on a new map too, so this isn't left to the buttons.
 task empty_for_each_map {
-  restart on session.showing
+  restart on screen.showing
 
   choose(first_tool())
 }
@@ -121,7 +123,7 @@ task let_go_of_what_has_gone {
 }
 
 fn first_tool() -> Tool {
-  if session.is_making { :hill } else { :place(first_to_offer(session.current)) }
+  if screen.is_making { :hill } else { :place(first_to_offer(session.current)) }
 }
 
 fn first_to_offer(played: Game) -> Kind {
@@ -158,7 +160,7 @@ pub fn release() {
   if @aim is none { return leave() }
 
   // Hills may overlap, so in the maker a click on something still uses the tool.
-  is_click = @grip == :pressing or (session.is_making and @grip is :touching(_))
+  is_click = @grip == :pressing or (screen.is_making and @grip is :touching(_))
   if (is_click or @is_carrying) and intended_change() is some(change) { make(change) }
   @grip = :empty
 }
@@ -194,7 +196,7 @@ fn extend_hedge() {
 }
 
 pub fn make(change: Change) {
-  if session.is_making {
+  if screen.is_making {
     maker.make(change) catch flaw { notices.show(flaw.message(), duration: 3s) }
   } else if change is :piece(move) {
     play(move)

@@ -4,6 +4,7 @@ import ./notices
 import ./rules/design { Design, Draft, Flaw }
 import ./rules/making { Change }
 import ./saves
+import ./screen
 import ./session
 import ./shelf { Kept, Trouble }
 
@@ -46,11 +47,11 @@ fn begin(kept: Kept?) {
   @draft = kept?.design.plan.parts else Draft {}
   @name = kept?.design.name else ""
   @original = kept
-  session.set_maps(false)
-  session.set_making(true)
+  screen.set_maps(false)
+  screen.set_making(true)
 }
 
-pub fn leave() { session.set_making(false) }
+pub fn leave() { screen.set_making(false) }
 
 // Fails with a Flaw if the change isn't allowed.
 pub fn make(change: Change) { @draft = making.after(@draft, change) }

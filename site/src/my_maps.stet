@@ -4,19 +4,20 @@ import widgets/dialog
 import ./maker
 import ./notices
 import ./saves
+import ./screen
 import ./session
 import ./shelf { Kept, most_maps }
 
 pub fn open() {
   shelf.refresh()
-  session.set_maps(true)
+  screen.set_maps(true)
 }
 
 fn play(id: Str) {
   shelf.refresh()
   kept = shelf.find(id) else return
   session.switch_to(kept.challenge())
-  session.set_maps(false)
+  screen.set_maps(false)
 }
 
 fn make_new() {
@@ -37,13 +38,13 @@ action ask_to_delete(kept: Kept) {
 }
 
 pub view MyMaps() {
-  <dialog.Dialog class="maps" aria-label="My maps" on.close={session.set_maps(false)}>
+  <dialog.Dialog class="maps" aria-label="My maps" on.close={screen.set_maps(false)}>
     <div class="row">
       <h2>"My maps"</h2>
       <small id="map-count" class="muted">"{shelf.all.size} of {most_maps}"</small>
-      <button class="ghost end" on.click={session.set_maps(false)}>"Close"</button>
+      <button class="ghost end" on.click={screen.set_maps(false)}>"Close"</button>
     </div>
-    if session.is_making {
+    if screen.is_making {
       <p class="muted">"Save or leave the map that you're making before you open another."</p>
     } else {
       <button class="primary" on.click={make_new()}><Icon name={icons.plus}/>"New map"</button>
@@ -74,7 +75,7 @@ view MapRow(kept: Kept) {
       </small>
     </div>
     <div class="row">
-      if not session.is_making {
+      if not screen.is_making {
         <button class="small" aria-label="Play {@name}" on.click={play(kept.id)}>"Play"</button>
         <button class="small" aria-label="Edit {@name}" on.click={maker.begin_editing(kept.id)}>
           "Edit"

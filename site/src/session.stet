@@ -1,5 +1,6 @@
-// The game that's being played, and the clock that drives it.
-import ./art/figures { Cast }
+// The game that's being played.
+import ./banner
+import ./cast
 import ./notices
 import ./rules/challenges { Challenge }
 import ./rules/deeds { Deed, deed_of }
@@ -7,29 +8,11 @@ import ./rules/game { Game, Move, Polished }
 import ./rules/history { History }
 import ./rules/layout { Refusal }
 import ./rules/pieces { Piece }
-import ./rules/savanna { ticks_per_second }
 import ./saves
+import ./screen
 import ./shelf
 
-pub const speeds = [1, 4, 12]
-
 pub var current = saves.stored_game(saves.last_challenge())
-pub var speed = 1
-pub var is_paused = false
-
-// No days pass while the field guide, the list of maps or the maker is open.
-pub var shows_guide = false
-pub var shows_maps = false
-pub var is_making = false
-
-// This goes up whenever another game, or the maker, takes the stage.
-pub var showing = 0
-
-// The time that has passed on the savanna, which runs faster at a higher speed.
-pub var seconds = 0.0
-
-// Where the animals are drawn.
-pub var cast = Cast {}
 
 // The moves that this tab has made in the current game, since any other tab made one.
 var moves = History()
@@ -37,8 +20,10 @@ var moves = History()
 pub live can_undo = not @moves.deeds.is_empty()
 pub live challenge = @current.challenge
 pub live shapes = @current.survey()
-live is_won = @current.won_on_day is not none
-pub live shows_banner = @is_won and celebrate.running
+pub live is_won = @current.won_on_day is not none
+
+pub fn tick() { @current.tick() }
+pub fn save() { saves.save(@current) }
 
 // `press` tells one press of the pointer or a key from the next.
 pub fn play(move: Move, press: Int) {
@@ -111,7 +96,7 @@ fn is_still_on(meant: Challenge) -> Bool {
 }
 
 // Follows what another tab has done to this map, or takes up the game that it has saved.
-fn catch_up() {
+pub fn catch_up() {
   latest = shelf.latest(@challenge)
   if latest != @challenge {
     notices.show("That map was {if latest is none { "deleted" } else { "edited" }} in another tab.")
@@ -132,74 +117,9 @@ fn forget_moves_unless_in(saved: Game) {
 fn show(take next: Game) {
   @current = next
   @moves = History()
-  @cast = Cast {}
-  @showing += 1
-  celebrate.stop()
+  cast.dismiss()
+  screen.clear_stage()
   saves.save(@current)
-}
-
-// This goes by real time, and not the savanna's.
-action celebrate() {
-  restart if running
-
-  await sleep(5s)
-}
-
-fn celebrate_if_just_won(was_won: Bool) {
-  is_winning_dawn = @current.savanna.is_dawn() and @current.won_on_day == @current.day()
-  if is_winning_dawn and not was_won { celebrate() }
-}
-
-pub fn move_figures(is_turned: Bool, elapsed: F64) {
-  if @cast.is_turned != is_turned { @cast = Cast { is_turned } }
-  @cast.follow(@current.savanna, @shapes.trails, elapsed)
-}
-
-pub fn set_guide(is_shown: Bool) { @shows_guide = is_shown }
-pub fn set_maps(is_shown: Bool) { @shows_maps = is_shown }
-pub fn toggle_pause() { @is_paused = not @is_paused }
-
-pub fn set_making(is_on: Bool) {
-  @is_making = is_on
-  @showing += 1
-  celebrate.stop()
-}
-
-pub fn set_speed(chosen: Int) {
-  @speed = chosen
-  @is_paused = false
-}
-
-task keep_time {
-  var last_frame = await Window.next_frame()
-  var ticks_due = 0.0
-  loop {
-    now = await Window.next_frame()
-
-    // A hidden tab gets no frames, so a long gap counts as a short one.
-    elapsed = if @is_paused or @shows_guide or @shows_maps or @is_making {
-      0.0
-    } else {
-      min(now - last_frame, 250.0) / 1000.0 * F64(@speed)
-    }
-
-    last_frame = now
-    @seconds += elapsed
-    ticks_due += elapsed * ticks_per_second
-    while ticks_due >= 1.0 {
-      ticks_due -= 1.0
-      was_won = @is_won
-      was_polished = @current.polished_cells()
-      @current.tick()
-
-      // A stump's first rub is saved before it's shown, so that every tab knows to ask about it.
-      if @current.savanna.is_dawn() or @current.polished_cells() != was_polished {
-        catch_up()
-        saves.save(@current)
-        celebrate_if_just_won(was_won)
-      }
-    }
-  }
 }
 
 // A tab that's frozen, or has been left for another site, isn't told of saves.
@@ -218,7 +138,7 @@ task follow_other_tabs {
     }
 
     // Of two tabs that are both in view, either may get to the winning dawn first.
-    if was_visible { celebrate_if_just_won(was_won) }
+    if was_visible { banner.put_up_if_just_won(@current, was_won) }
     was_visible = Window.is_visible()
     await Window.wait_for(["storage", "visibilitychange", "pageshow"])
   }

@@ -7,6 +7,7 @@ import ./maker
 import ./notices
 import ./rules/links
 import ./saves
+import ./screen
 import ./session
 import ./shelf { Kept }
 
@@ -49,8 +50,8 @@ fn open_link(fragment: Str) -> Bool {
   design = links.design_in(fragment) else return refuse("That link isn't a map that can be played.")
   kept = shelf.find_or_add(design) catch trouble { return refuse(trouble.message) }
   session.switch_to(kept.challenge())
-  session.set_maps(false)
-  if session.is_making { ask_to_leave_maker(kept.design.name) }
+  screen.set_maps(false)
+  if screen.is_making { ask_to_leave_maker(kept.design.name) }
   true
 }
 

@@ -8,10 +8,14 @@ import ./art/map { Point }
 import ./art/marks
 import ./art/scene { Scene }
 import ./art/scenery
+import ./banner
 import ./board
 import ./caption { Caption }
+import ./cast
+import ./clock
 import ./hand
 import ./rules/grid
+import ./screen
 import ./session
 
 fn paint_land(canvas: HTMLCanvasElement) {
@@ -26,28 +30,28 @@ fn keep_land_painted(canvas: HTMLCanvasElement) {
 }
 
 fn paint_frames(canvas: HTMLCanvasElement) {
-  var last_seconds = session.seconds
+  var last_seconds = clock.seconds
 
   // Ripples and the like stop for a pause, but don't hurry at a higher speed.
   var seconds = 0.0
   loop {
     _ = await Window.next_frame()
     paints = Brush.fresh(canvas, map.width) else return
-    if session.is_making {
+    if screen.is_making {
       scene.paint_draft(paints, board.layout)
       if hand.preview is some(preview) { marks.paint_preview(paints, preview) }
       continue
     }
 
-    elapsed = session.seconds - replace(edit last_seconds, session.seconds)
-    seconds += elapsed / F64(session.speed)
-    session.move_figures(paints.is_turned, elapsed)
-    Scene { game: session.current, survey: session.shapes, cast: session.cast, seconds }.paint(
+    elapsed = clock.seconds - replace(edit last_seconds, clock.seconds)
+    seconds += elapsed / F64(clock.speed)
+    cast.follow(session.current.savanna, session.shapes.trails, paints.is_turned, elapsed)
+    Scene { game: session.current, survey: session.shapes, cast: cast.current, seconds }.paint(
       paints
     )
 
     // At a higher speed, the evenings would flash.
-    if session.speed == 1 { light.paint(paints, session.current.savanna.ticks) }
+    if clock.speed == 1 { light.paint(paints, session.current.savanna.ticks) }
     if hand.rhino_under is some(index) {
       marks.paint_route(paints, session.current.savanna.animals[index].steps, session.shapes.trails)
     }
@@ -147,7 +151,7 @@ fn is_heeded(event: PointerEvent) -> Bool { @pressed is none or @pressed == even
 pub view Stage() {
   // A finger that was down on the last map is never heard to lift, so each map begins by letting
   // go.
-  <div class="stage" key={session.showing} on.mount={abandon()}>
+  <div class="stage" key={screen.showing} on.mount={abandon()}>
     <canvas
       key={board.layout.hills}
       aria-hidden="true"
@@ -172,7 +176,7 @@ pub view Stage() {
       on.keydown={handle_key(event)}
       on.mount={await paint_frames(element)}
     ></canvas>
-    if session.shows_banner { <p class="banner">"The rhinos made it!"</p> }
+    if session.is_won and banner.is_up { <p class="banner">"The rhinos made it!"</p> }
     if hand.aim is some(cell) { <p class="caption"><Caption cell={cell}/></p> }
   </div>
 }

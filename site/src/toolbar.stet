@@ -8,7 +8,7 @@ import ./board
 import ./hand
 import ./rules/design { most_hills }
 import ./rules/pieces { Kind, Piece }
-import ./session
+import ./screen
 
 table tip(kind: Kind) -> Str {
   :waterhole => "A rhino's round begins with a drink."
@@ -52,12 +52,12 @@ pub view Toolbar() {
     for kind in Kind.all {
       if board.offers(kind) { <PieceButton kind={kind}/> }
     }
-    if session.is_making { <HillButton/> }
+    if screen.is_making { <HillButton/> }
     <button
       class="plain"
       aria-pressed={hand.tool == :remove}
       data-tip={
-        if session.is_making {
+        if screen.is_making {
           "Take a piece or a hill away."
         } else {
           "Take a piece away. Its trails stay until they grass over."
@@ -68,7 +68,7 @@ pub view Toolbar() {
       <span class="picture"><Icon name={icons.shovel}/></span>
       <span class="name">"Remove"</span>
     </button>
-    if not session.is_making { <UndoButton/> }
+    if not screen.is_making { <UndoButton/> }
   </div>
 }
 
