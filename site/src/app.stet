@@ -24,7 +24,7 @@ with Copier = BrowserCopier {}
 // A fresh game takes away all the wear. The page makes one only for a map that has no save to read,
 // or once the player has agreed to start over.
 claim never uses Game.new except [saves.stored_game, session.start_over]
-claim before session.start_over(_) { dialog.confirm returned true }
+claim before session.start_over() { dialog.confirm returned true }
 
 // Nothing else that's done to a game takes away a polished stump, so that needs a yes too.
 claim before Game.give_up(_, _) { dialog.confirm returned true }

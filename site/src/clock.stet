@@ -1,6 +1,7 @@
 // The passing of time, and the bar that shows the day and sets the speed.
 import icons { Icon }
 import ./banner
+import ./other_tabs
 import ./rules/savanna { ticks_per_day, ticks_per_second }
 import ./screen
 import ./session
@@ -48,7 +49,7 @@ fn pass_tick() {
   session.tick()
   is_first_rub = session.current.polished_cells() != was_polished
   if not session.current.savanna.is_dawn() and not is_first_rub { return }
-  session.catch_up()
+  other_tabs.catch_up()
   session.save()
   banner.put_up_if_just_won(session.current, was_won)
 }

@@ -3,6 +3,7 @@ import icons { Icon }
 import widgets/dialog
 import widgets/tabs
 import ./maker
+import ./other_tabs
 import ./rules/challenges { Challenge }
 import ./rules/game { dawns_to_win }
 import ./saves
@@ -14,15 +15,13 @@ action start_over() {
   skip if running
 
   asked_on = copy session.challenge
-  detail = "Your pieces and trails on this map will be lost."
-  if await dialog.confirm(
+  is_agreed = await dialog.confirm(
     "Start this map over?",
-    detail: detail,
+    detail: "Your pieces and trails on this map will be lost.",
     accept: "Start again",
     is_destructive: true,
-  ) {
-    session.start_over(asked_on)
-  }
+  )
+  if is_agreed and other_tabs.is_still_on(asked_on) { session.start_over() }
 }
 
 pub view Goal() {

@@ -6,6 +6,8 @@ import ./board
 import ./cast
 import ./maker
 import ./notices
+import ./playing
+import ./rules/challenges { Challenge }
 import ./rules/game { Game, Move, Polished }
 import ./rules/grid { Cell }
 import ./rules/layout { Hill, Refusal }
@@ -14,6 +16,7 @@ import ./rules/maps
 import ./rules/pieces { Kind, Piece }
 import ./screen
 import ./session
+import ./undoable
 
 pub type Tool = place(Kind) | hill | remove
 
@@ -42,8 +45,8 @@ var presses = 0
 
 live carried: Load? = if @grip is :dragging(load) | :holding(load) { load } else { none }
 pub live is_carrying = @carried is not none
-pub live can_undo = @is_carrying or session.can_undo
-pub live is_asking = ask_to_remove.running or ask_to_undo.running
+pub live can_undo = @is_carrying or undoable.has_moves
+pub live is_asking = ask_to_give_up.running
 pub live is_planting = @tool == :place(:thicket) and @grip is :pressing | :hedging
 pub live piece_under = piece_at_aim()
 pub live hill_under = hill_at_aim()
@@ -204,38 +207,16 @@ pub fn make(change: Change) {
 }
 
 fn play(move: Move) {
-  session.play(move, @presses) catch failure {
-    match failure {
-      Polished(found) => ask_to_remove(found.stump)
-      Refusal(refusal) => {
-        if refusal == :map_changed { cancel() }
-        explain(refusal)
-      }
-    }
-
-    return
-  }
-
-  // Placing the last of one piece takes up the next, though thorns have to be asked for.
-  if move is :place(kind, _) and session.current.left_to_place(kind) == 0 {
-    if first_in_stock(session.current) is some(next) and next.is_visited() and kind.is_visited() {
-      @tool = :place(next)
-    }
-  }
+  attempt(:remove, () => {
+    playing.play(move, @presses)
+    if move is :place(kind, _) { choose_next_after(kind) }
+  })
 }
 
-action ask_to_remove(stump: Piece) {
-  skip if running
-
-  asked_on = copy session.challenge
-  if await dialog.confirm(
-    "Remove this stump?",
-    detail: "Its polish will be lost. Dragging the stump keeps it, if you choose another tool first.",
-    accept: "Remove the stump",
-    is_destructive: true,
-  ) {
-    session.give_up(stump, asked_on, @presses) catch refusal { explain(refusal) }
-  }
+// Placing the last of one piece takes up the next, though thorns have to be asked for.
+fn choose_next_after(placed: Kind) {
+  if session.current.left_to_place(placed) != 0 or not placed.is_visited() { return }
+  if first_in_stock(session.current) is some(next) and next.is_visited() { @tool = :place(next) }
 }
 
 pub fn undo() {
@@ -245,29 +226,56 @@ pub fn undo() {
   was_carrying = @is_carrying
   cancel()
   if was_carrying { return }
-  undone = session.undo() catch failure {
-    match failure {
-      Polished(found) => ask_to_undo(found.stump)
-      Refusal(refusal) => explain(refusal)
-    }
-
-    return
-  }
-
-  if undone is some(:placed(kind, _)) { choose(:place(kind)) }
+  attempt(:undo, () => if playing.undo() is some(:placed(kind, _)) { choose(:place(kind)) })
 }
 
-action ask_to_undo(stump: Piece) {
+// The two ways in which a polished stump can go.
+type Removal = remove | undo
+
+table warning_of(removal: Removal) -> Str {
+  :remove => "Its polish will be lost. Dragging the stump keeps it, if you choose another tool first."
+  :undo   => "It has been rubbed since you put it down. Its polish will be lost."
+}
+
+// Tries a move or an undo. If that fails, it asks about the stump, or else says why.
+fn attempt(removal: Removal, step: fn() fails Polished | Refusal) {
+  step() catch failure {
+    match failure {
+      Polished(found) => {
+        // Other tabs go on from this save, so none can take the stump back to before its latest
+        // rub.
+        session.save()
+        ask_to_give_up(found.stump, removal)
+      }
+      Refusal(refusal) => {
+        if refusal == :map_changed { cancel() }
+        explain(refusal)
+      }
+    }
+  }
+}
+
+action ask_to_give_up(stump: Piece, removal: Removal) {
   skip if running
 
+  asked_on = copy session.challenge
   if await dialog.confirm(
     "Remove this stump?",
-    detail: "It has been rubbed since you put it down. Its polish will be lost.",
+    detail: warning_of(removal),
     accept: "Remove the stump",
     is_destructive: true,
   ) {
-    session.undo_by_giving_up(stump) catch refusal { return explain(refusal) }
-    choose(:place(:stump))
+    give_up(stump, removal, asked_on) catch refusal { explain(refusal) }
+  }
+}
+
+fn give_up(stump: Piece, removal: Removal, asked_on: Challenge) {
+  match removal {
+    :remove => playing.give_up(stump, asked_on, @presses)
+    :undo => {
+      playing.undo_by_giving_up(stump)
+      choose(:place(:stump))
+    }
   }
 }
 
