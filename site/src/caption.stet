@@ -1,5 +1,5 @@
 // Says what the pointer is over.
-import ./hand
+import ./cursor
 import ./rules/animal { Animal }
 import ./rules/grid { Cell }
 import ./rules/maps
@@ -38,19 +38,19 @@ fn name_of_grass(cell: Cell) -> Str {
 }
 
 pub view Caption(cell: Cell) {
-  if hand.piece_under is some(piece) {
+  if cursor.piece_under is some(piece) {
     <b aria-live="polite">{piece.kind.label}</b>
     if piece.kind == :stump { " · polish {piece.polish}" }
-    if piece.is_fixed { " · fixed" } else if hand.tool != :remove { " · drag to move" }
-  } else if hand.hill_under is some(hill) {
+    if piece.is_fixed { " · fixed" } else if cursor.tool != :remove { " · drag to move" }
+  } else if cursor.hill_under is some(hill) {
     <b aria-live="polite">"Hill"</b>
     " · radius {hill.radius}"
-    if hand.load_under is not none and hand.tool != :remove { " · drag to move" }
+    if cursor.load_under is not none and cursor.tool != :remove { " · drag to move" }
   } else if screen.is_making {
     <b aria-live="polite">
       if maps.herd.has(cell) { "Starting place" } else { {name_of_grass(cell)} }
     </b>
-  } else if hand.rhino_under is some(index) {
+  } else if cursor.rhino_under is some(index) {
     <b>{names[index % names.size]}</b>
     " is {doings_of(session.current.savanna.animals[index])}"
   } else if session.current.savanna.layout.blocked()[cell] {

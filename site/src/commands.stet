@@ -2,7 +2,7 @@
 import widgets/shortcuts { Command }
 import ./board
 import ./clock
-import ./hand { Tool }
+import ./cursor { Tool }
 import ./rules/pieces { Kind }
 import ./screen
 
@@ -38,9 +38,9 @@ fn tool_commands() -> List<Command<Order>> {
 
 pub fn handle_key(event: KeyEvent) {
   match @listener.press(event, @available) else return {
-    :choose(tool) => hand.choose(tool)
+    :choose(tool) => cursor.choose(tool)
     // There's no redo, so a key that's held down doesn't run through the moves.
-    :undo => if not event.repeat { hand.undo() }
+    :undo => if not event.repeat { cursor.undo() }
     :pause => clock.toggle_pause()
     :change_speed => clock.choose_next_speed()
     :help => screen.set_guide(true)

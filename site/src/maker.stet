@@ -53,8 +53,10 @@ fn begin(kept: Kept?) {
 
 pub fn leave() { screen.set_making(false) }
 
-// Fails with a Flaw if the change isn't allowed.
-pub fn make(change: Change) { @draft = making.after(@draft, change) }
+// If the change isn't allowed, this says why.
+pub fn make(change: Change) {
+  @draft = making.after(@draft, change) catch found { return notices.refuse(found.message()) }
+}
 
 // Keeps the map and plays it. If that can't be done, the maker stays open.
 pub action save() {

@@ -1,5 +1,5 @@
 // What's beside the map in the maker.
-import ./hand
+import ./cursor
 import ./maker
 import ./rules/design { most_goals, widest_hill }
 import ./rules/goals { Aim, Goal }
@@ -31,7 +31,7 @@ pub view MakerPanel() {
             aria-pressed={maker.radius == radius}
             on.click={
               maker.set_radius(radius)
-              hand.choose(:hill)
+              cursor.choose(:hill)
             }
           >
             "{radius}"
@@ -69,7 +69,7 @@ view HandField(kind: Kind) {
     <select
       aria-label="{kind.label} in hand"
       value={maker.draft.in_hand(kind)}
-      on.change={hand.make(:set_hand(kind, value))}
+      on.change={maker.make(:set_hand(kind, value))}
     >
       for count in 0..=design.most_of(kind) { <option value="{count}">"{count}"</option> }
     </select>
@@ -84,7 +84,7 @@ view GoalField(aim: Aim) {
       <input
         type="checkbox"
         checked={@chosen is not none}
-        on.change={hand.make(
+        on.change={maker.make(
           if checked { :set_goal(Goal { aim, count: aim.usual }) } else { :remove_goal(aim) }
         )}
       />
@@ -107,7 +107,7 @@ view CountField(goal: Goal) {
     value={@typed}
     on.input={
       @typed = value
-      hand.make(:set_goal(Goal { ..goal, count: value.to_int() else 0 }))
+      maker.make(:set_goal(Goal { ..goal, count: value.to_int() else 0 }))
     }
   />
 }

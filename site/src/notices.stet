@@ -11,6 +11,9 @@ pub action show(text: Text, kind: Kind = :info, duration: Duration = 5s) {
   toasts.show(text, kind: kind, duration: duration)
 }
 
+// Says why a move, or a change in the maker, wasn't made.
+pub fn refuse(why: Str) { show(why, duration: 3s) }
+
 // Returns at once in a tab that's in view.
 pub fn until_seen() {
   while not Window.is_visible() { await Window.wait_for(["visibilitychange", "pageshow"]) }

@@ -13,7 +13,7 @@ import ./board
 import ./caption { Caption }
 import ./cast
 import ./clock
-import ./hand
+import ./cursor
 import ./rules/grid
 import ./screen
 import ./session
@@ -39,7 +39,7 @@ fn paint_frames(canvas: HTMLCanvasElement) {
     paints = Brush.fresh(canvas, map.width) else return
     if screen.is_making {
       scene.paint_draft(paints, board.layout)
-      if hand.preview is some(preview) { marks.paint_preview(paints, preview) }
+      if cursor.preview is some(preview) { marks.paint_preview(paints, preview) }
       continue
     }
 
@@ -52,11 +52,11 @@ fn paint_frames(canvas: HTMLCanvasElement) {
 
     // At a higher speed, the evenings would flash.
     if clock.speed == 1 { light.paint(paints, session.current.savanna.ticks) }
-    if hand.rhino_under is some(index) {
+    if cursor.rhino_under is some(index) {
       marks.paint_route(paints, session.current.savanna.animals[index].steps, session.shapes.trails)
     }
 
-    if hand.preview is some(preview) { marks.paint_preview(paints, preview) }
+    if cursor.preview is some(preview) { marks.paint_preview(paints, preview) }
 
     // These come last, so that nothing can hide their numbers.
     marks.paint_junctions(paints, session.shapes)
@@ -71,13 +71,13 @@ fn follow(event: PointerEvent) {
   scale = map.width / max(event.width, event.height)
   point = Point { x: event.x, y: event.y }.turned_if(is_turned) * scale
   from = replace(edit @last_point, point)
-  if hand.is_planting {
+  if cursor.is_planting {
     // A quick pointer is only seen every few cells.
-    for passed in map.points_between(from, point) { hand.point_at(map.cell_at(passed)) }
+    for passed in map.points_between(from, point) { cursor.point_at(map.cell_at(passed)) }
   }
 
-  tree = if hand.is_carrying or hand.is_planting { none } else { tree_at(point, is_turned) }
-  hand.point_at(if tree is none { map.cell_at(point) } else { tree })
+  tree = if cursor.is_carrying or cursor.is_planting { none } else { tree_at(point, is_turned) }
+  cursor.point_at(if tree is none { map.cell_at(point) } else { tree })
 }
 
 // People take hold of a tree by its crown, which stands well above the cells that it covers.
@@ -94,10 +94,10 @@ fn tree_at(point: Point, is_turned: Bool) -> grid.Cell? {
 fn nudge(x: Int, y: Int) {
   box = page.rect("#map") else panic("the map is there, since it heard the key")
   (across, down) = if box.height > box.width { (y, x) } else { (x, y) }
-  from = hand.aim else grid.at(grid.columns / 2, grid.rows / 2)
+  from = cursor.aim else grid.at(grid.columns / 2, grid.rows / 2)
   column = (grid.column_of(from) + across).clamp(0, grid.columns - 1)
   row = (grid.row_of(from) + down).clamp(0, grid.rows - 1)
-  hand.point_at(grid.at(column, row))
+  cursor.point_at(grid.at(column, row))
 }
 
 fn handle_key(event: KeyEvent) {
@@ -106,7 +106,7 @@ fn handle_key(event: KeyEvent) {
     "ArrowRight" => nudge(1, 0)
     "ArrowUp" => nudge(0, -1)
     "ArrowDown" => nudge(0, 1)
-    "Enter" | " " => if not event.repeat { hand.use_key() }
+    "Enter" | " " => if not event.repeat { cursor.use_key() }
     else => return
   }
 
@@ -118,7 +118,7 @@ fn handle_key(event: KeyEvent) {
 task let_go_on_escape {
   window.on_keydown(
     event => if event.key == "Escape" and document.query_selector("dialog[open]") is none {
-      hand.cancel()
+      cursor.cancel()
     },
     capture: true,
   )
@@ -132,18 +132,18 @@ fn press(event: PointerEvent) {
   if event.button != 0 or not is_heeded(event) { return }
   @pressed = event.id
   follow(event)
-  hand.press()
+  cursor.press()
 }
 
 fn release(event: PointerEvent) {
   if @pressed != event.id { return }
   @pressed = none
-  hand.release()
+  cursor.release()
 }
 
 fn abandon() {
   @pressed = none
-  hand.leave()
+  cursor.leave()
 }
 
 fn is_heeded(event: PointerEvent) -> Bool { @pressed is none or @pressed == event.id }
@@ -162,21 +162,21 @@ pub view Stage() {
       role="application"
       tabindex="0"
       aria-label="The savanna. The arrow keys aim, and Enter places, lifts or drops a piece."
-      class.over-piece={hand.load_under is some(load) and not load.is_fixed()}
-      class.carrying={hand.is_carrying}
+      class.over-piece={cursor.load_under is some(load) and not load.is_fixed()}
+      class.carrying={cursor.is_carrying}
       on.pointerdown={press(event)}
       on.pointermove={if is_heeded(event) { follow(event) }}
       on.pointerup={release(event)}
       on.pointerleave={if @pressed is none { abandon() }}
       on.pointercancel={abandon()}
       // A tap ends in a click, which would land on whichever button has come up under the finger.
-      on.touchend={if hand.is_asking { event.prevent_default() }}
+      on.touchend={if cursor.is_asking { event.prevent_default() }}
       // A question only borrows the focus, so the keyboard keeps its aim.
-      on.blur={if not hand.is_asking { abandon() }}
+      on.blur={if not cursor.is_asking { abandon() }}
       on.keydown={handle_key(event)}
       on.mount={await paint_frames(element)}
     ></canvas>
     if session.is_won and banner.is_up { <p class="banner">"The rhinos made it!"</p> }
-    if hand.aim is some(cell) { <p class="caption"><Caption cell={cell}/></p> }
+    if cursor.aim is some(cell) { <p class="caption"><Caption cell={cell}/></p> }
   </div>
 }

@@ -5,7 +5,7 @@ import ./art/brush { Brush }
 import ./art/map { Point }
 import ./art/scenery
 import ./board
-import ./hand
+import ./cursor
 import ./rules/design { most_hills }
 import ./rules/pieces { Kind, Piece }
 import ./screen
@@ -55,7 +55,7 @@ pub view Toolbar() {
     if screen.is_making { <HillButton/> }
     <button
       class="plain"
-      aria-pressed={hand.tool == :remove}
+      aria-pressed={cursor.tool == :remove}
       data-tip={
         if screen.is_making {
           "Take a piece or a hill away."
@@ -63,7 +63,7 @@ pub view Toolbar() {
           "Take a piece away. Its trails stay until they grass over."
         }
       }
-      on.click={hand.choose(:remove)}
+      on.click={cursor.choose(:remove)}
     >
       <span class="picture"><Icon name={icons.shovel}/></span>
       <span class="name">"Remove"</span>
@@ -75,11 +75,11 @@ pub view Toolbar() {
 view UndoButton() {
   <button
     class="plain"
-    disabled={not hand.can_undo}
+    disabled={not cursor.can_undo}
     data-tip="Take back your latest move."
     // The map keeps the focus. Losing it would end a drag, and the click then undo a move.
     on.mousedown={event.prevent_default()}
-    on.click={hand.undo()}
+    on.click={cursor.undo()}
   >
     <span class="picture"><Icon name={icons.undo_2}/></span>
     <span class="name">"Undo"</span>
@@ -94,9 +94,9 @@ view PieceButton(kind: Kind) {
     class.spent={@left == 0}
     aria-label={kind.label}
     aria-describedby="left-{kind.name}"
-    aria-pressed={hand.tool == :place(kind)}
+    aria-pressed={cursor.tool == :place(kind)}
     data-tip={tip(kind)}
-    on.click={hand.choose(:place(kind))}
+    on.click={cursor.choose(:place(kind))}
   >
     <canvas
       class="picture"
@@ -115,9 +115,9 @@ view HillButton() {
     class.spent={@left == 0}
     aria-label="Hill"
     aria-describedby="left-hill"
-    aria-pressed={hand.tool == :hill}
+    aria-pressed={cursor.tool == :hill}
     data-tip="Nothing walks over rocks. Hills may overlap each other and the edge."
-    on.click={hand.choose(:hill)}
+    on.click={cursor.choose(:hill)}
   >
     <span class="picture"><Icon name={icons.mountain}/></span>
     <span class="name">"Hill" <small id="left-hill">"{@left} left"</small></span>

@@ -1,4 +1,5 @@
-// The player's hand: the tool that's chosen, where it's pointing, and what it's holding.
+// The cursor, which a mouse, a finger or the keys work: the tool that's chosen, where it's aimed,
+// and what it has hold of.
 import widgets/dialog
 import ./art/map
 import ./art/marks { Preview }
@@ -178,7 +179,7 @@ fn lift(take lifted: Grip) {
   @grip = lifted
   if @carried is some(load) and load.is_fixed() {
     cancel()
-    explain(:fixed)
+    notices.refuse(Refusal.fixed.message)
   }
 }
 
@@ -198,12 +199,8 @@ fn extend_hedge() {
   }
 }
 
-pub fn make(change: Change) {
-  if screen.is_making {
-    maker.make(change) catch flaw { notices.show(flaw.message(), duration: 3s) }
-  } else if change is :piece(move) {
-    play(move)
-  }
+fn make(change: Change) {
+  if screen.is_making { maker.make(change) } else if change is :piece(move) { play(move) }
 }
 
 fn play(move: Move) {
@@ -249,7 +246,7 @@ fn attempt(removal: Removal, step: fn() fails Polished | Refusal) {
       }
       Refusal(refusal) => {
         if refusal == :map_changed { cancel() }
-        explain(refusal)
+        notices.refuse(refusal.message)
       }
     }
   }
@@ -265,7 +262,7 @@ action ask_to_give_up(stump: Piece, removal: Removal) {
     accept: "Remove the stump",
     is_destructive: true,
   ) {
-    give_up(stump, removal, asked_on) catch refusal { explain(refusal) }
+    give_up(stump, removal, asked_on) catch refusal { notices.refuse(refusal.message) }
   }
 }
 
@@ -278,5 +275,3 @@ fn give_up(stump: Piece, removal: Removal, asked_on: Challenge) {
     }
   }
 }
-
-fn explain(refusal: Refusal) { notices.show(refusal.message, duration: 3s) }
