@@ -21,11 +21,21 @@ import ./undoable
 
 pub type Tool = place(Kind) | hill | remove
 
-// What a press has begun. Thorns are planted as the pointer goes, and it's hedging once some have
-// been. The rest waits for its release. It's holding what a key has lifted, which needs no press.
-type Grip = empty | pressing | touching(Load) | dragging(Load) | holding(Load) | hedging
+type Grip =
+  // Nothing is pressed or lifted.
+  | empty
+  // It's pressed with nothing to take hold of. Releasing it uses the tool.
+  | pressing
+  // It's pressed with Thorns, and has planted some. It plants more as it goes, and none on release.
+  | hedging
+  // It's pressed on a load, and hasn't left that cell yet, so this may still be a plain click.
+  | touching(Load)
+  // It has left that cell, with the load. Releasing it puts the load down.
+  | dragging(Load)
+  // A key has lifted the load, which stays lifted with nothing pressed, even off the map.
+  | holding(Load)
 
-// Only in the maker can a hill be lifted.
+// What can be lifted. A hill can be only in the maker.
 pub type Load = piece(Piece) | hill(Hill)
 
 pub fn Load.is_fixed(self) -> Bool { self is :piece(piece) and piece.is_fixed }
@@ -34,6 +44,20 @@ fn Load.outline(self) -> Preview {
   match self {
     :piece(piece) => :outline(piece.cell, not piece.is_fixed)
     :hill(hill) => :hill_outline(hill)
+  }
+}
+
+fn Load.move_to(self, cell: Cell) -> Change {
+  match self {
+    :piece(piece) => :piece(:move(piece.cell, cell))
+    :hill(hill) => :move_hill(hill, cell)
+  }
+}
+
+fn Load.ghost_at(self, cell: Cell, is_allowed: Bool) -> Preview {
+  match self {
+    :piece(piece) => :ghost(Piece { ..piece, cell }, is_allowed)
+    :hill(hill) => :ghost_hill(Hill { ..hill, center: cell }, is_allowed)
   }
 }
 
@@ -75,8 +99,7 @@ fn rhino_at_aim() -> Int? {
 // What letting go here would do.
 fn intended_change() -> Change? {
   cell = try @aim
-  if @carried is some(:piece(piece)) { return :piece(:move(piece.cell, cell)) }
-  if @carried is some(:hill(hill)) { return :move_hill(hill, cell) }
+  if @carried is some(load) { return load.move_to(cell) }
   match @tool {
     :place(kind) => :piece(:place(kind, cell))
     :hill => :add_hill(Hill { center: cell, radius: maker.radius })
@@ -85,25 +108,21 @@ fn intended_change() -> Change? {
   }
 }
 
+// Shows the intended change, or else what's there to take hold of.
 fn preview_at_aim() -> Preview? {
   if @aim is none and @grip is :holding(load) { return load.outline() }
-  cell = try @aim
-  is_allowed = board.allows(try intended_change())
-  if @carried is some(:piece(piece)) { return :ghost(Piece { ..piece, cell }, is_allowed) }
-  if @carried is some(:hill(hill)) {
-    return :ghost_hill(Hill { ..hill, center: cell }, is_allowed)
+  (cell, change) = (try @aim, try intended_change())
+  is_allowed = board.allows(change)
+  if @carried is some(load) { return load.ghost_at(cell, is_allowed) }
+
+  // Hills may overlap, so a new one shows even over another.
+  if change is :add_hill(hill) and @piece_under is none { return :ghost_hill(hill, is_allowed) }
+  if @load_under is some(load) { return load.outline() }
+  if change is :piece(:place(kind, _)) and board.left_to_place(kind) > 0 {
+    return :ghost(Piece { kind, cell }, is_allowed)
   }
 
-  if @piece_under is some(piece) { return :outline(piece.cell, not piece.is_fixed) }
-  if @tool == :hill {
-    return :ghost_hill(Hill { center: cell, radius: maker.radius }, is_allowed)
-  }
-
-  if @load_under is some(:hill(hill)) { return :hill_outline(hill) }
-  match @tool {
-    :place(kind) if board.left_to_place(kind) > 0 => :ghost(Piece { kind, cell }, is_allowed)
-    else => :spot(cell)
-  }
+  :spot(cell)
 }
 
 pub fn choose(chosen: Tool) {
