@@ -116,15 +116,13 @@ view Footer(challenge: Challenge, children: view()) {
 }
 
 view Standing() {
-  live layout = session.current.savanna.layout
-  live families = session.current.families()
-  live progress = challenges.progress(session.challenge, session.shapes, @layout, @families)
+  live progress = challenges.progress(session.challenge, session.current.evidence(session.shapes))
   live held = session.current.dawns_held
 
   if session.challenge is :own(map) {
     <ul class="goals">
       for goal in map.plan.parts.goals {
-        found = goal.progress(session.shapes, @layout, @families)
+        found = goal.progress(session.current.evidence(session.shapes))
         <li class.met={found.is_met}>
           <Icon name={if found.is_met { icons.circle_check } else { icons.circle }}/>
           <div>

@@ -1,9 +1,8 @@
 // What each challenge asks for, and how that's judged.
 import ./design { Plan }
-import ./goals { Goal, Progress, best_own_polish, has_hill, tally }
+import ./goals { Evidence, Goal, Progress, has_hill, tally }
 import ./grid { Cell, at }
 import ./layout { Layout }
-import ./pieces { mirror_polish }
 import ./survey { Survey }
 
 pub type Challenge =
@@ -80,7 +79,8 @@ pub const nest_cell = at(21, 14)
 pub const nest_radius = 4
 
 // What each brief asks for.
-spec fn has_shape(challenge: Challenge, survey: Survey, layout: Layout, families: Int) -> Bool {
+spec fn has_shape(challenge: Challenge, evidence: Evidence) -> Bool {
+  Evidence { survey, layout, .. } = evidence
   match challenge {
     :open => false
     :first_trail => grid.cells.count(cell => survey.trails.has(cell)) >= 20
@@ -92,7 +92,7 @@ spec fn has_shape(challenge: Challenge, survey: Survey, layout: Layout, families
     :two_rings => survey.loops.count(land => has_hill(land, layout)) >= 2
     :network => survey.junctions.size >= 3
     :own(map) => map.plan.parts.goals.size > 0
-      and every goal in map.plan.parts.goals { goal.holds(survey, layout, families) }
+      and every goal in map.plan.parts.goals { goal.holds(evidence) }
   }
 }
 
@@ -102,26 +102,25 @@ spec fn is_nest_at_peace(survey: Survey, layout: Layout) -> Bool {
   }) and survey.trails.joins(layout.pieces.filter(it => it.kind != :thicket).map(it => it.cell))
 }
 
-pub fn progress(challenge: Challenge, survey: Survey, layout: Layout, families: Int) -> Progress {
-  claim result.is_met == has_shape(challenge, survey, layout, families)
+pub fn progress(challenge: Challenge, evidence: Evidence) -> Progress {
+  claim result.is_met == has_shape(challenge, evidence)
 
-  rings = goals.rings_in(survey, layout)
   match challenge {
     :open => Progress { is_met: false, summary: "" }
-    :first_trail => tally(survey.trails.length(), 20, "paces of trail")
-    :three_ways => tally(survey.most_ways(), 3, "ways meet")
-    :ring => tally(rings, 1, "ring closed")
-    :nest => nest_progress(survey, layout)
-    :mirror => tally(best_own_polish(layout), mirror_polish, "polish")
-    :crossroads => tally(survey.most_ways(), 4, "ways meet")
-    :two_rings => tally(rings, 2, "rings closed")
-    :network => tally(survey.junctions.size, 3, "junctions")
-    :own(map) => own_progress(map.plan.parts.goals, survey, layout, families)
+    :first_trail => tally(evidence.survey.trails.length(), 20, "paces of trail")
+    :three_ways => Goal { aim: :ways, count: 3 }.progress(evidence)
+    :ring => Goal { aim: :loops, count: 1 }.progress(evidence, words: "ring closed")
+    :nest => nest_progress(evidence.survey, evidence.layout)
+    :mirror => Goal { aim: :mirror, count: 1 }.progress(evidence)
+    :crossroads => Goal { aim: :ways, count: 4 }.progress(evidence)
+    :two_rings => Goal { aim: :loops, count: 2 }.progress(evidence, words: "rings closed")
+    :network => Goal { aim: :junctions, count: 3 }.progress(evidence)
+    :own(map) => own_progress(map.plan.parts.goals, evidence)
   }
 }
 
-fn own_progress(asked: [Goal], survey: Survey, layout: Layout, families: Int) -> Progress {
-  met = asked.count(goal => goal.progress(survey, layout, families).is_met)
+fn own_progress(asked: [Goal], evidence: Evidence) -> Progress {
+  met = asked.count(goal => goal.progress(evidence).is_met)
   Progress {
     is_met: met > 0 and met == asked.size,
     summary: "{met} of {asked.size.with_noun("goal", "goals")} met",

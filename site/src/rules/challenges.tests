@@ -4,7 +4,8 @@ import ./sketches { across, down, ring, sketch }
 
 fn judged(challenge: Challenge, cells: [Cell]) -> (Bool, Text) {
   layout = maps.layout_of(challenge)
-  found = progress(challenge, Survey(sketch(cells), layout.pieces), layout, 0)
+  survey = Survey(sketch(cells), layout.pieces)
+  found = progress(challenge, Evidence { survey, layout, families: 0 })
   (found.is_met, found.summary)
 }
 
@@ -35,6 +36,19 @@ test "a ring counts only if the hill is inside it" {
 test "one loop around both hills isn't a loop for each" {
   expect judged(:two_rings, ring(at(20, 15), 13)) == (false, "1 of 2 rings closed")
   expect judged(:two_rings, ring(at(20, 15), 13) + down(20, 2, 28)).0
+}
+
+test "each challenge counts in its own words" {
+  expect built_in[1..].map(challenge => judged(challenge, []).1) == [
+    "0 of 20 paces of trail",
+    "0 of 3 ways meet",
+    "0 of 1 ring closed",
+    "No trail joins water and mud",
+    "0 of 100 polish",
+    "0 of 4 ways meet",
+    "0 of 2 rings closed",
+    "0 of 3 junctions",
+  ]
 }
 
 test "the nest needs both a clear patch and a way around it" {

@@ -3,6 +3,7 @@ import json { Json }
 import ./animal { Animal }
 import ./challenges { Challenge, nest_cell, nest_radius }
 import ./deeds { Deed }
+import ./goals { Evidence }
 import ./grid { Cell, distance }
 import ./layout { Layout, Refusal }
 import ./maps
@@ -118,9 +119,6 @@ fn pass_time(edit land: Savanna) {
 
 pub fn Game.day(self) -> Int { @savanna.day() - maps.head_start(@challenge) }
 
-// How many have moved in.
-pub fn Game.families(self) -> Int { @savanna.animals.size - maps.herd.size }
-
 // Where the stumps that have any polish stand.
 pub fn Game.polished_cells(self) -> List<Cell> {
   @savanna.layout.pieces.filter(piece => piece.polish > 0).map(piece => piece.cell)
@@ -131,6 +129,11 @@ pub fn Game.survey(self) -> Survey {
   claim result.is_faithful(@savanna.layout.pieces)
 
   Survey(@savanna.trails(), @savanna.layout.pieces)
+}
+
+// A survey is slow to make, so this borrows one that's been made of the game as it stands.
+pub fn Game.evidence(self, survey: Survey) -> Evidence {
+  Evidence { survey, layout: @savanna.layout, families: @savanna.animals.size - maps.herd.size }
 }
 
 // This is what the page calls, so it claims all the rules that time has to keep.
@@ -160,7 +163,7 @@ fn Game.judge(edit self) {
   proved require @won_on_day is none and @dawns_held + 1 < @day()
   claim @is_judged_rightly(old @dawns_held)
 
-  is_met = challenges.progress(@challenge, @survey(), @savanna.layout, @families()).is_met
+  is_met = challenges.progress(@challenge, @evidence(@survey())).is_met
   today = @day()
   @dawns_held = if is_met { @dawns_held + 1 } else { 0 }
   if @dawns_held >= dawns_to_win { @won_on_day = today }
@@ -169,7 +172,9 @@ fn Game.judge(edit self) {
 // A dawn with the shape adds one to the count, any other clears it, and the third in a row wins.
 spec fn Game.is_judged_rightly(self, held_before: Int) -> Bool {
   families = @savanna.animals.size - 7
-  has_shape = challenges.progress(@challenge, @survey(), @savanna.layout, families).is_met
+  survey = @survey()
+  evidence = Evidence { survey, layout: @savanna.layout, families }
+  has_shape = challenges.progress(@challenge, evidence).is_met
   @dawns_held == (if has_shape { held_before + 1 } else { 0 })
     and if @dawns_held >= 3 { @won_on_day == @day() } else { @won_on_day is none }
 }

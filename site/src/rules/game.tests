@@ -300,7 +300,7 @@ fn with_four_moves(design: Design) -> Game {
 // Whether each goal holds, in the plan's order.
 fn goals_met(game: Game) -> List<Bool> {
   survey = game.survey()
-  game.challenge.goals().map(it => it.progress(survey, game.savanna.layout, game.families()).is_met)
+  game.challenge.goals().map(it => it.progress(game.evidence(survey)).is_met)
 }
 
 test "a map of one's own starts on day 1, with no wear, its fixed pieces and its hand" {

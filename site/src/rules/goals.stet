@@ -1,5 +1,5 @@
-// What a map of the player's own can ask for, and how that's judged. The challenges ask for some of
-// the same things.
+// What a map can ask for, and how that's judged. A map of the player's own has up to three goals,
+// and most of the challenges are one.
 import ./grid { Cell }
 import ./layout { Layout }
 import ./pieces { mirror_polish }
@@ -31,10 +31,14 @@ pub fn Goal.wording(self) -> Text {
   }
 }
 
+// All that a goal is judged by. `families` is how many have moved in.
+pub data Evidence { survey: read Survey, layout: read Layout, families: Int }
+
 pub data Progress { is_met: Bool, summary: Text }
 
 // What each goal's wording asks for.
-pub spec fn Goal.holds(self, survey: Survey, layout: Layout, families: Int) -> Bool {
+pub spec fn Goal.holds(self, evidence: Evidence) -> Bool {
+  Evidence { survey, layout, families } = evidence
   match @aim {
     :junctions => survey.junctions.size >= @count
     :ways => any junction in survey.junctions { junction.ways >= @count }
@@ -50,25 +54,35 @@ pub spec fn has_hill(land: [Cell], layout: Layout) -> Bool {
   any hill in layout.hills { land.has(hill.center) }
 }
 
-pub fn Goal.progress(self, survey: Survey, layout: Layout, families: Int) -> Progress {
-  claim if @count > 0 { result.is_met == @holds(survey, layout, families) }
+// A challenge may have its own words for what's counted.
+pub fn Goal.progress(self, evidence: Evidence, words: Str? = none) -> Progress {
+  claim if @count > 0 { result.is_met == @holds(evidence) }
 
+  (survey, what) = (evidence.survey, words else @what_is_counted())
   match @aim {
-    :junctions => tally(survey.junctions.size, @count, noun_for(@count, "junction", "junctions"))
-    :ways => tally(survey.most_ways(), @count, "ways meet")
-    :loops => tally(rings_in(survey, layout), @count, noun_for(@count, "loop", "loops"))
-    :highway => tally(survey.trails.highway_length(), @count, "paces of highway")
+    :junctions => tally(survey.junctions.size, @count, what)
+    :ways => tally(survey.most_ways(), @count, what)
+    :loops => tally(evidence.loops_around_hills(), @count, what)
+    :highway => tally(survey.trails.highway_length(), @count, what)
     :trail => {
       paces = survey.trails.length()
-      Progress { is_met: paces <= @count, summary: "{paces} of {@count} paces allowed" }
+      Progress { is_met: paces <= @count, summary: "{paces} of {@count} {what}" }
     }
-    :families => tally(families, @count, noun_for(@count, "family", "families"))
-    :mirror => tally(best_own_polish(layout), mirror_polish, "polish")
+    :families => tally(evidence.families, @count, what)
+    :mirror => tally(evidence.best_own_polish(), mirror_polish, what)
   }
 }
 
-fn noun_for(count: Int, one: Str, several: Str) -> Text {
-  if count == 1 { one } else { several }
+fn Goal.what_is_counted(self) -> Str {
+  match @aim {
+    :junctions => if @count == 1 { "junction" } else { "junctions" }
+    :ways => "ways meet"
+    :loops => if @count == 1 { "loop" } else { "loops" }
+    :highway => "paces of highway"
+    :trail => "paces allowed"
+    :families => if @count == 1 { "family" } else { "families" }
+    :mirror => "polish"
+  }
 }
 
 pub fn tally(count: Int, target: Int, what: Str) -> Progress {
@@ -76,10 +90,10 @@ pub fn tally(count: Int, target: Int, what: Str) -> Progress {
 }
 
 // How many different loops have a hill inside.
-pub fn rings_in(survey: Survey, layout: Layout) -> Int {
-  survey.loops_around(layout.hills.map(hill => hill.center))
+fn Evidence.loops_around_hills(self) -> Int {
+  @survey.loops_around(@layout.hills.map(hill => hill.center))
 }
 
-pub fn best_own_polish(layout: Layout) -> Int {
-  layout.pieces.filter(piece => not piece.is_fixed).map(piece => piece.polish).max() else 0
+fn Evidence.best_own_polish(self) -> Int {
+  @layout.pieces.filter(piece => not piece.is_fixed).map(piece => piece.polish).max() else 0
 }

@@ -5,7 +5,8 @@ import ./sketches { across, down, ring, worn }
 import ./trails { Trails }
 
 fn judged(aim: Aim, count: Int, cells: [Cell], layout: Layout = Layout {}) -> (Bool, Text) {
-  found = Goal { aim, count }.progress(Survey(Trails(worn(cells), layout), []), layout, 2)
+  survey = Survey(Trails(worn(cells), layout), [])
+  found = Goal { aim, count }.progress(Evidence { survey, layout, families: 2 })
   (found.is_met, found.summary)
 }
 
@@ -27,9 +28,11 @@ test "a loop counts once however many hills it holds, and not at all with none" 
 
 test "highway begins at 120 wear, and counts as trail too" {
   (wear, is_highway) = each((119, false), (120, true))
-  survey = Survey(Trails(worn(across(15, 1, 11), wear: wear), Layout {}), [])
-  expect Goal { aim: :highway, count: 11 }.progress(survey, Layout {}, 0).is_met == is_highway
-  expect not Goal { aim: :trail, count: 10 }.progress(survey, Layout {}, 0).is_met
+  layout = Layout {}
+  survey = Survey(Trails(worn(across(15, 1, 11), wear: wear), layout), [])
+  evidence = Evidence { survey, layout, families: 0 }
+  expect Goal { aim: :highway, count: 11 }.progress(evidence).is_met == is_highway
+  expect not Goal { aim: :trail, count: 10 }.progress(evidence).is_met
 }
 
 test "a limit on trail is met up to its last pace" {
