@@ -2,9 +2,9 @@ import icons { Icon }
 import widgets/dialog
 import widgets/toasts
 import widgets/tooltips
+import ./challenge_panel { ChallengePanel }
 import ./clock { ClockBar }
 import ./commands
-import ./goal { Goal }
 import ./guide { FieldGuide }
 import ./maker_panel { MakerPanel }
 import ./my_maps { MyMaps }
@@ -56,7 +56,7 @@ view Page() {
     </header>
     <div class="board"><Stage/><Toolbar/></div>
     <aside>
-      if screen.is_making { <MakerPanel/> } else { <Goal/><FieldNotes/> }
+      if screen.is_making { <MakerPanel/> } else { <ChallengePanel/><FieldNotes/> }
     </aside>
     if screen.shows_guide { <FieldGuide on.close={screen.set_guide(false)}/> }
     if screen.shows_maps { <MyMaps/> }
