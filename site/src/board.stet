@@ -6,9 +6,8 @@ import ./rules/pieces { Kind }
 import ./screen
 import ./session
 
-// A map's fixed pieces are loose while it's being made.
 pub live layout = if screen.is_making {
-  maker.draft.layout(false)
+  maker.draft.loose_layout()
 } else {
   session.current.savanna.layout
 }

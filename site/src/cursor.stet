@@ -15,6 +15,7 @@ import ./rules/layout { Hill, Refusal }
 import ./rules/making { Change }
 import ./rules/maps
 import ./rules/pieces { Kind, Piece }
+import ./rules/stale { Stale }
 import ./screen
 import ./session
 import ./undoable
@@ -254,7 +255,7 @@ table warning_of(removal: Removal) -> Str {
 }
 
 // Tries a move or an undo. If that fails, it asks about the stump, or else says why.
-fn attempt(removal: Removal, step: fn() fails Polished | Refusal) {
+fn attempt(removal: Removal, step: fn() fails Polished | Refusal | Stale) {
   step() catch failure {
     match failure {
       Polished(found) => {
@@ -263,9 +264,11 @@ fn attempt(removal: Removal, step: fn() fails Polished | Refusal) {
         session.save()
         ask_to_give_up(found.stump, removal)
       }
-      Refusal(refusal) => {
-        if refusal == :map_changed { cancel() }
-        notices.refuse(refusal.message)
+      Refusal(refusal) => notices.refuse(refusal.message)
+      Stale(stale) => {
+        // A hedge that was begun on the last map mustn't go on across this one.
+        cancel()
+        notices.refuse(stale.message)
       }
     }
   }
@@ -281,7 +284,7 @@ action ask_to_give_up(stump: Piece, removal: Removal) {
     accept: "Remove the stump",
     is_destructive: true,
   ) {
-    give_up(stump, removal, asked_on) catch refusal { notices.refuse(refusal.message) }
+    give_up(stump, removal, asked_on) catch stale { notices.refuse(stale.message) }
   }
 }
 

@@ -3,20 +3,20 @@ import ./other_tabs
 import ./rules/challenges { Challenge }
 import ./rules/deeds { Deed, deed_of }
 import ./rules/game { Game, Move }
-import ./rules/layout { Refusal }
 import ./rules/pieces { Piece }
+import ./rules/stale { Stale }
 import ./session
 import ./undoable
 
 // `press` tells one press of the pointer or a key from the next.
 pub fn play(move: Move, press: Int) {
-  if not other_tabs.is_still_on(copy session.challenge) { fail Refusal.map_changed }
+  if not other_tabs.is_still_on(copy session.challenge) { fail Stale.map_changed }
   record(move, press, played => played.play(move))
 }
 
 // Removes a stump whose polish the player has agreed to lose.
 pub fn give_up(stump: Piece, asked_on: Challenge, press: Int) {
-  if not other_tabs.is_still_on(asked_on) { fail Refusal.gone }
+  if not other_tabs.is_still_on(asked_on) { fail Stale.gone }
   record(:remove(stump.cell), press, played => played.give_up(stump))
 }
 
@@ -29,7 +29,7 @@ pub fn undo() -> Deed? {
 
 // Takes back the placing of a stump whose polish the player has agreed to lose.
 pub fn undo_by_giving_up(stump: Piece) {
-  if latest_move() != Deed.placed(:stump, [stump.cell]) { fail Refusal.forgotten }
+  if latest_move() != Deed.placed(:stump, [stump.cell]) { fail Stale.forgotten }
   strike_out(played => played.give_up(stump))
 }
 

@@ -358,7 +358,7 @@ test "from any side, and for any size of hill, grass shows just where there's a 
     _ = player.keep(tab, "{gap}", design)
     player.play_own(tab, name)
     wait(500ms)
-    blocked = design.plan.parts.layout(true).blocked()
+    blocked = design.plan.parts.fixed_layout().blocked()
     for cell in grid.within(hill.center, radius + 3) {
       if not blocked[cell] { expect shows_grass(tab, map.centers[cell]) }
       if not blocked[cell] or distance(hill.center, cell) < radius { continue }

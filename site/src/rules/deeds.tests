@@ -3,6 +3,7 @@ import ./game { Game, Polished }
 import ./grid { at }
 import ./layout { Refusal }
 import ./samples { polish_at }
+import ./stale { Stale }
 
 fn make(edit played: Game, move: Move) -> Deed {
   before = copy played.savanna.layout.pieces
@@ -53,7 +54,7 @@ test "a stump that's dragged back is no longer the one that a question was asked
   var played = Game(:open)
   stump = copy played.savanna.layout.pieces[2]
   played.take_back(make(edit played, :move(stump.cell, at(22, 5))))
-  expect played.give_up(stump) fails Refusal.gone
+  expect played.give_up(stump) fails Stale.gone
 }
 
 test "a stump that has been polished since it was put down isn't simply taken back" {

@@ -137,7 +137,13 @@ pub fn Flaw.message(self) -> Text {
 // Fails with a Flaw if what was typed won't do.
 pub fn name_from(typed: Str) -> Name { Name.of(unicode.trim(typed)) else fail Flaw.bad_name }
 
-pub fn Draft.layout(self, is_fixed: Bool) -> Layout {
+// The map as it's played, with its pieces fixed.
+pub fn Draft.fixed_layout(self) -> Layout { @layout(is_fixed: true) }
+
+// The map as it's made, with its pieces free to move.
+pub fn Draft.loose_layout(self) -> Layout { @layout(is_fixed: false) }
+
+fn Draft.layout(self, is_fixed: Bool) -> Layout {
   pieces = @fixtures.map(fixture => Piece { kind: fixture.kind, cell: fixture.cell, is_fixed })
   Layout { hills: @hills, pieces }
 }
@@ -192,7 +198,7 @@ pub fn Draft.check_layout(self) {
     fail Flaw.too_many(kind)
   }
 
-  layout = @layout(true)
+  layout = @fixed_layout()
   if maps.herd.any(start => layout.blocks(start)) { fail Flaw.covers_start }
   var so_far = Layout { hills: @hills }
   for piece in layout.pieces {

@@ -9,6 +9,7 @@ import ./layout { Layout, Refusal }
 import ./maps
 import ./pieces { Kind, Piece }
 import ./savanna { Savanna, ticks_per_day }
+import ./stale { Stale }
 import ./survey { Survey }
 import ./terrain { Species }
 

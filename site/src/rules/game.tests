@@ -227,7 +227,7 @@ test "a save from an earlier version comes back as it was, but only as its own c
 test "a stump of an earlier version's save can be given up, but not the challenge's own" {
   var game = Game.restored(:mirror, old_save) else panic("the save can't be read")
   [fixed, own] = game.savanna.layout.pieces.filter(it => it.kind == :stump) else panic("not two")
-  expect game.give_up(fixed) fails Refusal.gone
+  expect game.give_up(fixed) fails Stale.gone
   expect game.play(:remove(own.cell)) fails Polished { stump: own }
   game.give_up(own)
   expect game.left_to_place(:stump) == 1 and game.won_on_day == 12

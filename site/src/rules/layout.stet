@@ -6,6 +6,7 @@ pub data Hill { center: Cell, radius: Int }
 
 pub data Layout { hills: List<Hill> = [], pieces: List<Piece> = [] }
 
+// Why a piece can't be put down or picked up.
 pub table Refusal | message: Str {
   at_edge         | "That's too near the edge."
   on_hill         | "That's too near the rocks."
@@ -15,9 +16,6 @@ pub table Refusal | message: Str {
   none_left       | "You have no more of those. Drag one to move it."
   fixed           | "That one belongs to the challenge, and stays put."
   nothing_there   | "There's no piece there."
-  gone            | "That stump is no longer there, so nothing was removed."
-  map_changed     | "That move was meant for the last map, so it wasn't made."
-  forgotten       | "That move can no longer be undone, so nothing was removed."
 }
 
 // Rocks cover a whole hill, and thorns cover their own cell and the six around it.

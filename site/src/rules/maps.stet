@@ -30,7 +30,7 @@ pub fn layout_of(challenge: Challenge) -> Layout {
     :crossroads => Layout { hills: [hill(38, 3, 1), hill(6, 26, 2)] }
     :two_rings => Layout { hills: [hill(13, 15, 3), hill(28, 15, 3)] }
     :network => Layout { hills: [hill(37, 4, 2), hill(8, 26, 1)] }
-    :own(map) => map.plan.parts.layout(true)
+    :own(map) => map.plan.parts.fixed_layout()
   }
 }
 

@@ -31,7 +31,7 @@ pub fn Game.play(edit self, move: Move) {
     every animal in @savanna.animals { animal.steps.is_empty() }
   }
 
-  @savanna.rearrange(@layout_after(move))
+  @savanna.rearrange(@layout_after_move(move))
   @last_move = @next_move()
 }
 
@@ -58,7 +58,7 @@ spec fn is_last_alone(pieces: [Piece]) -> Bool {
   every i in 0..pieces.size - 1 { pieces[i].cell != pieces[pieces.size - 1].cell }
 }
 
-// Removes a stump that the player has agreed to lose. Fails with a Refusal if it's no longer there.
+// Removes a stump that the player has agreed to lose. Fails with Stale if it's no longer there.
 pub fn Game.give_up(edit self, stump: Piece) {
   spec before = old @savanna.layout.pieces
   claim succeeds == (any piece in before { is_still(piece, stump) })
@@ -74,7 +74,7 @@ pub fn Game.give_up(edit self, stump: Piece) {
   }
 
   var layout = @savanna.layout
-  index = layout.pieces.find_where(piece => is_still(piece, stump)) else fail Refusal.gone
+  index = layout.pieces.find_where(piece => is_still(piece, stump)) else fail Stale.gone
   _ = layout.pieces.remove(index)
   @savanna.rearrange(layout)
 }
@@ -110,7 +110,7 @@ pub fn Game.take_back(edit self, deed: Deed) {
     }
   }
 
-  @savanna.rearrange(@layout_without(deed))
+  @savanna.rearrange(@layout_after_undo(deed))
   @last_move = @next_move()
 }
 
@@ -145,7 +145,7 @@ pub fn Game.allows(self, move: Move) -> Bool {
     @savanna.layout.blocks(cell) or @has_reason_for_gap(cell)
   }
 
-  _ = @layout_after(move) catch _ { return false }
+  _ = @layout_after_move(move) catch _ { return false }
   true
 }
 
@@ -159,7 +159,7 @@ spec fn Game.has_reason_for_gap(self, cell: Cell) -> Bool {
     or (@challenge == :nest and distance(cell, nest_cell) <= 5)
 }
 
-fn Game.layout_after(self, move: Move) -> Layout {
+fn Game.layout_after_move(self, move: Move) -> Layout {
   claim if succeeds {
     is_made(move, @next_move(), @savanna.layout.pieces, result.pieces)
   }
@@ -175,11 +175,11 @@ fn Game.layout_after(self, move: Move) -> Layout {
   match move {
     :place(kind, cell) => {
       if @left_to_place(kind) <= 0 { fail Refusal.none_left }
-      @put_down(edit layout, Piece { kind, cell })
+      @put_down(edit layout, Piece { kind, cell }, layout.pieces.size)
     }
     :move(from, to) => {
       piece = pick_up(edit layout, from)
-      @put_down(edit layout, Piece { ..piece, cell: to })
+      @put_down(edit layout, Piece { ..piece, cell: to }, layout.pieces.size)
     }
     :remove(cell) => check_unpolished(pick_up(edit layout, cell))
   }
@@ -187,7 +187,7 @@ fn Game.layout_after(self, move: Move) -> Layout {
   layout
 }
 
-fn Game.layout_without(self, deed: Deed) -> Layout {
+fn Game.layout_after_undo(self, deed: Deed) -> Layout {
   claim if succeeds {
     is_undone(deed, @next_move(), @savanna.layout.pieces, result.pieces)
   }
@@ -209,12 +209,12 @@ fn Game.layout_without(self, deed: Deed) -> Layout {
     }
     :dragged(from, to, rank) => {
       piece = pick_up(edit layout, to)
-      @put_back(edit layout, Piece { ..piece, cell: from }, rank)
+      @put_down(edit layout, Piece { ..piece, cell: from }, rank)
     }
     :removed(piece, rank) => {
       if piece.is_fixed { fail Refusal.fixed }
       if @left_to_place(piece.kind) <= 0 { fail Refusal.none_left }
-      @put_back(edit layout, piece, rank)
+      @put_down(edit layout, piece, rank)
     }
   }
 
@@ -231,12 +231,8 @@ fn pick_up(edit layout: Layout, cell: Cell) -> Piece {
   layout.pieces.remove(index)
 }
 
-fn Game.put_down(self, edit layout: Layout, piece: Piece) {
-  @check_room(layout, piece)
-  layout.pieces.push(Piece { ..piece, put_down_by: @next_move() })
-}
-
-fn Game.put_back(self, edit layout: Layout, piece: Piece, rank: Size) {
+// `rank` is where it goes among the pieces. A move puts it last, and an undo where it was.
+fn Game.put_down(self, edit layout: Layout, piece: Piece, rank: Size) {
   @check_room(layout, piece)
   layout.pieces.insert(rank, Piece { ..piece, put_down_by: @next_move() })
 }
