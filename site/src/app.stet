@@ -38,7 +38,6 @@ claim before saves.forget(_) { dialog.confirm returned true }
 // Every message goes by way of the one function that makes sure it can be seen.
 claim never uses toasts.show except [notices.show]
 claim never uses toasts.show_with_button
-claim never uses toasts.show_with_button
 
 view Page() {
   <main class="light" on.keydown={commands.handle_key(event)}>

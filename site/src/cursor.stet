@@ -22,6 +22,14 @@ import ./undoable
 
 pub type Tool = place(Kind) | hill | remove
 
+pub fn Tool.name(self) -> Str {
+  match self {
+    :place(kind) => kind.name
+    :hill => "hill"
+    :remove => "remove"
+  }
+}
+
 type Grip =
   // Nothing is pressed or lifted.
   | empty

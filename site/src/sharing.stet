@@ -9,7 +9,7 @@ import ./rules/links
 import ./saves
 import ./screen
 import ./session
-import ./shelf { Kept }
+import ./shelf { Kept, Trouble }
 
 // The clipboard is behind this, so that a test can have it refuse.
 pub port Copier {
@@ -47,12 +47,20 @@ fn open_link(fragment: Str) -> Bool {
   // The player is told of every refusal.
   claim result or notices.show called
 
-  design = links.design_in(fragment) else return refuse("That link isn't a map that can be played.")
-  kept = shelf.find_or_add(design) catch trouble { return refuse(trouble.message) }
+  kept = keep_map_in(fragment) catch trouble {
+    // The page may still be opening, so this stays for longer than most.
+    notices.show(trouble.message, kind: :warning, duration: 10s)
+    return false
+  }
+
   session.switch_to(kept.challenge())
   screen.set_maps(false)
   if screen.is_making { ask_to_leave_maker(kept.design.name) }
   true
+}
+
+fn keep_map_in(fragment: Str) -> Kept {
+  shelf.find_or_add(links.design_in(fragment) else fail Trouble.bad_link)
 }
 
 // A link that's pasted into the maker's own tab mustn't cost the map that's being made.
@@ -68,12 +76,6 @@ action ask_to_leave_maker(name: Text) {
   ) {
     maker.leave()
   }
-}
-
-// The page may still be opening, so this stays for longer than most.
-fn refuse(why: Str) -> Bool {
-  notices.show(why, kind: :warning, duration: 10s)
-  false
 }
 
 // Only a version that has been won has a best day.

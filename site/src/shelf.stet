@@ -43,10 +43,12 @@ pub fn title_of(challenge: Challenge) -> Text {
   challenges.title(challenge)
 }
 
+// Why a map can't be kept.
 pub table Trouble | message: Str {
   full            | "You have 12 maps. Delete one first."
   no_room         | "This browser won't save the map, so nothing was changed."
   deleted         | "This map has been deleted, so nothing was saved."
+  bad_link        | "That link isn't a map that can be played."
 }
 
 // Fails with a Trouble if there's no place for another map.

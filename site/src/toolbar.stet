@@ -5,12 +5,12 @@ import ./art/brush { Brush }
 import ./art/map { Point }
 import ./art/scenery
 import ./board
-import ./cursor
+import ./cursor { Tool }
 import ./rules/design { most_hills }
 import ./rules/pieces { Kind, Piece }
 import ./screen
 
-table tip(kind: Kind) -> Str {
+table tip_for(kind: Kind) -> Str {
   :waterhole => "A rhino's round begins with a drink."
   :wallow    => "After a drink comes a roll in the mud."
   :stump     => "After the mud comes a scratch. Each one adds to the stump's polish."
@@ -53,23 +53,61 @@ pub view Toolbar() {
       if board.offers(kind) { <PieceButton kind={kind}/> }
     }
     if screen.is_making { <HillButton/> }
-    <button
-      class="plain"
-      aria-pressed={cursor.tool == :remove}
-      data-tip={
-        if screen.is_making {
-          "Take a piece or a hill away."
-        } else {
-          "Take a piece away. Its trails stay until they grass over."
-        }
-      }
-      on.click={cursor.choose(:remove)}
-    >
-      <span class="picture"><Icon name={icons.shovel}/></span>
-      <span class="name">"Remove"</span>
-    </button>
+    <RemoveButton/>
     if not screen.is_making { <UndoButton/> }
   </div>
+}
+
+// A tool that puts something down says how many are `left`.
+view ToolButton(tool: Tool, label: Str, tip: Str, left: Int? = none, children: view()) {
+  id: HtmlName = "left-{tool.name()}"
+
+  <button
+    class="plain"
+    class.spent={left == 0}
+    aria-label={label}
+    aria-describedby={if left is none { none } else { some(id) }}
+    aria-pressed={cursor.tool == tool}
+    data-tip={tip}
+    on.click={cursor.choose(tool)}
+  >
+    children()
+    <span class="name">
+      {label} if left is some(count) { " " <small id={id}>"{count} left"</small> }
+    </span>
+  </button>
+}
+
+view PieceButton(kind: Kind) {
+  live left = board.left_to_place(kind)
+
+  <ToolButton tool={:place(kind)} label={kind.label} tip={tip_for(kind)} left={@left}>
+    <canvas
+      class="picture"
+      aria-hidden="true"
+      on.mount={keep_portrait_painted(element, kind)}
+    ></canvas>
+  </ToolButton>
+}
+
+view HillButton() {
+  tip = "Nothing walks over rocks. Hills may overlap each other and the edge."
+
+  <ToolButton tool={:hill} label="Hill" tip={tip} left={most_hills - board.layout.hills.size}>
+    <span class="picture"><Icon name={icons.mountain}/></span>
+  </ToolButton>
+}
+
+view RemoveButton() {
+  tip = if screen.is_making {
+    "Take a piece or a hill away."
+  } else {
+    "Take a piece away. Its trails stay until they grass over."
+  }
+
+  <ToolButton tool={:remove} label="Remove" tip={tip}>
+    <span class="picture"><Icon name={icons.shovel}/></span>
+  </ToolButton>
 }
 
 view UndoButton() {
@@ -83,43 +121,5 @@ view UndoButton() {
   >
     <span class="picture"><Icon name={icons.undo_2}/></span>
     <span class="name">"Undo"</span>
-  </button>
-}
-
-view PieceButton(kind: Kind) {
-  live left = board.left_to_place(kind)
-
-  <button
-    class="plain"
-    class.spent={@left == 0}
-    aria-label={kind.label}
-    aria-describedby="left-{kind.name}"
-    aria-pressed={cursor.tool == :place(kind)}
-    data-tip={tip(kind)}
-    on.click={cursor.choose(:place(kind))}
-  >
-    <canvas
-      class="picture"
-      aria-hidden="true"
-      on.mount={keep_portrait_painted(element, kind)}
-    ></canvas>
-    <span class="name">{kind.label} <small id="left-{kind.name}">"{@left} left"</small></span>
-  </button>
-}
-
-view HillButton() {
-  live left = most_hills - board.layout.hills.size
-
-  <button
-    class="plain"
-    class.spent={@left == 0}
-    aria-label="Hill"
-    aria-describedby="left-hill"
-    aria-pressed={cursor.tool == :hill}
-    data-tip="Nothing walks over rocks. Hills may overlap each other and the edge."
-    on.click={cursor.choose(:hill)}
-  >
-    <span class="picture"><Icon name={icons.mountain}/></span>
-    <span class="name">"Hill" <small id="left-hill">"{@left} left"</small></span>
   </button>
 }
