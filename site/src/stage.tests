@@ -211,7 +211,8 @@ fn expect_painted_as_judged(tab: BrowserTab, shown: Game) -> (List<Cell>, List<C
   colors = colors_at(tab, grid.cells.map(cell => roads.spot_of(trails, cell)))
   expect cells.filter(cell => is_earth(colors[cell])) == earth
 
-  // Away from the verges, a loop's flowers are all that's painted solid.
+  // Away from the verges, a loop's flowers are all that's painted solid. Where they stand is worked
+  // out here by the golden angle, and not asked of the painter.
   meadow = grass.filter(cell => trails.beside(cell).is_empty() and not layout.blocks(cell))
   stems = meadow.map(cell => map.centers[cell] + map.around(F64(cell) * 0.382, 5.0))
   for index, color in colors_at(tab, stems) {

@@ -31,10 +31,10 @@ pub data Figure {
 
 // There's a figure for each animal. Their spots go by the screen's axes, so that they face left and
 // right even when the map is turned.
-pub data Cast { is_turned: Bool = false, figures: List<Figure> = [], plan: Plan = Plan {} }
+pub data Cast { is_turned: Bool = false, figures: List<Figure> = [], rests: Rests = Rests {} }
 
 // The resting places, which are kept for as long as the idle animals and the layout stay the same.
-pub data Plan { idlers: List<Idler?> = [], layout: Layout = Layout {}, places: List<Place?> = [] }
+pub data Rests { idlers: List<Idler?> = [], layout: Layout = Layout {}, places: List<Place?> = [] }
 
 pub fn Cast.on_map(self, body: Body) -> Point { body.spot.turned_if(@is_turned) }
 
@@ -57,12 +57,12 @@ pub fn Cast.rhino_at(self, point: Point) -> Int? {
 // time.
 pub fn Cast.follow(edit self, savanna: Savanna, trails: Trails, seconds: F64) {
   @figures.truncate(savanna.animals.size)
-  @plan_rests(savanna.animals, savanna.layout)
+  @choose_rests(savanna.animals, savanna.layout)
   for index, animal in savanna.animals {
     anchor = anchor_of(animal, trails).turned_if(@is_turned)
     side = side_of(index)
     offset = if animal.activity == :visiting { place_at(animal.wants(), side) } else { side * 4.0 }
-    rest = @plan.places[index]
+    rest = @rests.places[index]
     if index == @figures.size {
       @figures.push(new_figure(animal.species, index, rest else Place { spot: anchor + offset }))
     }
@@ -108,10 +108,10 @@ fn Cast.assign_berth(edit self, index: Int, animal: Animal, layout: Layout) {
   }
 }
 
-fn Cast.plan_rests(edit self, animals: [Animal], layout: Layout) {
+fn Cast.choose_rests(edit self, animals: [Animal], layout: Layout) {
   idlers = List.filled_by(animals.size, index => idler_of(animals[index], index))
-  if idlers == @plan.idlers and layout == @plan.layout { return }
-  @plan = Plan { places: resting.places_for(idlers, layout, @is_turned), idlers, layout }
+  if idlers == @rests.idlers and layout == @rests.layout { return }
+  @rests = Rests { places: resting.places_for(idlers, layout, @is_turned), idlers, layout }
 }
 
 fn idler_of(animal: Animal, index: Int) -> Idler? {
@@ -126,7 +126,7 @@ fn idler_of(animal: Animal, index: Int) -> Idler? {
 }
 
 // Each animal has its own side of a trail, and its own place around a piece.
-fn side_of(index: Int) -> Point { map.around(F64(index) * 0.382 + 0.05, 1.0) }
+fn side_of(index: Int) -> Point { map.around(F64(index) * map.golden_turn + 0.05, 1.0) }
 
 fn new_figure(species: Species, index: Int, place: Place) -> Figure {
   young = List.filled_by(young_count(species, index), rank => Body {

@@ -178,7 +178,7 @@ fn Show.mud_in_view(self, wallow: Cell) -> F64 {
   }
 
   mud = List
-    .filled_by(100, i => map.around(F64(i) * 0.382, (F64(i) / 100.0).sqrt()))
+    .filled_by(100, i => map.scattered(i, (F64(i) / 100.0).sqrt()))
     .map(spot => center + Point { x: spot.x * 33.0, y: spot.y * 23.0 })
   F64(mud.count(spot => pictures.all(it => are_apart(it, (spot, Point {}))))) / 100.0
 }

@@ -1,4 +1,4 @@
-// Paints what never changes: the grass and the hills.
+// Paints the grass and the hills, which stay as they are during play. Only the maker changes hills.
 import browser
 import random { Rng }
 import ../rules/grid { Cell }
@@ -33,7 +33,7 @@ pub fn paint_hills(brush: Brush, hills: [Hill]) {
   // Small boulders go around the foot.
   for cell in rocks {
     if grid.neighbors(cell).all(next => rocks.has(next)) { continue }
-    spot = map.centers[cell] + map.around(F64(cell) * 0.382, 2.5)
+    spot = map.centers[cell] + map.scattered(cell, 2.5)
     brush.stand(spot, size: 0.36 + 0.07 * F64(cell * cell % 5), () => {
       brush.at(Point { y: 7.0 }, () => paint_boulder(brush))
     })
@@ -102,7 +102,7 @@ fn paint_rocks(brush: Brush, hill: Hill) {
   reach = reach_of(hill)
   count = 2 + 4 * hill.radius
   spots = List.filled_by(count, i => {
-    map.around(F64(i + hill.center) * 0.382, reach * 0.78 * F64(i) / F64(count))
+    map.scattered(i + hill.center, reach * 0.78 * F64(i) / F64(count))
   })
 
   for spot in spots.sorted_by(it => it.y.to_int_clamped()) {

@@ -19,6 +19,13 @@ pub fn around(turns: F64, radius: F64) -> Point {
   Point { x: (turns * tau).cos(), y: (turns * tau).sin() } * radius
 }
 
+// The golden angle, as a share of a full turn. Things that are each this much further round, like
+// the seeds of a sunflower, never line up, so they look scattered and yet keep their places.
+pub const golden_turn = 0.382
+
+// Where to put one of many things around the origin, by its number.
+pub fn scattered(index: Int, radius: F64) -> Point { around(F64(index) * golden_turn, radius) }
+
 pub const pace = 24.0
 pub const row_height = 21.0
 pub const width = 1020.0

@@ -87,7 +87,7 @@ pub fn paint_loops(brush: Brush, survey: Survey, blocked: [Bool]) {
   for inside in survey.loops {
     for cell in inside.filter(it => not blocked[it]) {
       color = ["#d4509a", "#8f5fd0", "#f59ac0"][cell * cell % 7 % 3]
-      brush.stand(map.centers[cell] + map.around(F64(cell) * 0.382, 5.0), () => {
+      brush.stand(map.centers[cell] + map.scattered(cell, 5.0), () => {
         brush.curve(color, 2.6, "M0 -2.2V2.2M-2.2 0H2.2")
         brush.oval("#ffe680", 0.0, 0.0, 1.1, 1.1)
       })

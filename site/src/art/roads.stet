@@ -120,7 +120,7 @@ fn outline_flattened_grass(brush: Brush, trails: Trails, spots: [Point], least_w
 
 fn paint_grit(brush: Brush, spot: Point, cell: Cell) {
   for speck in 1..=2 {
-    at = spot + map.around(F64(cell * speck) * 0.382, 2.5 * F64(speck))
+    at = spot + map.scattered(cell * speck, 2.5 * F64(speck))
     brush.oval("#7d44264d", at.x, at.y, 1.3, 0.9)
   }
 }

@@ -14,7 +14,7 @@ pub fn paint_bed(brush: Brush, piece: Piece) {
     :wallow => {
       brush.blob("#97804f", 0.0, 0.0, 39.0, 28.0, piece.cell)
       for splash in 0..9 {
-        at = map.around(F64(splash) * 0.382, 40.0 + F64(splash % 3) * 3.0)
+        at = map.scattered(splash, 40.0 + F64(splash % 3) * 3.0)
         brush.oval("#7a5b3a", at.x, at.y * 0.74, 2.6, 1.7)
       }
     }
@@ -69,7 +69,7 @@ fn paint_mud(brush: Brush, seed: Int, seconds: F64) {
   brush.curve("#c9a98088", 1.3, "M-22 -6Q-17 -14 -6 -15M10 14Q19 12 23 5")
   for bubble in 0..3 {
     swell = 3.0 * (seconds * 0.35 + F64(bubble) * 0.37).floor_mod(1.0)
-    at = map.around(F64(bubble) * 0.382, 12.0)
+    at = map.scattered(bubble, 12.0)
     brush.oval("#94704c", at.x, at.y * 0.7, swell, swell * 0.7)
   }
 }
