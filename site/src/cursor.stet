@@ -44,7 +44,7 @@ type Grip =
   // A key has lifted the load, which stays lifted with nothing pressed, even off the map.
   | holding(Load)
 
-// What can be lifted. A hill can be only in the maker.
+// What can be lifted, which is a piece, or in the maker a hill.
 pub type Load = piece(Piece) | hill(Hill)
 
 pub fn Load.is_fixed(self) -> Bool { self is :piece(piece) and piece.is_fixed }
@@ -262,13 +262,13 @@ table warning_of(removal: Removal) -> Str {
   :undo   => "It has been rubbed since you put it down. Its polish will be lost."
 }
 
-// Tries a move or an undo. If that fails, it asks about the stump, or else says why.
+// Tries a move or an undo. If that fails, it asks about the stump, or else says why. A move can
+// only take a stump by Remove.
 fn attempt(removal: Removal, step: fn() fails Polished | Refusal | Stale) {
   step() catch failure {
     match failure {
       Polished(found) => {
-        // Other tabs go on from this save, so none can take the stump back to before its latest
-        // rub.
+        // Other tabs go on from this save, so none can wind back the stump's latest rub.
         session.save()
         ask_to_give_up(found.stump, removal)
       }
