@@ -1,6 +1,19 @@
-import test_tabs { css }
-import ./player { keep_and_play, open_page, open_paused }
+import test_tabs { becomes_true, css }
+import ./player { click_map, keep_and_play, open_page, open_paused, text_of }
 import ./rules/samples
+
+test "the README's first game goes as it says" with test_tabs {
+  set_time_limit(120s)
+  (column, row, day) = each((35, 15, 4), (38, 14, 5))
+  tab = open_paused()
+  tab.click("Try the challenges")
+  expect text_of(tab, "h2") == "First footsteps"
+  expect text_of(tab, "#progress") == "0 of 20 paces of trail"
+  click_map(tab, column, row)
+  tab.click("12×")
+  expect becomes_true(10s, () => tab.is_visible("The rhinos made it!"))
+  expect text_of(tab, "#progress") == "Done on day {day}!"
+}
 
 test "the page survives being used at random" with test_tabs {
   set_time_limit(120s)
